@@ -1,0 +1,128 @@
+// Who is where. A tower's id is its position along the shore, and also stands for its stretch of
+// water. A guard's id is their position in the roster, from which nobody is ever removed.
+
+pub type TowerId = Size
+pub type GuardId = Size
+
+// A tower, and the stretch of water in front of it.
+pub data Tower {
+  name: Text,
+  // A guard needs all of these qualifications to watch this stretch, or be sent into it.
+  needs: List<Text> = [],
+}
+
+// The beach's own rules. Each time has to be more than zero.
+pub data Policy {
+  // How long a guard watches before a break is due.
+  watch_before_break: Duration,
+  break_length: Duration,
+  // A walk that takes longer than this is reported as late.
+  late_after: Duration,
+}
+
+pub type Duty = standby | walking(TowerId) | watching(TowerId) | absent
+
+pub data Guard {
+  name: Text,
+  qualifications: List<Text>,
+  duty: Duty,
+  // When this duty began.
+  since: Moment,
+  // The time spent on towers since the last full rest.
+  watched: Duration = 0s,
+}
+
+pub fn Guard.is_qualified(self, tower: Tower) -> Bool {
+  claim result == every need in tower.needs { @qualifications.has(need) }
+
+  tower.needs.all(need => @qualifications.has(need))
+}
+
+pub fn Guard.is_on(self, tower: Int) -> Bool { @duty is :watching(at) and at == tower }
+
+pub fn Guard.is_walking_to(self, tower: Int) -> Bool { @duty is :walking(to) and to == tower }
+
+fn Guard.begin(edit self, duty: Duty, now: Moment) {
+  @duty = duty
+  @since = now
+}
+
+pub spec fn may_do(guard: Guard, duty: Duty, towers: [Tower]) -> Bool {
+  match duty {
+    :walking(at) | :watching(at) => at < towers.size and guard.is_qualified(towers[at])
+    :standby | :absent => true
+  }
+}
+
+pub type State {
+  pub readonly towers: List<Tower>,
+  pub readonly policy: Policy,
+  pub readonly now: Moment,
+  pub readonly guards: List<Guard> = [],
+}
+  // Nobody is on a tower, or sent anywhere, without the qualifications for it.
+  claim every guard in @guards { may_do(guard, guard.duty, @towers) }
+  // No tower has two guards.
+  claim every a in 0..@guards.size {
+    every b in 0..@guards.size {
+      if @guards[a].duty is :watching(tower) and @guards[b].is_on(tower) { a == b }
+    }
+  }
+
+pub fn State.new(take towers: List<Tower>, policy: Policy, now: Moment) -> State {
+  State { towers, policy, now }
+}
+
+pub fn State.guard_on(self, tower: Int) -> GuardId? {
+  @guards.find_where(guard => guard.is_on(tower))
+}
+
+pub fn State.is_staffed(self, tower: Int) -> Bool { @guards.any(guard => guard.is_on(tower)) }
+
+pub fn State.expects_walker(self, tower: Int) -> Bool {
+  @guards.any(guard => guard.is_walking_to(tower))
+}
+
+// Counts the time up to `now`. An earlier time counts as no time passing, so that two radio
+// messages that cross can't get a rescue refused.
+pub fn State.advance(edit self, now: Moment) {
+  if now <= @now { return }
+  @guards = @guards.map(guard => guard.later(@now, now, @policy))
+  @now = now
+}
+
+fn Guard.later(self, from: Moment, to: Moment, policy: Policy) -> Guard {
+  is_rested = to - @since >= policy.break_length
+  match @duty {
+    :watching(_) => Guard { ..self, watched: @watched + (to - from) }
+    :standby | :absent if is_rested => Guard { ..self, watched: 0s }
+    else => self
+  }
+}
+
+pub fn State.add_guard(edit self, name: Str, qualifications: [Text]) {
+  @guards.push(Guard { name, qualifications, duty: :standby, since: @now })
+}
+
+pub fn State.bring_back(edit self, id: GuardId, qualifications: [Text]) {
+  require id < @guards.size
+
+  @guards[id] = Guard { ..@guards[id], qualifications, duty: :standby, since: @now }
+}
+
+// Gives a guard any duty but watching, which only `take_over` starts.
+pub fn State.assign(edit self, id: GuardId, duty: Duty) {
+  require id < @guards.size
+  proved require duty is not :watching(_) and may_do(@guards[id], duty, @towers)
+
+  if @guards[id].duty != duty { @guards[id].begin(duty, @now) }
+}
+
+// Puts a walker on the tower that they've reached. Only now may its guard come down.
+pub fn State.take_over(edit self, id: GuardId, tower: TowerId) {
+  require id < @guards.size
+  proved require @guards[id].is_walking_to(tower)
+
+  if @guard_on(tower) is some(relieved) { @assign(relieved, :standby) }
+  @guards[id].begin(:watching(tower), @now)
+}

@@ -1,0 +1,40 @@
+fn at(time: Duration) -> Moment { Moment.epoch() + time }
+
+// Ann is on the only tower, and Bo is walking up to it.
+fn before_handover() -> State {
+  policy = Policy { watch_before_break: 30m, break_length: 15m, late_after: 5m }
+  var state = State([Tower { name: "A" }], policy, at(0m))
+  state.add_guard("ann", [])
+  state.add_guard("bo", [])
+  state.assign(0, :walking(0))
+  state.take_over(0, 0)
+  state.assign(1, :walking(0))
+  state
+}
+
+test "a guard watches until the relief arrives, and walking isn't watching" {
+  var state = before_handover()
+  state.advance(at(7m))
+  expect state.guard_on(0) == 0
+
+  state.take_over(1, 0)
+  state.advance(at(9m))
+  expect state.guard_on(0) == 1
+  expect state.guards.map(guard => guard.watched) == [7m, 2m]
+}
+
+test "only a rest as long as a break clears the time watched" {
+  var state = before_handover()
+  state.advance(at(10m))
+  state.assign(0, each(:standby, :absent))
+  state.advance(at(25m - 1us))
+  expect state.guards[0].watched == 10m
+  state.advance(at(25m))
+  expect state.guards[0].watched == 0s
+}
+
+test "time that goes backward isn't counted twice" {
+  var state = before_handover()
+  for time in [10m, 4m, 11m] { state.advance(at(time)) }
+  expect state.guards[0].watched == 11m
+}
