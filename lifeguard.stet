@@ -1,7 +1,106 @@
 // Moves lifeguards along a chain of towers for relief and breaks, and rearranges cover when one of
 // them enters the water. The caller keeps the clock and the radio.
 
-import ./src/state
+import ./src/board { Board }
+import ./src/staffing
+import ./src/state { GuardId, Policy, State, Tower, TowerId }
 
-pub type Tower = state.Tower
-pub type Policy = state.Policy
+pub data SignIn { guard: Text, qualifications: List<Text> }
+pub data GuardAt { guard: Text, tower: Text }
+
+pub type Event =
+  // Only time has passed.
+  | tick
+  // A new or absent guard is ready for duty.
+  | signed_in(SignIn)
+  // A guard has reached the tower that they were sent to.
+  | arrived(GuardAt)
+  // A guard is gone, from wherever they were.
+  | absent(Text)
+
+pub type Reason =
+  | bad_policy
+  | blank_name
+  | duplicate_tower
+  | unknown_tower
+  | unknown_guard
+  | already_on_duty
+  | not_sent_there
+
+// Why a call was refused. `subject` is the guard, tower or setting at fault.
+pub data Refusal { reason: Reason, subject: Text }
+
+pub type Beach { state: State }
+
+// Starts a day with no guards. `towers` are in their order along the shore.
+export fn Beach.new(towers: [Tower], policy: Policy, now: Moment) -> Beach fails Refusal {
+  if bad_setting(policy) is some(subject) { fail Refusal { reason: :bad_policy, subject } }
+  for at, tower in towers {
+    if tower.name.is_blank() { fail Refusal { reason: :blank_name, subject: tower.name } }
+    if towers[..at].any(other => other.name == tower.name) {
+      fail Refusal { reason: :duplicate_tower, subject: tower.name }
+    }
+  }
+
+  Beach { state: State(towers, policy, now) }
+}
+
+fn bad_setting(policy: Policy) -> Text? {
+  if policy.watch_before_break <= 0s { return "watch_before_break" }
+  if policy.break_length <= 0s { return "break_length" }
+  if policy.late_after <= 0s { return "late_after" }
+  none
+}
+
+// Records what happened at `now`, and decides what everyone does next.
+export fn Beach.report(edit self, now: Moment, event: Event) -> Board fails Refusal {
+  claim if fails { identical(self, old self) }
+
+  var next = copy @state
+  next.advance(now)
+  record(edit next, event)
+  dispatch(edit next)
+
+  drawn = board.draw(next, @state.guards)
+  @state = next
+  drawn
+}
+
+fn record(edit state: State, event: Event) {
+  match event {
+    :tick => {}
+    :signed_in(entry) => sign_in(edit state, entry)
+    :arrived(at) => arrive(edit state, find_guard(state, at.guard), find_tower(state, at.tower))
+    :absent(guard) => state.assign(find_guard(state, guard), :absent)
+  }
+}
+
+fn dispatch(edit state: State) { staffing.fill_towers(edit state) }
+
+fn sign_in(edit state: State, entry: SignIn) {
+  if entry.guard.is_blank() { fail Refusal { reason: :blank_name, subject: entry.guard } }
+  match state.guards.find_where(guard => guard.name == entry.guard) {
+    none => state.add_guard(entry.guard, entry.qualifications)
+    some(id) if state.guards[id].duty is :absent => state.bring_back(id, entry.qualifications)
+    some(_) => fail Refusal { reason: :already_on_duty, subject: entry.guard }
+  }
+}
+
+fn arrive(edit state: State, id: GuardId, tower: TowerId) {
+  match state.guards[id].duty {
+    :walking(to) if to == tower => state.take_over(id, tower)
+    // Radio messages get repeated.
+    :watching(at) if at == tower => {}
+    else => fail Refusal { reason: :not_sent_there, subject: state.guards[id].name }
+  }
+}
+
+fn find_guard(state: State, name: Str) -> GuardId {
+  state.guards.find_where(guard => guard.name == name)
+    else fail Refusal { reason: :unknown_guard, subject: name }
+}
+
+fn find_tower(state: State, name: Str) -> TowerId {
+  state.towers.find_where(tower => tower.name == name)
+    else fail Refusal { reason: :unknown_tower, subject: name }
+}

@@ -1,0 +1,67 @@
+// Drives a Beach as a supervisor would, and gives back each report's orders as one line.
+
+import ../lifeguard { Beach, Event, GuardAt, SignIn }
+import ../src/board { Assignment, Board }
+import ../src/state { Policy, Tower }
+
+pub const usual = Policy { watch_before_break: 30m, break_length: 15m, late_after: 5m }
+
+pub fn at(time: Duration) -> Moment { Moment.epoch() + time }
+
+// Reads "A surf" as a name and its qualifications.
+fn parse(entry: Str) -> (Text, List<Text>) {
+  words: List<Text> = entry.words().map(word => "{word}")
+  (words[0], words[1..])
+}
+
+pub data Radio { beach: Beach, board: Board }
+
+pub fn Radio.new(towers: [Str], policy: Policy = usual) -> Radio {
+  layout = towers.map(parse).map(((name, needs)) => Tower { name, needs })
+  var beach = Beach(layout, policy, at(0m))
+  board = beach.report(at(0m), :tick)
+  Radio { beach, board }
+}
+
+// A beach where the guards have signed in one at a time, and gone where they were sent.
+pub fn staffed(towers: [Str], guards: [Str], policy: Policy = usual) -> Radio {
+  var radio = Radio(towers, policy)
+  for guard in guards {
+    _ = radio.sign_in(guard)
+    while radio.board.guards.first_where(entry => entry.task == :walk) is some(walker) {
+      _ = radio.arrive(copy walker.guard, copy (walker.tower else panic("a walk has a tower")))
+    }
+  }
+
+  radio
+}
+
+pub fn Radio.send(edit self, event: Event) -> Text {
+  @board = @beach.report(@board.now, event)
+  spoken(@board.orders)
+}
+
+pub fn Radio.tick(edit self, time: Duration) -> Text {
+  @board = @beach.report(at(time), :tick)
+  spoken(@board.orders)
+}
+
+pub fn Radio.sign_in(edit self, entry: Str) -> Text {
+  (guard, qualifications) = parse(entry)
+  @send(:signed_in(SignIn { guard, qualifications }))
+}
+
+pub fn Radio.arrive(edit self, guard: Str, tower: Str) -> Text {
+  @send(:arrived(GuardAt { guard, tower }))
+}
+
+pub fn Radio.roll_call(self) -> Text { spoken(@board.guards) }
+
+fn spoken(assignments: [Assignment]) -> Text {
+  assignments
+    .map(entry => match entry.tower {
+      some(tower) => "{entry.guard} {entry.task.name} {tower}"
+      none => "{entry.guard} {entry.task.name}"
+    })
+    .join(", ")
+}
