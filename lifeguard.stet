@@ -17,6 +17,9 @@ pub type Event =
   | arrived(GuardAt)
   // A guard is gone, from wherever they were.
   | absent(Text)
+  // This tower's stretch has been closed to swimmers.
+  | closed(Text)
+  | reopened(Text)
 
 pub type Reason =
   | bad_policy
@@ -61,7 +64,7 @@ export fn Beach.report(edit self, now: Moment, event: Event) -> Board fails Refu
   record(edit next, event)
   dispatch(edit next)
 
-  drawn = board.draw(next, @state.guards)
+  drawn = board.draw(next, @state)
   @state = next
   drawn
 }
@@ -72,6 +75,8 @@ fn record(edit state: State, event: Event) {
     :signed_in(entry) => sign_in(edit state, entry)
     :arrived(at) => arrive(edit state, find_guard(state, at.guard), find_tower(state, at.tower))
     :absent(guard) => state.assign(find_guard(state, guard), :absent)
+    :closed(tower) => state.close(find_tower(state, tower))
+    :reopened(tower) => state.reopen(find_tower(state, tower))
   }
 }
 

@@ -1,6 +1,7 @@
 // What the supervisors are told after each report.
 
-import ./state { Guard, State }
+import ./cover
+import ./state { Guard, State, TowerId }
 
 pub type Task =
   // Wait, ready to be sent somewhere.
@@ -15,11 +16,25 @@ pub data Assignment {
   guard: Text,
   task: Task,
   tower: Text?,
+  // The neighboring stretch that a guard on a tower watches as well as their own.
+  also_watches: Text?,
   // When a walk should be over.
   until: Moment?,
   // The time spent on towers since the last full rest.
   watched: Duration,
 }
+
+pub type Cover =
+  // Its own tower has a guard.
+  | staffed
+  // Its tower is empty, and one neighbor or both are watching it.
+  | widened
+  // It's open, and nobody is watching it.
+  | uncovered
+  | closed
+
+// The water in front of one tower.
+pub data Stretch { tower: Text, cover: Cover, watchers: List<Text> }
 
 pub data Board {
   // The latest time that has been reported.
@@ -28,24 +43,66 @@ pub data Board {
   orders: List<Assignment>,
   // Everyone's assignment, in the order that they first signed in.
   guards: List<Assignment>,
+  // Every stretch, in order along the shore.
+  stretches: List<Stretch>,
+  // The uncovered stretches, which should be closed.
+  to_close: List<Text>,
   // The guards who should have arrived by now.
   late: List<Text>,
 }
 
-// Orders are found by comparing duties with those `before`, so no change can go unannounced.
-pub fn draw(state: State, before: [Guard]) -> Board {
-  guards = state.guards.map(guard => assignment(state, guard))
+// Orders are found by comparing with the state `before`, so no change can go unannounced.
+pub fn draw(state: State, before: State) -> Board {
+  guards = assignments(state)
+  previous = assignments(before)
 
   var orders = List<Assignment>()
-  for id, guard in state.guards {
-    if before.get(id)?.duty != guard.duty { orders.push(guards[id]) }
+  for id, entry in guards {
+    if not (previous.get(id) is some(last) and is_same_order(last, entry)) { orders.push(entry) }
   }
 
-  late = guards.filter(entry => entry.until is some(due) and due < state.now)
-  Board { now: state.now, orders, guards, late: late.map(entry => entry.guard) }
+  stretches = survey(state)
+  to_close = stretches.filter(stretch => stretch.cover == :uncovered).map(stretch => stretch.tower)
+  late = guards.filter(entry => is_late(entry, state.now)).map(entry => entry.guard)
+  Board { now: state.now, orders, guards, stretches, to_close, late }
 }
 
-fn assignment(state: State, guard: Guard) -> Assignment {
+fn is_same_order(a: Assignment, b: Assignment) -> Bool {
+  a.task == b.task and a.tower == b.tower and a.also_watches == b.also_watches
+}
+
+fn is_late(entry: Assignment, now: Moment) -> Bool { entry.until is some(due) and due < now }
+
+fn survey(state: State) -> List<Stretch> {
+  extra = cover.widen(state)
+  List.filled_by(state.towers.size, at => stretch_at(state, extra, at))
+}
+
+fn stretch_at(state: State, extra: [TowerId?], at: TowerId) -> Stretch {
+  watchers = state.guards
+    .filter(guard => guard.duty is :watching(own) and (own == at or extra[own] == at))
+    .map(guard => guard.name)
+
+  Stretch {
+    tower: state.towers[at].name,
+    cover: cover_of(state.closed.has(at), state.is_staffed(at), not watchers.is_empty()),
+    watchers,
+  }
+}
+
+table cover_of(is_closed: Bool, is_staffed: Bool, is_watched: Bool) -> Cover {
+  true | _    | _    => :closed
+  _    | true | _    => :staffed
+  _    | _    | true => :widened
+  _    | _    | _    => :uncovered
+}
+
+fn assignments(state: State) -> List<Assignment> {
+  extra = cover.widen(state)
+  state.guards.map(guard => assignment(state, extra, guard))
+}
+
+fn assignment(state: State, extra: [TowerId?], guard: Guard) -> Assignment {
   task: Task = match guard.duty {
     :standby => :stand_by
     :walking(_) => :walk
@@ -63,5 +120,11 @@ fn assignment(state: State, guard: Guard) -> Assignment {
     :standby | :absent => none
   }
 
-  Assignment { guard: guard.name, task, tower, until, watched: guard.watched }
+  also_watches: Text? = if guard.duty is :watching(own) and extra[own] is some(other) {
+    state.towers[other].name
+  } else {
+    none
+  }
+
+  Assignment { guard: guard.name, task, tower, also_watches, until, watched: guard.watched }
 }

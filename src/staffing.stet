@@ -8,12 +8,17 @@ pub fn fill_towers(edit state: State) {
   while best_offer(state) is some(offer) { state.assign(offer.guard, :walking(offer.tower)) }
 }
 
-// The most demanding tower is filled first, and by the guard with the fewest qualifications, which
-// keeps the others for what only they can do.
+// Open water comes first, and then the most demanding tower. The guard with the fewest
+// qualifications goes, which keeps the others for what only they can do.
 fn best_offer(state: State) -> Offer? {
   offers(state).min_by(offer => {
     guard = state.guards[offer.guard]
-    (-state.towers[offer.tower].needs.size, guard.qualifications.size, guard.watched)
+    (
+      state.closed.has(offer.tower),
+      -state.towers[offer.tower].needs.size,
+      guard.qualifications.size,
+      guard.watched,
+    )
   })
 }
 

@@ -59,6 +59,8 @@ pub type State {
   pub readonly policy: Policy,
   pub readonly now: Moment,
   pub readonly guards: List<Guard> = [],
+  // The stretches that the supervisors have closed to swimmers.
+  pub readonly closed: Set<TowerId> = Set(),
 }
   // Nobody is on a tower, or sent anywhere, without the qualifications for it.
   claim every guard in @guards { may_do(guard, guard.duty, @towers) }
@@ -126,3 +128,7 @@ pub fn State.take_over(edit self, id: GuardId, tower: TowerId) {
   if @guard_on(tower) is some(relieved) { @assign(relieved, :standby) }
   @guards[id].begin(:watching(tower), @now)
 }
+
+pub fn State.close(edit self, stretch: TowerId) { _ = @closed.add(stretch) }
+
+pub fn State.reopen(edit self, stretch: TowerId) { _ = @closed.swap_remove(stretch) }

@@ -57,11 +57,17 @@ pub fn Radio.arrive(edit self, guard: Str, tower: Str) -> Text {
 
 pub fn Radio.roll_call(self) -> Text { spoken(@board.guards) }
 
-fn spoken(assignments: [Assignment]) -> Text {
-  assignments
-    .map(entry => match entry.tower {
-      some(tower) => "{entry.guard} {entry.task.name} {tower}"
-      none => "{entry.guard} {entry.task.name}"
-    })
+pub fn Radio.water(self) -> Text {
+  @board.stretches
+    .map(stretch => ([stretch.tower, stretch.cover.name] + stretch.watchers).join(" "))
     .join(", ")
+}
+
+fn spoken(assignments: [Assignment]) -> Text { assignments.map(phrase).join(", ") }
+
+fn phrase(entry: Assignment) -> Text {
+  var words = "{entry.guard} {entry.task.name}"
+  if entry.tower is some(tower) { words += " {tower}" }
+  if entry.also_watches is some(stretch) { words += "+{stretch}" }
+  words
 }

@@ -32,7 +32,7 @@ test "a refused report changes nothing, not even the clock" {
   }
 
   expect day.tick(1m) == ""
-  expect day.board.now == at(1m) and day.roll_call() == "ann watch A, bo walk B"
+  expect day.board.now == at(1m) and day.roll_call() == "ann watch A+B, bo walk B"
 }
 
 test "a repeated arrival or absence is harmless" {

@@ -1,0 +1,32 @@
+// Widens the stretches next to an empty tower. A guard takes on at most one stretch besides their
+// own, and it has to be next to it.
+
+import ./state { State, TowerId }
+
+// Whether `stretch` needs a neighbor's eyes, and the guard on `tower` is qualified for it.
+pub fn can_help(state: State, tower: Int, stretch: Int) -> Bool {
+  0 <= stretch < state.towers.size
+    and not state.closed.has(stretch)
+    and not state.is_staffed(stretch)
+    and state.guards.any(guard => guard.is_on(tower) and guard.is_qualified(state.towers[stretch]))
+}
+
+// Returns the extra stretch that's watched from each tower. Going along the shore, a guard is the
+// last hope of the stretch behind them, so that comes first. This leaves the fewest uncovered.
+pub fn widen(state: State) -> List<TowerId?> {
+  var extra = List<TowerId?>()
+  for tower in 0..state.towers.size {
+    can_look_back = can_help(state, tower, tower - 1)
+    is_last_hope = can_look_back and not (tower >= 2 and extra[tower - 2] == tower - 1)
+
+    if can_help(state, tower, tower + 1) and not is_last_hope {
+      extra.push(tower + 1)
+    } else if can_look_back {
+      extra.push(tower - 1)
+    } else {
+      extra.push(none)
+    }
+  }
+
+  extra
+}
