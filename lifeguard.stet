@@ -1,6 +1,7 @@
 // Moves lifeguards along a chain of towers for relief and breaks, and rearranges cover when one of
 // them enters the water. The caller keeps the clock and the radio.
 
+import ./src/backup
 import ./src/board { Board }
 import ./src/staffing
 import ./src/state { GuardId, Policy, State, Tower, TowerId }
@@ -13,8 +14,12 @@ pub type Event =
   | tick
   // A new or absent guard is ready for duty.
   | signed_in(SignIn)
-  // A guard has reached the tower that they were sent to.
+  // A guard has reached the tower or the rescue that they were sent to.
   | arrived(GuardAt)
+  // A guard has gone into this tower's stretch, which starts a rescue or joins one.
+  | entered_water(GuardAt)
+  // The rescue in this tower's stretch has ended, and all of its guards are free.
+  | rescue_over(Text)
   // A guard is gone, from wherever they were.
   | absent(Text)
   // This tower's stretch has been closed to swimmers.
@@ -29,6 +34,7 @@ pub type Reason =
   | unknown_guard
   | already_on_duty
   | not_sent_there
+  | no_rescue_there
 
 // Why a call was refused. `subject` is the guard, tower or setting at fault.
 pub data Refusal { reason: Reason, subject: Text }
@@ -52,6 +58,7 @@ fn bad_setting(policy: Policy) -> Text? {
   if policy.watch_before_break <= 0s { return "watch_before_break" }
   if policy.break_length <= 0s { return "break_length" }
   if policy.late_after <= 0s { return "late_after" }
+  if policy.backups < 1 { return "backups" }
   none
 }
 
@@ -74,13 +81,19 @@ fn record(edit state: State, event: Event) {
     :tick => {}
     :signed_in(entry) => sign_in(edit state, entry)
     :arrived(at) => arrive(edit state, find_guard(state, at.guard), find_tower(state, at.tower))
+    :entered_water(at) =>
+      state.enter_water(find_guard(state, at.guard), find_tower(state, at.tower))
+    :rescue_over(tower) => end_rescue(edit state, find_tower(state, tower))
     :absent(guard) => state.assign(find_guard(state, guard), :absent)
     :closed(tower) => state.close(find_tower(state, tower))
     :reopened(tower) => state.reopen(find_tower(state, tower))
   }
 }
 
-fn dispatch(edit state: State) { staffing.fill_towers(edit state) }
+fn dispatch(edit state: State) {
+  backup.send(edit state)
+  staffing.fill_towers(edit state)
+}
 
 fn sign_in(edit state: State, entry: SignIn) {
   if entry.guard.is_blank() { fail Refusal { reason: :blank_name, subject: entry.guard } }
@@ -94,10 +107,19 @@ fn sign_in(edit state: State, entry: SignIn) {
 fn arrive(edit state: State, id: GuardId, tower: TowerId) {
   match state.guards[id].duty {
     :walking(to) if to == tower => state.take_over(id, tower)
+    :backing_up(at) if at == tower => state.enter_water(id, tower)
     // Radio messages get repeated.
-    :watching(at) if at == tower => {}
+    :watching(at) | :rescuing(at) if at == tower => {}
     else => fail Refusal { reason: :not_sent_there, subject: state.guards[id].name }
   }
+}
+
+fn end_rescue(edit state: State, stretch: TowerId) {
+  if not state.rescues.has(stretch) {
+    fail Refusal { reason: :no_rescue_there, subject: state.towers[stretch].name }
+  }
+
+  state.end_rescue(stretch)
 }
 
 fn find_guard(state: State, name: Str) -> GuardId {

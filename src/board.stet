@@ -1,5 +1,6 @@
 // What the supervisors are told after each report.
 
+import ./backup
 import ./cover
 import ./state { Guard, State, TowerId }
 
@@ -9,6 +10,9 @@ pub type Task =
   // Walk to the tower, and report on arrival.
   | walk
   | watch
+  // Run to the rescue in the tower's stretch, and report on arrival.
+  | back_up
+  | rescue
   | absent
 
 // What one guard is to do.
@@ -47,6 +51,8 @@ pub data Board {
   stretches: List<Stretch>,
   // The uncovered stretches, which should be closed.
   to_close: List<Text>,
+  // The rescues that lack backup because nobody qualified is left. They need outside help.
+  short_of_backup: List<Text>,
   // The guards who should have arrived by now.
   late: List<Text>,
 }
@@ -63,8 +69,10 @@ pub fn draw(state: State, before: State) -> Board {
 
   stretches = survey(state)
   to_close = stretches.filter(stretch => stretch.cover == :uncovered).map(stretch => stretch.tower)
+  short_of_backup =
+    state.rescues.filter(at => backup.is_short(state, at)).map(at => state.towers[at].name)
   late = guards.filter(entry => is_late(entry, state.now)).map(entry => entry.guard)
-  Board { now: state.now, orders, guards, stretches, to_close, late }
+  Board { now: state.now, orders, guards, stretches, to_close, short_of_backup, late }
 }
 
 fn is_same_order(a: Assignment, b: Assignment) -> Bool {
@@ -107,16 +115,18 @@ fn assignment(state: State, extra: [TowerId?], guard: Guard) -> Assignment {
     :standby => :stand_by
     :walking(_) => :walk
     :watching(_) => :watch
+    :backing_up(_) => :back_up
+    :rescuing(_) => :rescue
     :absent => :absent
   }
 
   until: Moment? = match task {
-    :walk => guard.since + state.policy.late_after
-    :stand_by | :watch | :absent => none
+    :walk | :back_up => guard.since + state.policy.late_after
+    :stand_by | :watch | :rescue | :absent => none
   }
 
   tower: Text? = match guard.duty {
-    :walking(at) | :watching(at) => state.towers[at].name
+    :walking(at) | :watching(at) | :backing_up(at) | :rescuing(at) => state.towers[at].name
     :standby | :absent => none
   }
 

@@ -18,9 +18,17 @@ pub data Policy {
   break_length: Duration,
   // A walk that takes longer than this is reported as late.
   late_after: Duration,
+  // How many guards are sent after one who enters the water. It has to be at least 1.
+  backups: Int,
 }
 
-pub type Duty = standby | walking(TowerId) | watching(TowerId) | absent
+pub type Duty =
+  | standby
+  | walking(TowerId)
+  | watching(TowerId)
+  | backing_up(TowerId)
+  | rescuing(TowerId)
+  | absent
 
 pub data Guard {
   name: Text,
@@ -42,6 +50,10 @@ pub fn Guard.is_on(self, tower: Int) -> Bool { @duty is :watching(at) and at == 
 
 pub fn Guard.is_walking_to(self, tower: Int) -> Bool { @duty is :walking(to) and to == tower }
 
+pub fn Guard.is_on_rescue(self, stretch: Int) -> Bool {
+  @duty is :backing_up(at) | :rescuing(at) and at == stretch
+}
+
 fn Guard.begin(edit self, duty: Duty, now: Moment) {
   @duty = duty
   @since = now
@@ -49,7 +61,10 @@ fn Guard.begin(edit self, duty: Duty, now: Moment) {
 
 pub spec fn may_do(guard: Guard, duty: Duty, towers: [Tower]) -> Bool {
   match duty {
-    :walking(at) | :watching(at) => at < towers.size and guard.is_qualified(towers[at])
+    :walking(at) | :watching(at) | :backing_up(at) =>
+      at < towers.size and guard.is_qualified(towers[at])
+    // Nobody is sent into the water unqualified, but whoever sees someone drowning may go in.
+    :rescuing(at) => at < towers.size
     :standby | :absent => true
   }
 }
@@ -61,7 +76,10 @@ pub type State {
   pub readonly guards: List<Guard> = [],
   // The stretches that the supervisors have closed to swimmers.
   pub readonly closed: Set<TowerId> = Set(),
+  // The stretches with a rescue under way, oldest first.
+  pub readonly rescues: List<TowerId> = [],
 }
+  claim every stretch in @rescues { stretch < @towers.size }
   // Nobody is on a tower, or sent anywhere, without the qualifications for it.
   claim every guard in @guards { may_do(guard, guard.duty, @towers) }
   // No tower has two guards.
@@ -74,6 +92,8 @@ pub type State {
 pub fn State.new(take towers: List<Tower>, policy: Policy, now: Moment) -> State {
   State { towers, policy, now }
 }
+
+pub fn State.guard_ids(self) -> List<GuardId> { List.filled_by(@guards.size, id => id) }
 
 pub fn State.guard_on(self, tower: Int) -> GuardId? {
   @guards.find_where(guard => guard.is_on(tower))
@@ -132,3 +152,17 @@ pub fn State.take_over(edit self, id: GuardId, tower: TowerId) {
 pub fn State.close(edit self, stretch: TowerId) { _ = @closed.add(stretch) }
 
 pub fn State.reopen(edit self, stretch: TowerId) { _ = @closed.swap_remove(stretch) }
+
+pub fn State.enter_water(edit self, id: GuardId, stretch: TowerId) {
+  require id < @guards.size, stretch < @towers.size
+
+  _ = @rescues.push_unique(stretch)
+  @assign(id, :rescuing(stretch))
+}
+
+pub fn State.end_rescue(edit self, stretch: TowerId) {
+  @rescues.retain(other => other != stretch)
+  for edit guard in @guards {
+    if guard.is_on_rescue(stretch) { guard.begin(:standby, @now) }
+  }
+}

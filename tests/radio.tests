@@ -4,7 +4,7 @@ import ../lifeguard { Beach, Event, GuardAt, SignIn }
 import ../src/board { Assignment, Board }
 import ../src/state { Policy, Tower }
 
-pub const usual = Policy { watch_before_break: 30m, break_length: 15m, late_after: 5m }
+pub const usual = Policy { watch_before_break: 30m, break_length: 15m, late_after: 5m, backups: 1 }
 
 pub fn at(time: Duration) -> Moment { Moment.epoch() + time }
 
@@ -53,6 +53,10 @@ pub fn Radio.sign_in(edit self, entry: Str) -> Text {
 
 pub fn Radio.arrive(edit self, guard: Str, tower: Str) -> Text {
   @send(:arrived(GuardAt { guard, tower }))
+}
+
+pub fn Radio.enter(edit self, guard: Str, tower: Str) -> Text {
+  @send(:entered_water(GuardAt { guard, tower }))
 }
 
 pub fn Radio.roll_call(self) -> Text { spoken(@board.guards) }

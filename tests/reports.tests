@@ -10,6 +10,7 @@ test "a beach needs distinct towers and a sound policy" {
     Policy { ..usual, watch_before_break: 0s },
     Policy { ..usual, break_length: -1s },
     Policy { ..usual, late_after: 0s },
+    Policy { ..usual, backups: 0 },
   )
   expect Radio(["A"], policy) fails Refusal { reason: :bad_policy, .. }
 }

@@ -1,0 +1,55 @@
+import ../lifeguard { Refusal }
+import ../src/state { Policy }
+import ./radio { staffed, usual }
+
+test "a rescue widens the neighbors, gets backup, and ends with the tower filled" {
+  var day = staffed(["A", "B", "C"], ["ann", "bo", "cy", "di"])
+  expect day.enter("bo", "B") == "ann watch A+B, bo rescue B, cy watch C+B, di back_up B"
+  expect day.board.to_close.is_empty() and day.board.short_of_backup.is_empty()
+  expect day.enter("bo", "B") == ""
+  expect day.arrive("di", "B") == "di rescue B"
+  expect day.send(:rescue_over("B")) == "bo walk B, di stand_by"
+  expect day.arrive("bo", "B") == "ann watch A, bo watch B, cy watch C"
+  expect day.send(:rescue_over("B")) fails Refusal { reason: :no_rescue_there, subject: "B" }
+}
+
+test "a second spare takes the rescuer's tower" {
+  var day = staffed(["A"], ["ann", "bo", "cy"])
+  expect day.enter("ann", "A") == "ann rescue A, bo back_up A, cy walk A"
+  expect day.board.to_close == ["A"]
+}
+
+test "with no spare, the nearest qualified guard comes off a tower" {
+  var day = staffed(["A surf", "B", "C", "D"], ["ann surf", "bo", "cy surf", "di surf"])
+  expect day.enter("ann", "A") == "ann rescue A, bo watch B+C, cy back_up A, di watch D+C"
+  expect day.board.to_close == ["A"]
+}
+
+test "a walker goes before a guard on a tower" {
+  var day = staffed(["A", "B", "C"], ["ann", "bo"])
+  expect day.sign_in("cy") == "cy walk C"
+  expect day.enter("ann", "A") == "ann rescue A, bo watch B+A, cy back_up A"
+}
+
+test "missing backup is named, and goes as soon as someone can" {
+  var day = staffed(["A surf"], ["ann surf", "bo"])
+  expect day.enter("ann", "A") == "ann rescue A" and day.board.short_of_backup == ["A"]
+  expect day.sign_in("cy surf") == "cy back_up A" and day.board.short_of_backup.is_empty()
+  expect day.send(:absent("cy")) == "cy absent" and day.board.short_of_backup == ["A"]
+}
+
+test "two rescues share the backup that there is" {
+  var day = staffed(["A", "B surf"], ["ann", "bo surf"], Policy { ..usual, backups: 2 })
+  expect day.enter("bo", "B") == "bo rescue B"
+  expect day.enter("ann", "A") == "ann rescue A"
+  expect day.sign_in("cy surf") == "cy back_up B"
+  expect day.sign_in("di surf") == "di back_up A"
+  expect day.sign_in("ed surf") == "ed back_up B" and day.board.short_of_backup == ["A"]
+}
+
+test "a rescue is accepted from an absent, unqualified guard in closed water" {
+  var day = staffed(["A surf"], ["ann surf", "bo"])
+  _ = day.send(:absent("bo"))
+  _ = day.send(:closed("A"))
+  expect day.enter("bo", "A") == "ann back_up A, bo rescue A"
+}
