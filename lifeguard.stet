@@ -106,7 +106,7 @@ fn sign_in(edit state: State, entry: SignIn) {
 
 fn arrive(edit state: State, id: GuardId, tower: TowerId) {
   match state.guards[id].duty {
-    :walking(to) if to == tower => state.take_over(id, tower)
+    :walking(to, _) if to == tower => state.take_over(id, tower)
     :backing_up(at) if at == tower => state.enter_water(id, tower)
     // Radio messages get repeated.
     :watching(at) | :rescuing(at) if at == tower => {}

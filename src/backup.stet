@@ -38,7 +38,7 @@ fn can_go(state: State, guard: Guard, stretch: TowerId) -> Bool {
 fn reluctance(guard: Guard, stretch: TowerId) -> (Int, Int) {
   match guard.duty {
     :standby => (0, 0)
-    :walking(to) => (1, (to - stretch).abs())
+    :walking(to, _) => (1, (to - stretch).abs())
     :watching(at) => (2, (at - stretch).abs())
     :backing_up(_) | :rescuing(_) | :absent => panic("only a guard who can go is ranked")
   }

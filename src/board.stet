@@ -113,7 +113,7 @@ fn assignments(state: State) -> List<Assignment> {
 fn assignment(state: State, extra: [TowerId?], guard: Guard) -> Assignment {
   task: Task = match guard.duty {
     :standby => :stand_by
-    :walking(_) => :walk
+    :walking(_, _) => :walk
     :watching(_) => :watch
     :backing_up(_) => :back_up
     :rescuing(_) => :rescue
@@ -126,7 +126,7 @@ fn assignment(state: State, extra: [TowerId?], guard: Guard) -> Assignment {
   }
 
   tower: Text? = match guard.duty {
-    :walking(at) | :watching(at) | :backing_up(at) | :rescuing(at) => state.towers[at].name
+    :walking(at, _) | :watching(at) | :backing_up(at) | :rescuing(at) => state.towers[at].name
     :standby | :absent => none
   }
 

@@ -1,35 +1,42 @@
 // Sends guards to empty towers.
 
+import ./chains
 import ./state { GuardId, State, TowerId }
 
-data Offer { guard: GuardId, tower: TowerId }
+// `guard` can get `tower` filled in so many `walks`, by going to `first_stop`.
+data Offer { guard: GuardId, tower: TowerId, first_stop: TowerId, walks: Size }
 
 pub fn fill_towers(edit state: State) {
-  while best_offer(state) is some(offer) { state.assign(offer.guard, :walking(offer.tower)) }
+  while best_offer(state) is some(offer) {
+    state.assign(offer.guard, :walking(offer.first_stop, :fill(offer.tower)))
+  }
 }
 
-// Open water comes first, and then the most demanding tower. The guard with the fewest
-// qualifications goes, which keeps the others for what only they can do.
+// Open water comes first, then the fewest walks, and then the most demanding tower. The guard with
+// the fewest qualifications goes, which keeps the others for what only they can do.
 fn best_offer(state: State) -> Offer? {
   offers(state).min_by(offer => {
     guard = state.guards[offer.guard]
-    (
-      state.closed.has(offer.tower),
-      -state.towers[offer.tower].needs.size,
-      guard.qualifications.size,
-      guard.watched,
-    )
+    urgency = (state.closed.has(offer.tower), offer.walks, -state.towers[offer.tower].needs.size)
+    (urgency, guard.qualifications.size, guard.watched)
   })
 }
 
 fn offers(state: State) -> List<Offer> {
+  awaited = state.destinations()
+  vacant = state.tower_ids().filter(at => not state.is_staffed(at) and not awaited.has(at))
+  if vacant.is_empty() { return [] }
+
   var found = List<Offer>()
-  for tower in 0..state.towers.size {
-    if state.is_staffed(tower) or state.expects_walker(tower) { continue }
-    for id, guard in state.guards {
-      if guard.duty is :standby and guard.is_qualified(state.towers[tower]) {
-        found.push(Offer { guard: id, tower })
-      }
+  for id, guard in state.guards {
+    if guard.duty is not :standby { continue }
+    reach = chains.search(state, guard, awaited)
+    for tower in vacant {
+      chain = reach[tower] else continue
+
+      // Only going straight there is sure to beat a chain that has already started.
+      if chain.size > 1 and state.is_under_way(:fill(tower)) { continue }
+      found.push(Offer { guard: id, tower, first_stop: chain[0], walks: chain.size })
     }
   }
 

@@ -22,9 +22,13 @@ pub data Policy {
   backups: Int,
 }
 
+// What a chain of walks is for. Only its next walk is stored, and the rest is decided again at each
+// arrival, so a rescue or an absence never leaves a stale plan behind.
+pub type Errand = | fill(TowerId)
+
 pub type Duty =
   | standby
-  | walking(TowerId)
+  | walking(TowerId, Errand)
   | watching(TowerId)
   | backing_up(TowerId)
   | rescuing(TowerId)
@@ -48,7 +52,7 @@ pub fn Guard.is_qualified(self, tower: Tower) -> Bool {
 
 pub fn Guard.is_on(self, tower: Int) -> Bool { @duty is :watching(at) and at == tower }
 
-pub fn Guard.is_walking_to(self, tower: Int) -> Bool { @duty is :walking(to) and to == tower }
+pub fn Guard.is_walking_to(self, tower: Int) -> Bool { @duty is :walking(to, _) and to == tower }
 
 pub fn Guard.is_on_rescue(self, stretch: Int) -> Bool {
   @duty is :backing_up(at) | :rescuing(at) and at == stretch
@@ -61,7 +65,7 @@ fn Guard.begin(edit self, duty: Duty, now: Moment) {
 
 pub spec fn may_do(guard: Guard, duty: Duty, towers: [Tower]) -> Bool {
   match duty {
-    :walking(at) | :watching(at) | :backing_up(at) =>
+    :walking(at, _) | :watching(at) | :backing_up(at) =>
       at < towers.size and guard.is_qualified(towers[at])
     // Nobody is sent into the water unqualified, but whoever sees someone drowning may go in.
     :rescuing(at) => at < towers.size
@@ -93,6 +97,8 @@ pub fn State.new(take towers: List<Tower>, policy: Policy, now: Moment) -> State
   State { towers, policy, now }
 }
 
+pub fn State.tower_ids(self) -> List<TowerId> { List.filled_by(@towers.size, id => id) }
+
 pub fn State.guard_ids(self) -> List<GuardId> { List.filled_by(@guards.size, id => id) }
 
 pub fn State.guard_on(self, tower: Int) -> GuardId? {
@@ -101,8 +107,17 @@ pub fn State.guard_on(self, tower: Int) -> GuardId? {
 
 pub fn State.is_staffed(self, tower: Int) -> Bool { @guards.any(guard => guard.is_on(tower)) }
 
-pub fn State.expects_walker(self, tower: Int) -> Bool {
-  @guards.any(guard => guard.is_walking_to(tower))
+// The towers that someone is walking to.
+pub fn State.destinations(self) -> List<TowerId> {
+  @guards.filter_map(guard => if guard.duty is :walking(to, _) { to } else { none })
+}
+
+// Whether a chain has started on this errand. One that's heading for an empty tower will end there,
+// so it doesn't count.
+pub fn State.is_under_way(self, errand: Errand) -> Bool {
+  @guards.any(
+    guard => guard.duty is :walking(to, purpose) and purpose == errand and @is_staffed(to)
+  )
 }
 
 // Counts the time up to `now`. An earlier time counts as no time passing, so that two radio

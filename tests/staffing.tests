@@ -13,3 +13,32 @@ test "an absence is filled by the least qualified spare who can do it" {
   expect day.send(:absent("ann")) == "ann absent, cy walk A"
   expect day.send(:absent("cy")) == "bo walk A, cy absent"
 }
+
+// Only bo can fill C, only ann can free bo, and the spares can only free ann.
+fn ladder() -> Radio {
+  staffed(
+    ["A", "B surf", "C surf rocks"],
+    ["cy surf rocks", "bo surf rocks", "ann surf", "di", "ed"],
+  )
+}
+
+test "an unqualified spare frees a qualified guard, one handover at a time" {
+  var day = ladder()
+  expect day.send(:absent("cy")) == "cy absent, bo watch B+C, di walk A"
+  expect day.arrive("di", "A") == "ann walk B, di watch A"
+  expect day.arrive("ann", "B") == "bo walk C, ann watch B"
+  expect day.arrive("bo", "C") == "bo watch C"
+}
+
+test "a guard who can go straight there overtakes the chain" {
+  var day = ladder()
+  _ = day.send(:absent("cy"))
+  expect day.sign_in("flo surf rocks") == "flo walk C"
+  expect day.arrive("di", "A") == "ann stand_by, di watch A"
+}
+
+test "a chain starts again if its walker goes absent" {
+  var day = ladder()
+  _ = day.send(:absent("cy"))
+  expect day.send(:absent("di")) == "di absent, ed walk A"
+}
