@@ -3,6 +3,7 @@
 
 import ./src/backup
 import ./src/board { Board }
+import ./src/breaks
 import ./src/staffing
 import ./src/state { GuardId, Policy, State, Tower, TowerId }
 
@@ -69,7 +70,7 @@ export fn Beach.report(edit self, now: Moment, event: Event) -> Board fails Refu
   var next = copy @state
   next.advance(now)
   record(edit next, event)
-  dispatch(edit next)
+  dispatch(edit next, @state)
 
   drawn = board.draw(next, @state)
   @state = next
@@ -90,9 +91,11 @@ fn record(edit state: State, event: Event) {
   }
 }
 
-fn dispatch(edit state: State) {
+// Meets the most urgent needs first.
+fn dispatch(edit state: State, before: State) {
   backup.send(edit state)
   staffing.fill_towers(edit state)
+  breaks.issue(edit state, before)
 }
 
 fn sign_in(edit state: State, entry: SignIn) {

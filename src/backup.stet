@@ -39,7 +39,8 @@ fn reluctance(guard: Guard, stretch: TowerId) -> (Int, Int) {
   match guard.duty {
     :standby => (0, 0)
     :walking(to, _) => (1, (to - stretch).abs())
-    :watching(at) => (2, (at - stretch).abs())
+    :on_break => (2, 0)
+    :watching(at) => (3, (at - stretch).abs())
     :backing_up(_) | :rescuing(_) | :absent => panic("only a guard who can go is ranked")
   }
 }

@@ -7,6 +7,7 @@ import ./state { Guard, State, TowerId }
 pub type Task =
   // Wait, ready to be sent somewhere.
   | stand_by
+  | take_break
   // Walk to the tower, and report on arrival.
   | walk
   | watch
@@ -22,7 +23,7 @@ pub data Assignment {
   tower: Text?,
   // The neighboring stretch that a guard on a tower watches as well as their own.
   also_watches: Text?,
-  // When a walk should be over.
+  // When a walk or a break should be over.
   until: Moment?,
   // The time spent on towers since the last full rest.
   watched: Duration,
@@ -71,15 +72,13 @@ pub fn draw(state: State, before: State) -> Board {
   to_close = stretches.filter(stretch => stretch.cover == :uncovered).map(stretch => stretch.tower)
   short_of_backup =
     state.rescues.filter(at => backup.is_short(state, at)).map(at => state.towers[at].name)
-  late = guards.filter(entry => is_late(entry, state.now)).map(entry => entry.guard)
+  late = state.guards.filter(guard => state.is_late(guard)).map(guard => guard.name)
   Board { now: state.now, orders, guards, stretches, to_close, short_of_backup, late }
 }
 
 fn is_same_order(a: Assignment, b: Assignment) -> Bool {
   a.task == b.task and a.tower == b.tower and a.also_watches == b.also_watches
 }
-
-fn is_late(entry: Assignment, now: Moment) -> Bool { entry.until is some(due) and due < now }
 
 fn survey(state: State) -> List<Stretch> {
   extra = cover.widen(state)
@@ -113,6 +112,7 @@ fn assignments(state: State) -> List<Assignment> {
 fn assignment(state: State, extra: [TowerId?], guard: Guard) -> Assignment {
   task: Task = match guard.duty {
     :standby => :stand_by
+    :on_break => :take_break
     :walking(_, _) => :walk
     :watching(_) => :watch
     :backing_up(_) => :back_up
@@ -122,12 +122,13 @@ fn assignment(state: State, extra: [TowerId?], guard: Guard) -> Assignment {
 
   until: Moment? = match task {
     :walk | :back_up => guard.since + state.policy.late_after
+    :take_break => guard.since + state.policy.break_length
     :stand_by | :watch | :rescue | :absent => none
   }
 
   tower: Text? = match guard.duty {
     :walking(at, _) | :watching(at) | :backing_up(at) | :rescuing(at) => state.towers[at].name
-    :standby | :absent => none
+    :standby | :on_break | :absent => none
   }
 
   also_watches: Text? = if guard.duty is :watching(own) and extra[own] is some(other) {

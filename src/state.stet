@@ -24,10 +24,11 @@ pub data Policy {
 
 // What a chain of walks is for. Only its next walk is stored, and the rest is decided again at each
 // arrival, so a rescue or an absence never leaves a stale plan behind.
-pub type Errand = | fill(TowerId)
+pub type Errand = fill(TowerId) | relieve(GuardId)
 
 pub type Duty =
   | standby
+  | on_break
   | walking(TowerId, Errand)
   | watching(TowerId)
   | backing_up(TowerId)
@@ -58,6 +59,11 @@ pub fn Guard.is_on_rescue(self, stretch: Int) -> Bool {
   @duty is :backing_up(at) | :rescuing(at) and at == stretch
 }
 
+// The tower that a guard is on, or is walking to.
+pub fn Guard.post(self) -> TowerId? {
+  if @duty is :watching(at) | :walking(at, _) { at } else { none }
+}
+
 fn Guard.begin(edit self, duty: Duty, now: Moment) {
   @duty = duty
   @since = now
@@ -69,7 +75,7 @@ pub spec fn may_do(guard: Guard, duty: Duty, towers: [Tower]) -> Bool {
       at < towers.size and guard.is_qualified(towers[at])
     // Nobody is sent into the water unqualified, but whoever sees someone drowning may go in.
     :rescuing(at) => at < towers.size
-    :standby | :absent => true
+    :standby | :on_break | :absent => true
   }
 }
 
@@ -112,6 +118,15 @@ pub fn State.destinations(self) -> List<TowerId> {
   @guards.filter_map(guard => if guard.duty is :walking(to, _) { to } else { none })
 }
 
+pub fn State.is_late(self, guard: Guard) -> Bool {
+  guard.duty is :walking(_, _) | :backing_up(_) and @now - guard.since > @policy.late_after
+}
+
+// The towers that are waiting for a late walker.
+pub fn State.held_up_towers(self) -> List<TowerId> {
+  @guards.filter_map(guard => if @is_late(guard) { guard.post() } else { none })
+}
+
 // Whether a chain has started on this errand. One that's heading for an empty tower will end there,
 // so it doesn't count.
 pub fn State.is_under_way(self, errand: Errand) -> Bool {
@@ -132,6 +147,7 @@ fn Guard.later(self, from: Moment, to: Moment, policy: Policy) -> Guard {
   is_rested = to - @since >= policy.break_length
   match @duty {
     :watching(_) => Guard { ..self, watched: @watched + (to - from) }
+    :on_break if is_rested => Guard { ..self, duty: :standby, since: to, watched: 0s }
     :standby | :absent if is_rested => Guard { ..self, watched: 0s }
     else => self
   }

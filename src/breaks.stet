@@ -1,0 +1,62 @@
+// Uses the guards who aren't needed elsewhere to give breaks. A relieved guard is a spare like any
+// other, so they walk on if that frees someone who has watched longer, and otherwise rest.
+
+import ./chains
+import ./state { Guard, GuardId, State, TowerId }
+
+// `before` is the state before this report, which shows who has just been relieved.
+pub fn issue(edit state: State, before: State) {
+  for spare in spares(state, before) {
+    chosen = next_break(state, spare) else continue
+    if chosen == spare {
+      state.assign(spare, :on_break)
+    } else if first_stop(state, spare, chosen) is some(stop) {
+      state.assign(spare, :walking(stop, :relieve(chosen)))
+    }
+  }
+}
+
+// A guard who has just been relieved comes first, or another spare would start their chain over.
+// After that the freshest go first, and the best qualified are kept for emergencies.
+fn spares(state: State, before: State) -> List<GuardId> {
+  state.guard_ids().filter(id => state.guards[id].duty is :standby).sorted_by(id => {
+    guard = state.guards[id]
+    (tower_left(before, id) is none, guard.watched, guard.qualifications.size, guard.since)
+  })
+}
+
+fn tower_left(before: State, spare: GuardId) -> TowerId? {
+  if before.guards.get(spare)?.duty is some(:watching(tower)) { tower } else { none }
+}
+
+// Returns the guard whose break `spare` makes possible. That may be the spare, who wins a tie.
+// Other ties go to the first along the shore.
+fn next_break(state: State, spare: GuardId) -> GuardId? {
+  // Nobody waits for a tower whose walker is late, so one late relief doesn't stop every break.
+  reach = chains.search(state, state.guards[spare], state.held_up_towers())
+  eligible = state.guard_ids().filter(id => {
+    can_be_freed = id == spare or (state.guards[id].post() is some(at) and reach[at] is not none)
+    can_be_freed and is_waiting(state, id)
+  })
+
+  eligible.min_by(id => (-state.guards[id].watched, state.guards[id].post() else -1))
+}
+
+fn is_waiting(state: State, id: GuardId) -> Bool {
+  state.guards[id].watched >= state.policy.watch_before_break
+    and not state.is_under_way(:relieve(id))
+}
+
+// Returns none if another move is in the way. The spare then waits for it, since going to someone
+// else would give away the chosen guard's break.
+fn first_stop(state: State, spare: GuardId, chosen: GuardId) -> TowerId? {
+  :watching(goal) = state.guards[chosen].duty else return none
+  chain = try chains.search(state, state.guards[spare], busy_towers(state))[goal]
+  chain[0]
+}
+
+// The towers where a walker is expected, or whose guard has a relief on the way.
+fn busy_towers(state: State) -> List<TowerId> {
+  promised = state.guard_ids().filter(id => state.is_under_way(:relieve(id)))
+  state.destinations() + promised.filter_map(id => state.guards[id].post())
+}

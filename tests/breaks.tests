@@ -1,0 +1,82 @@
+import ./radio { Radio, at, staffed }
+
+// Bo has watched since 0:00, cy since 0:01 and ann since 0:02.
+fn staggered() -> Radio {
+  var day = staffed(["A", "B", "C"], ["ann", "bo"])
+  _ = day.send(:absent("ann"))
+  _ = day.sign_in("ann")
+  _ = day.sign_in("cy")
+  _ = day.tick(1m)
+  _ = day.arrive("cy", "C")
+  _ = day.tick(2m)
+  _ = day.arrive("ann", "A")
+  day
+}
+
+test "a break starts when the relief arrives, and the rested guard gives the next" {
+  var day = staggered()
+  expect day.sign_in("di") == "di stand_by"
+  expect day.tick(30m - 1us) == ""
+  expect day.tick(30m) == "di walk B"
+  expect day.tick(33m) == ""
+  expect day.arrive("di", "B") == "bo take_break, di watch B"
+  expect day.board.orders[0].until == at(48m) and day.board.orders[0].watched == 33m
+  expect day.tick(48m - 1us) == ""
+  expect day.tick(48m) == "bo walk C" and day.board.orders[0].watched == 0s
+}
+
+test "two spares go to the two who have watched longest" {
+  var day = staggered()
+  for spare in ["di", "ed"] { _ = day.sign_in(spare) }
+  expect day.tick(40m) == "di walk B, ed walk C"
+}
+
+test "nobody gets a break without a spare" {
+  var day = staggered()
+  expect day.tick(24h * 365 * 1000) == ""
+}
+
+test "a tie goes to the first along the shore" {
+  var day = staffed(["A", "B surf"], ["bo surf", "ann", "cy surf"])
+  expect day.tick(30m) == "cy walk A"
+}
+
+test "a guard whom nobody can replace is passed over" {
+  var day = staffed(["A surf", "B"], ["ann surf"])
+  _ = day.sign_in("bo")
+  _ = day.tick(1m)
+  _ = day.arrive("bo", "B")
+  _ = day.tick(40m)
+  expect day.sign_in("cy") == "cy walk B"
+}
+
+test "a relieved guard walks on to free someone who has watched longer" {
+  var day = staffed(["A surf", "B"], ["ann surf"])
+  _ = day.sign_in("bo surf")
+  _ = day.tick(1m)
+  _ = day.arrive("bo", "B")
+  _ = day.tick(40m)
+  expect day.sign_in("cy") == "cy walk B"
+  expect day.arrive("cy", "B") == "bo walk A, cy watch B"
+  expect day.arrive("bo", "A") == "ann take_break, bo watch A"
+}
+
+test "a late relief holds up one break, which goes to another spare once they're absent" {
+  var day = staggered()
+  _ = day.tick(40m)
+  expect day.sign_in("di") == "di walk B"
+  expect day.tick(50m) == "" and day.board.late == ["di"]
+  expect day.sign_in("ed") == "ed walk C"
+  expect day.send(:absent("di")) == "di absent"
+  expect day.sign_in("flo") == "flo walk B"
+}
+
+test "a break that's cut short for a rescue is still owed" {
+  var day = staffed(["A"], ["ann", "bo"])
+  _ = day.tick(30m)
+  _ = day.arrive("bo", "A")
+  _ = day.tick(40m)
+  expect day.enter("bo", "A") == "ann back_up A, bo rescue A"
+  _ = day.tick(1h)
+  expect day.send(:rescue_over("A")) == "ann take_break, bo walk A"
+}
