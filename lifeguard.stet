@@ -60,6 +60,7 @@ fn bad_setting(policy: Policy) -> Text? {
   if policy.break_length <= 0s { return "break_length" }
   if policy.late_after <= 0s { return "late_after" }
   if policy.backups < 1 { return "backups" }
+  if policy.max_bumps < 0 { return "max_bumps" }
   none
 }
 

@@ -10,7 +10,8 @@ pub fn issue(edit state: State, before: State) {
     chosen = next_break(state, spare) else continue
     if chosen == spare {
       state.assign(spare, :on_break)
-    } else if first_stop(state, spare, chosen) is some(stop) {
+    } else if first_stop(state, state.guards[spare], tower_left(before, spare), chosen)
+        is some(stop) {
       state.assign(spare, :walking(stop, :relieve(chosen)))
     }
   }
@@ -49,10 +50,23 @@ fn is_waiting(state: State, id: GuardId) -> Bool {
 
 // Returns none if another move is in the way. The spare then waits for it, since going to someone
 // else would give away the chosen guard's break.
-fn first_stop(state: State, spare: GuardId, chosen: GuardId) -> TowerId? {
+fn first_stop(state: State, walker: Guard, from: TowerId?, chosen: GuardId) -> TowerId? {
   :watching(goal) = state.guards[chosen].duty else return none
-  chain = try chains.search(state, state.guards[spare], busy_towers(state))[goal]
-  chain[0]
+  busy = busy_towers(state)
+  chain = try chains.search(state, walker, busy)[goal]
+  if chain.size > 1 { return chain[0] }
+
+  // Bumps only go forward, and only move a guard who could finish the job, so the chain ends.
+  start = max(goal - state.policy.max_bumps, if from is some(left) { left + 1 } else { 0 })
+  for stop in start..goal {
+    if not busy.has(stop)
+        and walker.is_qualified(state.towers[stop])
+        and state.has_guard_for(stop, goal) {
+      return stop
+    }
+  }
+
+  goal
 }
 
 // The towers where a walker is expected, or whose guard has a relief on the way.

@@ -5,10 +5,9 @@ import ./state { State, TowerId }
 
 // Whether `stretch` needs a neighbor's eyes, and the guard on `tower` is qualified for it.
 pub fn can_help(state: State, tower: Int, stretch: Int) -> Bool {
-  0 <= stretch < state.towers.size
+  state.has_guard_for(tower, stretch)
     and not state.closed.has(stretch)
     and not state.is_staffed(stretch)
-    and state.guards.any(guard => guard.is_on(tower) and guard.is_qualified(state.towers[stretch]))
 }
 
 // Returns the extra stretch that's watched from each tower. Going along the shore, a guard is the

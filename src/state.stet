@@ -20,6 +20,9 @@ pub data Policy {
   late_after: Duration,
   // How many guards are sent after one who enters the water. It has to be at least 1.
   backups: Int,
+  // A relief joins the chain up to this many towers before the guard whose break it is, and the
+  // guards in between each move along. With 0, guards move only where qualifications call for it.
+  max_bumps: Int,
 }
 
 // What a chain of walks is for. Only its next walk is stored, and the rest is decided again at each
@@ -112,6 +115,12 @@ pub fn State.guard_on(self, tower: Int) -> GuardId? {
 }
 
 pub fn State.is_staffed(self, tower: Int) -> Bool { @guards.any(guard => guard.is_on(tower)) }
+
+// Whether there's a guard on `from` who is qualified for `to`.
+pub fn State.has_guard_for(self, from: Int, to: Int) -> Bool {
+  0 <= to < @towers.size
+    and @guards.any(guard => guard.is_on(from) and guard.is_qualified(@towers[to]))
+}
 
 // The towers that someone is walking to.
 pub fn State.destinations(self) -> List<TowerId> {

@@ -2,7 +2,14 @@ fn at(time: Duration) -> Moment { Moment.epoch() + time }
 
 // Ann is on the only tower, and Bo is walking up to it.
 fn before_handover() -> State {
-  policy = Policy { watch_before_break: 30m, break_length: 15m, late_after: 5m, backups: 1 }
+  policy = Policy {
+    watch_before_break: 30m,
+    break_length: 15m,
+    late_after: 5m,
+    backups: 1,
+    max_bumps: 0,
+  }
+
   var state = State([Tower { name: "A" }], policy, at(0m))
   state.add_guard("ann", [])
   state.add_guard("bo", [])

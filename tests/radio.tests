@@ -4,7 +4,13 @@ import ../lifeguard { Beach, Event, GuardAt, SignIn }
 import ../src/board { Assignment, Board }
 import ../src/state { Policy, Tower }
 
-pub const usual = Policy { watch_before_break: 30m, break_length: 15m, late_after: 5m, backups: 1 }
+pub const usual = Policy {
+  watch_before_break: 30m,
+  break_length: 15m,
+  late_after: 5m,
+  backups: 1,
+  max_bumps: 0,
+}
 
 pub fn at(time: Duration) -> Moment { Moment.epoch() + time }
 

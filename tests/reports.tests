@@ -11,6 +11,7 @@ test "a beach needs distinct towers and a sound policy" {
     Policy { ..usual, break_length: -1s },
     Policy { ..usual, late_after: 0s },
     Policy { ..usual, backups: 0 },
+    Policy { ..usual, max_bumps: -1 },
   )
   expect Radio(["A"], policy) fails Refusal { reason: :bad_policy, .. }
 }

@@ -1,0 +1,66 @@
+import ../src/state { Policy }
+import ./radio { Radio, usual }
+
+// The guards sign in in order, and reach their towers a minute apart, in the order of `arrivals`.
+// It's then 0:40, when they're all due a break.
+fn chain(towers: [Str], guards: [Str], arrivals: [Str], max_bumps: Int = 9) -> Radio {
+  var day = Radio(towers, Policy { ..usual, max_bumps })
+  for guard in guards { _ = day.sign_in(guard) }
+  for minute, arrival in arrivals {
+    (guard, tower) = arrival.cut(' ')
+    _ = day.tick(minute * 1m)
+    _ = day.arrive(guard, tower else panic("an arrival names its tower"))
+  }
+
+  _ = day.tick(40m)
+  day
+}
+
+fn three_towers(arrivals: [Str], max_bumps: Int = 9) -> Radio {
+  chain(["A", "B", "C"], ["ann", "bo", "cy"], arrivals, max_bumps)
+}
+
+test "each guard moves along as the next walks up, and the last one rests" {
+  var day = three_towers(["cy C", "bo B", "ann A"], each(2, Int.max_value()))
+  expect day.sign_in("di") == "di walk A"
+  expect day.arrive("di", "A") == "ann walk B, di watch A"
+  expect day.arrive("ann", "B") == "ann watch B, bo walk C"
+  expect day.arrive("bo", "C") == "bo watch C, cy take_break"
+
+  expect day.tick(55m) == "cy walk A"
+  expect day.arrive("cy", "A") == "cy watch A, di walk B"
+  expect day.arrive("di", "B") == "ann walk C, di watch B"
+  expect day.arrive("ann", "C") == "ann watch C, bo take_break"
+}
+
+test "the policy limits how many are bumped" {
+  var day = three_towers(["cy C", "bo B", "ann A"], 1)
+  expect day.sign_in("di") == "di walk B"
+}
+
+test "the chain skips a tower that the walker can't take, or whose guard can't finish" {
+  var day = chain(
+    ["A rocks", "B", "C", "D surf"],
+    ["ann rocks", "di surf", "bo", "cy surf"],
+    ["di D", "cy C", "bo B", "ann A"],
+  )
+  expect day.sign_in("ed surf") == "ed walk C"
+  expect day.arrive("ed", "C") == "cy walk D, ed watch C"
+}
+
+test "being bumped doesn't cost a guard their turn" {
+  var day = three_towers(["cy C", "ann A", "bo B"])
+  expect day.sign_in("di") == "di walk A"
+  expect day.sign_in("ed") == "ed stand_by"
+  expect day.arrive("di", "A") == "ann walk B, di watch A"
+  expect day.arrive("ann", "B") == "ann watch B, bo walk C, ed walk A"
+  expect day.arrive("ed", "A") == "di walk B, ed watch A"
+  expect day.arrive("di", "B") == "ann take_break, di watch B"
+}
+
+test "other breaks stop waiting for a chain once it's late" {
+  var day = three_towers(["cy C", "ann A", "bo B"])
+  for spare in ["di", "ed"] { _ = day.sign_in(spare) }
+  expect day.tick(45m) == ""
+  expect day.tick(46m) == "ed walk B" and day.board.late == ["di"]
+}
