@@ -24,23 +24,17 @@ fn neediest_rescue(state: State) -> TowerId? {
   waiting.min_by(at => party_size(state, at))
 }
 
+// Of the guards who are easiest to spare, the nearest goes, and then the freshest.
 fn best_backup(state: State, stretch: TowerId) -> GuardId? {
   able = state.guard_ids().filter(id => can_go(state, state.guards[id], stretch))
-  able.min_by(id => (reluctance(state.guards[id], stretch), state.guards[id].watched))
+  able.min_by(id => {
+    guard = state.guards[id]
+    distance = if guard.post() is some(at) { (at - stretch).abs() } else { 0 }
+    (state.reluctance(guard), distance, guard.watched)
+  })
 }
 
 fn can_go(state: State, guard: Guard, stretch: TowerId) -> Bool {
   guard.duty is not (:backing_up(_) | :rescuing(_) | :absent)
     and guard.is_qualified(state.towers[stretch])
-}
-
-// A guard on a tower is the last resort, and then the nearest goes.
-fn reluctance(guard: Guard, stretch: TowerId) -> (Int, Int) {
-  match guard.duty {
-    :standby => (0, 0)
-    :walking(to, _) => (1, (to - stretch).abs())
-    :on_break => (2, 0)
-    :watching(at) => (3, (at - stretch).abs())
-    :backing_up(_) | :rescuing(_) | :absent => panic("only a guard who can go is ranked")
-  }
 }

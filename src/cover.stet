@@ -5,9 +5,7 @@ import ./state { State, TowerId }
 
 // Whether `stretch` needs a neighbor's eyes, and the guard on `tower` is qualified for it.
 pub fn can_help(state: State, tower: Int, stretch: Int) -> Bool {
-  state.has_guard_for(tower, stretch)
-    and not state.closed.has(stretch)
-    and not state.is_staffed(stretch)
+  state.has_guard_for(tower, stretch) and state.is_exposed(stretch)
 }
 
 // Returns the extra stretch that's watched from each tower. Going along the shore, a guard is the

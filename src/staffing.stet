@@ -1,7 +1,7 @@
 // Sends guards to empty towers.
 
 import ./chains
-import ./state { GuardId, State, TowerId }
+import ./state { Guard, GuardId, State, TowerId }
 
 // `guard` can get `tower` filled in so many `walks`, by going to `first_stop`.
 data Offer { guard: GuardId, tower: TowerId, first_stop: TowerId, walks: Size }
@@ -12,13 +12,14 @@ pub fn fill_towers(edit state: State) {
   }
 }
 
-// Open water comes first, then the fewest walks, and then the most demanding tower. The guard with
-// the fewest qualifications goes, which keeps the others for what only they can do.
+// Open water comes first, then the fewest walks, and then the most demanding tower. Of the guards
+// who are easiest to spare, the least qualified goes, which keeps the others for what only they can
+// do.
 fn best_offer(state: State) -> Offer? {
   offers(state).min_by(offer => {
     guard = state.guards[offer.guard]
     urgency = (state.closed.has(offer.tower), offer.walks, -state.towers[offer.tower].needs.size)
-    (urgency, guard.qualifications.size, guard.watched)
+    (urgency, state.reluctance(guard), guard.qualifications.size, guard.watched)
   })
 }
 
@@ -29,10 +30,11 @@ fn offers(state: State) -> List<Offer> {
 
   var found = List<Offer>()
   for id, guard in state.guards {
-    if guard.duty is not :standby { continue }
+    if not is_available(state, guard) { continue }
     reach = chains.search(state, guard, awaited)
     for tower in vacant {
       chain = reach[tower] else continue
+      if state.closed.has(tower) and guard.duty is not :standby { continue }
 
       // Only going straight there is sure to beat a chain that has already started.
       if chain.size > 1 and state.is_under_way(:fill(tower)) { continue }
@@ -41,4 +43,17 @@ fn offers(state: State) -> List<Offer> {
   }
 
   found
+}
+
+// Open water is worth cutting a break short for, or turning a walker around. A late walker may be
+// out of reach, and isn't counted on.
+fn is_available(state: State, guard: Guard) -> Bool {
+  match guard.duty {
+    :standby | :on_break => true
+    :walking(to, errand) => {
+      is_needed = state.is_exposed(to) or (errand is :fill(goal) and state.is_exposed(goal))
+      not is_needed and not state.is_late(guard)
+    }
+    :watching(_) | :backing_up(_) | :rescuing(_) | :absent => false
+  }
 }

@@ -116,6 +116,11 @@ pub fn State.guard_on(self, tower: Int) -> GuardId? {
 
 pub fn State.is_staffed(self, tower: Int) -> Bool { @guards.any(guard => guard.is_on(tower)) }
 
+// Whether a tower is empty while its stretch is open.
+pub fn State.is_exposed(self, tower: TowerId) -> Bool {
+  not @is_staffed(tower) and not @closed.has(tower)
+}
+
 // Whether there's a guard on `from` who is qualified for `to`.
 pub fn State.has_guard_for(self, from: Int, to: Int) -> Bool {
   0 <= to < @towers.size
@@ -129,6 +134,18 @@ pub fn State.destinations(self) -> List<TowerId> {
 
 pub fn State.is_late(self, guard: Guard) -> Bool {
   guard.duty is :walking(_, _) | :backing_up(_) and @now - guard.since > @policy.late_after
+}
+
+// The order in which guards are called on in an emergency, lowest first. A late walker comes after
+// even those on towers, since nobody knows where they are.
+pub fn State.reluctance(self, guard: Guard) -> Int {
+  match guard.duty {
+    :standby => 0
+    :walking(_, _) => if @is_late(guard) { 4 } else { 1 }
+    :on_break => 2
+    :watching(_) => 3
+    :backing_up(_) | :rescuing(_) | :absent => 5
+  }
 }
 
 // The towers that are waiting for a late walker.

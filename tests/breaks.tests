@@ -80,3 +80,12 @@ test "a break that's cut short for a rescue is still owed" {
   _ = day.tick(1h)
   expect day.send(:rescue_over("A")) == "ann take_break, bo walk A"
 }
+
+test "a break is cut short for an empty tower only while its water is open" {
+  var day = staffed(["A"], ["ann", "bo"])
+  _ = day.tick(30m)
+  _ = day.arrive("bo", "A")
+  _ = day.send(:closed("A"))
+  expect day.send(:absent("bo")) == "bo absent"
+  expect day.send(:reopened("A")) == "ann walk A" and day.board.orders[0].watched == 30m
+}

@@ -64,3 +64,32 @@ test "other breaks stop waiting for a chain once it's late" {
   expect day.tick(45m) == ""
   expect day.tick(46m) == "ed walk B" and day.board.late == ["di"]
 }
+
+test "a routine walker is turned around for an empty tower, unless it's closed or they're late" {
+  var day = three_towers(["cy C", "bo B", "ann A"])
+  expect day.sign_in("di") == "di walk A"
+
+  var closed = copy day, late = copy day
+  _ = closed.send(:closed("C"))
+  _ = late.tick(50m)
+  expect day.send(:absent("cy")) == "bo watch B+C, cy absent, di walk C"
+  expect closed.send(:absent("cy")) == "cy absent"
+  expect late.send(:absent("cy")) == "bo watch B+C, cy absent"
+}
+
+test "a rescue in the middle of a rotation takes its walker, and the rotation resumes afterward" {
+  var day = three_towers(["cy C", "bo B", "ann A"])
+  _ = day.sign_in("di")
+  _ = day.arrive("di", "A")
+  expect day.enter("di", "A") == "ann back_up A, bo watch B+A, di rescue A"
+  expect day.send(:rescue_over("A")) == "ann walk B, di walk A"
+  expect day.arrive("ann", "B") == "ann watch B+A, bo walk C"
+  expect day.arrive("bo", "C") == "bo watch C, cy take_break"
+}
+
+test "a late walker isn't relied on as backup while anyone else can go" {
+  var day = three_towers(["cy C", "bo B", "ann A"])
+  _ = day.sign_in("di")
+  _ = day.tick(50m)
+  expect day.enter("cy", "C") == "ann watch A+B, bo back_up C, cy rescue C"
+}
