@@ -1,0 +1,105 @@
+// Whole days on generated beaches, with the referee judging every report.
+
+import random
+import ../lifeguard { Beach, Event, GuardAt, SignIn }
+import ../src/board { Assignment, Board }
+import ../src/state { Policy, Tower }
+import ./radio { at, usual }
+import ./referee { Referee }
+
+type Day { rng: random.Rng, towers: List<Tower>, beach: Beach, referee: Referee, board: Board }
+
+const skills: List<Text> = ["surf", "rocks", "boat"]
+
+fn some_skills(edit rng: random.Rng, percent: Int) -> List<Text> {
+  var chosen = List<Text>()
+  for skill in skills {
+    if rng.below(100) < percent { chosen.push(skill) }
+  }
+
+  chosen
+}
+
+fn Day.new(seed: u32) -> Day {
+  var rng = random.new(seed), towers = List<Tower>()
+  for n in 0..=rng.below(7) {
+    towers.push(Tower { name: "T{n}", needs: some_skills(edit rng, 25) })
+  }
+
+  policy = Policy { ..usual, backups: 1 + rng.below(2), max_bumps: rng.below(5) }
+  var beach = Beach(towers, policy, at(0m))
+  board = beach.report(at(0m), :tick)
+  Day { rng, referee: Referee(towers, policy), towers, beach, board }
+}
+
+fn Day.report(edit self, elapsed: Duration, event: Event) {
+  @board = @beach.report(@board.now + elapsed, event)
+  @referee.judge(elapsed, event, @board)
+}
+
+fn Day.sign_in(edit self, guard: Str, percent_skilled: Int) {
+  qualifications = some_skills(edit @rng, percent_skilled)
+  @report(10s, :signed_in(SignIn { guard, qualifications }))
+}
+
+fn Day.walkers(self) -> List<Assignment> {
+  @board.guards.filter(entry => entry.task is :walk | :back_up)
+}
+
+// Any one walker arrives, or if there are none, time just passes.
+fn Day.move_on(edit self, elapsed: Duration) {
+  walkers = @walkers()
+  if @rng.choice(walkers) is some(walker) and walker.tower is some(tower) {
+    @report(elapsed, :arrived(GuardAt { guard: walker.guard, tower }))
+  } else {
+    @report(elapsed, :tick)
+  }
+}
+
+fn Day.disturb(edit self) {
+  entry = copy @board.guards[@rng.below(@board.guards.size)]
+  tower = copy @towers[@rng.below(@towers.size)].name
+  if entry.task == :absent { return @sign_in(entry.guard, 60) }
+
+  event: Event = match @rng.below(12) {
+    0 => :absent(entry.guard)
+    1 => :entered_water(GuardAt { guard: entry.guard, tower })
+    2 => :closed(tower)
+    _ if entry.task == :rescue and entry.tower is some(scene) => :rescue_over(scene)
+    3..=6 => :reopened(tower)
+    else => :tick
+  }
+
+  elapsed = @rng.below(8) * 1m
+  @report(elapsed, event)
+}
+
+test "every rule holds all through a troubled day, and the walking comes to an end" (seed: u32) {
+  var day = Day(seed)
+  for n in 0..day.towers.size + day.rng.below(5) { day.sign_in("g{n}", 60) }
+  for _ in 0..150 {
+    elapsed = day.rng.below(3) * 1m
+    if day.rng.below(3) == 0 { day.disturb() } else { day.move_on(elapsed) }
+  }
+
+  // With the clock stopped, there's at most a chain for each guard and each empty tower.
+  for _ in 0..(day.board.guards.size + day.towers.size) * day.towers.size {
+    if not day.walkers().is_empty() { day.move_on(0s) }
+  }
+
+  expect day.walkers().is_empty()
+}
+
+test "on a quiet day with one spare, each break goes to whoever has watched longest" (seed: u32) {
+  var day = Day(seed), rested = Set<Text>()
+  for n in 0..=day.towers.size { day.sign_in("g{n}", 100) }
+  for _ in 0..120 {
+    day.move_on(2m)
+    for order in day.board.orders.filter(entry => entry.task == :take_break) {
+      expect day.board.guards.all(other => other.watched <= order.watched)
+      _ = rested.add(order.guard)
+    }
+  }
+
+  expect rested.size == day.board.guards.size
+}

@@ -1,0 +1,180 @@
+// Judges each board by the rules in NOTES.md. It knows only what went over the radio, and calls
+// none of the library's code.
+
+import ../lifeguard { Event }
+import ../src/board { Assignment, Board, Task }
+import ../src/state { Policy, Tower }
+
+data Person {
+  name: Text,
+  qualifications: List<Text>,
+  task: Task = :absent,
+  tower: Text? = none,
+  also_watches: Text? = none,
+  on_task_for: Duration = 0s,
+  watched: Duration = 0s,
+}
+
+pub type Referee {
+  towers: List<Tower>,
+  policy: Policy,
+  people: List<Person> = [],
+  closed: Set<Text> = Set(),
+  rescues: Set<Text> = Set(),
+}
+
+pub fn Referee.new(towers: [Tower], policy: Policy) -> Referee { Referee { towers, policy } }
+
+pub fn Referee.judge(edit self, elapsed: Duration, event: Event, board: Board) {
+  @pass_time(elapsed)
+  before = copy @people
+  @hear_event(event)
+  for order in board.orders { @hear_order(order) }
+
+  // The orders alone keep everyone up to date.
+  expect board.guards.map(g => (g.guard, g.task, g.tower, g.also_watches, g.watched))
+    == @people.map(p => (p.name, p.task, p.tower, p.also_watches, p.watched))
+  expect board.late == @people.filter(p => @is_late(p)).map(p => p.name)
+
+  for at, tower in @towers {
+    @check_handover(tower, before, event)
+    @check_staffing(tower)
+    @check_water(at, board)
+    @check_backup(tower, board)
+  }
+
+  @check_breaks(board)
+}
+
+fn Referee.pass_time(edit self, elapsed: Duration) {
+  for edit person in @people {
+    person.on_task_for += elapsed
+    if person.task == :watch { person.watched += elapsed }
+    is_resting = person.task is :take_break | :stand_by | :absent
+    if is_resting and person.on_task_for >= @policy.break_length { person.watched = 0s }
+  }
+}
+
+fn Referee.hear_event(edit self, event: Event) {
+  match event {
+    :signed_in(entry) => match @people.find_where(p => p.name == entry.guard) {
+      some(at) => @people[at].qualifications = entry.qualifications
+      none => @people.push(Person { name: entry.guard, qualifications: entry.qualifications })
+    }
+    :entered_water(at) => _ = @rescues.add(at.tower)
+    :rescue_over(tower) => _ = @rescues.swap_remove(tower)
+    :closed(tower) => _ = @closed.add(tower)
+    :reopened(tower) => _ = @closed.swap_remove(tower)
+    :tick | :arrived(_) | :absent(_) => {}
+  }
+}
+
+fn Referee.hear_order(edit self, order: Assignment) {
+  edit person = @people.first_where(p => p.name == order.guard) else panic("an order to a stranger")
+  person.task = order.task
+  person.tower = order.tower
+  person.also_watches = order.also_watches
+  person.on_task_for = 0s
+}
+
+fn Person.suits(self, tower: Tower) -> Bool { Set.of(@qualifications).has_all(Set.of(tower.needs)) }
+
+fn doing(people: [Person], task: Task, tower: Tower) -> List<Person> {
+  people.filter(p => p.task == task and p.tower == tower.name)
+}
+
+fn Referee.is_late(self, person: Person) -> Bool {
+  person.task is :walk | :back_up and person.on_task_for > @policy.late_after
+}
+
+// The towers that `spare` could get taken over, by any number of handovers.
+fn Referee.within_reach(self, spare: Person) -> List<Text> {
+  var reached = List<Text>(), freed: List<Person> = [spare]
+  while freed.pop() is some(mover) {
+    for tower in @towers {
+      if reached.has(tower.name) or not mover.suits(tower) { continue }
+      if doing(@people, :walk, tower).any(p => @is_late(p)) { continue }
+      reached.push(tower.name)
+      freed += doing(@people, :watch, tower)
+    }
+  }
+
+  reached
+}
+
+fn Referee.check_handover(self, tower: Tower, before: [Person], event: Event) {
+  was = doing(before, :watch, tower).map(p => p.name)
+  now = doing(@people, :watch, tower).map(p => p.name)
+  if was == now { return }
+
+  if now is [relief] {
+    expect event is :arrived(at) and at.guard == relief and at.tower == tower.name
+  } else {
+    went_as_backup = @people.any(p => p.name == was[0] and p.task == :back_up)
+    expect match event {
+      :absent(guard) => guard == was[0] or went_as_backup
+      :entered_water(at) => at.guard == was[0] or went_as_backup
+      else => false
+    }
+  }
+}
+
+fn Referee.check_staffing(self, tower: Tower) {
+  watchers = doing(@people, :watch, tower)
+  walkers = doing(@people, :walk, tower)
+  expect watchers.size <= 1 and walkers.size <= 1
+  expect (watchers + walkers).all(p => p.suits(tower))
+  if watchers.size + walkers.size > 0 { return }
+
+  for person in @people.filter(p => p.suits(tower)) {
+    expect person.task != :stand_by
+    expect person.task != :take_break or @closed.has(tower.name)
+  }
+}
+
+fn Referee.check_water(self, at: Int, board: Board) {
+  tower = @towers[at]
+  nearby = @towers[max(at - 1, 0)..min(at + 2, @towers.size)]
+  helpers = @people.filter(p => p.also_watches == tower.name)
+  expect helpers.all(
+    p => p.task == :watch and p.suits(tower) and nearby.any(t => p.tower == t.name)
+  )
+
+  watchers = (doing(@people, :watch, tower) + helpers).map(p => p.name)
+  is_uncovered = watchers.is_empty() and not @closed.has(tower.name)
+  expect board.stretches[at].watchers.sorted() == watchers.sorted()
+  expect (board.stretches[at].cover == :uncovered) == is_uncovered
+  expect board.to_close.has(tower.name) == is_uncovered
+}
+
+fn Referee.check_backup(self, tower: Tower, board: Board) {
+  running = doing(@people, :back_up, tower)
+  party = running + doing(@people, :rescue, tower)
+  expect running.all(p => p.suits(tower))
+  expect @rescues.has(tower.name) or party.is_empty()
+
+  is_short = @rescues.has(tower.name) and party.size < 1 + @policy.backups
+  expect board.short_of_backup.has(tower.name) == is_short
+  if is_short {
+    expect @people.all(p => p.task is :back_up | :rescue | :absent or not p.suits(tower))
+  }
+}
+
+fn Referee.check_breaks(self, board: Board) {
+  walkers = @people.count(p => p.task == :walk)
+  for spare in @people.filter(p => p.task is :stand_by | :take_break) {
+    reach = @within_reach(spare)
+    others = @people.filter(p => p.task == :watch and reach.any(tower => p.tower == tower))
+
+    if spare.task == :stand_by {
+      // Once the moves have ended, no spare is idle while they could give a break that's due.
+      expect walkers > 0 or (others + [spare]).all(p => p.watched < @policy.watch_before_break)
+    } else if board.orders.any(order => order.guard == spare.name) {
+      // Anyone who has watched longer than a guard who starts a break has a walker of their own.
+      expect spare.watched >= @policy.watch_before_break
+      expect others.count(p => p.watched > spare.watched) <= walkers
+    } else {
+      expect spare.on_task_for < @policy.break_length
+    }
+  }
+}
