@@ -4,6 +4,7 @@
 import ./src/backup
 import ./src/board { Board }
 import ./src/breaks
+import ./src/rules
 import ./src/staffing
 import ./src/state { GuardId, Policy, State, Tower, TowerId }
 
@@ -67,6 +68,7 @@ fn bad_setting(policy: Policy) -> Text? {
 // Records what happened at `now`, and decides what everyone does next.
 export fn Beach.report(edit self, now: Moment, event: Event) -> Board fails Refusal {
   claim if fails { identical(self, old self) }
+  claim if succeeds { rules.accounts_for_all_water(result, @state) }
 
   var next = copy @state
   next.advance(now)

@@ -2,6 +2,7 @@
 
 import ./backup
 import ./cover
+import ./rules
 import ./state { Guard, State, TowerId }
 
 pub type Task =
@@ -60,6 +61,8 @@ pub data Board {
 
 // Orders are found by comparing with the state `before`, so no change can go unannounced.
 pub fn draw(state: State, before: State) -> Board {
+  claim rules.accounts_for_all_water(result, state)
+
   guards = assignments(state)
   previous = assignments(before)
 
@@ -86,6 +89,9 @@ fn survey(state: State) -> List<Stretch> {
 }
 
 fn stretch_at(state: State, extra: [TowerId?], at: TowerId) -> Stretch {
+  proved require at < state.towers.size and cover.is_safe(extra, state)
+  claim rules.describes(result, state, at)
+
   watchers = state.guards
     .filter(guard => guard.duty is :watching(own) and (own == at or extra[own] == at))
     .map(guard => guard.name)

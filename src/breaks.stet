@@ -51,6 +51,10 @@ fn is_waiting(state: State, id: GuardId) -> Bool {
 // Returns none if another move is in the way. The spare then waits for it, since going to someone
 // else would give away the chosen guard's break.
 fn first_stop(state: State, walker: Guard, from: TowerId?, chosen: GuardId) -> TowerId? {
+  claim if result is some(stop) {
+    stop < state.towers.size and walker.is_qualified(state.towers[stop])
+  }
+
   :watching(goal) = state.guards[chosen].duty else return none
   busy = busy_towers(state)
   chain = try chains.search(state, walker, busy)[goal]

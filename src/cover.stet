@@ -1,18 +1,36 @@
 // Widens the stretches next to an empty tower. A guard takes on at most one stretch besides their
 // own, and it has to be next to it.
 
+import ./rules
 import ./state { State, TowerId }
 
 // Whether `stretch` needs a neighbor's eyes, and the guard on `tower` is qualified for it.
-pub fn can_help(state: State, tower: Int, stretch: Int) -> Bool {
+fn can_help(state: State, tower: Int, stretch: Int) -> Bool {
   state.has_guard_for(tower, stretch) and state.is_exposed(stretch)
+}
+
+// Each guard can see the extra stretch that they're given.
+pub spec fn is_safe(extra: [TowerId?], state: State) -> Bool {
+  extra.size == state.towers.size and every guard in state.guards {
+    if guard.duty is :watching(own) and own < extra.size and extra[own] is some(stretch) {
+      rules.can_see(state, guard, stretch)
+    }
+  }
 }
 
 // Returns the extra stretch that's watched from each tower. Going along the shore, a guard is the
 // last hope of the stretch behind them, so that comes first. This leaves the fewest uncovered.
 pub fn widen(state: State) -> List<TowerId?> {
+  claim is_safe(result, state)
+
   var extra = List<TowerId?>()
   for tower in 0..state.towers.size {
+    invariant every own, entry in extra {
+      if entry is some(stretch) {
+        own - 1 <= stretch <= own + 1 and state.has_guard_for(own, stretch)
+      }
+    }
+
     can_look_back = can_help(state, tower, tower - 1)
     is_last_hope = can_look_back and not (tower >= 2 and extra[tower - 2] == tower - 1)
 

@@ -6,6 +6,13 @@ import ./state { Guard, GuardId, State, TowerId }
 // `guard` can get `tower` filled in so many `walks`, by going to `first_stop`.
 data Offer { guard: GuardId, tower: TowerId, first_stop: TowerId, walks: Size }
 
+spec fn Offer.is_allowed(self, state: State) -> Bool {
+  @guard < state.guards.size
+    and state.guards[@guard].duty is :standby | :on_break | :walking(_, _)
+    and @first_stop < state.towers.size
+    and state.guards[@guard].is_qualified(state.towers[@first_stop])
+}
+
 pub fn fill_towers(edit state: State) {
   while best_offer(state) is some(offer) {
     state.assign(offer.guard, :walking(offer.first_stop, :fill(offer.tower)))
@@ -16,6 +23,8 @@ pub fn fill_towers(edit state: State) {
 // who are easiest to spare, the least qualified goes, which keeps the others for what only they can
 // do.
 fn best_offer(state: State) -> Offer? {
+  claim if result is some(offer) { offer.is_allowed(state) }
+
   offers(state).min_by(offer => {
     guard = state.guards[offer.guard]
     urgency = (state.closed.has(offer.tower), offer.walks, -state.towers[offer.tower].needs.size)
@@ -24,6 +33,8 @@ fn best_offer(state: State) -> Offer? {
 }
 
 fn offers(state: State) -> List<Offer> {
+  claim every offer in result { offer.is_allowed(state) }
+
   awaited = state.destinations()
   vacant = state.tower_ids().filter(at => not state.is_staffed(at) and not awaited.has(at))
   if vacant.is_empty() { return [] }
