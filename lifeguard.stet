@@ -6,7 +6,7 @@ import ./src/board { Board }
 import ./src/breaks
 import ./src/rules
 import ./src/staffing
-import ./src/state { GuardId, Policy, State, Tower, TowerId }
+import ./src/state { Guard, GuardId, Policy, State, Tower, TowerId }
 
 pub data SignIn { guard: Text, qualifications: List<Text> }
 pub data GuardAt { guard: Text, tower: Text }
@@ -42,6 +42,8 @@ pub type Reason =
 pub data Refusal { reason: Reason, subject: Text }
 
 pub type Beach { state: State }
+  // Each rescue has its backup, unless nobody qualified is left.
+  claim rules.has_sent_all_backup(@state)
 
 // Starts a day with no guards. `towers` are in their order along the shore.
 export fn Beach.new(towers: [Tower], policy: Policy, now: Moment) -> Beach fails Refusal {
@@ -69,6 +71,7 @@ fn bad_setting(policy: Policy) -> Text? {
 export fn Beach.report(edit self, now: Moment, event: Event) -> Board fails Refusal {
   claim if fails { identical(self, old self) }
   claim if succeeds { rules.accounts_for_all_water(result, @state) }
+  claim empties_no_tower(old @state, event, @state)
 
   var next = copy @state
   next.advance(now)
@@ -80,7 +83,43 @@ export fn Beach.report(edit self, now: Moment, event: Event) -> Board fails Refu
   drawn
 }
 
+// A guard stays on their tower until a relief arrives, unless an emergency takes them off it.
+spec fn empties_no_tower(before: State, event: Event, after: State) -> Bool {
+  before.guards.size <= after.guards.size and every id, guard in before.guards {
+    if guard.duty is :watching(tower) and not rules.watches(after.guards[id], tower) {
+      if is_routine(event) {
+        is_handover(event, after, tower)
+      } else {
+        calls_away(event, guard) or rules.is_backup(after, after.guards[id])
+      }
+    }
+  }
+}
+
+spec fn is_routine(event: Event) -> Bool { event is not (:absent(_) | :entered_water(_)) }
+
+// Someone has just arrived at the tower, and it has a guard.
+spec fn is_handover(event: Event, state: State, tower: TowerId) -> Bool {
+  event is :arrived(at)
+    and tower < state.towers.size
+    and at.tower == state.towers[tower].name
+    and rules.has_guard(state, tower)
+}
+
+spec fn calls_away(event: Event, guard: Guard) -> Bool {
+  match event {
+    :absent(name) => name == guard.name
+    :entered_water(at) => at.guard == guard.name
+    else => false
+  }
+}
+
 fn record(edit state: State, event: Event) {
+  claim empties_no_tower(old state, event, state)
+  claim if is_routine(event) and rules.has_sent_all_backup(old state) {
+    rules.needs_no_watcher(state)
+  }
+
   match event {
     :tick => {}
     :signed_in(entry) => sign_in(edit state, entry)
@@ -102,6 +141,8 @@ fn dispatch(edit state: State, before: State) {
 }
 
 fn sign_in(edit state: State, entry: SignIn) {
+  claim if rules.has_sent_all_backup(old state) { rules.needs_no_watcher(state) }
+
   if entry.guard.is_blank() { fail Refusal { reason: :blank_name, subject: entry.guard } }
   match state.guards.find_where(guard => guard.name == entry.guard) {
     none => state.add_guard(entry.guard, entry.qualifications)
@@ -111,6 +152,8 @@ fn sign_in(edit state: State, entry: SignIn) {
 }
 
 fn arrive(edit state: State, id: GuardId, tower: TowerId) {
+  claim if rules.has_sent_all_backup(old state) { rules.needs_no_watcher(state) }
+
   match state.guards[id].duty {
     :walking(to, _) if to == tower => state.take_over(id, tower)
     :backing_up(at) if at == tower => state.enter_water(id, tower)

@@ -1,9 +1,19 @@
 // Sends backup to rescues, ahead of every other need.
 
+import ./rules
 import ./state { Guard, GuardId, State, TowerId }
 
 pub fn send(edit state: State) {
+  claim rules.moves_only_backup(old state, state)
+  claim rules.has_sent_all_backup(state)
+  claim if rules.needs_no_watcher(old state) { rules.keeps_watchers(old state, state) }
+
   while neediest_rescue(state) is some(stretch) {
+    invariant rules.moves_only_backup(old state, state)
+    invariant if rules.needs_no_watcher(old state) {
+      rules.needs_no_watcher(state) and rules.keeps_watchers(old state, state)
+    }
+
     id = best_backup(state, stretch) else panic("the rescue was chosen because someone can go")
     state.assign(id, :backing_up(stretch))
   }
@@ -20,12 +30,25 @@ fn party_size(state: State, stretch: TowerId) -> Int {
 
 // The rescue with the fewest guards is helped first, or the older of two.
 fn neediest_rescue(state: State) -> TowerId? {
+  claim if result is some(stretch) {
+    state.rescues.has(stretch)
+  } else {
+    rules.has_sent_all_backup(state)
+  }
+
   waiting = state.rescues.filter(at => is_short(state, at) and best_backup(state, at) is not none)
   waiting.min_by(at => party_size(state, at))
 }
 
 // Of the guards who are easiest to spare, the nearest goes, and then the freshest.
 fn best_backup(state: State, stretch: TowerId) -> GuardId? {
+  require stretch < state.towers.size
+  claim if result is some(id) {
+    id < state.guards.size and can_go(state, state.guards[id], stretch)
+  } else {
+    rules.has_nobody_left(state, stretch)
+  }
+
   able = state.guard_ids().filter(id => can_go(state, state.guards[id], stretch))
   able.min_by(id => {
     guard = state.guards[id]

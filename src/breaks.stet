@@ -2,18 +2,29 @@
 // other, so they walk on if that frees someone who has watched longer, and otherwise rest.
 
 import ./chains
+import ./rules
 import ./state { Guard, GuardId, State, TowerId }
 
 // `before` is the state before this report, which shows who has just been relieved.
 pub fn issue(edit state: State, before: State) {
+  claim rules.moves_only_free_guards(old state, state)
+
   for spare in spares(state, before) {
-    chosen = next_break(state, spare) else continue
-    if chosen == spare {
-      state.assign(spare, :on_break)
-    } else if first_stop(state, state.guards[spare], tower_left(before, spare), chosen)
-        is some(stop) {
-      state.assign(spare, :walking(stop, :relieve(chosen)))
-    }
+    invariant rules.moves_only_free_guards(old state, state)
+
+    use_spare(edit state, spare, tower_left(before, spare))
+  }
+}
+
+fn use_spare(edit state: State, spare: GuardId, from: TowerId?) {
+  require spare < state.guards.size and state.guards[spare].duty is :standby
+  claim rules.moves_only_free_guards(old state, state)
+
+  chosen = next_break(state, spare) else return
+  if chosen == spare {
+    state.assign(spare, :on_break)
+  } else if first_stop(state, state.guards[spare], from, chosen) is some(stop) {
+    state.assign(spare, :walking(stop, :relieve(chosen)))
   }
 }
 

@@ -59,3 +59,73 @@ pub spec fn is_chain(state: State, walker: Guard, chain: [TowerId], avoided: [To
     and may_take(state, walker, chain[0], avoided)
     and every at in 1..chain.size { is_link(state, chain[at - 1], chain[at], avoided) }
 }
+
+pub spec fn is_free(guard: Guard) -> Bool { guard.duty is :standby | :on_break | :walking(_, _) }
+
+pub spec fn is_same_beach(before: State, after: State) -> Bool {
+  after.towers == before.towers
+    and after.policy == before.policy
+    and after.rescues == before.rescues
+    and after.guards.size == before.guards.size
+}
+
+// Nobody has joined or left a tower or a rescue.
+pub spec fn moves_only_free_guards(before: State, after: State) -> Bool {
+  is_same_beach(before, after) and every id, guard in before.guards {
+    after.guards[id].qualifications == guard.qualifications
+      and if is_free(guard) {
+        is_free(after.guards[id])
+      } else {
+        after.guards[id].duty == guard.duty
+      }
+  }
+}
+
+pub spec fn is_backup(state: State, guard: Guard) -> Bool {
+  guard.duty is :backing_up(stretch) and state.rescues.has(stretch)
+}
+
+pub spec fn moves_only_backup(before: State, after: State) -> Bool {
+  is_same_beach(before, after) and every id, guard in before.guards {
+    after.guards[id].duty == guard.duty or is_backup(after, after.guards[id])
+  }
+}
+
+// Every guard on duty who is qualified for this stretch is already on a rescue.
+pub spec fn has_nobody_left(state: State, stretch: TowerId) -> Bool {
+  stretch < state.towers.size and every guard in state.guards {
+    if is_free(guard) or guard.duty is :watching(_) {
+      not guard.is_qualified(state.towers[stretch])
+    }
+  }
+}
+
+pub spec fn has_full_party(state: State, stretch: TowerId) -> Bool {
+  party =
+    state.guards.count(guard => guard.duty is :backing_up(at) | :rescuing(at) and at == stretch)
+  party >= 1 + state.policy.backups
+}
+
+pub spec fn has_sent_all_backup(state: State) -> Bool {
+  every stretch in state.rescues {
+    has_full_party(state, stretch) or has_nobody_left(state, stretch)
+  }
+}
+
+// No rescue is waiting for a guard who is on a tower.
+pub spec fn needs_no_watcher(state: State) -> Bool {
+  every stretch in state.rescues {
+    has_full_party(state, stretch)
+      or (stretch < state.towers.size and every guard in state.guards {
+        if guard.duty is :watching(_) { not guard.is_qualified(state.towers[stretch]) }
+      })
+  }
+}
+
+pub spec fn keeps_watchers(before: State, after: State) -> Bool {
+  after.towers == before.towers
+    and after.guards.size == before.guards.size
+    and every id, guard in before.guards {
+      if guard.duty is :watching(_) { after.guards[id].duty == guard.duty }
+    }
+}

@@ -1,6 +1,7 @@
 // Sends guards to empty towers.
 
 import ./chains
+import ./rules
 import ./state { Guard, GuardId, State, TowerId }
 
 // `guard` can get `tower` filled in so many `walks`, by going to `first_stop`.
@@ -14,7 +15,11 @@ spec fn Offer.is_allowed(self, state: State) -> Bool {
 }
 
 pub fn fill_towers(edit state: State) {
+  claim rules.moves_only_free_guards(old state, state)
+
   while best_offer(state) is some(offer) {
+    invariant rules.moves_only_free_guards(old state, state)
+
     state.assign(offer.guard, :walking(offer.first_stop, :fill(offer.tower)))
   }
 }

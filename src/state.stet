@@ -1,6 +1,8 @@
 // Who is where. A tower's id is its position along the shore, and also stands for its stretch of
 // water. A guard's id is their position in the roster, from which nobody is ever removed.
 
+import ./rules
+
 pub type TowerId = Size
 pub type GuardId = Size
 
@@ -95,6 +97,10 @@ pub type State {
   claim every stretch in @rescues { stretch < @towers.size }
   // Nobody is on a tower, or sent anywhere, without the qualifications for it.
   claim every guard in @guards { may_do(guard, guard.duty, @towers) }
+  // Nobody is left on a rescue that has ended.
+  claim every guard in @guards {
+    if guard.duty is :backing_up(stretch) | :rescuing(stretch) { @rescues.has(stretch) }
+  }
   // No tower has two guards.
   claim every a in 0..@guards.size {
     every b in 0..@guards.size {
@@ -193,6 +199,7 @@ pub fn State.bring_back(edit self, id: GuardId, qualifications: [Text]) {
 pub fn State.assign(edit self, id: GuardId, duty: Duty) {
   require id < @guards.size
   proved require duty is not :watching(_) and may_do(@guards[id], duty, @towers)
+  proved require if duty is :backing_up(stretch) | :rescuing(stretch) { @rescues.has(stretch) }
 
   if @guards[id].duty != duty { @guards[id].begin(duty, @now) }
 }
@@ -218,8 +225,13 @@ pub fn State.enter_water(edit self, id: GuardId, stretch: TowerId) {
 }
 
 pub fn State.end_rescue(edit self, stretch: TowerId) {
+  claim rules.keeps_watchers(old self, self)
+  claim if rules.has_sent_all_backup(old self) { rules.needs_no_watcher(self) }
+
   @rescues.retain(other => other != stretch)
-  for edit guard in @guards {
-    if guard.is_on_rescue(stretch) { guard.begin(:standby, @now) }
-  }
+  @guards = @guards.map(guard => if guard.is_on_rescue(stretch) {
+    Guard { ..guard, duty: :standby, since: @now }
+  } else {
+    guard
+  })
 }
