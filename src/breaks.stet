@@ -44,6 +44,13 @@ fn tower_left(before: State, spare: GuardId) -> TowerId? {
 // Returns the guard whose break `spare` makes possible. That may be the spare, who wins a tie.
 // Other ties go to the first along the shore.
 fn next_break(state: State, spare: GuardId) -> GuardId? {
+  require spare < state.guards.size
+  claim if result is some(id) {
+    rules.is_next_for_break(state, spare, id)
+  } else {
+    every id in 0..state.guards.size { not rules.is_eligible(state, spare, id) }
+  }
+
   // Nobody waits for a tower whose walker is late, so one late relief doesn't stop every break.
   reach = chains.search(state, state.guards[spare], state.held_up_towers())
   eligible = state.guard_ids().filter(id => {

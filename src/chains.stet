@@ -1,7 +1,7 @@
 // A chain is a list of towers. A walker takes over the first, its guard takes over the second, and
 // so on. That lets a guard free someone for a tower that they aren't qualified for themselves.
 
-import ./rules { is_chain, is_link, may_take }
+import ./rules { can_reach, is_chain, is_link, may_take }
 import ./state { Guard, State, TowerId }
 
 pub type Chain = List<TowerId>
@@ -10,6 +10,9 @@ pub type Chain = List<TowerId>
 // that stays clear of the `avoided` towers.
 pub fn search(state: State, walker: Guard, avoided: [TowerId]) -> List<Chain?> {
   claim are_sound(result, state, walker, avoided)
+  claim every tower, entry in result {
+    (entry is not none) == can_reach(state, walker, tower, avoided)
+  }
 
   var found = Search { chains: List.filled(state.towers.size, none), queue: [] }
   found.extend(state, walker, [], avoided)
@@ -17,6 +20,9 @@ pub fn search(state: State, walker: Guard, avoided: [TowerId]) -> List<Chain?> {
   var done = 0
   while done < found.queue.size {
     invariant are_sound(found.chains, state, walker, avoided)
+    invariant has_every_move(found.chains, state, walker, avoided)
+    invariant found.is_queued() and 0 <= done <= found.queue.size
+    invariant every at in 0..done { is_explored(found.chains, state, found.queue[at], avoided) }
 
     last = found.queue[done]
     if state.guard_on(last) is some(id) {
@@ -25,6 +31,12 @@ pub fn search(state: State, walker: Guard, avoided: [TowerId]) -> List<Chain?> {
     }
 
     done += 1
+  }
+
+  prove every chain: [TowerId] {
+    if is_chain(state, walker, chain, avoided) { is_found(found.chains, chain[chain.size - 1]) }
+  } by {
+    none_is_missed(found.chains, state, walker, avoided, chain, chain.size - 1)
   }
 
   found.chains
@@ -45,6 +57,8 @@ data Search { chains: List<Chain?>, queue: List<TowerId> }
 fn Search.extend(edit self, state: State, mover: Guard, chain: [TowerId], avoided: [TowerId]) {
   proved require @chains.size == state.towers.size
   claim @chains.size == state.towers.size
+  claim if (old self).is_queued() { @is_queued() }
+  claim @queue.size >= (old @queue).size and every at, tower in old @queue { @queue[at] == tower }
   claim every at in 0..@chains.size {
     if (old @chains)[at] is none and may_take(state, mover, at, avoided) {
       @chains[at] is some(longer) and longer == chain + [at]
@@ -58,5 +72,48 @@ fn Search.extend(edit self, state: State, mover: Guard, chain: [TowerId], avoide
       @chains[to] = chain + [to]
       @queue.push(to)
     }
+  }
+}
+
+spec fn Search.is_queued(self) -> Bool {
+  every tower: TowerId { is_found(@chains, tower) == @queue.has(tower) }
+}
+
+spec fn is_found(chains: [Chain?], tower: TowerId) -> Bool {
+  tower < chains.size and chains[tower] is not none
+}
+
+spec fn has_every_move(chains: [Chain?], state: State, mover: Guard, avoided: [TowerId]) -> Bool {
+  every to in 0..state.towers.size {
+    if may_take(state, mover, to, avoided) { is_found(chains, to) }
+  }
+}
+
+spec fn is_explored(chains: [Chain?], state: State, from: TowerId, avoided: [TowerId]) -> Bool {
+  every guard in state.guards {
+    if rules.watches(guard, from) { has_every_move(chains, state, guard, avoided) }
+  }
+}
+
+// Once no move leads to a new tower, no chain can leave the towers that were found.
+proof fn none_is_missed(
+  chains: [Chain?],
+  state: State,
+  walker: Guard,
+  avoided: [TowerId],
+  chain: [TowerId],
+  at: Int,
+) {
+  require has_every_move(chains, state, walker, avoided)
+  require every from in 0..chains.size {
+    if is_found(chains, from) { is_explored(chains, state, from, avoided) }
+  }
+
+  claim if 0 <= at < chain.size and is_chain(state, walker, chain, avoided) {
+    is_found(chains, chain[at])
+  }
+
+  if at > 0 {
+    none_is_missed(chains, state, walker, avoided, chain, at - 1)
   }
 }

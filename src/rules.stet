@@ -2,7 +2,7 @@
 // that it judges, apart from `is_qualified`, which has a claim of its own.
 
 import ./board { Board, Stretch }
-import ./state { Guard, State, TowerId }
+import ./state { Guard, GuardId, State, TowerId }
 
 pub spec fn watches(guard: Guard, tower: Int) -> Bool {
   guard.duty is :watching(at) and at == tower
@@ -128,4 +128,44 @@ pub spec fn keeps_watchers(before: State, after: State) -> Bool {
     and every id, guard in before.guards {
       if guard.duty is :watching(_) { after.guards[id].duty == guard.duty }
     }
+}
+
+pub spec fn can_reach(state: State, walker: Guard, tower: TowerId, avoided: [TowerId]) -> Bool {
+  any chain: [TowerId] {
+    is_chain(state, walker, chain, avoided) and chain[chain.size - 1] == tower
+  }
+}
+
+pub spec fn held_up(state: State) -> [TowerId] {
+  state.guards.filter_map(
+    guard => if guard.duty is :walking(to, _)
+        and state.now - guard.since > state.policy.late_after {
+      to
+    } else {
+      none
+    }
+  )
+}
+
+pub spec fn has_relief_coming(state: State, id: GuardId) -> Bool {
+  any walker in state.guards {
+    walker.duty is :walking(to, :relieve(other)) and other == id and has_guard(state, to)
+  }
+}
+
+// The guard is due a break, has no relief on the way, and can be freed by using the spare.
+pub spec fn is_eligible(state: State, spare: GuardId, id: GuardId) -> Bool {
+  spare < state.guards.size
+    and id < state.guards.size
+    and state.guards[id].watched >= state.policy.watch_before_break
+    and not has_relief_coming(state, id)
+    and (id == spare
+      or (state.guards[id].duty is :watching(at) | :walking(at, _)
+        and can_reach(state, state.guards[spare], at, held_up(state))))
+}
+
+pub spec fn is_next_for_break(state: State, spare: GuardId, id: GuardId) -> Bool {
+  is_eligible(state, spare, id) and every other, guard in state.guards {
+    if is_eligible(state, spare, other) { guard.watched <= state.guards[id].watched }
+  }
 }

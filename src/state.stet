@@ -156,6 +156,8 @@ pub fn State.reluctance(self, guard: Guard) -> Int {
 
 // The towers that are waiting for a late walker.
 pub fn State.held_up_towers(self) -> List<TowerId> {
+  claim result == rules.held_up(self)
+
   @guards.filter_map(guard => if @is_late(guard) { guard.post() } else { none })
 }
 
@@ -200,6 +202,12 @@ pub fn State.assign(edit self, id: GuardId, duty: Duty) {
   require id < @guards.size
   proved require duty is not :watching(_) and may_do(@guards[id], duty, @towers)
   proved require if duty is :backing_up(stretch) | :rescuing(stretch) { @rescues.has(stretch) }
+
+  // A break, or a relief for one, goes only to the eligible guard who has watched longest.
+  proved require if duty is :on_break { rules.is_next_for_break(self, id, id) }
+  proved require if duty is :walking(_, :relieve(chosen)) {
+    rules.is_next_for_break(self, id, chosen)
+  }
 
   if @guards[id].duty != duty { @guards[id].begin(duty, @now) }
 }
