@@ -1,6 +1,9 @@
 // Moves lifeguards along a chain of towers for relief and breaks, and rearranges cover when one of
 // them enters the water. The caller keeps the clock and the radio.
 
+// A panic would cost the caller the whole day's state.
+must only panic explicitly
+
 import ./src/backup
 import ./src/board { Board }
 import ./src/breaks
@@ -152,6 +155,7 @@ fn sign_in(edit state: State, entry: SignIn) {
 }
 
 fn arrive(edit state: State, id: GuardId, tower: TowerId) {
+  require id < state.guards.size
   claim if rules.has_sent_all_backup(old state) { rules.needs_no_watcher(state) }
 
   match state.guards[id].duty {
@@ -164,6 +168,8 @@ fn arrive(edit state: State, id: GuardId, tower: TowerId) {
 }
 
 fn end_rescue(edit state: State, stretch: TowerId) {
+  require stretch < state.towers.size
+
   if not state.rescues.has(stretch) {
     fail Refusal { reason: :no_rescue_there, subject: state.towers[stretch].name }
   }

@@ -1,7 +1,7 @@
 // Sends backup to rescues, ahead of every other need.
 
 import ./rules
-import ./state { Guard, GuardId, State, TowerId }
+import ./state { Guard, GuardId, State, Tower, TowerId }
 
 pub fn send(edit state: State) {
   claim rules.moves_only_backup(old state, state)
@@ -44,12 +44,12 @@ fn neediest_rescue(state: State) -> TowerId? {
 fn best_backup(state: State, stretch: TowerId) -> GuardId? {
   require stretch < state.towers.size
   claim if result is some(id) {
-    id < state.guards.size and can_go(state, state.guards[id], stretch)
+    id < state.guards.size and can_go(state.guards[id], state.towers[stretch])
   } else {
     rules.has_nobody_left(state, stretch)
   }
 
-  able = state.guard_ids().filter(id => can_go(state, state.guards[id], stretch))
+  able = state.guard_ids().filter(id => can_go(state.guards[id], state.towers[stretch]))
   able.min_by(id => {
     guard = state.guards[id]
     distance = if guard.post() is some(at) { (at - stretch).abs() } else { 0 }
@@ -57,7 +57,6 @@ fn best_backup(state: State, stretch: TowerId) -> GuardId? {
   })
 }
 
-fn can_go(state: State, guard: Guard, stretch: TowerId) -> Bool {
-  guard.duty is not (:backing_up(_) | :rescuing(_) | :absent)
-    and guard.is_qualified(state.towers[stretch])
+fn can_go(guard: Guard, tower: Tower) -> Bool {
+  guard.duty is not (:backing_up(_) | :rescuing(_) | :absent) and guard.is_qualified(tower)
 }

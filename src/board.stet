@@ -3,7 +3,7 @@
 import ./backup
 import ./cover
 import ./rules
-import ./state { Guard, State, TowerId }
+import ./state { Guard, GuardId, State, TowerId }
 
 pub type Task =
   // Wait, ready to be sent somewhere.
@@ -112,10 +112,14 @@ table cover_of(is_closed: Bool, is_staffed: Bool, is_watched: Bool) -> Cover {
 
 fn assignments(state: State) -> List<Assignment> {
   extra = cover.widen(state)
-  state.guards.map(guard => assignment(state, extra, guard))
+  state.guard_ids().map(id => assignment(state, extra, id))
 }
 
-fn assignment(state: State, extra: [TowerId?], guard: Guard) -> Assignment {
+fn assignment(state: State, extra: [TowerId?], id: GuardId) -> Assignment {
+  require id < state.guards.size
+  proved require cover.is_safe(extra, state)
+
+  guard = state.guards[id]
   task: Task = match guard.duty {
     :standby => :stand_by
     :on_break => :take_break

@@ -17,7 +17,8 @@ pub fn issue(edit state: State, before: State) {
 }
 
 fn use_spare(edit state: State, spare: GuardId, from: TowerId?) {
-  require spare < state.guards.size and state.guards[spare].duty is :standby
+  require spare < state.guards.size
+  proved require rules.is_free(state.guards[spare])
   claim rules.moves_only_free_guards(old state, state)
 
   chosen = next_break(state, spare) else return
@@ -31,6 +32,8 @@ fn use_spare(edit state: State, spare: GuardId, from: TowerId?) {
 // A guard who has just been relieved comes first, or another spare would start their chain over.
 // After that the freshest go first, and the best qualified are kept for emergencies.
 fn spares(state: State, before: State) -> List<GuardId> {
+  claim every id in result { id < state.guards.size and state.guards[id].duty is :standby }
+
   state.guard_ids().filter(id => state.guards[id].duty is :standby).sorted_by(id => {
     guard = state.guards[id]
     (tower_left(before, id) is none, guard.watched, guard.qualifications.size, guard.since)
@@ -62,6 +65,8 @@ fn next_break(state: State, spare: GuardId) -> GuardId? {
 }
 
 fn is_waiting(state: State, id: GuardId) -> Bool {
+  require id < state.guards.size
+
   state.guards[id].watched >= state.policy.watch_before_break
     and not state.is_under_way(:relieve(id))
 }
@@ -69,6 +74,7 @@ fn is_waiting(state: State, id: GuardId) -> Bool {
 // Returns none if another move is in the way. The spare then waits for it, since going to someone
 // else would give away the chosen guard's break.
 fn first_stop(state: State, walker: Guard, from: TowerId?, chosen: GuardId) -> TowerId? {
+  require chosen < state.guards.size
   claim if result is some(stop) {
     stop < state.towers.size and walker.is_qualified(state.towers[stop])
   }
@@ -79,13 +85,10 @@ fn first_stop(state: State, walker: Guard, from: TowerId?, chosen: GuardId) -> T
   if chain.size > 1 { return chain[0] }
 
   // Bumps only go forward, and only move a guard who could finish the job, so the chain ends.
-  start = max(goal - state.policy.max_bumps, if from is some(left) { left + 1 } else { 0 })
+  start = if from is some(left) { left + 1 } else { 0 }
   for stop in start..goal {
-    if not busy.has(stop)
-        and walker.is_qualified(state.towers[stop])
-        and state.has_guard_for(stop, goal) {
-      return stop
-    }
+    if goal - stop > state.policy.max_bumps or busy.has(stop) { continue }
+    if walker.is_qualified(state.towers[stop]) and state.has_guard_for(stop, goal) { return stop }
   }
 
   goal

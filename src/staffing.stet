@@ -10,6 +10,7 @@ data Offer { guard: GuardId, tower: TowerId, first_stop: TowerId, walks: Size }
 spec fn Offer.is_allowed(self, state: State) -> Bool {
   @guard < state.guards.size
     and state.guards[@guard].duty is :standby | :on_break | :walking(_, _)
+    and @tower < state.towers.size
     and @first_stop < state.towers.size
     and state.guards[@guard].is_qualified(state.towers[@first_stop])
 }

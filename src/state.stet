@@ -104,7 +104,7 @@ pub type State {
   // No tower has two guards.
   claim every a in 0..@guards.size {
     every b in 0..@guards.size {
-      if @guards[a].duty is :watching(tower) and @guards[b].is_on(tower) { a == b }
+      if @guards[a].duty is :watching(tower) and rules.watches(@guards[b], tower) { a == b }
     }
   }
 
