@@ -1,0 +1,76 @@
+package lifeguard
+
+import (
+	"reflect"
+	"testing"
+	"time"
+)
+
+var usual = Policy{
+	WatchBeforeBreak: 30 * time.Minute,
+	BreakLength:      15 * time.Minute,
+	LateAfter:        5 * time.Minute,
+	Backups:          1,
+	MaxBumps:         2,
+}
+
+func at(minute int) time.Time { return time.Date(2027, 7, 1, 9, minute, 0, 0, time.UTC) }
+
+func must[T any](value T, err error) T {
+	if err != nil {
+		panic(err)
+	}
+	return value
+}
+
+func expect[T any](t *testing.T, got, want T) {
+	t.Helper()
+	if !reflect.DeepEqual(got, want) {
+		t.Fatalf("got  %+v\nwant %+v", got, want)
+	}
+}
+
+// Zoë has been on B since minute 0, and Bo on A since minute 1.
+func twoTowers(t *testing.T) *Beach {
+	beach := must(New(at(0), []Tower{{Name: "A"}, {Name: "B", Needs: []string{"surf"}}}, usual))
+	t.Cleanup(beach.Release)
+	must(beach.SignedIn(at(0), "Zoë", "boat", "surf"))
+	must(beach.Arrived(at(0), "Zoë", "B"))
+	must(beach.SignedIn(at(0), "Bo", "surf"))
+	must(beach.Arrived(at(1), "Bo", "A"))
+	return beach
+}
+
+func TestRotation(t *testing.T) {
+	beach := twoTowers(t)
+	expect(t, must(beach.SignedIn(at(2), "Cy", "surf")).Orders, []Assignment{{Guard: "Cy", Task: StandBy}})
+	expect(t, must(beach.Tick(at(30))).Orders, []Assignment{{Guard: "Cy", Task: Walk, Tower: "A", Until: at(35)}})
+	expect(t, must(beach.Tick(at(36))).Late, []string{"Cy"})
+	must(beach.Arrived(at(37), "Cy", "A"))
+	expect(t, must(beach.Arrived(at(40), "Bo", "B")).Orders, []Assignment{
+		{Guard: "Zoë", Task: TakeBreak, Until: at(55), Watched: 40 * time.Minute},
+		{Guard: "Bo", Task: Watch, Tower: "B", Watched: 36 * time.Minute},
+	})
+}
+
+func TestRescue(t *testing.T) {
+	beach := twoTowers(t)
+	must(beach.SignedIn(at(1), "Cy"))
+	everyone := []Assignment{
+		{Guard: "Zoë", Task: Watch, Tower: "B", AlsoWatches: "A", Watched: 10 * time.Minute},
+		{Guard: "Bo", Task: Rescue, Tower: "A", Watched: 9 * time.Minute},
+		{Guard: "Cy", Task: BackUp, Tower: "A", Until: at(15)},
+	}
+	expect(t, must(beach.EnteredWater(at(10), "Bo", "A")), Board{
+		Now: at(10), Orders: everyone, Guards: everyone,
+		Stretches: []Stretch{{"A", Widened, []string{"Zoë"}}, {"B", Staffed, []string{"Zoë"}}},
+	})
+
+	board := must(beach.Absent(at(11), "Cy"))
+	expect(t, board.Guards[2].Task, Absent)
+	expect(t, board.ToClose, []string{"A", "B"})
+	expect(t, must(beach.StretchClosed(at(11), "B")).Stretches, []Stretch{{"A", Uncovered, nil}, {"B", Closed, nil}})
+	expect(t, must(beach.Absent(at(12), "Zoë")).ShortOfBackup, []string{"A"})
+	expect(t, must(beach.RescueOver(at(20), "A")).ShortOfBackup, nil)
+	expect(t, must(beach.StretchReopened(at(20), "B")).ToClose, []string{"A", "B"})
+}

@@ -1,0 +1,2 @@
+#include "lib/lifeguard_rt.c"
+#include "lib/lifeguard_try.c"
