@@ -76,6 +76,11 @@ export fn Beach.report(edit self, now: Moment, event: Event) -> Board fails Refu
   claim if succeeds { rules.accounts_for_all_water(result, @state) }
   claim empties_no_tower(old @state, event, @state)
 
+  // A rescue is never refused or lost if its names are known.
+  claim if event is :entered_water(at) and is_known(at, old @state) {
+    succeeds and has_rescue(@state, at.tower)
+  }
+
   var next = copy @state
   next.advance(now)
   record(edit next, event)
@@ -96,6 +101,17 @@ spec fn empties_no_tower(before: State, event: Event, after: State) -> Bool {
         calls_away(event, guard) or rules.is_backup(after, after.guards[id])
       }
     }
+  }
+}
+
+spec fn is_known(at: GuardAt, state: State) -> Bool {
+  state.guards.any(guard => guard.name == at.guard)
+    and state.towers.any(tower => tower.name == at.tower)
+}
+
+spec fn has_rescue(state: State, name: Str) -> Bool {
+  any stretch in state.rescues {
+    stretch < state.towers.size and state.towers[stretch].name == name
   }
 }
 
@@ -121,6 +137,10 @@ fn record(edit state: State, event: Event) {
   claim empties_no_tower(old state, event, state)
   claim if is_routine(event) and rules.has_sent_all_backup(old state) {
     rules.needs_no_watcher(state)
+  }
+
+  claim if event is :entered_water(at) and is_known(at, old state) {
+    succeeds and has_rescue(state, at.tower)
   }
 
   match event {

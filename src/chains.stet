@@ -1,7 +1,7 @@
 // A chain is a list of towers. A walker takes over the first, its guard takes over the second, and
 // so on. That lets a guard free someone for a tower that they aren't qualified for themselves.
 
-import ./rules { can_reach, is_chain, is_link, may_take }
+import ./rules { can_reach, is_chain, may_take }
 import ./state { Guard, State, TowerId }
 
 pub type Chain = List<TowerId>
