@@ -1,10 +1,11 @@
 # Notes
 
 ## Open questions
-- **Who is "eligible" for a break?** Taken to be a guard who has watched for the policy's time, has no relief on the way, and whose tower the spare guard can take over, directly or by a chain of qualified moves.
+- **Who is "eligible" for a break?** Taken to be a guard who has watched for the policy's time, has no relief on the way, and whose tower the spare guard can take over, directly or by a chain of qualified moves that avoids any tower whose walker is late. A guard who is walking counts as at the tower ahead, and a spare who is due a break is eligible too.
 - **How much water can one guard watch?** Taken to be their own stretch and one next to it.
 - **May backup come off a tower?** Yes, as a last resort, since someone is in the water. That can leave a stretch to be closed.
-- **Should a late relief be replaced automatically?** It isn't, because the library can't tell where the guard is. It names them as late, and reporting them absent sends someone else.
+- **Should a late relief be replaced automatically?** It isn't, because the library can't tell where the guard is. It names them as late, and reporting them absent sends someone else. Until then, that tower waits.
+- **What if the service's clock is wrong?** A report with an earlier time is accepted and counts as no time passing, so that crossed messages can't get a rescue refused. So one time far in the future stops the library's clock, and the day has to be replayed without it.
 
 ## Rules that must always hold
 1. A routine move never leaves a tower empty. I leave my tower only once my relief has walked up.
@@ -13,3 +14,16 @@
 4. Nobody is sent to a tower or a rescue that they aren't qualified for, and no tower has two guards.
 5. A rescue gets its backup at once, if anyone qualified can go.
 6. A report that's refused changes nothing, and a rescue is never refused if its names are known.
+
+## Other rules
+- Only time on a tower counts as watching. It carries over from tower to tower, and is cleared by a whole break, or by an unbroken standby or absence that's as long. A break that's cut short is still owed.
+- A break ends by the clock, with no report. A rescue earns no break by itself, so report a guard who needs to recover as absent.
+- A tie for a break goes to the guard who is already off a tower, and then to the first along the shore.
+- If the guard whose turn it is is caught up in another move, the spare waits for that move rather than give the break to someone else.
+- An empty tower on open water cuts a break short or turns a routine walker around. A closed stretch keeps its guard, but its tower is refilled only from standby, and nobody widens over it.
+- The library only advises closing. A stretch is open until it's reported closed, and closed until it's reported reopened.
+- A guard between two stretches that nobody else can watch takes the one that's earlier along the shore.
+- With several rescues, the next free guard goes to the one with the fewest, and then the oldest. Nobody is moved from one rescue to another, and a late walker is the very last to be asked.
+- Anyone who has ever signed in may be reported in the water, whatever their duty or qualifications.
+- An arrival anywhere but where the guard was last sent is refused, and that tower's guard stays. Reporting a guard where they already are changes nothing.
+- Names and qualifications are compared exactly as they're spelled.
