@@ -19,7 +19,10 @@ pub fn search(state: State, walker: Guard, avoided: [TowerId]) -> List<Chain?> {
 
   var done = 0
   while done < found.queue.size {
+    // Every chain found is a real one.
     invariant are_sound(found.chains, state, walker, avoided)
+
+    // No move is missing for the walker, or for the guard of any tower that's done.
     invariant has_every_move(found.chains, state, walker, avoided)
     invariant found.is_queued() and 0 <= done <= found.queue.size
     invariant every at in 0..done { is_explored(found.chains, state, found.queue[at], avoided) }

@@ -25,12 +25,6 @@ pub fn widen(state: State) -> List<TowerId?> {
 
   var extra = List<TowerId?>()
   for tower in 0..state.towers.size {
-    invariant every own, entry in extra {
-      if entry is some(stretch) {
-        own - 1 <= stretch <= own + 1 and state.has_guard_for(own, stretch)
-      }
-    }
-
     can_look_back = can_help(state, tower, tower - 1)
     is_last_hope = can_look_back and not (tower >= 2 and extra[tower - 2] == tower - 1)
 

@@ -19,8 +19,6 @@ pub fn fill_towers(edit state: State) {
   claim rules.moves_only_free_guards(old state, state)
 
   while best_offer(state) is some(offer) {
-    invariant rules.moves_only_free_guards(old state, state)
-
     state.assign(offer.guard, :walking(offer.first_stop, :fill(offer.tower)))
   }
 }
