@@ -29,12 +29,19 @@ fn Day.new(seed: u32) -> Day {
   policy = Policy { ..usual, backups: 1 + rng.below(2), max_bumps: rng.below(5) }
   var beach = Beach(towers, policy, at(0m))
   board = beach.report(at(0m), :tick)
-  Day { rng, referee: Referee(towers, policy), towers, beach, board }
+  Day { rng, referee: Referee(towers, policy, at(0m)), towers, beach, board }
 }
 
 fn Day.report(edit self, elapsed: Duration, event: Event) {
-  @board = @beach.report(@board.now + elapsed, event)
-  @referee.judge(elapsed, event, @board)
+  time = @board.now + elapsed
+  expected = @referee.refusal(event)
+  @board = @beach.report(time, event) catch refusal {
+    expect expected == refusal
+    return
+  }
+
+  expect expected is none
+  @referee.judge(time, event, @board)
 }
 
 fn Day.sign_in(edit self, guard: Str, percent_skilled: Int) {
@@ -70,16 +77,42 @@ fn Day.disturb(edit self) {
     else => :tick
   }
 
-  elapsed = @rng.below(8) * 1m
+  elapsed = @some_time(8)
   @report(elapsed, event)
+}
+
+// A report that takes no account of who is where, and may have a name that's wrong.
+fn Day.garble(edit self) {
+  guards = @board.guards.map(entry => entry.guard) + ["G0", " "]
+  towers = @towers.map(tower => tower.name) + ["t0"]
+  guard = guards[@rng.below(guards.size)]
+  tower = towers[@rng.below(towers.size)]
+  event: Event = match @rng.below(10) {
+    0 => :signed_in(SignIn { guard, qualifications: skills })
+    1 => :absent(guard)
+    2 => :entered_water(GuardAt { guard, tower })
+    3 => :closed(tower)
+    4 => :reopened(tower)
+    5 | 6 => :rescue_over(tower)
+    else => :arrived(GuardAt { guard, tower })
+  }
+
+  elapsed = @some_time(20)
+  @report(elapsed, event)
+}
+
+// Less than so many minutes. Now and then messages cross, and the time goes back.
+fn Day.some_time(edit self, minutes: Int) -> Duration {
+  if @rng.below(10) == 0 { -1m * @rng.below(60) } else { 1m * @rng.below(minutes) }
 }
 
 test "every rule holds all through a troubled day, and the walking comes to an end" (seed: u32) {
   var day = Day(seed)
   for n in 0..day.towers.size + day.rng.below(5) { day.sign_in("g{n}", 60) }
   for _ in 0..150 {
-    elapsed = day.rng.below(3) * 1m
+    elapsed = day.some_time(3)
     if day.rng.below(3) == 0 { day.disturb() } else { day.move_on(elapsed) }
+    if day.rng.below(6) == 0 { day.garble() }
   }
 
   // With the clock stopped, there's at most a chain for each guard and each empty tower.

@@ -1,7 +1,7 @@
 // Judges each board by the rules in NOTES.md. It knows only what went over the radio, and calls
 // none of the library's code.
 
-import ../lifeguard { Event }
+import ../lifeguard { Event, GuardAt, Refusal }
 import ../src/board { Assignment, Board, Task }
 import ../src/state { Policy, Tower }
 
@@ -11,22 +11,64 @@ data Person {
   task: Task = :absent,
   tower: Text? = none,
   also_watches: Text? = none,
-  on_task_for: Duration = 0s,
+  since: Moment,
   watched: Duration = 0s,
 }
 
 pub type Referee {
   towers: List<Tower>,
   policy: Policy,
+  now: Moment,
   people: List<Person> = [],
   closed: Set<Text> = Set(),
   rescues: Set<Text> = Set(),
 }
 
-pub fn Referee.new(towers: [Tower], policy: Policy) -> Referee { Referee { towers, policy } }
+pub fn Referee.new(towers: [Tower], policy: Policy, now: Moment) -> Referee {
+  Referee { towers, policy, now }
+}
 
-pub fn Referee.judge(edit self, elapsed: Duration, event: Event, board: Board) {
-  @pass_time(elapsed)
+// Why the library should refuse this report, if it should.
+pub fn Referee.refusal(self, event: Event) -> Refusal? {
+  match event {
+    :tick => none
+    :signed_in(entry) if entry.guard.is_blank() => Refusal {
+      reason: :blank_name,
+      subject: entry.guard,
+    }
+    :signed_in(entry) if @people.any(p => p.name == entry.guard and p.task != :absent) => Refusal {
+      reason: :already_on_duty,
+      subject: entry.guard,
+    }
+    :signed_in(_) => none
+    :arrived(at) => @unknown_guard(at.guard) else @unknown_tower(at.tower) else @not_sent(at)
+    :entered_water(at) => @unknown_guard(at.guard) else @unknown_tower(at.tower)
+    :rescue_over(tower) if not @rescues.has(tower) => @unknown_tower(tower)
+      else Refusal { reason: :no_rescue_there, subject: tower }
+    :absent(guard) => @unknown_guard(guard)
+    :rescue_over(tower) | :closed(tower) | :reopened(tower) => @unknown_tower(tower)
+  }
+}
+
+fn Referee.unknown_guard(self, name: Str) -> Refusal? {
+  if @people.any(p => p.name == name) { return none }
+  Refusal { reason: :unknown_guard, subject: name }
+}
+
+fn Referee.unknown_tower(self, name: Str) -> Refusal? {
+  if @towers.any(tower => tower.name == name) { return none }
+  Refusal { reason: :unknown_tower, subject: name }
+}
+
+fn Referee.not_sent(self, at: GuardAt) -> Refusal? {
+  if @people.any(p => p.name == at.guard and p.tower == at.tower) { return none }
+  Refusal { reason: :not_sent_there, subject: at.guard }
+}
+
+// Judges the answer to a report that was accepted. The referee never hears of a refused one, so
+// anything that it changed shows on the next board.
+pub fn Referee.judge(edit self, time: Moment, event: Event, board: Board) {
+  @pass_time(max(time, @now))
   before = copy @people
   @hear_event(event)
   for order in board.orders { @hear_order(order) }
@@ -34,6 +76,8 @@ pub fn Referee.judge(edit self, elapsed: Duration, event: Event, board: Board) {
   // The orders alone keep everyone up to date.
   expect board.guards.map(g => (g.guard, g.task, g.tower, g.also_watches, g.watched))
     == @people.map(p => (p.name, p.task, p.tower, p.also_watches, p.watched))
+  expect board.now == @now and board.guards.map(g => g.until) == @people.map(p => @due_time(p))
+  expect board.orders.all(order => board.guards.has(order))
   expect board.late == @people.filter(p => @is_late(p)).map(p => p.name)
 
   for at, tower in @towers {
@@ -46,20 +90,25 @@ pub fn Referee.judge(edit self, elapsed: Duration, event: Event, board: Board) {
   @check_breaks(board)
 }
 
-fn Referee.pass_time(edit self, elapsed: Duration) {
+fn Referee.pass_time(edit self, time: Moment) {
   for edit person in @people {
-    person.on_task_for += elapsed
-    if person.task == :watch { person.watched += elapsed }
+    if person.task == :watch { person.watched += time - @now }
     is_resting = person.task is :take_break | :stand_by | :absent
-    if is_resting and person.on_task_for >= @policy.break_length { person.watched = 0s }
+    if is_resting and time - person.since >= @policy.break_length { person.watched = 0s }
   }
+
+  @now = time
 }
 
 fn Referee.hear_event(edit self, event: Event) {
   match event {
     :signed_in(entry) => match @people.find_where(p => p.name == entry.guard) {
       some(at) => @people[at].qualifications = entry.qualifications
-      none => @people.push(Person { name: entry.guard, qualifications: entry.qualifications })
+      none => @people.push(Person {
+        name: entry.guard,
+        qualifications: entry.qualifications,
+        since: @now,
+      })
     }
     :entered_water(at) => _ = @rescues.add(at.tower)
     :rescue_over(tower) => _ = @rescues.swap_remove(tower)
@@ -71,10 +120,13 @@ fn Referee.hear_event(edit self, event: Event) {
 
 fn Referee.hear_order(edit self, order: Assignment) {
   edit person = @people.first_where(p => p.name == order.guard) else panic("an order to a stranger")
+  expect (person.task, person.tower, person.also_watches)
+    != (order.task, order.tower, order.also_watches)
+
   person.task = order.task
   person.tower = order.tower
   person.also_watches = order.also_watches
-  person.on_task_for = 0s
+  person.since = @now
 }
 
 fn Person.suits(self, tower: Tower) -> Bool { Set.of(@qualifications).has_all(Set.of(tower.needs)) }
@@ -83,8 +135,16 @@ fn doing(people: [Person], task: Task, tower: Tower) -> List<Person> {
   people.filter(p => p.task == task and p.tower == tower.name)
 }
 
+fn Referee.due_time(self, person: Person) -> Moment? {
+  match person.task {
+    :walk | :back_up => person.since + @policy.late_after
+    :take_break => person.since + @policy.break_length
+    :stand_by | :watch | :rescue | :absent => none
+  }
+}
+
 fn Referee.is_late(self, person: Person) -> Bool {
-  person.task is :walk | :back_up and person.on_task_for > @policy.late_after
+  person.task != :take_break and @due_time(person) is some(due) and @now > due
 }
 
 // The towers that `spare` could get taken over, by any number of handovers.
@@ -174,7 +234,7 @@ fn Referee.check_breaks(self, board: Board) {
       expect spare.watched >= @policy.watch_before_break
       expect others.count(p => p.watched > spare.watched) <= walkers
     } else {
-      expect spare.on_task_for < @policy.break_length
+      expect @now - spare.since < @policy.break_length
     }
   }
 }
