@@ -21,7 +21,8 @@ pub type Referee {
   now: Moment,
   people: List<Person> = [],
   closed: Set<Text> = Set(),
-  rescues: Set<Text> = Set(),
+  // Oldest first.
+  rescues: List<Text> = [],
 }
 
 pub fn Referee.new(towers: [Tower], policy: Policy, now: Moment) -> Referee {
@@ -71,6 +72,7 @@ pub fn Referee.judge(edit self, time: Moment, event: Event, board: Board) {
   @pass_time(max(time, @now))
   before = copy @people
   @hear_event(event)
+  undecided = @people.map(person => @before_decisions(person, event))
   for order in board.orders { @hear_order(order) }
 
   // The orders alone keep everyone up to date.
@@ -85,8 +87,10 @@ pub fn Referee.judge(edit self, time: Moment, event: Event, board: Board) {
     @check_staffing(tower)
     @check_water(at, board)
     @check_backup(tower, board)
+    @check_choice_of_backup(tower, undecided)
   }
 
+  @check_moves(undecided)
   @check_breaks(board)
 }
 
@@ -110,11 +114,39 @@ fn Referee.hear_event(edit self, event: Event) {
         since: @now,
       })
     }
-    :entered_water(at) => _ = @rescues.add(at.tower)
-    :rescue_over(tower) => _ = @rescues.swap_remove(tower)
+    :entered_water(at) => _ = @rescues.push_unique(at.tower)
+    :rescue_over(tower) => @rescues.retain(other => other != tower)
     :closed(tower) => _ = @closed.add(tower)
     :reopened(tower) => _ = @closed.swap_remove(tower)
     :tick | :arrived(_) | :absent(_) => {}
+  }
+}
+
+// Where the clock and the event leave a person, before the library has decided anything.
+fn Referee.before_decisions(self, person: Person, event: Event) -> Person {
+  spare = Person { ..person, task: :stand_by, tower: none }
+  match event {
+    :signed_in(entry) if entry.guard == person.name => spare
+    :absent(guard) if guard == person.name => Person { ..spare, task: :absent }
+    :entered_water(at) if at.guard == person.name => Person {
+      ..person,
+      task: :rescue,
+      tower: at.tower,
+    }
+    :arrived(at) if at.guard == person.name => Person {
+      ..person,
+      task: if person.is_on_rescue() { :rescue } else { :watch },
+    }
+    :arrived(at) if person.task == :watch and person.tower == at.tower => if @people.any(
+      p => p.name == at.guard and p.task == :walk
+    ) {
+      spare
+    } else {
+      person
+    }
+    :rescue_over(tower) if person.is_on_rescue() and person.tower == tower => spare
+    _ if person.task == :take_break and @now - person.since >= @policy.break_length => spare
+    else => person
   }
 }
 
@@ -130,6 +162,16 @@ fn Referee.hear_order(edit self, order: Assignment) {
 }
 
 fn Person.suits(self, tower: Tower) -> Bool { Set.of(@qualifications).has_all(Set.of(tower.needs)) }
+
+fn Person.is_on_rescue(self) -> Bool { @task is :back_up | :rescue }
+
+fn Person.could_back_up(self, tower: Tower) -> Bool {
+  @task != :absent and not @is_on_rescue() and @suits(tower)
+}
+
+fn party_at(people: [Person], tower: Tower) -> List<Person> {
+  people.filter(p => p.is_on_rescue() and p.tower == tower.name)
+}
 
 fn doing(people: [Person], task: Task, tower: Tower) -> List<Person> {
   people.filter(p => p.task == task and p.tower == tower.name)
@@ -179,6 +221,20 @@ fn Referee.check_handover(self, tower: Tower, before: [Person], event: Event) {
   }
 }
 
+// The report was taken up, and everyone who has moved since is someone that the library may move.
+fn Referee.check_moves(self, undecided: [Person]) {
+  for id, was in undecided {
+    person = @people[id]
+    if person.task == was.task and person.tower == was.tower { continue }
+    expect match was.task {
+      :stand_by => person.task is :back_up | :walk | :take_break
+      :take_break | :walk => person.task is :back_up | :walk
+      :watch => person.task == :back_up
+      :back_up | :rescue | :absent => false
+    }
+  }
+}
+
 fn Referee.check_staffing(self, tower: Tower) {
   watchers = doing(@people, :watch, tower)
   walkers = doing(@people, :walk, tower)
@@ -207,16 +263,45 @@ fn Referee.check_water(self, at: Int, board: Board) {
   expect board.to_close.has(tower.name) == is_uncovered
 }
 
-fn Referee.check_backup(self, tower: Tower, board: Board) {
-  running = doing(@people, :back_up, tower)
-  party = running + doing(@people, :rescue, tower)
-  expect running.all(p => p.suits(tower))
-  expect @rescues.has(tower.name) or party.is_empty()
+fn Referee.is_short(self, tower: Tower) -> Bool {
+  @rescues.has(tower.name) and party_at(@people, tower).size < 1 + @policy.backups
+}
 
-  is_short = @rescues.has(tower.name) and party.size < 1 + @policy.backups
-  expect board.short_of_backup.has(tower.name) == is_short
-  if is_short {
-    expect @people.all(p => p.task is :back_up | :rescue | :absent or not p.suits(tower))
+fn Referee.check_backup(self, tower: Tower, board: Board) {
+  expect doing(@people, :back_up, tower).all(p => p.suits(tower))
+  expect @rescues.has(tower.name) or party_at(@people, tower).is_empty()
+  expect board.short_of_backup.has(tower.name) == @is_short(tower)
+  if @is_short(tower) { expect not @people.any(p => p.could_back_up(tower)) }
+}
+
+// README's order for backup, lowest first: by duty, then the nearest, and then the freshest.
+fn Referee.backup_rank(self, person: Person, scene: Tower) -> (Int, Int, Duration) {
+  usual_order: List<Task> = [:stand_by, :walk, :take_break, :watch]
+  turn = if @is_late(person) { none } else { usual_order.find(person.task) }
+  names = @towers.map(tower => tower.name)
+  to = names.find(scene.name) else panic("a rescue is on the beach")
+  from = names.find_where(name => person.tower == name) else to
+  (turn else usual_order.size, (to - from).abs(), person.watched)
+}
+
+fn Referee.check_choice_of_backup(self, scene: Tower, undecided: [Person]) {
+  party = party_at(@people, scene)
+  sent = undecided.filter(was => not was.is_on_rescue() and party.any(p => p.name == was.name))
+  if sent.is_empty() { return }
+  expect party.size <= 1 + @policy.backups
+
+  left = undecided.filter(was => @people.any(p => p.name == was.name and p.could_back_up(scene)))
+  for chosen in sent {
+    expect left.all(other => @backup_rank(chosen, scene) <= @backup_rank(other, scene))
+  }
+
+  for rival in @towers.filter(tower => tower != scene and @is_short(tower)) {
+    // A guard whom both rescues could use went to the one with the fewest, or else the older.
+    wanted = sent.count(p => p.suits(rival))
+    if wanted == 0 { continue }
+    had = party.size - sent.size + wanted - 1
+    expect (had, @rescues.find(scene.name) else 0)
+      < (party_at(@people, rival).size, @rescues.find(rival.name) else 0)
   }
 }
 
