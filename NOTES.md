@@ -23,7 +23,8 @@
 - An empty tower on open water cuts a break short or turns a routine walker around. A closed stretch keeps its guard, but its tower is refilled only from standby, and nobody widens over it.
 - The library only advises closing. A stretch is open until it's reported closed, and closed until it's reported reopened.
 - A guard between two stretches that nobody else can watch takes the one that's earlier along the shore.
-- With several rescues, the next free guard goes to the one with the fewest, and then the oldest. Nobody is moved from one rescue to another, and a late walker is the very last to be asked.
+- With several rescues, the next free guard goes to the one with the fewest, and then the oldest. Nobody is moved from one rescue to another, and a late walker is asked only after the guards on towers.
+- A guard whom one rescue can't do without is sent to another only if nobody else can go there. That shares out the most backup between two rescues, though not always among three.
 - Anyone who has ever signed in may be reported in the water, whatever their duty or qualifications.
 - An arrival anywhere but where the guard was last sent is refused, and that tower's guard stays. Reporting a guard where they already are changes nothing.
 - Names and qualifications are compared exactly as they're spelled.

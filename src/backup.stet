@@ -40,7 +40,16 @@ fn neediest_rescue(state: State) -> TowerId? {
   waiting.min_by(at => party_size(state, at))
 }
 
-// Of the guards who are easiest to spare, the nearest goes, and then the freshest.
+// Whether a rescue needs every guard who could still go to it.
+fn needs_everyone(state: State, stretch: TowerId) -> Bool {
+  require stretch < state.towers.size
+
+  able = state.guards.count(guard => can_go(guard, state.towers[stretch]))
+  party_size(state, stretch) + able - 1 <= state.policy.backups
+}
+
+// A guard whom another rescue can't do without goes last. Otherwise, of the guards who are easiest
+// to spare, the nearest goes, and then the freshest.
 fn best_backup(state: State, stretch: TowerId) -> GuardId? {
   require stretch < state.towers.size
   claim if result is some(id) {
@@ -50,10 +59,12 @@ fn best_backup(state: State, stretch: TowerId) -> GuardId? {
   }
 
   able = state.guard_ids().filter(id => can_go(state.guards[id], state.towers[stretch]))
+  rivals = state.rescues.filter(at => at != stretch and needs_everyone(state, at))
   able.min_by(id => {
     guard = state.guards[id]
+    is_needed_elsewhere = rivals.any(at => guard.is_qualified(state.towers[at]))
     distance = if guard.post() is some(at) { (at - stretch).abs() } else { 0 }
-    (state.reluctance(guard), distance, guard.watched)
+    (is_needed_elsewhere, state.reluctance(guard), distance, guard.watched)
   })
 }
 

@@ -299,6 +299,9 @@ fn Referee.check_choice_of_backup(self, scene: Tower, undecided: [Person]) {
     // A guard whom both rescues could use went to the one with the fewest, or else the older.
     wanted = sent.count(p => p.suits(rival))
     if wanted == 0 { continue }
+
+    // Neither of two rescues is left short by a choice that someone else could have spared it.
+    expect left.is_empty() or @rescues.size > 2
     had = party.size - sent.size + wanted - 1
     expect (had, @rescues.find(scene.name) else 0)
       < (party_at(@people, rival).size, @rescues.find(rival.name) else 0)

@@ -47,6 +47,16 @@ test "two rescues share the backup that there is" {
   expect day.sign_in("ed surf") == "ed back_up B" and day.board.short_of_backup == ["A"]
 }
 
+test "a rescue doesn't take the only guard who can back up another" {
+  var day = staffed(["A", "B surf"], ["ann", "bo", "cy"])
+  expect day.enter("bo", "A") == "bo rescue A, cy back_up A"
+  expect day.sign_in("di surf") == "di walk B"
+
+  // Cy sees a second swimmer. Di is the first choice for both rescues, but ann can only go to A.
+  expect day.enter("cy", "B") == "ann back_up A, cy rescue B, di back_up B"
+  expect day.board.short_of_backup.is_empty()
+}
+
 test "a rescue is accepted from an absent, unqualified guard in closed water" {
   var day = staffed(["A surf"], ["ann surf", "bo"])
   _ = day.send(:absent("bo"))
