@@ -7,6 +7,7 @@ must only panic explicitly
 import ./src/backup
 import ./src/board { Board }
 import ./src/breaks
+import ./src/errands
 import ./src/rules
 import ./src/staffing
 import ./src/state { Guard, GuardId, Policy, State, Tower, TowerId }
@@ -159,6 +160,7 @@ fn record(edit state: State, event: Event) {
 // Meets the most urgent needs first.
 fn dispatch(edit state: State, before: State) {
   backup.send(edit state)
+  errands.drop_lapsed(edit state)
   staffing.fill_towers(edit state)
   breaks.issue(edit state, before)
 }

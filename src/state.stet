@@ -29,7 +29,11 @@ pub data Policy {
 
 // What a chain of walks is for. Only its next walk is stored, and the rest is decided again at each
 // arrival, so a rescue or an absence never leaves a stale plan behind.
-pub type Errand = fill(TowerId) | relieve(GuardId)
+pub type Errand =
+  | fill(TowerId)
+  | relieve(GuardId)
+  // The walk no longer leads to what it was for.
+  | lapsed
 
 pub type Duty =
   | standby
@@ -161,12 +165,9 @@ pub fn State.held_up_towers(self) -> List<TowerId> {
   @guards.filter_map(guard => if @is_late(guard) { guard.post() } else { none })
 }
 
-// Whether a chain has started on this errand. One that's heading for an empty tower will end there,
-// so it doesn't count.
+// Whether a chain has started on this errand.
 pub fn State.is_under_way(self, errand: Errand) -> Bool {
-  @guards.any(
-    guard => guard.duty is :walking(to, purpose) and purpose == errand and @is_staffed(to)
-  )
+  @guards.any(guard => guard.duty is :walking(_, purpose) and purpose == errand)
 }
 
 // Counts the time up to `now`. An earlier time counts as no time passing, so that two radio
@@ -210,6 +211,13 @@ pub fn State.assign(edit self, id: GuardId, duty: Duty) {
   }
 
   if @guards[id].duty != duty { @guards[id].begin(duty, @now) }
+}
+
+// The walker gets no new order, and is due at the same time as before.
+pub fn State.drop_errand(edit self, id: GuardId) {
+  require id < @guards.size
+
+  if @guards[id].duty is :walking(to, _) { @guards[id].duty = :walking(to, :lapsed) }
 }
 
 // Puts a walker on the tower that they've reached. Only now may its guard come down.

@@ -1,5 +1,5 @@
 import ../src/state { Policy }
-import ./radio { Radio, usual }
+import ./radio { Radio, at, usual }
 
 // The guards sign in in order, and reach their towers a minute apart, in the order of `arrivals`.
 // It's then 0:40, when they're all due a break.
@@ -92,4 +92,36 @@ test "a late walker isn't relied on as backup while anyone else can go" {
   _ = day.sign_in("di")
   _ = day.tick(50m)
   expect day.enter("cy", "C") == "ann watch A+B, bo back_up C, cy rescue C"
+}
+
+// Di can only free cy through ann and then bo, and is on the way to A.
+fn long_way_round() -> Radio {
+  var day = chain(
+    ["A", "B surf", "C surf rocks"],
+    ["cy surf rocks", "bo surf rocks", "ann surf"],
+    ["cy C", "bo B", "ann A"],
+  )
+  expect day.sign_in("di") == "di walk A"
+  day
+}
+
+test "a guard keeps their turn when the chain to them breaks" {
+  var day = long_way_round()
+  _ = day.tick(41m)
+  _ = day.send(:absent("bo"))
+  expect day.sign_in("bo surf") == "bo walk B"
+  _ = day.arrive("bo", "B")
+
+  // Bo is no longer qualified for C, so di's walk can't free cy.
+  expect day.sign_in("ed surf rocks") == "ed walk C"
+  expect day.board.guards[3].until == at(45m)
+}
+
+test "a guard who has left their tower isn't still waiting for its relief" {
+  var day = long_way_round()
+  _ = day.tick(50m)
+  _ = day.send(:absent("cy"))
+  _ = day.sign_in("ed surf rocks")
+  _ = day.arrive("ed", "C")
+  expect day.sign_in("cy surf rocks") == "cy take_break"
 }

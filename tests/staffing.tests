@@ -42,3 +42,13 @@ test "a chain starts again if its walker goes absent" {
   _ = day.send(:absent("cy"))
   expect day.send(:absent("di")) == "di absent, ed walk A"
 }
+
+test "a chain that has broken doesn't keep another from starting" {
+  var day = staffed(
+    ["A", "B boat", "C surf rocks", "D surf"],
+    ["cy surf rocks", "bo boat surf rocks", "flo surf rocks", "ann boat", "di"],
+  )
+  expect day.send(:absent("cy")) == "cy absent, bo watch B+C, flo watch D+C, di walk A"
+  _ = day.send(:absent("bo"))
+  expect day.sign_in("ed surf") == "ed walk D"
+}
