@@ -20,7 +20,7 @@
 - A break ends by the clock, with no report. A rescue earns no break by itself, so report a guard who needs to recover as absent.
 - A tie for a break goes to the guard who is already off a tower, and then to the first along the shore.
 - A relief is on the way only while the guard is on a tower, and the walk still leads there by qualified moves. Otherwise the guard has their turn back, and the walker carries on as they were told. A chain to an empty tower lapses in the same way.
-- If the guard whose turn it is is caught up in another move, the spare waits for that move rather than give the break to someone else.
+- If the guard whose turn it is is caught up in another move, the spare waits for that move rather than give the break to someone else. A spare never waits for a walker who is late.
 - An empty tower on open water cuts a break short or turns a routine walker around. A closed stretch keeps its guard, but its tower is refilled only from standby, and nobody widens over it.
 - The library only advises closing. A stretch is open until it's reported closed, and closed until it's reported reopened.
 - A guard between two stretches that nobody else can watch takes the one that's earlier along the shore.

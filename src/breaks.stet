@@ -94,8 +94,14 @@ fn first_stop(state: State, walker: Guard, from: TowerId?, chosen: GuardId) -> T
   goal
 }
 
-// The towers where a walker is expected, or whose guard has a relief on the way.
+// The towers where a walker is expected, or whose guard has a relief on the way. A late relief
+// doesn't count, or every spare who needs that guard would wait for as long as it takes.
 fn busy_towers(state: State) -> List<TowerId> {
-  promised = state.guard_ids().filter(id => state.is_under_way(:relieve(id)))
-  state.destinations() + promised.filter_map(id => state.guards[id].post())
+  state.destinations() + state.guards.filter_map(walker => promised_tower(state, walker))
+}
+
+fn promised_tower(state: State, walker: Guard) -> TowerId? {
+  :walking(_, :relieve(id)) = walker.duty else return none
+  if state.is_late(walker) { return none }
+  (try state.guards.get(id)).post()
 }

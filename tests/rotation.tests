@@ -125,3 +125,23 @@ test "a guard who has left their tower isn't still waiting for its relief" {
   _ = day.arrive("ed", "C")
   expect day.sign_in("cy surf rocks") == "cy take_break"
 }
+
+// Di is on the way to A, to free bo. Cy is next, and ed could only free cy through bo.
+fn held_up() -> Radio {
+  var day = chain(
+    ["A", "B surf", "C surf rocks", "D"],
+    ["cy surf rocks", "bo surf rocks", "ann surf", "gus"],
+    ["bo B", "cy C", "gus D", "ann A"],
+    0,
+  )
+  expect day.sign_in("di") == "di walk A"
+  expect day.sign_in("ed surf") == "ed stand_by"
+  day
+}
+
+test "a spare doesn't wait behind the guard whom a late walker was to free" {
+  var day = held_up()
+  expect day.tick(45m) == ""
+  expect day.tick(46m) == "ed walk B"
+  expect day.arrive("ed", "B") == "bo take_break, ed watch B"
+}
