@@ -3,30 +3,38 @@
 
 import ./chains
 import ./rules
-import ./state { Guard, GuardId, State, TowerId }
+import ./state { Duty, Guard, GuardId, State, TowerId }
+
+data Move { spare: GuardId, duty: Duty }
 
 // `before` is the state before this report, which shows who has just been relieved.
 pub fn issue(edit state: State, before: State) {
   claim rules.moves_only_free_guards(old state, state)
 
-  for spare in spares(state, before) {
+  // Each move can free a spare who was waiting, so all of them are asked again.
+  while next_move(state, before) is some(move) {
     invariant rules.moves_only_free_guards(old state, state)
 
-    use_spare(edit state, spare, tower_left(before, spare))
+    state.assign(move.spare, move.duty)
   }
 }
 
-fn use_spare(edit state: State, spare: GuardId, from: TowerId?) {
-  require spare < state.guards.size
-  proved require rules.is_free(state.guards[spare])
-  claim rules.moves_only_free_guards(old state, state)
-
-  chosen = next_break(state, spare) else return
-  if chosen == spare {
-    state.assign(spare, :on_break)
-  } else if first_stop(state, state.guards[spare], from, chosen) is some(stop) {
-    state.assign(spare, :walking(stop, :relieve(chosen)))
+fn next_move(state: State, before: State) -> Move? {
+  for spare in spares(state, before) {
+    if use_for(state, spare, tower_left(before, spare)) is some(duty) {
+      return Move { spare, duty }
+    }
   }
+
+  none
+}
+
+fn use_for(state: State, spare: GuardId, from: TowerId?) -> Duty? {
+  require spare < state.guards.size
+
+  chosen = try next_break(state, spare)
+  if chosen == spare { return :on_break }
+  :walking(try first_stop(state, state.guards[spare], from, chosen), :relieve(chosen))
 }
 
 // A guard who has just been relieved comes first, or another spare would start their chain over.

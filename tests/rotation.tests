@@ -145,3 +145,8 @@ test "a spare doesn't wait behind the guard whom a late walker was to free" {
   expect day.tick(46m) == "ed walk B"
   expect day.arrive("ed", "B") == "bo take_break, ed watch B"
 }
+
+test "a spare who was waiting goes at once when another takes that turn" {
+  var day = held_up()
+  expect day.sign_in("flo surf rocks") == "ed walk D, flo walk C"
+}
