@@ -1,7 +1,7 @@
 // Whole days on generated beaches, with the referee judging every report.
 
 import random
-import ../lifeguard { Beach, Event, GuardAt, SignIn }
+import ../lifeguard { Beach, Event, GuardAt, SignIn, errands_of }
 import ../src/board { Assignment, Board }
 import ../src/state { Policy, Tower }
 import ./radio { at, usual }
@@ -41,7 +41,7 @@ fn Day.report(edit self, elapsed: Duration, event: Event) {
   }
 
   expect expected is none
-  @referee.judge(time, event, @board)
+  @referee.judge(time, event, @board, errands_of(@beach))
 }
 
 fn Day.sign_in(edit self, guard: Str, percent_skilled: Int) {

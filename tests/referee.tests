@@ -1,9 +1,9 @@
-// Judges each board by the rules in NOTES.md. It knows only what went over the radio, and calls
-// none of the library's code.
+// Judges each board by the rules in NOTES.md. It calls none of the library's code. It knows what
+// went over the radio, and is told what each walk is for, which it doesn't take on trust.
 
 import ../lifeguard { Event, GuardAt, Refusal }
 import ../src/board { Assignment, Board, Task }
-import ../src/state { Policy, Tower }
+import ../src/state { Errand, Policy, Tower }
 
 data Person {
   name: Text,
@@ -11,6 +11,7 @@ data Person {
   task: Task = :absent,
   tower: Text? = none,
   also_watches: Text? = none,
+  errand: Errand? = none,
   since: Moment,
   watched: Duration = 0s,
 }
@@ -68,12 +69,13 @@ fn Referee.not_sent(self, at: GuardAt) -> Refusal? {
 
 // Judges the answer to a report that was accepted. The referee never hears of a refused one, so
 // anything that it changed shows on the next board.
-pub fn Referee.judge(edit self, time: Moment, event: Event, board: Board) {
+pub fn Referee.judge(edit self, time: Moment, event: Event, board: Board, errands: [Errand?]) {
   @pass_time(max(time, @now))
   before = copy @people
   @hear_event(event)
   undecided = @people.map(person => @before_decisions(person, event))
   for order in board.orders { @hear_order(order) }
+  for id, errand in errands { @people[id].errand = errand }
 
   // The orders alone keep everyone up to date.
   expect board.guards.map(g => (g.guard, g.task, g.tower, g.also_watches, g.watched))
@@ -84,14 +86,17 @@ pub fn Referee.judge(edit self, time: Moment, event: Event, board: Board) {
 
   for at, tower in @towers {
     @check_handover(tower, before, event)
-    @check_staffing(tower)
+    @check_staffing(at)
     @check_water(at, board)
     @check_backup(tower, board)
     @check_choice_of_backup(tower, undecided)
   }
 
   @check_moves(undecided)
-  @check_breaks(board)
+  for id, was in undecided {
+    @check_errand(@people[id], was)
+    @check_breaks(id, undecided)
+  }
 }
 
 fn Referee.pass_time(edit self, time: Moment) {
@@ -189,19 +194,30 @@ fn Referee.is_late(self, person: Person) -> Bool {
   person.task != :take_break and @due_time(person) is some(due) and @now > due
 }
 
+fn Referee.position(self, person: Person) -> Int {
+  @towers.find_where(tower => person.tower == tower.name) else -1
+}
+
 // The towers that `spare` could get taken over, by any number of handovers.
-fn Referee.within_reach(self, spare: Person) -> List<Text> {
-  var reached = List<Text>(), freed: List<Person> = [spare]
+fn Referee.within_reach(self, spare: Person, avoided: [Int]) -> List<Int> {
+  var reached = List<Int>(), freed: List<Person> = [spare]
   while freed.pop() is some(mover) {
-    for tower in @towers {
-      if reached.has(tower.name) or not mover.suits(tower) { continue }
-      if doing(@people, :walk, tower).any(p => @is_late(p)) { continue }
-      reached.push(tower.name)
+    for at, tower in @towers {
+      if reached.has(at) or avoided.has(at) or not mover.suits(tower) { continue }
+      reached.push(at)
       freed += doing(@people, :watch, tower)
     }
   }
 
   reached
+}
+
+fn Referee.destinations(self) -> List<Int> {
+  @people.filter(p => p.task == :walk).map(p => @position(p))
+}
+
+fn is_new_walk(person: Person, was: Person) -> Bool {
+  person.task == :walk and (was.task != :walk or was.tower != person.tower)
 }
 
 fn Referee.check_handover(self, tower: Tower, before: [Person], event: Event) {
@@ -235,17 +251,34 @@ fn Referee.check_moves(self, undecided: [Person]) {
   }
 }
 
-fn Referee.check_staffing(self, tower: Tower) {
+fn Referee.check_staffing(self, at: Int) {
+  tower = @towers[at]
   watchers = doing(@people, :watch, tower)
   walkers = doing(@people, :walk, tower)
   expect watchers.size <= 1 and walkers.size <= 1
   expect (watchers + walkers).all(p => p.suits(tower))
   if watchers.size + walkers.size > 0 { return }
 
-  for person in @people.filter(p => p.suits(tower)) {
-    expect person.task != :stand_by
-    expect person.task != :take_break or @closed.has(tower.name)
+  has_chain_coming = @people.any(p => p.errand is some(:fill(goal)) and goal == at)
+  for person in @people.filter(p => @may_be_sent(p, tower)) {
+    expect not person.suits(tower)
+    expect has_chain_coming or not @within_reach(person, @destinations()).has(at)
   }
+}
+
+// A spare goes to any empty tower. Open water also cuts a break short, or turns a walker around if
+// they're on time and aren't needed for other open water.
+fn Referee.may_be_sent(self, person: Person, tower: Tower) -> Bool {
+  if person.task == :stand_by { return true }
+  if @closed.has(tower.name) { return false }
+  if person.task != :walk { return person.task == :take_break }
+
+  var goals: List<Int> = [@position(person)]
+  if person.errand is some(:fill(goal)) { goals.push(goal) }
+  not @is_late(person)
+    and goals
+      .map(at => @towers[at])
+      .all(goal => @closed.has(goal.name) or not doing(@people, :watch, goal).is_empty())
 }
 
 fn Referee.check_water(self, at: Int, board: Board) {
@@ -308,21 +341,95 @@ fn Referee.check_choice_of_backup(self, scene: Tower, undecided: [Person]) {
   }
 }
 
-fn Referee.check_breaks(self, board: Board) {
-  walkers = @people.count(p => p.task == :walk)
-  for spare in @people.filter(p => p.task is :stand_by | :take_break) {
-    reach = @within_reach(spare)
-    others = @people.filter(p => p.task == :watch and reach.any(tower => p.tower == tower))
-
-    if spare.task == :stand_by {
-      // Once the moves have ended, no spare is idle while they could give a break that's due.
-      expect walkers > 0 or (others + [spare]).all(p => p.watched < @policy.watch_before_break)
-    } else if board.orders.any(order => order.guard == spare.name) {
-      // Anyone who has watched longer than a guard who starts a break has a walker of their own.
-      expect spare.watched >= @policy.watch_before_break
-      expect others.count(p => p.watched > spare.watched) <= walkers
-    } else {
-      expect @now - spare.since < @policy.break_length
-    }
+// Whether the handovers that start with this walk could carry out the errand.
+fn Referee.can_be_done(self, walker: Person, errand: Errand) -> Bool {
+  goal: Int = match errand {
+    :fill(at) if doing(@people, :watch, @towers[at]).is_empty() => at
+    :relieve(id) if @people[id].task == :watch => @position(@people[id])
+    else => return false
   }
+
+  stop = @position(walker)
+  stop == goal or doing(@people, :watch, @towers[stop]).any(p => @within_reach(p, []).has(goal))
+}
+
+fn Referee.check_errand(self, walker: Person, was: Person) {
+  errand = walker.errand else return
+  if is_new_walk(walker, was) {
+    expect @can_be_done(walker, errand)
+  } else {
+    // An errand lasts exactly as long as it can be done.
+    first = was.errand else panic("a walk has an errand")
+    expect errand == if @can_be_done(walker, first) { first } else { Errand.lapsed }
+  }
+
+  if errand is :relieve(_) { expect @people.count(p => p.errand == errand) == 1 }
+}
+
+// The guards who are eligible for a break from `spare`.
+fn Referee.eligible(self, spare: Int) -> List<Int> {
+  held_up = @people.filter(p => p.task == :walk and @is_late(p)).map(p => @position(p))
+  reach = @within_reach(@people[spare], held_up)
+  List.filled_by(@people.size, id => id).filter(id => {
+    person = @people[id]
+    can_be_freed = id == spare or (person.task is :watch | :walk and reach.has(@position(person)))
+    has_relief = @people.any(p => p.errand is some(:relieve(other)) and other == id)
+    can_be_freed and not has_relief and person.watched >= @policy.watch_before_break
+  })
+}
+
+// Lowest first: whoever has watched longest, then the spare, and then the first along the shore.
+fn Referee.turn(self, spare: Int, id: Int) -> (Duration, Int) {
+  (-@people[id].watched, if id == spare { -1 } else { @position(@people[id]) })
+}
+
+fn Referee.check_breaks(self, id: Int, undecided: [Person]) {
+  person = @people[id]
+  if person.task == :stand_by {
+    @check_idle_spare(id)
+  } else if person.task == :take_break {
+    expect @now - person.since < @policy.break_length
+    if undecided[id].task != :take_break { @check_turn(id, id, undecided) }
+  } else if new_relief(person, undecided[id]) is some(chosen) {
+    @check_turn(id, chosen, undecided)
+    @check_route(person, @position(@people[chosen]))
+  }
+}
+
+// The guard whom this report sent a person to relieve.
+fn new_relief(person: Person, was: Person) -> Int? {
+  if is_new_walk(person, was) and person.errand is some(:relieve(id)) { id } else { none }
+}
+
+fn Referee.check_turn(self, spare: Int, chosen: Int, undecided: [Person]) {
+  expect undecided[spare].task == :stand_by
+  expect @people[chosen].watched >= @policy.watch_before_break
+  for other in @eligible(spare) {
+    // Another spare who has only just set off may have been on standby when this one was asked.
+    if other != spare and new_relief(@people[other], undecided[other]) is not none { continue }
+    expect @turn(spare, chosen) <= @turn(spare, other)
+  }
+}
+
+// A relief who is qualified for the tower goes there, or bumps a guard shortly before it who is
+// too.
+fn Referee.check_route(self, walker: Person, goal: Int) {
+  stop = @position(walker)
+  if stop == goal or not walker.suits(@towers[goal]) { return }
+  expect 0 < goal - stop <= @policy.max_bumps
+  expect doing(@people, :watch, @towers[stop]).all(p => p.suits(@towers[goal]))
+}
+
+// A spare is idle only if nobody is eligible, or the guard whose turn it is is caught up in a move.
+fn Referee.check_idle_spare(self, spare: Int) {
+  next = @eligible(spare).min_by(id => @turn(spare, id)) else return
+  expect next != spare
+  if @people[next].task == :walk { return }
+
+  var busy = @destinations()
+  for walker in @people.filter(p => not @is_late(p)) {
+    if walker.errand is some(:relieve(id)) { busy.push(@position(@people[id])) }
+  }
+
+  expect not @within_reach(@people[spare], busy).has(@position(@people[next]))
 }
