@@ -63,6 +63,15 @@ fn Day.move_on(edit self, elapsed: Duration) {
   }
 }
 
+// While no more breaks fall due, there's at most a chain for each guard and each empty tower.
+fn Day.finish_walks(edit self, each_takes: Duration) {
+  for _ in 0..(@board.guards.size + @towers.size) * @towers.size {
+    if not @walkers().is_empty() { @move_on(each_takes) }
+  }
+
+  expect @walkers().is_empty()
+}
+
 fn Day.disturb(edit self) {
   entry = copy @board.guards[@rng.below(@board.guards.size)]
   tower = copy @towers[@rng.below(@towers.size)].name
@@ -115,12 +124,7 @@ test "every rule holds all through a troubled day, and the walking comes to an e
     if day.rng.below(6) == 0 { day.garble() }
   }
 
-  // With the clock stopped, there's at most a chain for each guard and each empty tower.
-  for _ in 0..(day.board.guards.size + day.towers.size) * day.towers.size {
-    if not day.walkers().is_empty() { day.move_on(0s) }
-  }
-
-  expect day.walkers().is_empty()
+  day.finish_walks(0s)
 }
 
 test "on a quiet day with one spare, each break goes to whoever has watched longest" (seed: u32) {
@@ -135,4 +139,50 @@ test "on a quiet day with one spare, each break goes to whoever has watched long
   }
 
   expect rested.size == day.board.guards.size
+}
+
+// Every tower has a guard who is due a break, and there are no spares.
+fn overdue_day(seed: u32, percent_skilled: Int) -> Day {
+  var day = Day(seed)
+  while day.board.stretches.any(stretch => stretch.cover != :staffed) {
+    day.sign_in("g{day.board.guards.size}", percent_skilled)
+    day.finish_walks(1s)
+    for entry in copy day.board.guards {
+      if entry.task == :stand_by { day.report(0s, :absent(entry.guard)) }
+    }
+  }
+
+  day.report(usual.watch_before_break, :tick)
+  day
+}
+
+fn Day.on_break(self) -> List<Text> {
+  @board.guards.filter(entry => entry.task == :take_break).map(entry => entry.guard).sorted()
+}
+
+test "however their walks cross, several spares free those who have watched longest" (seed: u32) {
+  var day = overdue_day(seed, 100)
+  spares = 1 + day.rng.below(day.towers.size)
+  longest = day.board.guards.sorted_by(entry => -entry.watched)[..spares].map(entry => entry.guard)
+  for n in 0..spares {
+    day.report(0s, :signed_in(SignIn { guard: "spare{n}", qualifications: skills }))
+    if day.rng.below(2) == 0 { day.move_on(0s) }
+  }
+
+  day.finish_walks(0s)
+  expect day.on_break() == longest.sorted()
+}
+
+test "a chain that nothing disturbs ends with the break that it set out to give" (seed: u32) {
+  var day = overdue_day(seed, 60)
+  day.sign_in("spare", 30)
+  promised: List<Text> = errands_of(day.beach)
+    .filter_map(errand => if errand is some(:relieve(id)) {
+      day.board.guards[id].guard
+    } else {
+      none
+    })
+
+  day.finish_walks(0s)
+  expect day.on_break() == promised
 }
