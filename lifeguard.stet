@@ -8,6 +8,7 @@ import ./src/backup
 import ./src/board { Board }
 import ./src/breaks
 import ./src/errands
+import ./src/lemmas
 import ./src/rules
 import ./src/staffing
 import ./src/state { Guard, GuardId, Policy, State, Tower, TowerId }
@@ -48,6 +49,8 @@ pub data Refusal { reason: Reason, subject: Text }
 pub type Beach { state: State }
   // Each rescue has its backup, unless nobody qualified is left.
   claim rules.has_sent_all_backup(@state)
+  // Every walk leads to the guard or the empty tower that it's for.
+  claim rules.can_do_all_errands(@state)
 
 // Starts a day with no guards. `towers` are in their order along the shore.
 export fn Beach.new(towers: [Tower], policy: Policy, now: Moment) -> Beach fails Refusal {
@@ -159,10 +162,15 @@ fn record(edit state: State, event: Event) {
 
 // Meets the most urgent needs first.
 fn dispatch(edit state: State, before: State) {
+  claim rules.has_sent_all_backup(state) and rules.can_do_all_errands(state)
+
   backup.send(edit state)
+  spec backed_up = state
   errands.drop_lapsed(edit state)
   staffing.fill_towers(edit state)
   breaks.issue(edit state, before)
+  prove rules.moves_only_free_guards(backed_up, state)
+  proof lemmas.backup_lasts(backed_up, state)
 }
 
 fn sign_in(edit state: State, entry: SignIn) {

@@ -2,6 +2,7 @@
 // other, so they walk on if that frees someone who has watched longer, and otherwise rest.
 
 import ./chains
+import ./lemmas
 import ./rules
 import ./state { Duty, Guard, GuardId, State, TowerId }
 
@@ -9,17 +10,33 @@ data Move { spare: GuardId, duty: Duty }
 
 // `before` is the state before this report, which shows who has just been relieved.
 pub fn issue(edit state: State, before: State) {
+  proved require rules.can_do_all_errands(state)
   claim rules.moves_only_free_guards(old state, state)
+  claim rules.can_do_all_errands(state)
 
   // Each move can free a spare who was waiting, so all of them are asked again.
   while next_move(state, before) is some(move) {
-    invariant rules.moves_only_free_guards(old state, state)
+    invariant rules.moves_only_free_guards(old state, state) and rules.can_do_all_errands(state)
 
+    spec last = state
     state.assign(move.spare, move.duty)
+    proof lemmas.chains_last(last, state)
+  }
+}
+
+spec fn Move.is_allowed(self, state: State) -> Bool {
+  @spare < state.guards.size and state.guards[@spare].duty is :standby and match @duty {
+    :on_break => rules.is_next_for_break(state, @spare, @spare)
+    :walking(stop, :relieve(chosen)) => rules.is_next_for_break(state, @spare, chosen)
+      and rules.may_take(state, state.guards[@spare], stop, [])
+      and rules.can_be_done(state, stop, :relieve(chosen))
+    else => false
   }
 }
 
 fn next_move(state: State, before: State) -> Move? {
+  claim if result is some(move) { move.is_allowed(state) }
+
   for spare in spares(state, before) {
     if use_for(state, spare, tower_left(before, spare)) is some(duty) {
       return Move { spare, duty }
@@ -84,18 +101,22 @@ fn is_waiting(state: State, id: GuardId) -> Bool {
 fn first_stop(state: State, walker: Guard, from: TowerId?, chosen: GuardId) -> TowerId? {
   require chosen < state.guards.size
   claim if result is some(stop) {
-    stop < state.towers.size and walker.is_qualified(state.towers[stop])
+    stop < state.towers.size
+      and walker.is_qualified(state.towers[stop])
+      and rules.can_be_done(state, stop, :relieve(chosen))
   }
 
   :watching(goal) = state.guards[chosen].duty else return none
   busy = busy_towers(state)
   chain = try chains.search(state, walker, busy)[goal]
+  proof lemmas.first_leads_to_last(state, walker, chain, busy)
   if chain.size > 1 { return chain[0] }
 
   // Bumps only go forward, and only move a guard who could finish the job, so the chain ends.
   start = if from is some(left) { left + 1 } else { 0 }
   for stop in start..goal {
     if goal - stop > state.policy.max_bumps or busy.has(stop) { continue }
+    proof lemmas.one_handover_leads(state, stop, goal)
     if walker.is_qualified(state.towers[stop]) and state.has_guard_for(stop, goal) { return stop }
   }
 

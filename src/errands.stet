@@ -2,18 +2,32 @@
 // walk can still do it. The walker carries on either way, and whoever they free is a spare.
 
 import ./chains
+import ./lemmas
+import ./rules
 import ./state { Errand, State, TowerId }
 
 // Call this whenever guards have joined or left towers.
 pub fn drop_lapsed(edit state: State) {
+  claim rules.moves_only_free_guards(old state, state)
+  claim rules.can_do_all_errands(state)
+
   for id in 0..state.guards.size {
+    invariant rules.moves_only_free_guards(old state, state)
+    invariant every done in 0..id {
+      if state.guards[done].duty is :walking(to, errand) { rules.can_be_done(state, to, errand) }
+    }
+
     if state.guards[id].duty is :walking(to, errand) and not can_be_done(state, to, errand) {
+      spec last = state
       state.drop_errand(id)
+      proof lemmas.chains_last(last, state)
     }
   }
 }
 
 fn can_be_done(state: State, to: TowerId, errand: Errand) -> Bool {
+  claim result == rules.can_be_done(state, to, errand)
+
   match errand {
     :fill(goal) => not state.is_staffed(goal) and leads_to(state, to, goal)
     :relieve(id) =>
@@ -23,7 +37,10 @@ fn can_be_done(state: State, to: TowerId, errand: Errand) -> Bool {
 }
 
 fn leads_to(state: State, from: TowerId, goal: TowerId) -> Bool {
+  claim result == rules.leads_to(state, from, goal)
+
   // Most walks need no search.
+  proof lemmas.one_handover_leads(state, from, goal)
   if from == goal or state.has_guard_for(from, goal) { return true }
 
   id = state.guard_on(from) else return false

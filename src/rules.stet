@@ -2,7 +2,7 @@
 // that it judges, apart from `is_qualified`, which has a claim of its own.
 
 import ./board { Board, Stretch }
-import ./state { Guard, GuardId, State, TowerId }
+import ./state { Errand, Guard, GuardId, State, TowerId }
 
 pub spec fn watches(guard: Guard, tower: Int) -> Bool {
   guard.duty is :watching(at) and at == tower
@@ -147,10 +147,31 @@ pub spec fn held_up(state: State) -> [TowerId] {
   )
 }
 
-pub spec fn has_relief_coming(state: State, id: GuardId) -> Bool {
-  any walker in state.guards {
-    walker.duty is :walking(to, :relieve(other)) and other == id and has_guard(state, to)
+// Whoever takes over `from` has taken over `goal`, or has freed a guard who can get that done.
+pub spec fn leads_to(state: State, from: TowerId, goal: TowerId) -> Bool {
+  from == goal
+    or any guard in state.guards { watches(guard, from) and can_reach(state, guard, goal, []) }
+}
+
+// A walk to this tower leads to the empty tower, or to the guard, that it's for.
+pub spec fn can_be_done(state: State, to: TowerId, errand: Errand) -> Bool {
+  match errand {
+    :fill(goal) => not has_guard(state, goal) and leads_to(state, to, goal)
+    :relieve(id) => id < state.guards.size
+      and state.guards[id].duty is :watching(goal)
+      and leads_to(state, to, goal)
+    :lapsed => true
   }
+}
+
+pub spec fn can_do_all_errands(state: State) -> Bool {
+  every guard in state.guards {
+    if guard.duty is :walking(to, errand) { can_be_done(state, to, errand) }
+  }
+}
+
+pub spec fn has_relief_coming(state: State, id: GuardId) -> Bool {
+  any walker in state.guards { walker.duty is :walking(_, :relieve(other)) and other == id }
 }
 
 // The guard is due a break, has no relief on the way, and can be freed by using the spare.

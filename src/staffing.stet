@@ -1,6 +1,7 @@
 // Sends guards to empty towers.
 
 import ./chains
+import ./lemmas
 import ./rules
 import ./state { Guard, GuardId, State, TowerId }
 
@@ -13,13 +14,20 @@ spec fn Offer.is_allowed(self, state: State) -> Bool {
     and @tower < state.towers.size
     and @first_stop < state.towers.size
     and state.guards[@guard].is_qualified(state.towers[@first_stop])
+    and rules.can_be_done(state, @first_stop, :fill(@tower))
 }
 
 pub fn fill_towers(edit state: State) {
+  proved require rules.can_do_all_errands(state)
   claim rules.moves_only_free_guards(old state, state)
+  claim rules.can_do_all_errands(state)
 
   while best_offer(state) is some(offer) {
+    invariant rules.moves_only_free_guards(old state, state) and rules.can_do_all_errands(state)
+
+    spec last = state
     state.assign(offer.guard, :walking(offer.first_stop, :fill(offer.tower)))
+    proof lemmas.chains_last(last, state)
   }
 }
 
@@ -53,6 +61,7 @@ fn offers(state: State) -> List<Offer> {
 
       // Only going straight there is sure to beat a chain that has already started.
       if chain.size > 1 and state.is_under_way(:fill(tower)) { continue }
+      proof lemmas.first_leads_to_last(state, guard, chain, awaited)
       found.push(Offer { guard: id, tower, first_stop: chain[0], walks: chain.size })
     }
   }

@@ -1,6 +1,7 @@
 // Who is where. A tower's id is its position along the shore, and also stands for its stretch of
 // water. A guard's id is their position in the roster, from which nobody is ever removed.
 
+import ./lemmas
 import ./rules
 
 pub type TowerId = Size
@@ -204,7 +205,12 @@ pub fn State.assign(edit self, id: GuardId, duty: Duty) {
   proved require duty is not :watching(_) and may_do(@guards[id], duty, @towers)
   proved require if duty is :backing_up(stretch) | :rescuing(stretch) { @rescues.has(stretch) }
 
-  // A break, or a relief for one, goes only to the eligible guard who has watched longest.
+  // A walk leads to what it's for.
+  proved require if duty is :walking(to, errand) { rules.can_be_done(self, to, errand) }
+
+  // A break, or a relief for one, goes only to the eligible guard who has watched longest. Nobody
+  // is passed over then for a relief that can't reach them.
+  proved require if duty is :on_break | :walking(_, :relieve(_)) { rules.can_do_all_errands(self) }
   proved require if duty is :on_break { rules.is_next_for_break(self, id, id) }
   proved require if duty is :walking(_, :relieve(chosen)) {
     rules.is_next_for_break(self, id, chosen)

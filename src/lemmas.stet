@@ -1,0 +1,88 @@
+// Facts about the terms in rules.stet that several proofs use.
+
+import ./rules { can_reach, is_chain, leads_to, may_take, moves_only_free_guards, watches }
+import ./state { Guard, State, TowerId }
+
+// Chains are made of the guards on towers, so they're the same whatever the others are sent to do.
+pub proof fn chains_last(before: State, after: State) {
+  require moves_only_free_guards(before, after)
+  claim every from: TowerId {
+    rules.has_guard(after, from) == rules.has_guard(before, from)
+  }
+
+  claim every from: TowerId {
+    every goal: TowerId { leads_to(after, from, goal) == leads_to(before, from, goal) }
+  } by {
+    lead_lasts(before, after, from, goal)
+    lead_lasts(after, before, from, goal)
+  }
+}
+
+proof fn lead_lasts(before: State, after: State, from: TowerId, goal: TowerId) {
+  require moves_only_free_guards(before, after)
+  claim if leads_to(before, from, goal) { leads_to(after, from, goal) }
+
+  prove every id, guard in before.guards {
+    if watches(guard, from) and can_reach(before, guard, goal, []) {
+      watches(after.guards[id], from) and can_reach(after, after.guards[id], goal, [])
+    }
+  } by {
+    reach_lasts(before, after, guard, after.guards[id], goal, [])
+  }
+}
+
+pub proof fn reach_lasts(
+  before: State,
+  after: State,
+  walker: Guard,
+  same: Guard,
+  goal: TowerId,
+  avoided: [TowerId],
+) {
+  require moves_only_free_guards(before, after), same.qualifications == walker.qualifications
+  claim if can_reach(before, walker, goal, avoided) { can_reach(after, same, goal, avoided) }
+
+  prove every chain: [TowerId] {
+    if is_chain(before, walker, chain, avoided) { is_chain(after, same, chain, avoided) }
+  }
+}
+
+// A walk to the first tower of a chain leads to its last.
+pub proof fn first_leads_to_last(
+  state: State,
+  walker: Guard,
+  chain: [TowerId],
+  avoided: [TowerId],
+) {
+  require is_chain(state, walker, chain, avoided)
+  claim leads_to(state, chain[0], chain[chain.size - 1])
+
+  if chain.size > 1 {
+    prove rules.is_link(state, chain[0], chain[1], avoided)
+    prove every guard in state.guards {
+      if may_take(state, guard, chain[1], avoided) {
+        is_chain(state, guard, chain[1..], [])
+          and can_reach(state, guard, chain[chain.size - 1], [])
+      }
+    }
+  }
+}
+
+pub proof fn one_handover_leads(state: State, from: TowerId, goal: TowerId) {
+  claim if rules.is_link(state, from, goal, []) { leads_to(state, from, goal) }
+
+  prove every guard in state.guards {
+    if may_take(state, guard, goal, []) {
+      is_chain(state, guard, [goal], []) and can_reach(state, guard, goal, [])
+    }
+  }
+}
+
+pub proof fn backup_lasts(before: State, after: State) {
+  require moves_only_free_guards(before, after), rules.has_sent_all_backup(before)
+  claim rules.has_sent_all_backup(after)
+
+  prove every stretch in before.rescues {
+    rules.has_full_party(after, stretch) == rules.has_full_party(before, stretch)
+  }
+}
