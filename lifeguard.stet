@@ -54,6 +54,8 @@ pub type Beach { state: State }
 
 // Starts a day with no guards. `towers` are in their order along the shore.
 export fn Beach.new(towers: [Tower], policy: Policy, now: Moment) -> Beach fails Refusal {
+  claim terminates
+
   if bad_setting(policy) is some(subject) { fail Refusal { reason: :bad_policy, subject } }
   for at, tower in towers {
     if tower.name.is_blank() { fail Refusal { reason: :blank_name, subject: tower.name } }
@@ -76,6 +78,8 @@ fn bad_setting(policy: Policy) -> Text? {
 
 // Records what happened at `now`, and decides what everyone does next.
 export fn Beach.report(edit self, now: Moment, event: Event) -> Board fails Refusal {
+  // A call that hung would block every later report, a rescue included.
+  claim terminates
   claim if fails { identical(self, old self) }
   claim if succeeds { rules.accounts_for_all_water(result, @state) }
   claim empties_no_tower(old @state, event, @state)

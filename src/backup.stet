@@ -9,6 +9,7 @@ pub fn send(edit state: State) {
   claim if rules.needs_no_watcher(old state) { rules.keeps_watchers(old state, state) }
 
   while neediest_rescue(state) is some(stretch) {
+    decreases state.guards.count(guard => guard.duty is not :backing_up(_))
     invariant rules.moves_only_backup(old state, state)
     invariant if rules.needs_no_watcher(old state) {
       rules.needs_no_watcher(state) and rules.keeps_watchers(old state, state)

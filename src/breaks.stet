@@ -16,6 +16,7 @@ pub fn issue(edit state: State, before: State) {
 
   // Each move can free a spare who was waiting, so all of them are asked again.
   while next_move(state, before) is some(move) {
+    decreases state.guards.count(guard => guard.duty is :standby)
     invariant rules.moves_only_free_guards(old state, state) and rules.can_do_all_errands(state)
 
     spec last = state

@@ -19,6 +19,8 @@ pub fn search(state: State, walker: Guard, avoided: [TowerId]) -> List<Chain?> {
 
   var done = 0
   while done < found.queue.size {
+    decreases found.queue.size - done + found.unreached()
+
     // Every chain found is a real one.
     invariant are_sound(found.chains, state, walker, avoided)
 
@@ -60,6 +62,7 @@ data Search { chains: List<Chain?>, queue: List<TowerId> }
 fn Search.extend(edit self, state: State, mover: Guard, chain: [TowerId], avoided: [TowerId]) {
   proved require @chains.size == state.towers.size
   claim @chains.size == state.towers.size
+  claim @queue.size + @unreached() == (old @queue).size + (old self).unreached()
   claim if (old self).is_queued() { @is_queued() }
   claim @queue.size >= (old @queue).size and every at, tower in old @queue { @queue[at] == tower }
   claim every at in 0..@chains.size {
@@ -77,6 +80,8 @@ fn Search.extend(edit self, state: State, mover: Guard, chain: [TowerId], avoide
     }
   }
 }
+
+spec fn Search.unreached(self) -> Int { @chains.count(entry => entry is none) }
 
 spec fn Search.is_queued(self) -> Bool {
   every tower: TowerId { is_found(@chains, tower) == @queue.has(tower) }

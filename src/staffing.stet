@@ -3,7 +3,7 @@
 import ./chains
 import ./lemmas
 import ./rules
-import ./state { Guard, GuardId, State, TowerId }
+import ./state { Duty, Guard, GuardId, State, TowerId }
 
 // `guard` can get `tower` filled in so many `walks`, by going to `first_stop`.
 data Offer { guard: GuardId, tower: TowerId, first_stop: TowerId, walks: Size }
@@ -15,6 +15,23 @@ spec fn Offer.is_allowed(self, state: State) -> Bool {
     and @first_stop < state.towers.size
     and state.guards[@guard].is_qualified(state.towers[@first_stop])
     and rules.can_be_done(state, @first_stop, :fill(@tower))
+    and orders_left(:walking(@first_stop, :fill(@tower)), exposed(state))
+      < orders_left(state.guards[@guard].duty, exposed(state))
+}
+
+spec fn exposed(state: State) -> [Bool] {
+  range_list(0, state.towers.size)
+    .map(at => not rules.has_guard(state, at) and not state.closed.has(at))
+}
+
+// A spare may be sent to a closed stretch's tower and then turned around for open water, but nobody
+// is turned away from open water.
+spec fn orders_left(duty: Duty, exposed: [Bool]) -> Int {
+  match duty {
+    :standby => 2
+    :walking(_, :fill(goal)) if exposed.get(goal) == true => 0
+    else => 1
+  }
 }
 
 pub fn fill_towers(edit state: State) {
@@ -22,7 +39,10 @@ pub fn fill_towers(edit state: State) {
   claim rules.moves_only_free_guards(old state, state)
   claim rules.can_do_all_errands(state)
 
+  spec open_water = exposed(state)
   while best_offer(state) is some(offer) {
+    decreases state.guards.sum(guard => orders_left(guard.duty, open_water))
+    invariant exposed(state) == open_water
     invariant rules.moves_only_free_guards(old state, state) and rules.can_do_all_errands(state)
 
     spec last = state
