@@ -51,6 +51,8 @@ pub type Beach { state: State }
   claim rules.has_sent_all_backup(@state)
   // Every walk leads to the guard or the empty tower that it's for.
   claim rules.can_do_all_errands(@state)
+  // Every break that has become possible has been started.
+  claim rules.gives_every_break(@state) and not rules.is_wasting_a_spare(@state)
 
 // Starts a day with no guards. `towers` are in their order along the shore.
 export fn Beach.new(towers: [Tower], policy: Policy, now: Moment) -> Beach fails Refusal {
@@ -167,6 +169,7 @@ fn record(edit state: State, event: Event) {
 // Meets the most urgent needs first.
 fn dispatch(edit state: State, before: State) {
   claim rules.has_sent_all_backup(state) and rules.can_do_all_errands(state)
+  claim rules.gives_every_break(state) and not rules.is_wasting_a_spare(state)
 
   backup.send(edit state)
   spec backed_up = state
@@ -175,6 +178,7 @@ fn dispatch(edit state: State, before: State) {
   breaks.issue(edit state, before)
   prove rules.moves_only_free_guards(backed_up, state)
   proof lemmas.backup_lasts(backed_up, state)
+  proof lemmas.no_spare_is_wasted(state)
 }
 
 fn sign_in(edit state: State, entry: SignIn) {

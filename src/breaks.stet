@@ -13,6 +13,7 @@ pub fn issue(edit state: State, before: State) {
   proved require rules.can_do_all_errands(state)
   claim rules.moves_only_free_guards(old state, state)
   claim rules.can_do_all_errands(state)
+  claim rules.gives_every_break(state)
 
   // Each move can free a spare who was waiting, so all of them are asked again.
   while next_move(state, before) is some(move) {
@@ -31,14 +32,19 @@ spec fn Move.is_allowed(self, state: State) -> Bool {
     :walking(stop, :relieve(chosen)) => rules.is_next_for_break(state, @spare, chosen)
       and rules.may_take(state, state.guards[@spare], stop, [])
       and rules.can_be_done(state, stop, :relieve(chosen))
+      and rules.is_direct(state, state.guards[@spare], stop, chosen)
     else => false
   }
 }
 
 fn next_move(state: State, before: State) -> Move? {
-  claim if result is some(move) { move.is_allowed(state) }
+  proved require rules.can_do_all_errands(state)
+  claim if result is some(move) { move.is_allowed(state) } else { rules.gives_every_break(state) }
 
-  for spare in spares(state, before) {
+  idle = spares(state, before)
+  for at, spare in idle {
+    invariant every asked in idle[..at] { rules.may_stay_idle(state, asked) }
+
     if use_for(state, spare, tower_left(before, spare)) is some(duty) {
       return Move { spare, duty }
     }
@@ -49,6 +55,12 @@ fn next_move(state: State, before: State) -> Move? {
 
 fn use_for(state: State, spare: GuardId, from: TowerId?) -> Duty? {
   require spare < state.guards.size
+  proved require rules.can_do_all_errands(state) and state.guards[spare].duty is :standby
+  claim if result is some(duty) {
+    Move { spare, duty }.is_allowed(state)
+  } else {
+    rules.may_stay_idle(state, spare)
+  }
 
   chosen = try next_break(state, spare)
   if chosen == spare { return :on_break }
@@ -59,6 +71,9 @@ fn use_for(state: State, spare: GuardId, from: TowerId?) -> Duty? {
 // After that the freshest go first, and the best qualified are kept for emergencies.
 fn spares(state: State, before: State) -> List<GuardId> {
   claim every id in result { id < state.guards.size and state.guards[id].duty is :standby }
+  claim every id, guard in state.guards {
+    if guard.duty is :standby { result.has(id) }
+  }
 
   state.guard_ids().filter(id => state.guards[id].duty is :standby).sorted_by(id => {
     guard = state.guards[id]
@@ -101,10 +116,13 @@ fn is_waiting(state: State, id: GuardId) -> Bool {
 // else would give away the chosen guard's break.
 fn first_stop(state: State, walker: Guard, from: TowerId?, chosen: GuardId) -> TowerId? {
   require chosen < state.guards.size
+  proved require rules.can_do_all_errands(state) and state.guards[chosen].post() is not none
   claim if result is some(stop) {
-    stop < state.towers.size
-      and walker.is_qualified(state.towers[stop])
+    rules.may_take(state, walker, stop, [])
       and rules.can_be_done(state, stop, :relieve(chosen))
+      and rules.is_direct(state, walker, stop, chosen)
+  } else {
+    rules.is_caught_up(state, walker, state.guards[chosen])
   }
 
   :watching(goal) = state.guards[chosen].duty else return none
@@ -127,6 +145,11 @@ fn first_stop(state: State, walker: Guard, from: TowerId?, chosen: GuardId) -> T
 // The towers where a walker is expected, or whose guard has a relief on the way. A late relief
 // doesn't count, or every spare who needs that guard would wait for as long as it takes.
 fn busy_towers(state: State) -> List<TowerId> {
+  proved require rules.can_do_all_errands(state)
+  claim every tower in result {
+    rules.is_in_a_move(state, tower) or rules.held_up(state).has(tower)
+  }
+
   state.destinations() + state.guards.filter_map(walker => promised_tower(state, walker))
 }
 

@@ -14,6 +14,8 @@ pub fn search(state: State, walker: Guard, avoided: [TowerId]) -> List<Chain?> {
     (entry is not none) == can_reach(state, walker, tower, avoided)
   }
 
+  claim goes_straight(result, state, walker, avoided)
+
   var found = Search { chains: List.filled(state.towers.size, none), queue: [] }
   found.extend(state, walker, [], avoided)
 
@@ -23,6 +25,7 @@ pub fn search(state: State, walker: Guard, avoided: [TowerId]) -> List<Chain?> {
 
     // Every chain found is a real one.
     invariant are_sound(found.chains, state, walker, avoided)
+    invariant goes_straight(found.chains, state, walker, avoided)
 
     // No move is missing for the walker, or for the guard of any tower that's done.
     invariant has_every_move(found.chains, state, walker, avoided)
@@ -52,6 +55,12 @@ spec fn are_sound(chains: [Chain?], state: State, walker: Guard, avoided: [Tower
     if entry is some(chain) {
       is_chain(state, walker, chain, avoided) and chain.last() == tower
     }
+  }
+}
+
+spec fn goes_straight(chains: [Chain?], state: State, walker: Guard, avoided: [TowerId]) -> Bool {
+  every tower, entry in chains {
+    if may_take(state, walker, tower, avoided) { entry is some(chain) and chain.size == 1 }
   }
 }
 

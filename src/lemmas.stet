@@ -86,3 +86,25 @@ pub proof fn backup_lasts(before: State, after: State) {
     rules.has_full_party(after, stretch) == rules.has_full_party(before, stretch)
   }
 }
+
+pub proof fn no_spare_is_wasted(state: State) {
+  require rules.gives_every_break(state)
+  claim not rules.is_wasting_a_spare(state)
+
+  if every guard in state.guards { guard.duty is not :walking(_, _) } {
+    prove rules.held_up(state) == []
+    prove every id, spare in state.guards {
+      if spare.duty is :standby {
+        every other in 0..state.guards.size { not rules.is_eligible(state, id, other) }
+      }
+    }
+
+    prove every spare in state.guards {
+      every at in 0..state.towers.size {
+        if may_take(state, spare, at, []) {
+          is_chain(state, spare, [at], []) and can_reach(state, spare, at, [])
+        }
+      }
+    }
+  }
+}

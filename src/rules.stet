@@ -190,3 +190,58 @@ pub spec fn is_next_for_break(state: State, spare: GuardId, id: GuardId) -> Bool
     if is_eligible(state, spare, other) { guard.watched <= state.guards[id].watched }
   }
 }
+
+// A walker who is on time is heading for this tower, or is on the way to free its guard.
+pub spec fn is_in_a_move(state: State, tower: TowerId) -> Bool {
+  any walker in state.guards {
+    walker.duty is :walking(to, errand)
+      and state.now - walker.since <= state.policy.late_after
+      and (to == tower
+        or (errand is :relieve(id) and id < state.guards.size and watches(state.guards[id], tower)))
+  }
+}
+
+// Every chain by which the spare could free this guard runs into another move.
+pub spec fn is_caught_up(state: State, spare: Guard, guard: Guard) -> Bool {
+  guard.duty is :watching(goal) | :walking(goal, _) and every chain: [TowerId] {
+    if is_chain(state, spare, chain, held_up(state)) and chain[chain.size - 1] == goal {
+      any tower in chain { is_in_a_move(state, tower) }
+    }
+  }
+}
+
+// Nobody is eligible for a break from this spare, or the guard whose turn it is is in another move.
+pub spec fn may_stay_idle(state: State, spare: GuardId) -> Bool {
+  (every id in 0..state.guards.size { not is_eligible(state, spare, id) })
+    or any id, guard in state.guards {
+      is_next_for_break(state, spare, id) and is_caught_up(state, state.guards[spare], guard)
+    }
+}
+
+pub spec fn gives_every_break(state: State) -> Bool {
+  every id, guard in state.guards {
+    if guard.duty is :standby { may_stay_idle(state, id) }
+  }
+}
+
+// The harm, in a guard's words: nobody is walking, a spare who could take my tower is doing
+// nothing, and yet one of us is due a break.
+pub spec fn is_wasting_a_spare(state: State) -> Bool {
+  due = state.policy.watch_before_break
+  (every guard in state.guards { guard.duty is not :walking(_, _) }) and any spare in state.guards {
+    spare.duty is :standby
+      and (spare.watched >= due or any guard in state.guards {
+        guard.watched >= due and guard.duty is :watching(at) and may_take(state, spare, at, [])
+      })
+  }
+}
+
+// A relief who is qualified for the tower goes straight there, or else to a tower shortly before it
+// whose guard is qualified for it too.
+pub spec fn is_direct(state: State, walker: Guard, stop: TowerId, chosen: GuardId) -> Bool {
+  chosen < state.guards.size
+    and state.guards[chosen].duty is :watching(goal)
+    and (stop == goal
+      or not may_take(state, walker, goal, [])
+      or (0 < goal - stop <= state.policy.max_bumps and is_link(state, stop, goal, [])))
+}

@@ -212,8 +212,8 @@ pub fn State.assign(edit self, id: GuardId, duty: Duty) {
   // is passed over then for a relief that can't reach them.
   proved require if duty is :on_break | :walking(_, :relieve(_)) { rules.can_do_all_errands(self) }
   proved require if duty is :on_break { rules.is_next_for_break(self, id, id) }
-  proved require if duty is :walking(_, :relieve(chosen)) {
-    rules.is_next_for_break(self, id, chosen)
+  proved require if duty is :walking(to, :relieve(chosen)) {
+    rules.is_next_for_break(self, id, chosen) and rules.is_direct(self, @guards[id], to, chosen)
   }
 
   if @guards[id].duty != duty { @guards[id].begin(duty, @now) }
