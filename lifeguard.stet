@@ -85,6 +85,11 @@ export fn Beach.report(edit self, now: Moment, event: Event) -> Board fails Refu
   claim if fails { identical(self, old self) }
   claim if succeeds { rules.accounts_for_all_water(result, @state) }
   claim empties_no_tower(old @state, event, @state)
+  claim if succeeds {
+    @state.now == max(old @state.now, now) and result.now == @state.now
+  }
+
+  claim rules.keeps_time(old @state, @state)
 
   // A rescue is never refused or lost if its names are known.
   claim if event is :entered_water(at) and is_known(at, old @state) {
@@ -93,8 +98,12 @@ export fn Beach.report(edit self, now: Moment, event: Event) -> Board fails Refu
 
   var next = copy @state
   next.advance(now)
+  spec advanced = next
   record(edit next, event)
+  spec recorded = next
   dispatch(edit next, @state)
+  proof lemmas.time_is_kept(@state, advanced, recorded, next)
+  prove if is_routine(event) { rules.needs_no_watcher(recorded) }
 
   drawn = board.draw(next, @state)
   @state = next
@@ -145,6 +154,8 @@ spec fn calls_away(event: Event, guard: Guard) -> Bool {
 
 fn record(edit state: State, event: Event) {
   claim empties_no_tower(old state, event, state)
+  claim state.now == old state.now and rules.keeps_time(old state, state)
+  claim state.policy == old state.policy and rules.ends_tasks_for_good(old state, state)
   claim if is_routine(event) and rules.has_sent_all_backup(old state) {
     rules.needs_no_watcher(state)
   }
@@ -169,6 +180,8 @@ fn record(edit state: State, event: Event) {
 // Meets the most urgent needs first.
 fn dispatch(edit state: State, before: State) {
   claim rules.has_sent_all_backup(state) and rules.can_do_all_errands(state)
+  claim rules.only_gives_orders(old state, state)
+  claim if rules.needs_no_watcher(old state) { rules.keeps_watchers(old state, state) }
   claim rules.gives_every_break(state) and not rules.is_wasting_a_spare(state)
 
   backup.send(edit state)

@@ -5,12 +5,14 @@ import ./state { Guard, GuardId, State, Tower, TowerId }
 
 pub fn send(edit state: State) {
   claim rules.moves_only_backup(old state, state)
+  claim rules.only_gives_orders(old state, state)
   claim rules.has_sent_all_backup(state)
   claim if rules.needs_no_watcher(old state) { rules.keeps_watchers(old state, state) }
 
   while neediest_rescue(state) is some(stretch) {
     decreases state.guards.count(guard => guard.duty is not :backing_up(_))
     invariant rules.moves_only_backup(old state, state)
+    invariant rules.only_gives_orders(old state, state)
     invariant if rules.needs_no_watcher(old state) {
       rules.needs_no_watcher(state) and rules.keeps_watchers(old state, state)
     }

@@ -61,6 +61,7 @@ pub data Board {
 
 // Orders are found by comparing with the state `before`, so no change can go unannounced.
 pub fn draw(state: State, before: State) -> Board {
+  claim result.now == state.now
   claim rules.accounts_for_all_water(result, state)
 
   guards = assignments(state)

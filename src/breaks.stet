@@ -12,6 +12,7 @@ data Move { spare: GuardId, duty: Duty }
 pub fn issue(edit state: State, before: State) {
   proved require rules.can_do_all_errands(state)
   claim rules.moves_only_free_guards(old state, state)
+  claim rules.moves_only_spares(old state, state) and rules.only_gives_orders(old state, state)
   claim rules.can_do_all_errands(state)
   claim rules.gives_every_break(state)
 
@@ -19,6 +20,8 @@ pub fn issue(edit state: State, before: State) {
   while next_move(state, before) is some(move) {
     decreases state.guards.count(guard => guard.duty is :standby)
     invariant rules.moves_only_free_guards(old state, state) and rules.can_do_all_errands(state)
+    invariant rules.moves_only_spares(old state, state)
+    invariant rules.only_gives_orders(old state, state)
 
     spec last = state
     state.assign(move.spare, move.duty)

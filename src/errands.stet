@@ -9,10 +9,12 @@ import ./state { Errand, State, TowerId }
 // Call this whenever guards have joined or left towers.
 pub fn drop_lapsed(edit state: State) {
   claim rules.moves_only_free_guards(old state, state)
+  claim changes_only_errands(old state, state)
   claim rules.can_do_all_errands(state)
 
   for id in 0..state.guards.size {
     invariant rules.moves_only_free_guards(old state, state)
+    invariant changes_only_errands(old state, state)
     invariant every done in 0..id {
       if state.guards[done].duty is :walking(to, errand) { rules.can_be_done(state, to, errand) }
     }
@@ -23,6 +25,11 @@ pub fn drop_lapsed(edit state: State) {
       proof lemmas.chains_last(last, state)
     }
   }
+}
+
+pub spec fn changes_only_errands(before: State, after: State) -> Bool {
+  rules.only_gives_orders(before, after)
+    and every id, guard in before.guards { rules.is_same_task(after.guards[id].duty, guard.duty) }
 }
 
 fn can_be_done(state: State, to: TowerId, errand: Errand) -> Bool {

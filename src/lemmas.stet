@@ -108,3 +108,11 @@ pub proof fn no_spare_is_wasted(state: State) {
     }
   }
 }
+
+// No task ends and starts again within one report, so none is timed afresh without a new order.
+pub proof fn time_is_kept(before: State, advanced: State, recorded: State, after: State) {
+  require rules.keeps_time(before, advanced), rules.only_ends_breaks(before, advanced)
+  require rules.keeps_time(advanced, recorded), rules.ends_tasks_for_good(advanced, recorded)
+  require recorded.now == advanced.now, rules.only_gives_orders(recorded, after)
+  claim rules.keeps_time(before, after)
+}

@@ -2,7 +2,7 @@
 // that it judges, apart from `is_qualified`, which has a claim of its own.
 
 import ./board { Board, Stretch }
-import ./state { Errand, Guard, GuardId, State, TowerId }
+import ./state { Duty, Errand, Guard, GuardId, State, TowerId }
 
 pub spec fn watches(guard: Guard, tower: Int) -> Bool {
   guard.duty is :watching(at) and at == tower
@@ -65,6 +65,8 @@ pub spec fn is_free(guard: Guard) -> Bool { guard.duty is :standby | :on_break |
 pub spec fn is_same_beach(before: State, after: State) -> Bool {
   after.towers == before.towers
     and after.policy == before.policy
+    and after.now == before.now
+    and after.closed == before.closed
     and after.rescues == before.rescues
     and after.guards.size == before.guards.size
 }
@@ -244,4 +246,74 @@ pub spec fn is_direct(state: State, walker: Guard, stop: TowerId, chosen: GuardI
     and (stop == goal
       or not may_take(state, walker, goal, [])
       or (0 < goal - stop <= state.policy.max_bumps and is_link(state, stop, goal, [])))
+}
+
+// A walk is the same one whatever it's for.
+pub spec fn is_same_task(a: Duty, b: Duty) -> Bool {
+  a == b or (a is :walking(first, _) and b is :walking(second, _) and first == second)
+}
+
+// Only time on a tower counts, and only a rest as long as a break clears it.
+pub spec fn watched_by(state: State, guard: Guard, time: Moment) -> Duration {
+  if time == state.now { return guard.watched }
+  if guard.duty is :watching(_) { return guard.watched + (time - state.now) }
+  is_resting = guard.duty is :standby | :on_break | :absent
+  if is_resting and time - guard.since >= state.policy.break_length { 0s } else { guard.watched }
+}
+
+// The time watched is brought up to the later state's clock, and each task is timed from its start.
+pub spec fn keeps_time(before: State, after: State) -> Bool {
+  before.guards.size <= after.guards.size and every id, guard in after.guards {
+    if before.guards.get(id) is some(was) {
+      guard.name == was.name
+        and guard.watched == watched_by(before, was, after.now)
+        and guard.since == if is_same_task(guard.duty, was.duty) { was.since } else { after.now }
+    } else {
+      guard.watched == 0s and guard.since == after.now
+    }
+  }
+}
+
+// No time passes, and each guard either carries on, is sent somewhere, or starts a break that's
+// due.
+pub spec fn only_gives_orders(before: State, after: State) -> Bool {
+  is_same_beach(before, after) and keeps_time(before, after) and every id, was in before.guards {
+    is_same_task(after.guards[id].duty, was.duty) or match after.guards[id].duty {
+      :walking(_, _) => is_free(was)
+      :backing_up(stretch) =>
+        before.rescues.has(stretch) and (is_free(was) or was.duty is :watching(_))
+      :on_break => was.duty is :standby and was.watched >= before.policy.watch_before_break
+      :standby | :watching(_) | :rescuing(_) | :absent => false
+    }
+  }
+}
+
+// The clock does nothing to anyone's duty but end a break, which leaves nothing owed.
+pub spec fn only_ends_breaks(before: State, after: State) -> Bool {
+  after.guards.size == before.guards.size and every id, guard in after.guards {
+    guard.duty == before.guards[id].duty
+      or (before.guards[id].duty is :on_break and guard.duty is :standby and guard.watched == 0s)
+  }
+}
+
+// A report takes nobody off a task that they could at once be given again.
+pub spec fn ends_tasks_for_good(before: State, after: State) -> Bool {
+  before.guards.size <= after.guards.size and every id, was in before.guards {
+    after.guards[id].duty == was.duty or match after.guards[id].duty {
+      :standby => match was.duty {
+        :backing_up(stretch) => not after.rescues.has(stretch)
+        :watching(_) | :rescuing(_) | :absent => true
+        :standby | :on_break | :walking(_, _) => false
+      }
+      :watching(_) => was.duty is :walking(_, _)
+      :rescuing(_) | :absent => true
+      :on_break | :walking(_, _) | :backing_up(_) => false
+    }
+  }
+}
+
+pub spec fn moves_only_spares(before: State, after: State) -> Bool {
+  is_same_beach(before, after) and every id, guard in before.guards {
+    guard.duty is :standby or after.guards[id].duty == guard.duty
+  }
 }

@@ -14,6 +14,7 @@ spec fn Offer.is_allowed(self, state: State) -> Bool {
     and @tower < state.towers.size
     and @first_stop < state.towers.size
     and state.guards[@guard].is_qualified(state.towers[@first_stop])
+    and not state.guards[@guard].is_walking_to(@first_stop)
     and rules.can_be_done(state, @first_stop, :fill(@tower))
     and orders_left(:walking(@first_stop, :fill(@tower)), exposed(state))
       < orders_left(state.guards[@guard].duty, exposed(state))
@@ -37,12 +38,25 @@ spec fn orders_left(duty: Duty, exposed: [Bool]) -> Int {
 pub fn fill_towers(edit state: State) {
   proved require rules.can_do_all_errands(state)
   claim rules.moves_only_free_guards(old state, state)
+  claim rules.only_gives_orders(old state, state)
+  claim every id, guard in state.guards {
+    guard.duty is :walking(_, _) or guard.duty == (old state).guards[id].duty
+  }
+
   claim rules.can_do_all_errands(state)
 
   spec open_water = exposed(state)
   while best_offer(state) is some(offer) {
     decreases state.guards.sum(guard => orders_left(guard.duty, open_water))
     invariant exposed(state) == open_water
+    invariant rules.only_gives_orders(old state, state)
+    invariant every id, was in (old state).guards {
+      duty = state.guards[id].duty
+      duty == was.duty
+        or (duty is :walking(_, _)
+          and orders_left(duty, open_water) < orders_left(was.duty, open_water))
+    }
+
     invariant rules.moves_only_free_guards(old state, state) and rules.can_do_all_errands(state)
 
     spec last = state

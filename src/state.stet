@@ -99,6 +99,11 @@ pub type State {
   // The stretches with a rescue under way, oldest first.
   pub readonly rescues: List<TowerId> = [],
 }
+  claim @policy.watch_before_break > 0s and @policy.break_length > 0s
+  // A break ends by the clock.
+  claim every guard in @guards {
+    if guard.duty is :on_break { @now - guard.since < @policy.break_length }
+  }
   claim every stretch in @rescues { stretch < @towers.size }
   // Nobody is on a tower, or sent anywhere, without the qualifications for it.
   claim every guard in @guards { may_do(guard, guard.duty, @towers) }
@@ -114,6 +119,8 @@ pub type State {
   }
 
 pub fn State.new(take towers: List<Tower>, policy: Policy, now: Moment) -> State {
+  proved require policy.watch_before_break > 0s and policy.break_length > 0s
+
   State { towers, policy, now }
 }
 
@@ -174,6 +181,9 @@ pub fn State.is_under_way(self, errand: Errand) -> Bool {
 // Counts the time up to `now`. An earlier time counts as no time passing, so that two radio
 // messages that cross can't get a rescue refused.
 pub fn State.advance(edit self, now: Moment) {
+  claim @now == max(old @now, now) and rules.keeps_time(old self, self)
+  claim rules.only_ends_breaks(old self, self)
+
   if now <= @now { return }
   @guards = @guards.map(guard => guard.later(@now, now, @policy))
   @now = now
