@@ -84,6 +84,11 @@ export fn Beach.report(edit self, now: Moment, event: Event) -> Board fails Refu
   claim terminates
   claim if fails { identical(self, old self) }
   claim if succeeds { rules.accounts_for_all_water(result, @state) }
+  claim if succeeds {
+    rules.names_those_told(result) and not rules.overloads_a_guard(result)
+  }
+
+  claim if succeeds { rules.widens_where_needed(result, @state) }
   claim empties_no_tower(old @state, event, @state)
   claim if succeeds {
     @state.now == max(old @state.now, now) and result.now == @state.now

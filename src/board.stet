@@ -63,16 +63,19 @@ pub data Board {
 pub fn draw(state: State, before: State) -> Board {
   claim result.now == state.now
   claim rules.accounts_for_all_water(result, state)
+  claim rules.names_those_told(result) and not rules.overloads_a_guard(result)
+  claim rules.widens_where_needed(result, state)
 
-  guards = assignments(state)
-  previous = assignments(before)
+  extra = cover.widen(state)
+  guards = assignments(state, extra)
+  previous = assignments(before, cover.widen(before))
 
   var orders = List<Assignment>()
   for id, entry in guards {
     if not (previous.get(id) is some(last) and is_same_order(last, entry)) { orders.push(entry) }
   }
 
-  stretches = survey(state)
+  stretches = List.filled_by(state.towers.size, at => stretch_at(state, extra, at))
   to_close = stretches.filter(stretch => stretch.cover == :uncovered).map(stretch => stretch.tower)
   short_of_backup =
     state.rescues.filter(at => backup.is_short(state, at)).map(at => state.towers[at].name)
@@ -84,14 +87,22 @@ fn is_same_order(a: Assignment, b: Assignment) -> Bool {
   a.task == b.task and a.tower == b.tower and a.also_watches == b.also_watches
 }
 
-fn survey(state: State) -> List<Stretch> {
-  extra = cover.widen(state)
-  List.filled_by(state.towers.size, at => stretch_at(state, extra, at))
+spec fn is_watching(guard: Guard, extra: [TowerId?], at: Int) -> Bool {
+  guard.duty is :watching(own) and (own == at or (own < extra.size and extra[own] == at))
+}
+
+spec fn lists_watchers(stretch: Stretch, state: State, extra: [TowerId?], at: Int) -> Bool {
+  (every name in stretch.watchers {
+    any guard in state.guards { guard.name == name and is_watching(guard, extra, at) }
+  })
+    and every guard in state.guards {
+      if is_watching(guard, extra, at) { stretch.watchers.has(guard.name) }
+    }
 }
 
 fn stretch_at(state: State, extra: [TowerId?], at: TowerId) -> Stretch {
   proved require at < state.towers.size and cover.is_safe(extra, state)
-  claim rules.describes(result, state, at)
+  claim rules.describes(result, state, at) and lists_watchers(result, state, extra, at)
 
   watchers = state.guards
     .filter(guard => guard.duty is :watching(own) and (own == at or extra[own] == at))
@@ -111,8 +122,9 @@ table cover_of(is_closed: Bool, is_staffed: Bool, is_watched: Bool) -> Cover {
   _    | _    | _    => :uncovered
 }
 
-fn assignments(state: State) -> List<Assignment> {
-  extra = cover.widen(state)
+fn assignments(state: State, extra: [TowerId?]) -> List<Assignment> {
+  proved require cover.is_safe(extra, state)
+
   state.guard_ids().map(id => assignment(state, extra, id))
 }
 

@@ -6,7 +6,32 @@ import ./state { State, TowerId }
 
 // Whether `stretch` needs a neighbor's eyes, and the guard on `tower` is qualified for it.
 fn can_help(state: State, tower: Int, stretch: Int) -> Bool {
+  claim result == could_help(state, tower, stretch)
+
   state.has_guard_for(tower, stretch) and state.is_exposed(stretch)
+}
+
+spec fn could_help(state: State, tower: Int, stretch: Int) -> Bool {
+  0 <= stretch < state.towers.size
+    and not rules.has_guard(state, stretch)
+    and not state.closed.has(stretch)
+    and any guard in state.guards {
+      rules.watches(guard, tower) and guard.is_qualified(state.towers[stretch])
+    }
+}
+
+// The guard on `tower` widens if they can help on either side, and only where they can. They look
+// ahead unless nobody else has the stretch behind them.
+pub spec fn is_well_placed(extra: [TowerId?], state: State, tower: Int) -> Bool {
+  is_covered_behind = 2 <= tower <= extra.size and extra[tower - 2] == tower - 1
+  0 <= tower < extra.size and match extra[tower] {
+    none => not could_help(state, tower, tower - 1) and not could_help(state, tower, tower + 1)
+    some(stretch) if stretch == tower + 1 => could_help(state, tower, stretch)
+      and (is_covered_behind or not could_help(state, tower, tower - 1))
+    some(stretch) => stretch == tower - 1
+      and could_help(state, tower, stretch)
+      and not (is_covered_behind and could_help(state, tower, tower + 1))
+  }
 }
 
 // Each guard can see the extra stretch that they're given.
@@ -22,9 +47,13 @@ pub spec fn is_safe(extra: [TowerId?], state: State) -> Bool {
 // last hope of the stretch behind them, so that comes first. This leaves the fewest uncovered.
 pub fn widen(state: State) -> List<TowerId?> {
   claim is_safe(result, state)
+  claim every tower in 0..state.towers.size { is_well_placed(result, state, tower) }
 
   var extra = List<TowerId?>()
   for tower in 0..state.towers.size {
+    invariant extra.size == tower
+    invariant every done in 0..tower { is_well_placed(extra, state, done) }
+
     can_look_back = can_help(state, tower, tower - 1)
     is_last_hope = can_look_back and not (tower >= 2 and extra[tower - 2] == tower - 1)
 

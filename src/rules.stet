@@ -1,7 +1,7 @@
 // The terms in which the claims state the rules. None of this runs, and it calls none of the code
 // that it judges, apart from `is_qualified`, which has a claim of its own.
 
-import ./board { Board, Stretch }
+import ./board { Assignment, Board, Stretch }
 import ./state { Duty, Errand, Guard, GuardId, State, TowerId }
 
 pub spec fn watches(guard: Guard, tower: Int) -> Bool {
@@ -24,6 +24,7 @@ pub spec fn describes(stretch: Stretch, state: State, at: Size) -> Bool {
   at < state.towers.size
     and stretch.tower == state.towers[at].name
     and (stretch.cover == :closed) == state.closed.has(at)
+    and (stretch.cover == :staffed) == (has_guard(state, at) and not state.closed.has(at))
     and (stretch.cover == :uncovered) == (stretch.watchers.is_empty() and not state.closed.has(at))
     and (every name in stretch.watchers {
       any guard in state.guards { guard.name == name and can_see(state, guard, at) }
@@ -43,6 +44,51 @@ pub spec fn accounts_for_all_water(board: Board, state: State) -> Bool {
     and every name in board.to_close {
       any stretch in board.stretches { stretch.tower == name and stretch.cover == :uncovered }
     }
+}
+
+pub spec fn is_told_to_watch(entry: Assignment, stretch: Stretch) -> Bool {
+  entry.task == :watch and (entry.tower == stretch.tower or entry.also_watches == stretch.tower)
+}
+
+// A stretch's named watchers are exactly the guards whose assignment is to watch it.
+pub spec fn names_those_told(board: Board) -> Bool {
+  every stretch in board.stretches {
+    (every name in stretch.watchers {
+      any entry in board.guards { entry.guard == name and is_told_to_watch(entry, stretch) }
+    })
+      and every entry in board.guards {
+        if is_told_to_watch(entry, stretch) { stretch.watchers.has(entry.guard) }
+      }
+  }
+}
+
+// The harm: one pair of eyes is counted on for three stretches.
+pub spec fn overloads_a_guard(board: Board) -> Bool {
+  any c, third in board.stretches {
+    any b in 0..c {
+      any a in 0..b {
+        any name in third.watchers {
+          board.stretches[a].watchers.has(name) and board.stretches[b].watchers.has(name)
+        }
+      }
+    }
+  }
+}
+
+// Every guard beside an empty tower on open water widens, if they're qualified for it. If it's
+// still uncovered, that's because each of them is the only watcher of another such stretch.
+pub spec fn widens_where_needed(board: Board, state: State) -> Bool {
+  every at, stretch in board.stretches {
+    every guard in state.guards {
+      if stretch.cover is :widened | :uncovered and can_see(state, guard, at) {
+        any other in board.stretches {
+          other.cover == :widened
+            and other.watchers.has(guard.name)
+            and (stretch.cover == :widened or every name in other.watchers { name == guard.name })
+        }
+      }
+    }
+  }
 }
 
 pub spec fn may_take(state: State, guard: Guard, tower: TowerId, avoided: [TowerId]) -> Bool {

@@ -104,6 +104,13 @@ pub type State {
   claim every guard in @guards {
     if guard.duty is :on_break { @now - guard.since < @policy.break_length }
   }
+  // Reports and boards go by name, so no name stands for two towers or two guards.
+  claim every a, tower in @towers {
+    every b in 0..a { @towers[b].name != tower.name }
+  }
+  claim every a, guard in @guards {
+    every b in 0..a { @guards[b].name != guard.name }
+  }
   claim every stretch in @rescues { stretch < @towers.size }
   // Nobody is on a tower, or sent anywhere, without the qualifications for it.
   claim every guard in @guards { may_do(guard, guard.duty, @towers) }
@@ -120,6 +127,9 @@ pub type State {
 
 pub fn State.new(take towers: List<Tower>, policy: Policy, now: Moment) -> State {
   proved require policy.watch_before_break > 0s and policy.break_length > 0s
+  proved require every a, tower in towers {
+    every b in 0..a { towers[b].name != tower.name }
+  }
 
   State { towers, policy, now }
 }
@@ -200,6 +210,8 @@ fn Guard.later(self, from: Moment, to: Moment, policy: Policy) -> Guard {
 }
 
 pub fn State.add_guard(edit self, name: Str, qualifications: [Text]) {
+  proved require every guard in @guards { guard.name != name }
+
   @guards.push(Guard { name, qualifications, duty: :standby, since: @now })
 }
 

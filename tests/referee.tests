@@ -92,6 +92,7 @@ pub fn Referee.judge(edit self, time: Moment, event: Event, board: Board, errand
     @check_choice_of_backup(tower, undecided)
   }
 
+  @check_widening(board)
   @check_moves(undecided)
   for id, was in undecided {
     @check_errand(@people[id], was)
@@ -294,6 +295,26 @@ fn Referee.check_water(self, at: Int, board: Board) {
   expect board.stretches[at].watchers.sorted() == watchers.sorted()
   expect (board.stretches[at].cover == :uncovered) == is_uncovered
   expect board.to_close.has(tower.name) == is_uncovered
+}
+
+fn Referee.check_widening(self, board: Board) {
+  exposed = @towers.filter(t => not @closed.has(t.name) and doing(@people, :watch, t).is_empty())
+  var choices = List<List<Text>>()
+  for person in @people.filter(p => p.task == :watch) {
+    at = @position(person)
+    nearby = @towers[max(at - 1, 0)..min(at + 2, @towers.size)]
+    open: List<Text> = nearby.filter(t => exposed.has(t) and person.suits(t)).map(t => t.name)
+    expect if person.also_watches is some(stretch) { open.has(stretch) } else { open.is_empty() }
+    if not open.is_empty() { choices.push(open) }
+  }
+
+  expect board.to_close.size == exposed.size - most_covered(choices, [])
+}
+
+// Tries every way for each guard to take one of their choices.
+fn most_covered(choices: [List<Text>], covered: [Text]) -> Int {
+  first = choices.first() else return Set.of(covered).size
+  first.map(stretch => most_covered(choices[1..], covered + [stretch])).max() else 0
 }
 
 fn Referee.is_short(self, tower: Tower) -> Bool {
