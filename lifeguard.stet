@@ -88,7 +88,17 @@ export fn Beach.report(edit self, now: Moment, event: Event) -> Board fails Refu
     rules.names_those_told(result) and not rules.overloads_a_guard(result)
   }
 
-  claim if succeeds { rules.widens_where_needed(result, @state) }
+  claim if succeeds { rules.widens_where_needed(result.stretches, @state) }
+  claim if succeeds {
+    rules.tells_everyone(result, @state) and rules.gives_warnings(result, @state)
+  }
+
+  // Each board's assignments are the ones that the next report's orders start from.
+  claim if succeeds {
+    result.guards == board.roll_call(@state)
+      and rules.are_changes(result.orders, result.guards, board.roll_call(old @state))
+  }
+
   claim empties_no_tower(old @state, event, @state)
   claim if succeeds {
     @state.now == max(old @state.now, now) and result.now == @state.now

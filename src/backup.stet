@@ -18,12 +18,17 @@ pub fn send(edit state: State) {
     }
 
     id = best_backup(state, stretch) else panic("the rescue was chosen because someone can go")
+
+    // This step keeps the proof quick.
+    prove if rules.needs_no_watcher(state) { rules.is_free(state.guards[id]) }
     state.assign(id, :backing_up(stretch))
   }
 }
 
 // A full party is the guard who went in, and the policy's backups.
 pub fn is_short(state: State, stretch: TowerId) -> Bool {
+  claim result == not rules.has_full_party(state, stretch)
+
   party_size(state, stretch) <= state.policy.backups
 }
 
@@ -34,7 +39,7 @@ fn party_size(state: State, stretch: TowerId) -> Int {
 // The rescue with the fewest guards is helped first, or the older of two.
 fn neediest_rescue(state: State) -> TowerId? {
   claim if result is some(stretch) {
-    state.rescues.has(stretch)
+    rules.lacks_backup(state, stretch)
   } else {
     rules.has_sent_all_backup(state)
   }

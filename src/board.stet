@@ -64,27 +64,62 @@ pub fn draw(state: State, before: State) -> Board {
   claim result.now == state.now
   claim rules.accounts_for_all_water(result, state)
   claim rules.names_those_told(result) and not rules.overloads_a_guard(result)
-  claim rules.widens_where_needed(result, state)
+  claim rules.widens_where_needed(result.stretches, state)
+  claim rules.tells_everyone(result, state) and rules.gives_warnings(result, state)
+  claim result.guards == roll_call(state)
+    and rules.are_changes(result.orders, result.guards, roll_call(before))
 
   extra = cover.widen(state)
   guards = assignments(state, extra)
-  previous = assignments(before, cover.widen(before))
+  stretches = survey(state, extra)
+  proof neighbors_widen(stretches, state, extra)
+  Board {
+    now: state.now,
+    orders: changes(guards, roll_call(before)),
+    guards,
+    stretches,
+    to_close: stretches
+      .filter(stretch => stretch.cover == :uncovered)
+      .map(stretch => stretch.tower),
+    short_of_backup: short_of_backup(state),
+    late: late_guards(state),
+  }
+}
+
+fn changes(guards: [Assignment], previous: [Assignment]) -> List<Assignment> {
+  claim rules.are_changes(result, guards, previous)
 
   var orders = List<Assignment>()
   for id, entry in guards {
+    invariant rules.are_changes(orders, guards[..id], previous)
+
     if not (previous.get(id) is some(last) and is_same_order(last, entry)) { orders.push(entry) }
   }
 
-  stretches = List.filled_by(state.towers.size, at => stretch_at(state, extra, at))
-  to_close = stretches.filter(stretch => stretch.cover == :uncovered).map(stretch => stretch.tower)
-  short_of_backup =
-    state.rescues.filter(at => backup.is_short(state, at)).map(at => state.towers[at].name)
-  late = state.guards.filter(guard => state.is_late(guard)).map(guard => guard.name)
-  Board { now: state.now, orders, guards, stretches, to_close, short_of_backup, late }
+  orders
 }
 
 fn is_same_order(a: Assignment, b: Assignment) -> Bool {
   a.task == b.task and a.tower == b.tower and a.also_watches == b.also_watches
+}
+
+fn short_of_backup(state: State) -> List<Text> {
+  claim every at, tower in state.towers { result.has(tower.name) == rules.lacks_backup(state, at) }
+
+  state.rescues.filter(at => backup.is_short(state, at)).map(at => state.towers[at].name)
+}
+
+fn late_guards(state: State) -> List<Text> {
+  claim every guard in state.guards { result.has(guard.name) == rules.is_overdue(state, guard) }
+
+  state.guards.filter(guard => state.is_late(guard)).map(guard => guard.name)
+}
+
+fn survey(state: State, extra: [TowerId?]) -> List<Stretch> {
+  proved require cover.is_safe(extra, state)
+  claim is_survey(result, state, extra)
+
+  List.filled_by(state.towers.size, at => stretch_at(state, extra, at))
 }
 
 spec fn is_watching(guard: Guard, extra: [TowerId?], at: Int) -> Bool {
@@ -121,6 +156,8 @@ table cover_of(is_closed: Bool, is_staffed: Bool, is_watched: Bool) -> Cover {
   _    | _    | true => :widened
   _    | _    | _    => :uncovered
 }
+
+pub fn roll_call(state: State) -> List<Assignment> { assignments(state, cover.widen(state)) }
 
 fn assignments(state: State, extra: [TowerId?]) -> List<Assignment> {
   proved require cover.is_safe(extra, state)
@@ -161,4 +198,44 @@ fn assignment(state: State, extra: [TowerId?], id: GuardId) -> Assignment {
   }
 
   Assignment { guard: guard.name, task, tower, also_watches, until, watched: guard.watched }
+}
+
+spec fn is_survey(stretches: [Stretch], state: State, extra: [TowerId?]) -> Bool {
+  stretches.size == state.towers.size and every at, stretch in stretches {
+    rules.describes(stretch, state, at) and lists_watchers(stretch, state, extra, at)
+  }
+}
+
+proof fn neighbors_widen(stretches: [Stretch], state: State, extra: [TowerId?]) {
+  require is_survey(stretches, state, extra), extra.size == state.towers.size
+  require every tower in 0..extra.size { cover.is_well_placed(extra, state, tower) }
+  claim rules.widens_where_needed(stretches, state)
+
+  // The stretch that shows it is the one that the guard was given.
+  prove every at, stretch in stretches {
+    every guard in state.guards {
+      if stretch.cover is :widened | :uncovered and rules.can_see(state, guard, at) {
+        guard.duty is :watching(own)
+          and extra[own] is some(other)
+          and other < stretches.size
+          and rules.has_widened(guard, stretches[other], stretch.cover == :uncovered)
+      }
+    }
+  } by {
+    if guard.duty is :watching(own) {
+      prove cover.is_well_placed(extra, state, own)
+      prove extra[own] is some(other)
+        and other < stretches.size
+        and stretches[other].cover == :widened
+      if stretch.cover == :uncovered {
+        prove not is_watching(guard, extra, at)
+        prove own < 2 or cover.is_well_placed(extra, state, own - 2)
+        prove own < 2 or extra[own - 2] != at
+        prove at == own + 1 and extra[own] == own - 1
+        prove every other in state.guards {
+          if is_watching(other, extra, own - 1) { rules.watches(other, own) }
+        }
+      }
+    }
+  }
 }

@@ -62,6 +62,70 @@ pub spec fn names_those_told(board: Board) -> Bool {
   }
 }
 
+// The assignment says what was decided for this guard, and when it should be over.
+pub spec fn tells(entry: Assignment, state: State, guard: Guard) -> Bool {
+  due = guard.since + state.policy.late_after
+  has_task = match guard.duty {
+    :standby => entry.task == :stand_by and entry.until is none
+    :on_break =>
+      entry.task == :take_break and entry.until == guard.since + state.policy.break_length
+    :walking(_, _) => entry.task == :walk and entry.until == due
+    :watching(_) => entry.task == :watch and entry.until is none
+    :backing_up(_) => entry.task == :back_up and entry.until == due
+    :rescuing(_) => entry.task == :rescue and entry.until is none
+    :absent => entry.task == :absent and entry.until is none
+  }
+
+  has_tower = match guard.duty {
+    :walking(at, _) | :watching(at) | :backing_up(at) | :rescuing(at) =>
+      at < state.towers.size and entry.tower == state.towers[at].name
+    :standby | :on_break | :absent => entry.tower is none
+  }
+
+  entry.guard == guard.name and entry.watched == guard.watched and has_task and has_tower
+}
+
+pub spec fn tells_everyone(board: Board, state: State) -> Bool {
+  board.guards.size == state.guards.size
+    and every id, entry in board.guards { tells(entry, state, state.guards[id]) }
+}
+
+pub spec fn is_news(previous: [Assignment], id: Int, entry: Assignment) -> Bool {
+  last = previous.get(id) else return true
+  (last.task, last.tower, last.also_watches) != (entry.task, entry.tower, entry.also_watches)
+}
+
+// The orders are exactly the assignments that differ from the previous board's.
+pub spec fn are_changes(
+  orders: [Assignment],
+  guards: [Assignment],
+  previous: [Assignment],
+) -> Bool {
+  (every id, entry in guards {
+    if is_news(previous, id, entry) { orders.has(entry) }
+  })
+    and every order in orders {
+      any id, entry in guards { entry == order and is_news(previous, id, entry) }
+    }
+}
+
+pub spec fn is_overdue(state: State, guard: Guard) -> Bool {
+  guard.duty is :walking(_, _) | :backing_up(_)
+    and state.now - guard.since > state.policy.late_after
+}
+
+pub spec fn lacks_backup(state: State, stretch: TowerId) -> Bool {
+  state.rescues.has(stretch) and not has_full_party(state, stretch)
+}
+
+// Of the guards, just the late ones are named, and of the towers, just those that lack backup.
+pub spec fn gives_warnings(board: Board, state: State) -> Bool {
+  (every guard in state.guards { board.late.has(guard.name) == is_overdue(state, guard) })
+    and every at, tower in state.towers {
+      board.short_of_backup.has(tower.name) == lacks_backup(state, at)
+    }
+}
+
 // The harm: one pair of eyes is counted on for three stretches.
 pub spec fn overloads_a_guard(board: Board) -> Bool {
   any c, third in board.stretches {
@@ -75,17 +139,21 @@ pub spec fn overloads_a_guard(board: Board) -> Bool {
   }
 }
 
+pub spec fn has_widened(guard: Guard, stretch: Stretch, must_be_alone: Bool) -> Bool {
+  stretch.cover == :widened
+    and stretch.watchers.has(guard.name)
+    and if must_be_alone {
+      every name in stretch.watchers { name == guard.name }
+    }
+}
+
 // Every guard beside an empty tower on open water widens, if they're qualified for it. If it's
 // still uncovered, that's because each of them is the only watcher of another such stretch.
-pub spec fn widens_where_needed(board: Board, state: State) -> Bool {
-  every at, stretch in board.stretches {
+pub spec fn widens_where_needed(stretches: [Stretch], state: State) -> Bool {
+  every at, stretch in stretches {
     every guard in state.guards {
       if stretch.cover is :widened | :uncovered and can_see(state, guard, at) {
-        any other in board.stretches {
-          other.cover == :widened
-            and other.watchers.has(guard.name)
-            and (stretch.cover == :widened or every name in other.watchers { name == guard.name })
-        }
+        any other in stretches { has_widened(guard, other, stretch.cover == :uncovered) }
       }
     }
   }
