@@ -51,6 +51,8 @@ pub type Beach { state: State }
   claim rules.has_sent_all_backup(@state)
   // Every walk leads to the guard or the empty tower that it's for.
   claim rules.can_do_all_errands(@state)
+  // No tower is left waiting while someone who could go straight there is idle.
+  claim rules.fills_every_tower(@state)
   // Every break that has become possible has been started.
   claim rules.gives_every_break(@state) and not rules.is_wasting_a_spare(@state)
 
@@ -196,6 +198,7 @@ fn record(edit state: State, event: Event) {
 fn dispatch(edit state: State, before: State) {
   claim rules.has_sent_all_backup(state) and rules.can_do_all_errands(state)
   claim rules.only_gives_orders(old state, state)
+  claim rules.fills_every_tower(state)
   claim if rules.needs_no_watcher(old state) { rules.keeps_watchers(old state, state) }
   claim rules.gives_every_break(state) and not rules.is_wasting_a_spare(state)
 
@@ -203,7 +206,9 @@ fn dispatch(edit state: State, before: State) {
   spec backed_up = state
   errands.drop_lapsed(edit state)
   staffing.fill_towers(edit state)
+  spec staffed = state
   breaks.issue(edit state, before)
+  proof lemmas.staffing_lasts(staffed, state)
   prove rules.moves_only_free_guards(backed_up, state)
   proof lemmas.backup_lasts(backed_up, state)
   proof lemmas.no_spare_is_wasted(state)

@@ -116,3 +116,9 @@ pub proof fn time_is_kept(before: State, advanced: State, recorded: State, after
   require recorded.now == advanced.now, rules.only_gives_orders(recorded, after)
   claim rules.keeps_time(before, after)
 }
+
+pub proof fn staffing_lasts(before: State, after: State) {
+  require moves_only_free_guards(before, after), rules.moves_only_spares(before, after)
+  require rules.fills_every_tower(before)
+  claim rules.fills_every_tower(after)
+}

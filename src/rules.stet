@@ -431,3 +431,24 @@ pub spec fn moves_only_spares(before: State, after: State) -> Bool {
     guard.duty is :standby or after.guards[id].duty == guard.duty
   }
 }
+
+// Nobody is on this tower or walking to it.
+pub spec fn is_vacant(state: State, tower: Int) -> Bool {
+  every guard in state.guards {
+    not (guard.duty is :watching(at) | :walking(at, _) and at == tower)
+  }
+}
+
+// The guard is qualified for the tower, and is on standby or, if its water is open, on a break.
+pub spec fn must_go(state: State, guard: Guard, tower: TowerId) -> Bool {
+  may_take(state, guard, tower, [])
+    and (guard.duty is :standby or (guard.duty is :on_break and not state.closed.has(tower)))
+}
+
+pub spec fn fills_every_tower(state: State) -> Bool {
+  every tower in 0..state.towers.size {
+    every guard in state.guards {
+      if must_go(state, guard, tower) { not is_vacant(state, tower) }
+    }
+  }
+}

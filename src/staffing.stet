@@ -44,6 +44,7 @@ pub fn fill_towers(edit state: State) {
   }
 
   claim rules.can_do_all_errands(state)
+  claim rules.fills_every_tower(state)
 
   spec open_water = exposed(state)
   while best_offer(state) is some(offer) {
@@ -69,7 +70,7 @@ pub fn fill_towers(edit state: State) {
 // who are easiest to spare, the least qualified goes, which keeps the others for what only they can
 // do.
 fn best_offer(state: State) -> Offer? {
-  claim if result is some(offer) { offer.is_allowed(state) }
+  claim if result is some(offer) { offer.is_allowed(state) } else { rules.fills_every_tower(state) }
 
   offers(state).min_by(offer => {
     guard = state.guards[offer.guard]
@@ -80,16 +81,31 @@ fn best_offer(state: State) -> Offer? {
 
 fn offers(state: State) -> List<Offer> {
   claim every offer in result { offer.is_allowed(state) }
+  claim if result.is_empty() { rules.fills_every_tower(state) }
 
   awaited = state.destinations()
   vacant = state.tower_ids().filter(at => not state.is_staffed(at) and not awaited.has(at))
+  prove every at in 0..state.towers.size { vacant.has(at) == rules.is_vacant(state, at) }
   if vacant.is_empty() { return [] }
 
   var found = List<Offer>()
   for id, guard in state.guards {
+    invariant every offer in found { offer.is_allowed(state) }
+    invariant if found.is_empty() {
+      every asked in state.guards[..id] {
+        every tower in vacant { not rules.must_go(state, asked, tower) }
+      }
+    }
+
     if not is_available(state, guard) { continue }
     reach = chains.search(state, guard, awaited)
-    for tower in vacant {
+    spec offered = found.size
+    for at, tower in vacant {
+      invariant found.size >= offered and every offer in found { offer.is_allowed(state) }
+      invariant if found.is_empty() {
+        every tried in vacant[..at] { not rules.must_go(state, guard, tried) }
+      }
+
       chain = reach[tower] else continue
       if state.closed.has(tower) and guard.duty is not :standby { continue }
 
