@@ -59,6 +59,9 @@ pub type Beach { state: State }
 // Starts a day with no guards. `towers` are in their order along the shore.
 export fn Beach.new(towers: [Tower], policy: Policy, now: Moment) -> Beach fails Refusal {
   claim terminates
+  claim if succeeds {
+    result.state.towers == towers and result.state.policy == policy
+  }
 
   if bad_setting(policy) is some(subject) { fail Refusal { reason: :bad_policy, subject } }
   for at, tower in towers {
@@ -107,6 +110,9 @@ export fn Beach.report(edit self, now: Moment, event: Event) -> Board fails Refu
   }
 
   claim rules.keeps_time(old @state, @state)
+  claim if succeeds {
+    records_facts(old @state, event, @state) and releases_guard(event, @state)
+  }
 
   // A rescue is never refused or lost if its names are known.
   claim if event is :entered_water(at) and is_known(at, old @state) {
@@ -137,6 +143,44 @@ spec fn empties_no_tower(before: State, event: Event, after: State) -> Bool {
         calls_away(event, guard) or rules.is_backup(after, after.guards[id])
       }
     }
+  }
+}
+
+// The other claims rest on which water is open, who is qualified and where the rescues are. Each of
+// those is as it was last reported.
+spec fn records_facts(before: State, event: Event, after: State) -> Bool {
+  after.towers == before.towers
+    and after.policy == before.policy
+    and (every at, tower in after.towers { records_water(before, event, after, at, tower.name) })
+    and every id, guard in after.guards {
+      if event is :signed_in(entry) and entry.guard == guard.name {
+        guard.qualifications == entry.qualifications
+      } else {
+        id < before.guards.size and guard.qualifications == before.guards[id].qualifications
+      }
+    }
+}
+
+spec fn records_water(before: State, event: Event, after: State, at: TowerId, name: Str) -> Bool {
+  is_closed = match event {
+    :closed(tower) if tower == name => true
+    :reopened(tower) if tower == name => false
+    else => before.closed.has(at)
+  }
+
+  is_rescue = match event {
+    :entered_water(entry) if entry.tower == name => true
+    :rescue_over(tower) if tower == name => false
+    else => before.rescues.has(at)
+  }
+
+  after.closed.has(at) == is_closed and after.rescues.has(at) == is_rescue
+}
+
+// A guard who is reported absent or in the water isn't counted on for anything else.
+spec fn releases_guard(event: Event, state: State) -> Bool {
+  every guard in state.guards {
+    if calls_away(event, guard) { guard.duty is :absent | :rescuing(_) }
   }
 }
 
@@ -171,6 +215,10 @@ spec fn calls_away(event: Event, guard: Guard) -> Bool {
 
 fn record(edit state: State, event: Event) {
   claim empties_no_tower(old state, event, state)
+  claim if succeeds {
+    records_facts(old state, event, state) and releases_guard(event, state)
+  }
+
   claim state.now == old state.now and rules.keeps_time(old state, state)
   claim state.policy == old state.policy and rules.ends_tasks_for_good(old state, state)
   claim if is_routine(event) and rules.has_sent_all_backup(old state) {
@@ -198,6 +246,10 @@ fn record(edit state: State, event: Event) {
 fn dispatch(edit state: State, before: State) {
   claim rules.has_sent_all_backup(state) and rules.can_do_all_errands(state)
   claim rules.only_gives_orders(old state, state)
+  claim every id, guard in state.guards {
+    guard.qualifications == (old state).guards[id].qualifications
+  }
+
   claim rules.fills_every_tower(state)
   claim if rules.needs_no_watcher(old state) { rules.keeps_watchers(old state, state) }
   claim rules.gives_every_break(state) and not rules.is_wasting_a_spare(state)

@@ -203,7 +203,8 @@ pub spec fn is_backup(state: State, guard: Guard) -> Bool {
 
 pub spec fn moves_only_backup(before: State, after: State) -> Bool {
   is_same_beach(before, after) and every id, guard in before.guards {
-    after.guards[id].duty == guard.duty or is_backup(after, after.guards[id])
+    after.guards[id].qualifications == guard.qualifications
+      and (after.guards[id].duty == guard.duty or is_backup(after, after.guards[id]))
   }
 }
 
