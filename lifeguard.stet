@@ -87,6 +87,7 @@ fn bad_setting(policy: Policy) -> Text? {
 export fn Beach.report(edit self, now: Moment, event: Event) -> Board fails Refusal {
   // A call that hung would block every later report, a rescue included.
   claim terminates
+  claim succeeds == is_valid(event, old @state)
   claim if fails { identical(self, old self) }
   claim if succeeds { rules.accounts_for_all_water(result, @state) }
   claim if succeeds {
@@ -184,6 +185,28 @@ spec fn releases_guard(event: Event, state: State) -> Bool {
   }
 }
 
+// A library that refused every report would keep most of the other rules.
+spec fn is_valid(event: Event, state: State) -> Bool {
+  match event {
+    :tick => true
+    :signed_in(entry) => not entry.guard.is_blank()
+      and every guard in state.guards { guard.name != entry.guard or guard.duty is :absent }
+    :arrived(at) => any guard in state.guards {
+      guard.name == at.guard and was_sent(guard, at.tower, state)
+    }
+    :entered_water(at) => is_known(at, state)
+    :rescue_over(name) => has_rescue(state, name)
+    :absent(name) => state.guards.any(guard => guard.name == name)
+    :closed(name) | :reopened(name) => state.towers.any(tower => tower.name == name)
+  }
+}
+
+spec fn was_sent(guard: Guard, name: Str, state: State) -> Bool {
+  guard.duty is :walking(at, _) | :watching(at) | :backing_up(at) | :rescuing(at)
+    and at < state.towers.size
+    and state.towers[at].name == name
+}
+
 spec fn is_known(at: GuardAt, state: State) -> Bool {
   state.guards.any(guard => guard.name == at.guard)
     and state.towers.any(tower => tower.name == at.tower)
@@ -214,6 +237,7 @@ spec fn calls_away(event: Event, guard: Guard) -> Bool {
 }
 
 fn record(edit state: State, event: Event) {
+  claim succeeds == is_valid(event, old state)
   claim empties_no_tower(old state, event, state)
   claim if succeeds {
     records_facts(old state, event, state) and releases_guard(event, state)
