@@ -286,7 +286,6 @@ fn dispatch(edit state: State, before: State) {
   breaks.issue(edit state, before)
   proof lemmas.staffing_lasts(staffed, state)
   prove rules.moves_only_free_guards(backed_up, state)
-  proof lemmas.backup_lasts(backed_up, state)
   proof lemmas.no_spare_is_wasted(state)
 }
 

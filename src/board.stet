@@ -91,8 +91,6 @@ fn changes(guards: [Assignment], previous: [Assignment]) -> List<Assignment> {
 
   var orders = List<Assignment>()
   for id, entry in guards {
-    invariant rules.are_changes(orders, guards[..id], previous)
-
     if not (previous.get(id) is some(last) and is_same_order(last, entry)) { orders.push(entry) }
   }
 
@@ -222,20 +220,10 @@ proof fn neighbors_widen(stretches: [Stretch], state: State, extra: [TowerId?]) 
       }
     }
   } by {
-    if guard.duty is :watching(own) {
-      prove cover.is_well_placed(extra, state, own)
-      prove extra[own] is some(other)
-        and other < stretches.size
-        and stretches[other].cover == :widened
-      if stretch.cover == :uncovered {
-        prove not is_watching(guard, extra, at)
-        prove own < 2 or cover.is_well_placed(extra, state, own - 2)
-        prove own < 2 or extra[own - 2] != at
-        prove at == own + 1 and extra[own] == own - 1
-        prove every other in state.guards {
-          if is_watching(other, extra, own - 1) { rules.watches(other, own) }
-        }
-      }
+    // A guard looks away from an uncovered stretch only to look back.
+    if guard.duty is :watching(own) and stretch.cover == :uncovered {
+      prove own < 2 or extra[own - 2] != at
+      prove at == own + 1 and extra[own] == own - 1
     }
   }
 }

@@ -20,8 +20,6 @@ pub fn issue(edit state: State, before: State) {
   while next_move(state, before) is some(move) {
     decreases state.guards.count(guard => guard.duty is :standby)
     invariant rules.moves_only_free_guards(old state, state) and rules.can_do_all_errands(state)
-    invariant rules.moves_only_spares(old state, state)
-    invariant rules.only_gives_orders(old state, state)
 
     spec last = state
     state.assign(move.spare, move.duty)

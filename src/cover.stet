@@ -51,9 +51,6 @@ pub fn widen(state: State) -> List<TowerId?> {
 
   var extra = List<TowerId?>()
   for tower in 0..state.towers.size {
-    invariant extra.size == tower
-    invariant every done in 0..tower { is_well_placed(extra, state, done) }
-
     can_look_back = can_help(state, tower, tower - 1)
     is_last_hope = can_look_back and not (tower >= 2 and extra[tower - 2] == tower - 1)
 

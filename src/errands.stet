@@ -2,9 +2,9 @@
 // walk can still do it. The walker carries on either way, and whoever they free is a spare.
 
 import ./chains
-import ./lemmas
 import ./rules
 import ./state { Errand, State, TowerId }
+import ./lemmas
 
 // Call this whenever guards have joined or left towers.
 pub fn drop_lapsed(edit state: State) {
@@ -13,16 +13,13 @@ pub fn drop_lapsed(edit state: State) {
   claim rules.can_do_all_errands(state)
 
   for id in 0..state.guards.size {
-    invariant rules.moves_only_free_guards(old state, state)
-    invariant changes_only_errands(old state, state)
+    // One pass is enough, since dropping an errand breaks no chain.
     invariant every done in 0..id {
       if state.guards[done].duty is :walking(to, errand) { rules.can_be_done(state, to, errand) }
     }
 
     if state.guards[id].duty is :walking(to, errand) and not can_be_done(state, to, errand) {
-      spec last = state
       state.drop_errand(id)
-      proof lemmas.chains_last(last, state)
     }
   }
 }

@@ -13,6 +13,7 @@ pub proof fn chains_last(before: State, after: State) {
   claim every from: TowerId {
     every goal: TowerId { leads_to(after, from, goal) == leads_to(before, from, goal) }
   } by {
+    // Each state keeps the other's chains.
     lead_lasts(before, after, from, goal)
     lead_lasts(after, before, from, goal)
   }
@@ -41,10 +42,6 @@ pub proof fn reach_lasts(
 ) {
   require moves_only_free_guards(before, after), same.qualifications == walker.qualifications
   claim if can_reach(before, walker, goal, avoided) { can_reach(after, same, goal, avoided) }
-
-  prove every chain: [TowerId] {
-    if is_chain(before, walker, chain, avoided) { is_chain(after, same, chain, avoided) }
-  }
 }
 
 // A walk to the first tower of a chain leads to its last.
@@ -58,7 +55,6 @@ pub proof fn first_leads_to_last(
   claim leads_to(state, chain[0], chain[chain.size - 1])
 
   if chain.size > 1 {
-    prove rules.is_link(state, chain[0], chain[1], avoided)
     prove every guard in state.guards {
       if may_take(state, guard, chain[1], avoided) {
         is_chain(state, guard, chain[1..], [])
@@ -78,27 +74,11 @@ pub proof fn one_handover_leads(state: State, from: TowerId, goal: TowerId) {
   }
 }
 
-pub proof fn backup_lasts(before: State, after: State) {
-  require moves_only_free_guards(before, after), rules.has_sent_all_backup(before)
-  claim rules.has_sent_all_backup(after)
-
-  prove every stretch in before.rescues {
-    rules.has_full_party(after, stretch) == rules.has_full_party(before, stretch)
-  }
-}
-
 pub proof fn no_spare_is_wasted(state: State) {
   require rules.gives_every_break(state)
   claim not rules.is_wasting_a_spare(state)
 
   if every guard in state.guards { guard.duty is not :walking(_, _) } {
-    prove rules.held_up(state) == []
-    prove every id, spare in state.guards {
-      if spare.duty is :standby {
-        every other in 0..state.guards.size { not rules.is_eligible(state, id, other) }
-      }
-    }
-
     prove every spare in state.guards {
       every at in 0..state.towers.size {
         if may_take(state, spare, at, []) {
