@@ -89,30 +89,31 @@ export fn Beach.report(edit self, now: Moment, event: Event) -> Board fails Refu
   claim terminates
   claim succeeds == is_valid(event, old @state)
   claim if fails { identical(self, old self) }
-  claim if succeeds { rules.accounts_for_all_water(result, @state) }
-  claim if succeeds {
-    rules.names_those_told(result) and not rules.overloads_a_guard(result)
-  }
-
-  claim if succeeds { rules.widens_where_needed(result.stretches, @state) }
-  claim if succeeds {
-    rules.tells_everyone(result, @state) and rules.gives_warnings(result, @state)
-  }
-
-  // Each board's assignments are the ones that the next report's orders start from.
-  claim if succeeds {
-    result.guards == board.roll_call(@state)
-      and rules.are_changes(result.orders, result.guards, board.roll_call(old @state))
-  }
-
   claim empties_no_tower(old @state, event, @state)
-  claim if succeeds {
-    @state.now == max(old @state.now, now) and result.now == @state.now
-  }
 
+  // The report is recorded, and the time up to it is counted.
   claim rules.keeps_time(old @state, @state)
   claim if succeeds {
-    records_facts(old @state, event, @state) and releases_guard(event, @state)
+    @state.now == max(old @state.now, now)
+      and records_facts(old @state, event, @state)
+      and releases_guard(event, @state)
+  }
+
+  // The water is watched as the board says, and by as many neighbors as can help.
+  claim if succeeds {
+    rules.accounts_for_all_water(result, @state)
+      and rules.names_those_told(result)
+      and not rules.overloads_a_guard(result)
+      and rules.widens_where_needed(result.stretches, @state)
+  }
+
+  // The board says what was decided. Its assignments are where the next report's orders start from.
+  claim if succeeds {
+    result.now == @state.now
+      and rules.tells_everyone(result, @state)
+      and rules.gives_warnings(result, @state)
+      and result.guards == board.roll_call(@state)
+      and rules.are_changes(result.orders, result.guards, board.roll_call(old @state))
   }
 
   // A rescue is never refused or lost if its names are known.

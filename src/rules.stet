@@ -4,6 +4,8 @@
 import ./board { Assignment, Board, Stretch }
 import ./state { Duty, Errand, Guard, GuardId, State, TowerId }
 
+// --- Towers and chains ---
+
 pub spec fn watches(guard: Guard, tower: Int) -> Bool {
   guard.duty is :watching(at) and at == tower
 }
@@ -11,6 +13,63 @@ pub spec fn watches(guard: Guard, tower: Int) -> Bool {
 pub spec fn has_guard(state: State, tower: Int) -> Bool {
   any guard in state.guards { watches(guard, tower) }
 }
+
+pub spec fn may_take(state: State, guard: Guard, tower: TowerId, avoided: [TowerId]) -> Bool {
+  tower < state.towers.size and guard.is_qualified(state.towers[tower]) and not avoided.has(tower)
+}
+
+pub spec fn is_link(state: State, from: TowerId, to: TowerId, avoided: [TowerId]) -> Bool {
+  any guard in state.guards { watches(guard, from) and may_take(state, guard, to, avoided) }
+}
+
+// The walker may take the chain's first tower, and each tower's guard may take the next.
+pub spec fn is_chain(state: State, walker: Guard, chain: [TowerId], avoided: [TowerId]) -> Bool {
+  chain.size > 0
+    and may_take(state, walker, chain[0], avoided)
+    and every at in 1..chain.size { is_link(state, chain[at - 1], chain[at], avoided) }
+}
+
+pub spec fn can_reach(state: State, walker: Guard, tower: TowerId, avoided: [TowerId]) -> Bool {
+  any chain: [TowerId] {
+    is_chain(state, walker, chain, avoided) and chain[chain.size - 1] == tower
+  }
+}
+
+// Whoever takes over `from` has taken over `goal`, or has freed a guard who can get that done.
+pub spec fn leads_to(state: State, from: TowerId, goal: TowerId) -> Bool {
+  from == goal
+    or any guard in state.guards { watches(guard, from) and can_reach(state, guard, goal, []) }
+}
+
+// A walk to this tower leads to the empty tower, or to the guard, that it's for.
+pub spec fn can_be_done(state: State, to: TowerId, errand: Errand) -> Bool {
+  match errand {
+    :fill(goal) => not has_guard(state, goal) and leads_to(state, to, goal)
+    :relieve(id) => id < state.guards.size
+      and state.guards[id].duty is :watching(goal)
+      and leads_to(state, to, goal)
+    :lapsed => true
+  }
+}
+
+pub spec fn can_do_all_errands(state: State) -> Bool {
+  every guard in state.guards {
+    if guard.duty is :walking(to, errand) { can_be_done(state, to, errand) }
+  }
+}
+
+pub spec fn held_up(state: State) -> [TowerId] {
+  state.guards.filter_map(
+    guard => if guard.duty is :walking(to, _)
+        and state.now - guard.since > state.policy.late_after {
+      to
+    } else {
+      none
+    }
+  )
+}
+
+// --- Cover ---
 
 // The guard is qualified for the stretch, and is on its tower or the next one.
 pub spec fn can_see(state: State, guard: Guard, stretch: Int) -> Bool {
@@ -61,6 +120,41 @@ pub spec fn names_those_told(board: Board) -> Bool {
       }
   }
 }
+
+// The harm: one pair of eyes is counted on for three stretches.
+pub spec fn overloads_a_guard(board: Board) -> Bool {
+  any c, third in board.stretches {
+    any b in 0..c {
+      any a in 0..b {
+        any name in third.watchers {
+          board.stretches[a].watchers.has(name) and board.stretches[b].watchers.has(name)
+        }
+      }
+    }
+  }
+}
+
+pub spec fn has_widened(guard: Guard, stretch: Stretch, must_be_alone: Bool) -> Bool {
+  stretch.cover == :widened
+    and stretch.watchers.has(guard.name)
+    and if must_be_alone {
+      every name in stretch.watchers { name == guard.name }
+    }
+}
+
+// Every guard beside an empty tower on open water widens, if they're qualified for it. If it's
+// still uncovered, that's because each of them is the only watcher of another such stretch.
+pub spec fn widens_where_needed(stretches: [Stretch], state: State) -> Bool {
+  every at, stretch in stretches {
+    every guard in state.guards {
+      if stretch.cover is :widened | :uncovered and can_see(state, guard, at) {
+        any other in stretches { has_widened(guard, other, stretch.cover == :uncovered) }
+      }
+    }
+  }
+}
+
+// --- Orders and warnings ---
 
 // The assignment says what was decided for this guard, and when it should be over.
 pub spec fn tells(entry: Assignment, state: State, guard: Guard) -> Bool {
@@ -114,10 +208,6 @@ pub spec fn is_overdue(state: State, guard: Guard) -> Bool {
     and state.now - guard.since > state.policy.late_after
 }
 
-pub spec fn lacks_backup(state: State, stretch: TowerId) -> Bool {
-  state.rescues.has(stretch) and not has_full_party(state, stretch)
-}
-
 // Of the guards, just the late ones are named, and of the towers, just those that lack backup.
 pub spec fn gives_warnings(board: Board, state: State) -> Bool {
   (every guard in state.guards { board.late.has(guard.name) == is_overdue(state, guard) })
@@ -126,86 +216,10 @@ pub spec fn gives_warnings(board: Board, state: State) -> Bool {
     }
 }
 
-// The harm: one pair of eyes is counted on for three stretches.
-pub spec fn overloads_a_guard(board: Board) -> Bool {
-  any c, third in board.stretches {
-    any b in 0..c {
-      any a in 0..b {
-        any name in third.watchers {
-          board.stretches[a].watchers.has(name) and board.stretches[b].watchers.has(name)
-        }
-      }
-    }
-  }
-}
-
-pub spec fn has_widened(guard: Guard, stretch: Stretch, must_be_alone: Bool) -> Bool {
-  stretch.cover == :widened
-    and stretch.watchers.has(guard.name)
-    and if must_be_alone {
-      every name in stretch.watchers { name == guard.name }
-    }
-}
-
-// Every guard beside an empty tower on open water widens, if they're qualified for it. If it's
-// still uncovered, that's because each of them is the only watcher of another such stretch.
-pub spec fn widens_where_needed(stretches: [Stretch], state: State) -> Bool {
-  every at, stretch in stretches {
-    every guard in state.guards {
-      if stretch.cover is :widened | :uncovered and can_see(state, guard, at) {
-        any other in stretches { has_widened(guard, other, stretch.cover == :uncovered) }
-      }
-    }
-  }
-}
-
-pub spec fn may_take(state: State, guard: Guard, tower: TowerId, avoided: [TowerId]) -> Bool {
-  tower < state.towers.size and guard.is_qualified(state.towers[tower]) and not avoided.has(tower)
-}
-
-pub spec fn is_link(state: State, from: TowerId, to: TowerId, avoided: [TowerId]) -> Bool {
-  any guard in state.guards { watches(guard, from) and may_take(state, guard, to, avoided) }
-}
-
-// The walker may take the chain's first tower, and each tower's guard may take the next.
-pub spec fn is_chain(state: State, walker: Guard, chain: [TowerId], avoided: [TowerId]) -> Bool {
-  chain.size > 0
-    and may_take(state, walker, chain[0], avoided)
-    and every at in 1..chain.size { is_link(state, chain[at - 1], chain[at], avoided) }
-}
-
-pub spec fn is_free(guard: Guard) -> Bool { guard.duty is :standby | :on_break | :walking(_, _) }
-
-pub spec fn is_same_beach(before: State, after: State) -> Bool {
-  after.towers == before.towers
-    and after.policy == before.policy
-    and after.now == before.now
-    and after.closed == before.closed
-    and after.rescues == before.rescues
-    and after.guards.size == before.guards.size
-}
-
-// Nobody has joined or left a tower or a rescue.
-pub spec fn moves_only_free_guards(before: State, after: State) -> Bool {
-  is_same_beach(before, after) and every id, guard in before.guards {
-    after.guards[id].qualifications == guard.qualifications
-      and if is_free(guard) {
-        is_free(after.guards[id])
-      } else {
-        after.guards[id].duty == guard.duty
-      }
-  }
-}
+// --- Backup ---
 
 pub spec fn is_backup(state: State, guard: Guard) -> Bool {
   guard.duty is :backing_up(stretch) and state.rescues.has(stretch)
-}
-
-pub spec fn moves_only_backup(before: State, after: State) -> Bool {
-  is_same_beach(before, after) and every id, guard in before.guards {
-    after.guards[id].qualifications == guard.qualifications
-      and (after.guards[id].duty == guard.duty or is_backup(after, after.guards[id]))
-  }
 }
 
 // Every guard on duty who is qualified for this stretch is already on a rescue.
@@ -221,6 +235,10 @@ pub spec fn has_full_party(state: State, stretch: TowerId) -> Bool {
   party =
     state.guards.count(guard => guard.duty is :backing_up(at) | :rescuing(at) and at == stretch)
   party >= 1 + state.policy.backups
+}
+
+pub spec fn lacks_backup(state: State, stretch: TowerId) -> Bool {
+  state.rescues.has(stretch) and not has_full_party(state, stretch)
 }
 
 pub spec fn has_sent_all_backup(state: State) -> Bool {
@@ -239,53 +257,30 @@ pub spec fn needs_no_watcher(state: State) -> Bool {
   }
 }
 
-pub spec fn keeps_watchers(before: State, after: State) -> Bool {
-  after.towers == before.towers
-    and after.guards.size == before.guards.size
-    and every id, guard in before.guards {
-      if guard.duty is :watching(_) { after.guards[id].duty == guard.duty }
-    }
-}
+// --- Empty towers ---
 
-pub spec fn can_reach(state: State, walker: Guard, tower: TowerId, avoided: [TowerId]) -> Bool {
-  any chain: [TowerId] {
-    is_chain(state, walker, chain, avoided) and chain[chain.size - 1] == tower
-  }
-}
-
-pub spec fn held_up(state: State) -> [TowerId] {
-  state.guards.filter_map(
-    guard => if guard.duty is :walking(to, _)
-        and state.now - guard.since > state.policy.late_after {
-      to
-    } else {
-      none
-    }
-  )
-}
-
-// Whoever takes over `from` has taken over `goal`, or has freed a guard who can get that done.
-pub spec fn leads_to(state: State, from: TowerId, goal: TowerId) -> Bool {
-  from == goal
-    or any guard in state.guards { watches(guard, from) and can_reach(state, guard, goal, []) }
-}
-
-// A walk to this tower leads to the empty tower, or to the guard, that it's for.
-pub spec fn can_be_done(state: State, to: TowerId, errand: Errand) -> Bool {
-  match errand {
-    :fill(goal) => not has_guard(state, goal) and leads_to(state, to, goal)
-    :relieve(id) => id < state.guards.size
-      and state.guards[id].duty is :watching(goal)
-      and leads_to(state, to, goal)
-    :lapsed => true
-  }
-}
-
-pub spec fn can_do_all_errands(state: State) -> Bool {
+// Nobody is on this tower or walking to it.
+pub spec fn is_vacant(state: State, tower: Int) -> Bool {
   every guard in state.guards {
-    if guard.duty is :walking(to, errand) { can_be_done(state, to, errand) }
+    not (guard.duty is :watching(at) | :walking(at, _) and at == tower)
   }
 }
+
+// The guard is qualified for the tower, and is on standby or, if its water is open, on a break.
+pub spec fn must_go(state: State, guard: Guard, tower: TowerId) -> Bool {
+  may_take(state, guard, tower, [])
+    and (guard.duty is :standby or (guard.duty is :on_break and not state.closed.has(tower)))
+}
+
+pub spec fn fills_every_tower(state: State) -> Bool {
+  every tower in 0..state.towers.size {
+    every guard in state.guards {
+      if must_go(state, guard, tower) { not is_vacant(state, tower) }
+    }
+  }
+}
+
+// --- Breaks ---
 
 pub spec fn has_relief_coming(state: State, id: GuardId) -> Bool {
   any walker in state.guards { walker.duty is :walking(_, :relieve(other)) and other == id }
@@ -306,6 +301,16 @@ pub spec fn is_next_for_break(state: State, spare: GuardId, id: GuardId) -> Bool
   is_eligible(state, spare, id) and every other, guard in state.guards {
     if is_eligible(state, spare, other) { guard.watched <= state.guards[id].watched }
   }
+}
+
+// A relief who is qualified for the tower goes straight there, or else to a tower shortly before it
+// whose guard is qualified for it too.
+pub spec fn is_direct(state: State, walker: Guard, stop: TowerId, chosen: GuardId) -> Bool {
+  chosen < state.guards.size
+    and state.guards[chosen].duty is :watching(goal)
+    and (stop == goal
+      or not may_take(state, walker, goal, [])
+      or (0 < goal - stop <= state.policy.max_bumps and is_link(state, stop, goal, [])))
 }
 
 // A walker who is on time is heading for this tower, or is on the way to free its guard.
@@ -353,15 +358,7 @@ pub spec fn is_wasting_a_spare(state: State) -> Bool {
   }
 }
 
-// A relief who is qualified for the tower goes straight there, or else to a tower shortly before it
-// whose guard is qualified for it too.
-pub spec fn is_direct(state: State, walker: Guard, stop: TowerId, chosen: GuardId) -> Bool {
-  chosen < state.guards.size
-    and state.guards[chosen].duty is :watching(goal)
-    and (stop == goal
-      or not may_take(state, walker, goal, [])
-      or (0 < goal - stop <= state.policy.max_bumps and is_link(state, stop, goal, [])))
-}
+// --- Time ---
 
 // A walk is the same one whatever it's for.
 pub spec fn is_same_task(a: Duty, b: Duty) -> Bool {
@@ -389,17 +386,49 @@ pub spec fn keeps_time(before: State, after: State) -> Bool {
   }
 }
 
-// No time passes, and each guard either carries on, is sent somewhere, or starts a break that's
-// due.
-pub spec fn only_gives_orders(before: State, after: State) -> Bool {
-  is_same_beach(before, after) and keeps_time(before, after) and every id, was in before.guards {
-    is_same_task(after.guards[id].duty, was.duty) or match after.guards[id].duty {
-      :walking(_, _) => is_free(was)
-      :backing_up(stretch) =>
-        before.rescues.has(stretch) and (is_free(was) or was.duty is :watching(_))
-      :on_break => was.duty is :standby and was.watched >= before.policy.watch_before_break
-      :standby | :watching(_) | :rescuing(_) | :absent => false
+// --- What each part of a report leaves alone ---
+
+pub spec fn is_free(guard: Guard) -> Bool { guard.duty is :standby | :on_break | :walking(_, _) }
+
+pub spec fn is_same_beach(before: State, after: State) -> Bool {
+  after.towers == before.towers
+    and after.policy == before.policy
+    and after.now == before.now
+    and after.closed == before.closed
+    and after.rescues == before.rescues
+    and after.guards.size == before.guards.size
+}
+
+pub spec fn keeps_watchers(before: State, after: State) -> Bool {
+  after.towers == before.towers
+    and after.guards.size == before.guards.size
+    and every id, guard in before.guards {
+      if guard.duty is :watching(_) { after.guards[id].duty == guard.duty }
     }
+}
+
+pub spec fn moves_only_backup(before: State, after: State) -> Bool {
+  is_same_beach(before, after) and every id, guard in before.guards {
+    after.guards[id].qualifications == guard.qualifications
+      and (after.guards[id].duty == guard.duty or is_backup(after, after.guards[id]))
+  }
+}
+
+// Nobody has joined or left a tower or a rescue.
+pub spec fn moves_only_free_guards(before: State, after: State) -> Bool {
+  is_same_beach(before, after) and every id, guard in before.guards {
+    after.guards[id].qualifications == guard.qualifications
+      and if is_free(guard) {
+        is_free(after.guards[id])
+      } else {
+        after.guards[id].duty == guard.duty
+      }
+  }
+}
+
+pub spec fn moves_only_spares(before: State, after: State) -> Bool {
+  is_same_beach(before, after) and every id, guard in before.guards {
+    guard.duty is :standby or after.guards[id].duty == guard.duty
   }
 }
 
@@ -427,29 +456,16 @@ pub spec fn ends_tasks_for_good(before: State, after: State) -> Bool {
   }
 }
 
-pub spec fn moves_only_spares(before: State, after: State) -> Bool {
-  is_same_beach(before, after) and every id, guard in before.guards {
-    guard.duty is :standby or after.guards[id].duty == guard.duty
-  }
-}
-
-// Nobody is on this tower or walking to it.
-pub spec fn is_vacant(state: State, tower: Int) -> Bool {
-  every guard in state.guards {
-    not (guard.duty is :watching(at) | :walking(at, _) and at == tower)
-  }
-}
-
-// The guard is qualified for the tower, and is on standby or, if its water is open, on a break.
-pub spec fn must_go(state: State, guard: Guard, tower: TowerId) -> Bool {
-  may_take(state, guard, tower, [])
-    and (guard.duty is :standby or (guard.duty is :on_break and not state.closed.has(tower)))
-}
-
-pub spec fn fills_every_tower(state: State) -> Bool {
-  every tower in 0..state.towers.size {
-    every guard in state.guards {
-      if must_go(state, guard, tower) { not is_vacant(state, tower) }
+// No time passes, and each guard either carries on, is sent somewhere, or starts a break that's
+// due.
+pub spec fn only_gives_orders(before: State, after: State) -> Bool {
+  is_same_beach(before, after) and keeps_time(before, after) and every id, was in before.guards {
+    is_same_task(after.guards[id].duty, was.duty) or match after.guards[id].duty {
+      :walking(_, _) => is_free(was)
+      :backing_up(stretch) =>
+        before.rescues.has(stretch) and (is_free(was) or was.duty is :watching(_))
+      :on_break => was.duty is :standby and was.watched >= before.policy.watch_before_break
+      :standby | :watching(_) | :rescuing(_) | :absent => false
     }
   }
 }
