@@ -6,59 +6,74 @@ import ./lemmas
 import ./rules
 import ./state { Duty, Guard, GuardId, State, TowerId }
 
-data Move { spare: GuardId, duty: Duty }
-
 // `before` is the state before this report, which shows who has just been relieved.
 pub fn issue(edit state: State, before: State) {
   proved require rules.can_do_all_errands(state)
-  claim rules.moves_only_free_guards(old state, state)
-  claim rules.moves_only_spares(old state, state) and rules.only_gives_orders(old state, state)
-  claim rules.can_do_all_errands(state)
+  claim only_uses_spares(old state, state) and rules.can_do_all_errands(state)
   claim rules.gives_every_break(state)
 
-  // Each move can free a spare who was waiting, so all of them are asked again.
-  while next_move(state, before) is some(move) {
-    decreases state.guards.count(guard => guard.duty is :standby)
-    invariant rules.moves_only_free_guards(old state, state) and rules.can_do_all_errands(state)
-
-    spec last = state
-    state.assign(move.spare, move.duty)
-    proof lemmas.chains_last(last, state)
+  // A move can free a spare who was waiting, so they're all asked again until none moves.
+  while use_spares(edit state, before) {
+    decreases idle_count(state)
   }
 }
 
-spec fn Move.is_allowed(self, state: State) -> Bool {
-  @spare < state.guards.size and state.guards[@spare].duty is :standby and match @duty {
-    :on_break => rules.is_next_for_break(state, @spare, @spare)
-    :walking(stop, :relieve(chosen)) => rules.is_next_for_break(state, @spare, chosen)
-      and rules.may_take(state, state.guards[@spare], stop, [])
-      and rules.can_be_done(state, stop, :relieve(chosen))
-      and rules.is_direct(state, state.guards[@spare], stop, chosen)
-    else => false
-  }
+spec fn idle_count(state: State) -> Int { state.guards.count(guard => guard.duty is :standby) }
+
+pub spec fn only_uses_spares(before: State, after: State) -> Bool {
+  rules.moves_only_free_guards(before, after)
+    and rules.moves_only_spares(before, after)
+    and rules.only_gives_orders(before, after)
 }
 
-fn next_move(state: State, before: State) -> Move? {
+// Asks each spare once, and returns whether any of them moved.
+fn use_spares(edit state: State, before: State) -> Bool {
   proved require rules.can_do_all_errands(state)
-  claim if result is some(move) { move.is_allowed(state) } else { rules.gives_every_break(state) }
+  claim only_uses_spares(old state, state) and rules.can_do_all_errands(state)
+  claim if result {
+    idle_count(state) < idle_count(old state)
+  } else {
+    rules.gives_every_break(state)
+  }
 
   idle = spares(state, before)
+  var has_moved = false
   for at, spare in idle {
-    invariant every asked in idle[..at] { rules.may_stay_idle(state, asked) }
-
-    if use_for(state, spare, tower_left(before, spare)) is some(duty) {
-      return Move { spare, duty }
+    invariant only_uses_spares(old state, state) and rules.can_do_all_errands(state)
+    invariant every later in at..idle.size { state.guards[idle[later]].duty is :standby }
+    invariant if has_moved {
+      idle_count(state) < idle_count(old state)
+    } else {
+      identical(state, old state)
+        and every asked in idle[..at] { rules.may_stay_idle(state, asked) }
     }
+
+    duty = use_for(state, spare, tower_left(before, spare)) else continue
+    spec last = state
+    state.assign(spare, duty)
+    proof lemmas.chains_last(last, state)
+    has_moved = true
   }
 
-  none
+  has_moved
+}
+
+spec fn is_fair_use(state: State, spare: GuardId, duty: Duty) -> Bool {
+  spare < state.guards.size and match duty {
+    :on_break => rules.is_next_for_break(state, spare, spare)
+    :walking(stop, :relieve(chosen)) => rules.is_next_for_break(state, spare, chosen)
+      and rules.may_take(state, state.guards[spare], stop, [])
+      and rules.can_be_done(state, stop, :relieve(chosen))
+      and rules.is_direct(state, state.guards[spare], stop, chosen)
+    else => false
+  }
 }
 
 fn use_for(state: State, spare: GuardId, from: TowerId?) -> Duty? {
   require spare < state.guards.size
   proved require rules.can_do_all_errands(state) and state.guards[spare].duty is :standby
   claim if result is some(duty) {
-    Move { spare, duty }.is_allowed(state)
+    is_fair_use(state, spare, duty)
   } else {
     rules.may_stay_idle(state, spare)
   }
@@ -72,6 +87,10 @@ fn use_for(state: State, spare: GuardId, from: TowerId?) -> Duty? {
 // After that the freshest go first, and the best qualified are kept for emergencies.
 fn spares(state: State, before: State) -> List<GuardId> {
   claim every id in result { id < state.guards.size and state.guards[id].duty is :standby }
+  claim every a, id in result {
+    every b in 0..a { result[b] != id }
+  }
+
   claim every id, guard in state.guards {
     if guard.duty is :standby { result.has(id) }
   }
@@ -98,19 +117,24 @@ fn next_break(state: State, spare: GuardId) -> GuardId? {
 
   // Nobody waits for a tower whose walker is late, so one late relief doesn't stop every break.
   reach = chains.search(state, state.guards[spare], state.held_up_towers())
+  promised = promised_guards(state)
   eligible = state.guard_ids().filter(id => {
-    can_be_freed = id == spare or (state.guards[id].post() is some(at) and reach[at] is not none)
-    can_be_freed and is_waiting(state, id)
+    guard = state.guards[id]
+    can_be_freed = id == spare or (guard.post() is some(at) and reach[at] is not none)
+    can_be_freed and guard.watched >= state.policy.watch_before_break and not promised.has(id)
   })
 
   eligible.min_by(id => (-state.guards[id].watched, state.guards[id].post() else -1))
 }
 
-fn is_waiting(state: State, id: GuardId) -> Bool {
-  require id < state.guards.size
+fn promised_guards(state: State) -> List<GuardId> {
+  claim every id: GuardId { result.has(id) == rules.has_relief_coming(state, id) }
 
-  state.guards[id].watched >= state.policy.watch_before_break
-    and not state.is_under_way(:relieve(id))
+  state.guards.filter_map(walker => if walker.duty is :walking(_, :relieve(id)) {
+    id
+  } else {
+    none
+  })
 }
 
 // Returns none if another move is in the way. The spare then waits for it, since going to someone

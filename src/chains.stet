@@ -20,7 +20,7 @@ pub fn search(state: State, walker: Guard, avoided: [TowerId]) -> List<Chain?> {
   found.extend(state, walker, [], avoided)
 
   var done = 0
-  while done < found.queue.size {
+  while done < found.queue.size and found.chains.any(entry => entry is none) {
     decreases found.queue.size - done + found.unreached()
 
     // Every chain found is a real one.
@@ -44,7 +44,9 @@ pub fn search(state: State, walker: Guard, avoided: [TowerId]) -> List<Chain?> {
   prove every chain: [TowerId] {
     if is_chain(state, walker, chain, avoided) { is_found(found.chains, chain[chain.size - 1]) }
   } by {
-    none_is_missed(found.chains, state, walker, avoided, chain, chain.size - 1)
+    if done == found.queue.size {
+      none_is_missed(found.chains, state, walker, avoided, chain, chain.size - 1)
+    }
   }
 
   found.chains
