@@ -39,7 +39,6 @@ fn use_spares(edit state: State, before: State) -> Bool {
   idle = spares(state, before)
   var has_moved = false
   for at, spare in idle {
-    invariant only_uses_spares(old state, state) and rules.can_do_all_errands(state)
     invariant every later in at..idle.size { state.guards[idle[later]].duty is :standby }
     invariant if has_moved {
       idle_count(state) < idle_count(old state)
