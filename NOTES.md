@@ -4,7 +4,8 @@
 - **Who is "eligible" for a break?** Taken to be a guard who has watched for the policy's time, has no relief on the way, and whose tower the spare guard can take over, directly or by a chain of qualified moves that avoids any tower whose walker is late. A guard who is walking counts as at the tower ahead, and a spare who is due a break is eligible too.
 - **How much water can one guard watch?** Taken to be their own stretch and one next to it.
 - **May backup come off a tower?** Yes, as a last resort, since someone is in the water. That can leave a stretch to be closed.
-- **Should a late relief be replaced automatically?** It isn't, because the library can't tell where the guard is. It names them as late, and reporting them absent sends someone else. Until then, that tower waits.
+- **How should three or more rescues share backup?** Each guard is chosen in turn, by the rules below. If three rescues with different needs are short at the same moment, one may stay short where another sharing would have served them all.
+- **Should a late relief be replaced automatically?** It isn't, because the library can't tell where the guard is. It names them as late, and reporting them absent sends someone else. Until then, that tower waits, and so does the guard whom they were sent to free.
 - **What if the service's clock is wrong?** A report with an earlier time is accepted and counts as no time passing, so that crossed messages can't get a rescue refused. So one time far in the future stops the library's clock, and the day has to be replayed without it.
 
 ## Rules that must always hold
@@ -14,6 +15,7 @@
 4. Nobody is sent to a tower or a rescue that they aren't qualified for, and no tower has two guards.
 5. A rescue gets its backup at once, if anyone qualified can go.
 6. A report that's refused changes nothing, and a rescue is never refused if its names are known.
+7. Every call comes to an end.
 
 ## Other rules
 - Only time on a tower counts as watching. It carries over from tower to tower, and is cleared by a whole break, or by an unbroken standby or absence that's as long. A break that's cut short is still owed.
@@ -25,7 +27,7 @@
 - The library only advises closing. A stretch is open until it's reported closed, and closed until it's reported reopened.
 - A guard between two stretches that nobody else can watch takes the one that's earlier along the shore.
 - With several rescues, the next free guard goes to the one with the fewest, and then the oldest. Nobody is moved from one rescue to another, and a late walker is asked only after the guards on towers.
-- A guard whom one rescue can't do without is sent to another only if nobody else can go there. That shares out the most backup between two rescues, though not always among three.
+- A guard whom one rescue can't do without is sent to another only if nobody else can go there.
 - Anyone who has ever signed in may be reported in the water, whatever their duty or qualifications.
 - An arrival anywhere but where the guard was last sent is refused, and that tower's guard stays. Reporting a guard where they already are changes nothing.
 - Names and qualifications are compared exactly as they're spelled.
