@@ -65,6 +65,27 @@ test "other breaks stop waiting for a chain once it's late" {
   expect day.tick(46m) == "ed walk B" and day.board.late == ["di"]
 }
 
+test "a guard doesn't lose their turn to a relief who is late for another tower" {
+  var day = three_towers(["cy C", "bo B", "ann A"])
+  expect day.sign_in("di") == "di walk A"
+  expect day.tick(46m) == "" and day.board.late == ["di"]
+  expect day.sign_in("ed") == "ed walk B"
+  expect day.arrive("ed", "B") == "bo walk C, ed watch B"
+  expect day.arrive("bo", "C") == "bo watch C, cy take_break"
+}
+
+test "a spare isn't left idle by a relief who is late for another tower" {
+  var day = chain(["A", "B"], ["ann", "bo"], ["bo B", "ann A"])
+  expect day.sign_in("di") == "di walk A"
+  expect day.sign_in("ed") == "ed stand_by"
+  expect day.tick(45m) == ""
+  expect day.tick(46m) == "ed walk B"
+  expect day.arrive("ed", "B") == "bo take_break, ed watch B"
+
+  // Di is still expected, and frees whoever is there.
+  expect day.arrive("di", "A") == "ann take_break, di watch A"
+}
+
 test "a routine walker is turned around for an empty tower, unless it's closed or they're late" {
   var day = three_towers(["cy C", "bo B", "ann A"])
   expect day.sign_in("di") == "di walk A"
