@@ -75,14 +75,15 @@ pub proof fn one_handover_leads(state: State, from: TowerId, goal: TowerId) {
 }
 
 pub proof fn no_spare_is_wasted(state: State) {
-  require rules.gives_every_break(state)
+  require rules.gives_every_break(state), rules.can_do_all_errands(state)
   claim not rules.is_wasting_a_spare(state)
 
-  if every guard in state.guards { guard.duty is not :walking(_, _) } {
+  avoided = rules.held_up(state)
+  if rules.are_all_walks_late(state) {
     prove every spare in state.guards {
       every at in 0..state.towers.size {
-        if may_take(state, spare, at, []) {
-          is_chain(state, spare, [at], []) and can_reach(state, spare, at, [])
+        if may_take(state, spare, at, avoided) {
+          is_chain(state, spare, [at], avoided) and can_reach(state, spare, at, avoided)
         }
       }
     }

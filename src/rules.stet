@@ -346,15 +346,23 @@ pub spec fn gives_every_break(state: State) -> Bool {
   }
 }
 
-// The harm, in a guard's words: nobody is walking, a spare who could take my tower is doing
-// nothing, and yet one of us is due a break.
+// The harm, in a guard's words: I'm due a break, and a spare who could take my tower is doing
+// nothing, though nobody is walking to it and every walk elsewhere is late.
 pub spec fn is_wasting_a_spare(state: State) -> Bool {
   due = state.policy.watch_before_break
-  (every guard in state.guards { guard.duty is not :walking(_, _) }) and any spare in state.guards {
+  are_all_walks_late(state) and any spare in state.guards {
     spare.duty is :standby
       and (spare.watched >= due or any guard in state.guards {
-        guard.watched >= due and guard.duty is :watching(at) and may_take(state, spare, at, [])
+        guard.watched >= due
+          and guard.duty is :watching(at)
+          and may_take(state, spare, at, held_up(state))
       })
+  }
+}
+
+pub spec fn are_all_walks_late(state: State) -> Bool {
+  every guard in state.guards {
+    if guard.duty is :walking(_, _) { is_overdue(state, guard) }
   }
 }
 

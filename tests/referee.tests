@@ -195,6 +195,9 @@ fn Referee.is_late(self, person: Person) -> Bool {
   person.task != :take_break and @due_time(person) is some(due) and @now > due
 }
 
+// Nobody else can be counted on to finish a chain.
+fn Referee.on_time(self) -> List<Person> { @people.filter(p => not @is_late(p)) }
+
 fn Referee.position(self, person: Person) -> Int {
   @towers.find_where(tower => person.tower == tower.name) else -1
 }
@@ -260,7 +263,7 @@ fn Referee.check_staffing(self, at: Int) {
   expect (watchers + walkers).all(p => p.suits(tower))
   if watchers.size + walkers.size > 0 { return }
 
-  has_chain_coming = @people.any(p => p.errand is some(:fill(goal)) and goal == at)
+  has_chain_coming = @on_time().any(p => p.errand is some(:fill(goal)) and goal == at)
   for person in @people.filter(p => @may_be_sent(p, tower)) {
     expect not person.suits(tower)
     expect has_chain_coming or not @within_reach(person, @destinations()).has(at)
@@ -394,7 +397,7 @@ fn Referee.eligible(self, spare: Int) -> List<Int> {
   List.filled_by(@people.size, id => id).filter(id => {
     person = @people[id]
     can_be_freed = id == spare or (person.task is :watch | :walk and reach.has(@position(person)))
-    has_relief = @people.any(p => p.errand is some(:relieve(other)) and other == id)
+    has_relief = @on_time().any(p => p.errand is some(:relieve(other)) and other == id)
     can_be_freed and not has_relief and person.watched >= @policy.watch_before_break
   })
 }
@@ -448,7 +451,7 @@ fn Referee.check_idle_spare(self, spare: Int) {
   if @people[next].task == :walk { return }
 
   var busy = @destinations()
-  for walker in @people.filter(p => not @is_late(p)) {
+  for walker in @on_time() {
     if walker.errand is some(:relieve(id)) { busy.push(@position(@people[id])) }
   }
 
