@@ -5,7 +5,7 @@
 - **How much water can one guard watch?** Taken to be their own stretch and one next to it.
 - **May backup come off a tower?** Yes, as a last resort, since someone is in the water. That can leave a stretch to be closed.
 - **How should three or more rescues share backup?** Each guard is chosen in turn, by the rules below. If three rescues with different needs are short at the same moment, one may stay short where another sharing would have served them all.
-- **Should a late relief be replaced automatically?** It isn't, because the library can't tell where the guard is. It names them as late, and reporting them absent sends someone else. Until then, that tower waits, and so does the guard whom they were sent to free.
+- **Should a late relief be replaced automatically?** It isn't, because the library can't tell where the guard is. It names them as late, and reporting them absent sends someone else. Until then, the tower that they're walking to waits.
 - **What if the service's clock is wrong?** A report with an earlier time is accepted and counts as no time passing, so that crossed messages can't get a rescue refused. So one time far in the future stops the library's clock, and the day has to be replayed without it.
 
 ## Rules that must always hold
@@ -21,7 +21,7 @@
 - Only time on a tower counts as watching. It carries over from tower to tower, and is cleared by a whole break, or by an unbroken standby or absence that's as long. A break that's cut short is still owed.
 - A break ends by the clock, with no report. A rescue earns no break by itself, so report a guard who needs to recover as absent.
 - A tie for a break goes to the guard who is already off a tower, and then to the first along the shore.
-- A relief is on the way only while the guard is on a tower, and the walk still leads there by qualified moves. Otherwise the guard has their turn back, and the walker carries on as they were told. A chain to an empty tower lapses in the same way.
+- A relief is on the way only while the guard is on a tower, and the walk is on time and still leads there by qualified moves. Otherwise the guard has their turn back, and the walker carries on as they were told. A chain to an empty tower lapses in the same way.
 - If the guard whose turn it is is caught up in another move, the spare waits for that move rather than give the break to someone else. A spare never waits for a walker who is late.
 - An empty tower on open water cuts a break short or turns a routine walker around. A closed stretch keeps its guard, but its tower is refilled only from standby, and nobody widens over it.
 - The library only advises closing. A stretch is open until it's reported closed, and closed until it's reported reopened.

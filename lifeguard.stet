@@ -49,7 +49,7 @@ pub data Refusal { reason: Reason, subject: Text }
 pub type Beach { state: State }
   // Each rescue has its backup, unless nobody qualified is left.
   claim rules.has_sent_all_backup(@state)
-  // Every walk leads to the guard or the empty tower that it's for.
+  // A walk is for a guard or an empty tower only while it's on time and leads there.
   claim rules.can_do_all_errands(@state)
   // No tower is left waiting while someone who could go straight there is idle.
   claim rules.fills_every_tower(@state)

@@ -166,8 +166,7 @@ fn first_stop(state: State, walker: Guard, from: TowerId?, chosen: GuardId) -> T
   goal
 }
 
-// The towers where a walker is expected, or whose guard has a relief on the way. A late relief
-// doesn't count, or every spare who needs that guard would wait for as long as it takes.
+// The towers where a walker is expected, or whose guard has a relief on the way.
 fn busy_towers(state: State) -> List<TowerId> {
   proved require rules.can_do_all_errands(state)
   claim every tower in result {
@@ -179,6 +178,5 @@ fn busy_towers(state: State) -> List<TowerId> {
 
 fn promised_tower(state: State, walker: Guard) -> TowerId? {
   :walking(_, :relieve(id)) = walker.duty else return none
-  if state.is_late(walker) { return none }
   (try state.guards.get(id)).post()
 }

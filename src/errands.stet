@@ -1,12 +1,13 @@
 // An errand keeps other guards from being sent to do the same thing, so it lasts only while its
-// walk can still do it. The walker carries on either way, and whoever they free is a spare.
+// walk is on time and can still do it. The walker carries on either way, and whoever they free is a
+// spare.
 
 import ./chains
 import ./rules
 import ./state { Errand, State, TowerId }
 import ./lemmas
 
-// Call this whenever guards have joined or left towers.
+// Call this whenever time has passed, or guards have joined or left towers.
 pub fn drop_lapsed(edit state: State) {
   claim rules.moves_only_free_guards(old state, state)
   claim changes_only_errands(old state, state)
@@ -14,13 +15,11 @@ pub fn drop_lapsed(edit state: State) {
 
   for id in 0..state.guards.size {
     // One pass is enough, since dropping an errand breaks no chain.
-    invariant every done in 0..id {
-      if state.guards[done].duty is :walking(to, errand) { rules.can_be_done(state, to, errand) }
-    }
+    invariant every done in 0..id { rules.can_do_errand(state, state.guards[done]) }
 
-    if state.guards[id].duty is :walking(to, errand) and not can_be_done(state, to, errand) {
-      state.drop_errand(id)
-    }
+    walker = state.guards[id]
+    :walking(to, errand) = walker.duty else continue
+    if state.is_late(walker) or not can_be_done(state, to, errand) { state.drop_errand(id) }
   }
 }
 

@@ -52,10 +52,15 @@ pub spec fn can_be_done(state: State, to: TowerId, errand: Errand) -> Bool {
   }
 }
 
-pub spec fn can_do_all_errands(state: State) -> Bool {
-  every guard in state.guards {
-    if guard.duty is :walking(to, errand) { can_be_done(state, to, errand) }
+// Nothing is counted on from a walker who is late.
+pub spec fn can_do_errand(state: State, guard: Guard) -> Bool {
+  if guard.duty is :walking(to, errand) {
+    can_be_done(state, to, errand) and (errand is :lapsed or not is_overdue(state, guard))
   }
+}
+
+pub spec fn can_do_all_errands(state: State) -> Bool {
+  every guard in state.guards { can_do_errand(state, guard) }
 }
 
 pub spec fn held_up(state: State) -> [TowerId] {

@@ -33,7 +33,7 @@ pub data Policy {
 pub type Errand =
   | fill(TowerId)
   | relieve(GuardId)
-  // The walk no longer leads to what it was for.
+  // The walk is late, or no longer leads to what it was for.
   | lapsed
 
 pub type Duty =
@@ -99,7 +99,7 @@ pub type State {
   // The stretches with a rescue under way, oldest first.
   pub readonly rescues: List<TowerId> = [],
 }
-  claim @policy.watch_before_break > 0s and @policy.break_length > 0s
+  claim @policy.watch_before_break > 0s and @policy.break_length > 0s and @policy.late_after > 0s
   // A break ends by the clock.
   claim every guard in @guards {
     if guard.duty is :on_break { @now - guard.since < @policy.break_length }
@@ -126,7 +126,7 @@ pub type State {
   }
 
 pub fn State.new(take towers: List<Tower>, policy: Policy, now: Moment) -> State {
-  proved require policy.watch_before_break > 0s and policy.break_length > 0s
+  proved require policy.watch_before_break > 0s, policy.break_length > 0s, policy.late_after > 0s
   proved require every a, tower in towers {
     every b in 0..a { towers[b].name != tower.name }
   }

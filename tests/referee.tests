@@ -382,9 +382,10 @@ fn Referee.check_errand(self, walker: Person, was: Person) {
   if is_new_walk(walker, was) {
     expect @can_be_done(walker, errand)
   } else {
-    // An errand lasts exactly as long as it can be done.
+    // An errand lasts exactly as long as it's on time and can be done.
     first = was.errand else panic("a walk has an errand")
-    expect errand == if @can_be_done(walker, first) { first } else { Errand.lapsed }
+    is_kept = not @is_late(walker) and @can_be_done(walker, first)
+    expect errand == if is_kept { first } else { Errand.lapsed }
   }
 
   if errand is :relieve(_) { expect @people.count(p => p.errand == errand) == 1 }

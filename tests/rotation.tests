@@ -140,7 +140,7 @@ test "a guard keeps their turn when the chain to them breaks" {
 
 test "a guard who has left their tower isn't still waiting for its relief" {
   var day = long_way_round()
-  _ = day.tick(50m)
+  _ = day.tick(each(41m, 50m))
   _ = day.send(:absent("cy"))
   _ = day.sign_in("ed surf rocks")
   _ = day.arrive("ed", "C")
