@@ -1,6 +1,6 @@
 import ../lifeguard { Refusal }
 import ../src/state { Policy }
-import ./radio { staffed, usual }
+import ./radio { Radio, staffed, usual }
 
 test "a rescue widens the neighbors, gets backup, and ends with the tower filled" {
   var day = staffed(["A", "B", "C"], ["ann", "bo", "cy", "di"])
@@ -55,6 +55,20 @@ test "a rescue doesn't take the only guard who can back up another" {
   // Cy sees a second swimmer. Di is the first choice for both rescues, but ann can only go to A.
   expect day.enter("cy", "B") == "ann back_up A, cy rescue B, di back_up B"
   expect day.board.short_of_backup.is_empty()
+}
+
+test "three rescues all get backup if there's a way to share it" {
+  var day = Radio(["A", "B surf", "C rocks", "D"])
+  for guard in ["ann", "bo", "cy", "di surf rocks", "ed surf rocks", "flo"] {
+    _ = day.sign_in(guard)
+  }
+
+  for guard in ["di", "ed", "flo"] { _ = day.enter(guard, "D") }
+  for (guard, stretch) in [("ann", "A"), ("bo", "B"), ("cy", "C")] { _ = day.enter(guard, stretch) }
+  expect day.board.short_of_backup == ["A", "B", "C"]
+
+  // Neither B nor C needs both di and ed, but between them they do.
+  expect day.send(:rescue_over("D")) == "di back_up B, ed back_up C, flo back_up A"
 }
 
 test "a rescue is accepted from an absent, unqualified guard in closed water" {

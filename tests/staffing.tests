@@ -65,3 +65,12 @@ test "a chain that's late doesn't keep another from starting" {
   expect day.tick(5m) == ""
   expect day.tick(6m) == "ed walk D"
 }
+
+test "a tower doesn't take the only guard who can fill another" {
+  var day = staffed(["A surf", "B rocks"], ["ann surf boat"])
+  _ = day.sign_in("bo surf rocks")
+  _ = day.tick(2m)
+  _ = day.arrive("bo", "B")
+  expect day.enter("ann", "A") == "ann rescue A, bo back_up A"
+  expect day.send(:rescue_over("A")) == "ann walk A, bo walk B"
+}
