@@ -26,6 +26,10 @@ fn Day.new(seed: u32) -> Day {
     towers.push(Tower { name: "T{n}", needs: some_skills(edit rng, 25) })
   }
 
+  Day.on(towers, rng)
+}
+
+fn Day.on(take towers: List<Tower>, take rng: random.Rng) -> Day {
   policy = Policy { ..usual, backups: 1 + rng.below(2), max_bumps: rng.below(5) }
   var beach = Beach(towers, policy, at(0m))
   board = beach.report(at(0m), :tick)
@@ -125,6 +129,38 @@ test "every rule holds all through a troubled day, and the walking comes to an e
   }
 
   day.finish_walks(0s)
+}
+
+// Every tower needs one skill, so a guard who suits one may or may not suit the next.
+fn patchwork_day(seed: u32) -> Day {
+  var rng = random.new(seed), towers = List<Tower>()
+  for n in 0..5 {
+    towers.push(Tower { name: "T{n}", needs: [skills[rng.below(skills.size)]] })
+  }
+
+  Day.on(towers, rng)
+}
+
+// Some guards start rescues of their own. The rest all join one at T0, which then ends.
+fn Day.free_together(edit self, count: Int, other_rescues: Int) {
+  for n in 0..other_rescues + count {
+    @sign_in("g{n}", 60)
+    tower = if n < other_rescues { "T{n + 1}" } else { "T0" }
+    @report(10s, :entered_water(GuardAt { guard: "g{n}", tower }))
+  }
+
+  @report(1m, :rescue_over("T0"))
+  @finish_walks(0s)
+}
+
+test "guards who come free together fill as many towers as they can" (seed: u32) {
+  var day = patchwork_day(seed)
+  day.free_together(each(3..=6), other_rescues: 0)
+}
+
+test "guards who come free together give as much backup as they can" (seed: u32) {
+  var day = patchwork_day(seed)
+  day.free_together(each(3..=6), other_rescues: each(2..=4))
 }
 
 test "on a quiet day with one spare, each break goes to whoever has watched longest" (seed: u32) {

@@ -93,6 +93,8 @@ pub fn Referee.judge(edit self, time: Moment, event: Event, board: Board, errand
   }
 
   @check_widening(board)
+  @check_sharing_of_backup(undecided)
+  @check_sharing_of_spares(undecided)
   @check_moves(undecided)
   for id, was in undecided {
     @check_errand(@people[id], was)
@@ -300,8 +302,13 @@ fn Referee.check_water(self, at: Int, board: Board) {
   expect board.to_close.has(tower.name) == is_uncovered
 }
 
+// The empty towers on open water.
+fn Referee.exposed(self) -> List<Tower> {
+  @towers.filter(t => not @closed.has(t.name) and doing(@people, :watch, t).is_empty())
+}
+
 fn Referee.check_widening(self, board: Board) {
-  exposed = @towers.filter(t => not @closed.has(t.name) and doing(@people, :watch, t).is_empty())
+  exposed = @exposed()
   var choices = List<List<Text>>()
   for person in @people.filter(p => p.task == :watch) {
     at = @position(person)
@@ -311,13 +318,54 @@ fn Referee.check_widening(self, board: Board) {
     if not open.is_empty() { choices.push(open) }
   }
 
-  expect board.to_close.size == exposed.size - most_covered(choices, [])
+  expect board.to_close.size == exposed.size - most_picked(choices)
 }
 
-// Tries every way for each guard to take one of their choices.
-fn most_covered(choices: [List<Text>], covered: [Text]) -> Int {
-  first = choices.first() else return Set.of(covered).size
-  first.map(stretch => most_covered(choices[1..], covered + [stretch])).max() else 0
+// The most names that can be picked, with at most one from each list. It tries every way.
+fn most_picked(choices: [List<Text>], picked: [Text] = []) -> Int {
+  first = choices.first() else return picked.size
+  var most = most_picked(choices[1..], picked)
+  for name in first.filter(name => not picked.has(name)) {
+    most = max(most, most_picked(choices[1..], picked + [name]))
+  }
+
+  most
+}
+
+// No other way of sharing the guards would have given the rescues more backup.
+fn Referee.check_sharing_of_backup(self, undecided: [Person]) {
+  if not @towers.any(tower => @is_short(tower)) { return }
+
+  var places = List<List<Text>>(), sent = 0
+  for scene in @towers.filter(tower => @rescues.has(tower.name)) {
+    had = party_at(undecided, scene).size
+    sent += party_at(@people, scene).size - had
+    able: List<Text> = undecided.filter(was => was.could_back_up(scene)).map(was => was.name)
+    for _ in had..1 + @policy.backups {
+      if not able.is_empty() { places.push(able) }
+    }
+  }
+
+  expect sent == most_picked(places)
+}
+
+// No other way of sharing the guards would have sent more of them straight to open water's towers.
+fn Referee.check_sharing_of_spares(self, undecided: [Person]) {
+  var just_sent = List<Person>()
+  for id, person in @people {
+    if is_new_walk(person, undecided[id]) { just_sent.push(person) }
+  }
+
+  var places = List<List<Text>>(), sent = 0
+  for tower in @exposed() {
+    walkers = doing(@people, :walk, tower)
+    if not walkers.all(p => just_sent.has(p)) { continue }
+    sent += walkers.size
+    able = @people.filter(p => p.suits(tower) and (just_sent.has(p) or @may_be_sent(p, tower)))
+    places.push(able.map(p => p.name))
+  }
+
+  expect sent == most_picked(places)
 }
 
 fn Referee.is_short(self, tower: Tower) -> Bool {
@@ -357,8 +405,8 @@ fn Referee.check_choice_of_backup(self, scene: Tower, undecided: [Person]) {
     wanted = sent.count(p => p.suits(rival))
     if wanted == 0 { continue }
 
-    // Neither of two rescues is left short by a choice that someone else could have spared it.
-    expect left.is_empty() or @rescues.size > 2
+    // No rescue is left short by a choice that someone else could have spared it.
+    expect left.is_empty()
     had = party.size - sent.size + wanted - 1
     expect (had, @rescues.find(scene.name) else 0)
       < (party_at(@people, rival).size, @rescues.find(rival.name) else 0)
