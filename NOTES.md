@@ -4,7 +4,6 @@
 - **Who is "eligible" for a break?** Taken to be a guard who has watched for the policy's time, has no relief on the way, and whose tower the spare guard can take over, directly or by a chain of qualified moves that avoids any tower whose walker is late. A guard who is walking counts as at the tower ahead, and a spare who is due a break is eligible too.
 - **How much water can one guard watch?** Taken to be their own stretch and one next to it.
 - **May backup come off a tower?** Yes, as a last resort, since someone is in the water. That can leave a stretch to be closed.
-- **How should three or more rescues share backup?** Each guard is chosen in turn, by the rules below. If three rescues with different needs are short at the same moment, one may stay short where another sharing would have served them all.
 - **Should a late relief be replaced automatically?** It isn't, because the library can't tell where the guard is. It names them as late, and reporting them absent sends someone else. Until then, the tower that they're walking to waits.
 - **What if the service's clock is wrong?** A report with an earlier time is accepted and counts as no time passing, so that crossed messages can't get a rescue refused. So one time far in the future stops the library's clock, and the day has to be replayed without it.
 
@@ -27,7 +26,7 @@
 - The library only advises closing. A stretch is open until it's reported closed, and closed until it's reported reopened.
 - A guard between two stretches that nobody else can watch takes the one that's earlier along the shore.
 - With several rescues, the next free guard goes to the one with the fewest, and then the oldest. Nobody is moved from one rescue to another, and a late walker is asked only after the guards on towers.
-- A guard whom one rescue can't do without is sent to another only if nobody else can go there.
+- A guard whom the other rescues can't do without is sent to one only if nobody else can go there, so as much backup goes as possible. Guards who can go straight to empty towers are shared in the same way.
 - Anyone who has ever signed in may be reported in the water, whatever their duty or qualifications.
 - An arrival anywhere but where the guard was last sent is refused, and that tower's guard stays. Reporting a guard where they already are changes nothing.
 - Names and qualifications are compared exactly as they're spelled.

@@ -1,6 +1,7 @@
 // Sends backup to rescues, ahead of every other need.
 
 import ./rules
+import ./sharing { Place }
 import ./state { Guard, GuardId, State, Tower, TowerId }
 
 pub fn send(edit state: State) {
@@ -44,20 +45,13 @@ fn neediest_rescue(state: State) -> TowerId? {
     rules.has_sent_all_backup(state)
   }
 
-  waiting = state.rescues.filter(at => is_short(state, at) and best_backup(state, at) is not none)
+  waiting =
+    state.rescues.filter(at => is_short(state, at) and not able_guards(state, at).is_empty())
   waiting.min_by(at => party_size(state, at))
 }
 
-// Whether a rescue needs every guard who could still go to it.
-fn needs_everyone(state: State, stretch: TowerId) -> Bool {
-  require stretch < state.towers.size
-
-  able = state.guards.count(guard => can_go(guard, state.towers[stretch]))
-  party_size(state, stretch) + able - 1 <= state.policy.backups
-}
-
-// A guard whom another rescue can't do without goes last. Otherwise, of the guards who are easiest
-// to spare, the nearest goes, and then the freshest.
+// A guard whom the other rescues can't do without goes last. Otherwise, of the guards who are
+// easiest to spare, the nearest goes, and then the freshest.
 fn best_backup(state: State, stretch: TowerId) -> GuardId? {
   require stretch < state.towers.size
   claim if result is some(id) {
@@ -66,14 +60,31 @@ fn best_backup(state: State, stretch: TowerId) -> GuardId? {
     rules.has_nobody_left(state, stretch)
   }
 
-  able = state.guard_ids().filter(id => can_go(state.guards[id], state.towers[stretch]))
-  rivals = state.rescues.filter(at => at != stretch and needs_everyone(state, at))
-  able.min_by(id => {
+  needed_elsewhere = sharing.indispensable(state, other_gaps(state, stretch))
+  able_guards(state, stretch).min_by(id => {
     guard = state.guards[id]
-    is_needed_elsewhere = rivals.any(at => guard.is_qualified(state.towers[at]))
     distance = if guard.post() is some(at) { (at - stretch).abs() } else { 0 }
-    (is_needed_elsewhere, state.reluctance(guard), distance, guard.watched)
+    (needed_elsewhere.has(id), state.reluctance(guard), distance, guard.watched)
   })
+}
+
+// A place for each guard that the other rescues still lack, as far as there are guards to go.
+fn other_gaps(state: State, stretch: TowerId) -> List<Place> {
+  var gaps = List<Place>()
+  for other in state.rescues {
+    if other == stretch or not is_short(state, other) { continue }
+    able = able_guards(state, other)
+    lacking = min(state.policy.backups - party_size(state, other), able.size - 1) + 1
+    for _ in 0..lacking { gaps.push(able) }
+  }
+
+  gaps
+}
+
+fn able_guards(state: State, stretch: TowerId) -> List<GuardId> {
+  require stretch < state.towers.size
+
+  state.guard_ids().filter(id => can_go(state.guards[id], state.towers[stretch]))
 }
 
 fn can_go(guard: Guard, tower: Tower) -> Bool {

@@ -3,6 +3,7 @@
 import ./chains
 import ./lemmas
 import ./rules
+import ./sharing { Place }
 import ./state { Duty, Guard, GuardId, State, TowerId }
 
 // `guard` can get `tower` filled in so many `walks`, by going to `first_stop`.
@@ -66,17 +67,39 @@ pub fn fill_towers(edit state: State) {
   }
 }
 
-// Open water comes first, then the fewest walks, and then the most demanding tower. Of the guards
-// who are easiest to spare, the least qualified goes, which keeps the others for what only they can
-// do.
+// The most urgent offer settles which tower is filled next. A guard whom the other empty towers
+// can't do without goes there last.
 fn best_offer(state: State) -> Offer? {
   claim if result is some(offer) { offer.is_allowed(state) } else { rules.fills_every_tower(state) }
 
-  offers(state).min_by(offer => {
-    guard = state.guards[offer.guard]
-    urgency = (state.closed.has(offer.tower), offer.walks, -state.towers[offer.tower].needs.size)
-    (urgency, state.reluctance(guard), guard.qualifications.size, guard.watched)
-  })
+  all = offers(state)
+  first = try all.min_by(offer => rank(state, offer))
+  needed_elsewhere = sharing.indispensable(state, other_vacancies(state, all, first.tower))
+  all
+    .filter(offer => offer.tower == first.tower and offer.walks == first.walks)
+    .min_by(offer => (needed_elsewhere.has(offer.guard), rank(state, offer)))
+}
+
+// Lowest first: open water, then the fewest walks, and then the most demanding tower. Of the guards
+// who are easiest to spare, the least qualified goes, which keeps the others for what only they can
+// do.
+fn rank(state: State, offer: Offer) -> ((Bool, Int, Int), Int, Int, Duration) {
+  require offer.guard < state.guards.size, offer.tower < state.towers.size
+
+  guard = state.guards[offer.guard]
+  urgency = (state.closed.has(offer.tower), Int(offer.walks), -state.towers[offer.tower].needs.size)
+  (urgency, state.reluctance(guard), guard.qualifications.size, guard.watched)
+}
+
+// The other towers that someone could go straight to. Open water doesn't give way to closed.
+fn other_vacancies(state: State, all: [Offer], tower: TowerId) -> List<Place> {
+  var places = Map<TowerId, Place>()
+  for offer in all {
+    is_rival = offer.tower != tower and state.closed.has(offer.tower) == state.closed.has(tower)
+    if is_rival and offer.walks == 1 { places.get_or_insert(offer.tower, []).push(offer.guard) }
+  }
+
+  places.values()
 }
 
 fn offers(state: State) -> List<Offer> {
