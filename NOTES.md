@@ -1,10 +1,13 @@
 # Notes
 
 ## Open questions
-- **Who is "eligible" for a break?** Taken to be a guard who has watched for the policy's time, has no relief on the way, and whose tower the spare guard can take over, directly or by a chain of qualified moves that avoids any tower whose walker is late. A guard who is walking counts as at the tower ahead, and a spare who is due a break is eligible too.
+- **Should a guard who is late be replaced automatically?** They aren't, because the library can't tell where they are. It names them as late, and reporting them absent sends someone else. Until then the tower that they're walking to waits, even if it's empty and a spare is idle. Late backup counts as backup too, so no more is sent and the rescue isn't named as short.
+- **Should a late walker be sent as backup at all?** They are if nobody else can go. That's a new order with a new due time, so the board stops naming them as late, and doesn't name the rescue as short. The alternative is to leave them out, and call for outside help at once.
+- **Should two crossed messages about one stretch be put back in order?** They aren't: the one that's reported last wins, whatever its time. So a delayed "rescue over" also ends a newer rescue in that stretch, and after a delayed "closed", water that has reopened gets no widening and no warning. The service has to keep each stretch's messages in order.
+- **Who is "eligible" for a break?** Taken to be a guard who has watched for the policy's time, has no relief on the way, and whose tower the spare guard can take over, directly or by a chain of qualified moves that avoids any tower whose walker is late. A guard who is walking is eligible as if at the tower ahead, and a spare who is due a break is eligible too.
+- **Should a spare wait for a chain that another's walk will open?** They don't, since a chain goes only through the guards who are on towers now. Say that the only spare with surf is walking to a tower that anyone could take. The next spare then passes over the guard on the surf tower, and frees one who has watched less. Waiting would be fairer, but would put off that break by two walks.
 - **How much water can one guard watch?** Taken to be their own stretch and one next to it.
 - **May backup come off a tower?** Yes, as a last resort, since someone is in the water. That can leave a stretch to be closed.
-- **Should a late relief be replaced automatically?** It isn't, because the library can't tell where the guard is. It names them as late, and reporting them absent sends someone else. Until then, the tower that they're walking to waits.
 - **What if the service's clock is wrong?** A report with an earlier time is accepted and counts as no time passing, so that crossed messages can't get a rescue refused. So one time far in the future stops the library's clock, and the day has to be replayed without it.
 
 ## Rules that must always hold
