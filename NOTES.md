@@ -1,13 +1,9 @@
 # Notes
 
 ## Open questions
-- **Should a guard who is late be replaced automatically?** They aren't, because the library can't tell where they are. It names them as late, and reporting them absent sends someone else. Until then the tower that they're walking to waits, even if it's empty and a spare is idle. Late backup counts as backup too, so no more is sent and the rescue isn't named as short.
+- **Should late backup be replaced?** It still counts as backup, so no more is sent and the rescue isn't named as short.
 - **Should a late walker be sent as backup at all?** They are if nobody else can go. That's a new order with a new due time, so the board stops naming them as late, and doesn't name the rescue as short. The alternative is to leave them out, and call for outside help at once.
 - **Should two crossed messages about one stretch be put back in order?** They aren't: the one that's reported last wins, whatever its time. So a delayed "rescue over" also ends a newer rescue in that stretch, and after a delayed "closed", water that has reopened gets no widening and no warning. The service has to keep each stretch's messages in order.
-- **Who is "eligible" for a break?** Taken to be a guard who has watched for the policy's time, has no relief on the way, and whose tower the spare guard can take over, directly or by a chain of qualified moves that avoids any tower whose walker is late. A guard who is walking is eligible as if at the tower ahead, and a spare who is due a break is eligible too.
-- **Should a spare wait for a chain that another's walk will open?** They don't, since a chain goes only through the guards who are on towers now. Say that the only spare with surf is walking to a tower that anyone could take. The next spare then passes over the guard on the surf tower, and frees one who has watched less. Waiting would be fairer, but would put off that break by two walks.
-- **How much water can one guard watch?** Taken to be their own stretch and one next to it.
-- **May backup come off a tower?** Yes, as a last resort, since someone is in the water. That can leave a stretch to be closed.
 - **What if the service's clock is wrong?** A report with an earlier time is accepted and counts as no time passing, so that crossed messages can't get a rescue refused. So one time far in the future stops the library's clock, and the day has to be replayed without it.
 
 ## Rules that must always hold
@@ -22,12 +18,16 @@
 ## Other rules
 - Only time on a tower counts as watching. It carries over from tower to tower, and is cleared by a whole break, or by an unbroken standby or absence that's as long. A break that's cut short is still owed.
 - A break ends by the clock, with no report. A rescue earns no break by itself, so report a guard who needs to recover as absent.
+- A guard is eligible for a break if they've watched for the policy's time, have no relief on the way, and the spare can take over their tower, directly or by a chain of qualified moves that avoids any tower whose walker is late. A guard who is walking is eligible as if at the tower ahead, and a spare who is due a break is eligible too.
+- A chain goes only through the guards who are on towers now. A spare doesn't wait for one that another's walk will open, and may free a guard who has watched less.
 - A tie for a break goes to the guard who is already off a tower, and then to the first along the shore.
 - A relief is on the way only while the guard is on a tower, and the walk is on time and still leads there by qualified moves. Otherwise the guard has their turn back, and the walker carries on as they were told. A chain to an empty tower lapses in the same way.
 - If the guard whose turn it is is caught up in another move, the spare waits for that move rather than give the break to someone else. A spare never waits for a walker who is late.
+- A late walker bound for a tower isn't replaced until they're reported absent. The tower waits, even if it's empty and a spare is idle.
 - An empty tower on open water cuts a break short or turns a routine walker around. A closed stretch keeps its guard, but its tower is refilled only from standby, and nobody widens over it.
 - The library only advises closing. A stretch is open until it's reported closed, and closed until it's reported reopened.
-- A guard between two stretches that nobody else can watch takes the one that's earlier along the shore.
+- A guard watches at most their own stretch and one next to it. One who is between two stretches that nobody else can watch takes the one that's earlier along the shore.
+- Backup comes off a tower as a last resort, even if that leaves a stretch to be closed.
 - With several rescues, the next free guard goes to the one with the fewest, and then the oldest. Nobody is moved from one rescue to another, and a late walker is asked only after the guards on towers.
 - A guard whom the other rescues can't do without is sent to one only if nobody else can go there, so as much backup goes as possible. Guards who can go straight to empty towers are shared in the same way.
 - Anyone who has ever signed in may be reported in the water, whatever their duty or qualifications.
