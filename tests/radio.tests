@@ -12,6 +12,8 @@ pub const usual = Policy {
   max_bumps: 0,
 }
 
+pub const hourly = Policy { ..usual, watch_before_break: 60m, max_bumps: 2 }
+
 pub fn at(time: Duration) -> Moment { Moment.epoch() + time }
 
 // Reads "A surf" as a name and its qualifications.
@@ -42,28 +44,34 @@ pub fn staffed(towers: [Str], guards: [Str], policy: Policy = usual) -> Radio {
   radio
 }
 
-pub fn Radio.send(edit self, event: Event) -> Text {
-  @board = @beach.report(@board.now, event)
+// Ann is on A and bo is on B, and the spares stand by.
+pub fn two_towers(spares: [Str]) -> Radio {
+  var radio = staffed(["A", "B"], ["ann", "bo"], hourly)
+  for spare in spares { _ = radio.sign_in(spare) }
+  radio
+}
+
+pub fn arrival(guard: Str, tower: Str) -> Event { :arrived(GuardAt { guard, tower }) }
+
+pub fn going_in(guard: Str, tower: Str) -> Event { :entered_water(GuardAt { guard, tower }) }
+
+pub fn Radio.send_at(edit self, time: Duration, event: Event) -> Text {
+  @board = @beach.report(at(time), event)
   spoken(@board.orders)
 }
 
-pub fn Radio.tick(edit self, time: Duration) -> Text {
-  @board = @beach.report(at(time), :tick)
-  spoken(@board.orders)
-}
+pub fn Radio.send(edit self, event: Event) -> Text { @send_at(@board.now - at(0m), event) }
+
+pub fn Radio.tick(edit self, time: Duration) -> Text { @send_at(time, :tick) }
 
 pub fn Radio.sign_in(edit self, entry: Str) -> Text {
   (guard, qualifications) = parse(entry)
   @send(:signed_in(SignIn { guard, qualifications }))
 }
 
-pub fn Radio.arrive(edit self, guard: Str, tower: Str) -> Text {
-  @send(:arrived(GuardAt { guard, tower }))
-}
+pub fn Radio.arrive(edit self, guard: Str, tower: Str) -> Text { @send(arrival(guard, tower)) }
 
-pub fn Radio.enter(edit self, guard: Str, tower: Str) -> Text {
-  @send(:entered_water(GuardAt { guard, tower }))
-}
+pub fn Radio.enter(edit self, guard: Str, tower: Str) -> Text { @send(going_in(guard, tower)) }
 
 pub fn Radio.roll_call(self) -> Text { spoken(@board.guards) }
 

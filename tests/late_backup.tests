@@ -1,0 +1,53 @@
+import ../src/state { Policy }
+import ./radio { arrival, at, going_in, hourly, staffed, two_towers }
+
+test "late backup is replaced on the tick that finds them late, and nobody is called back" {
+  var day = two_towers(["cy", "di", "ed"])
+  expect day.send_at(10m, going_in("ann", "A"))
+    == "ann rescue A, bo watch B+A, cy back_up A, di walk A"
+  _ = day.send_at(12m, arrival("di", "A"))
+
+  expect day.tick(15m) == ""
+  expect day.tick(15m + 1s) == "ed back_up A"
+  expect day.board.late == ["cy"] and day.board.short_of_backup.is_empty()
+  expect day.send_at(16m, arrival("cy", "A")) == "cy rescue A"
+  expect day.roll_call() == "ann rescue A, bo watch B, cy rescue A, di watch A, ed back_up A"
+}
+
+test "late backup is replaced from a tower, and then the rescue is short until one arrives" {
+  var day = two_towers(["cy"])
+  _ = day.send_at(10m, going_in("ann", "A"))
+
+  expect day.tick(16m) == "bo back_up A" and day.board.orders[0].until == at(21m)
+  expect day.board.to_close == ["A", "B"] and day.board.short_of_backup.is_empty()
+  expect day.tick(22m) == ""
+  expect day.board.late == ["bo", "cy"] and day.board.short_of_backup == ["A"]
+  expect day.send_at(23m, arrival("cy", "A")) == "cy rescue A"
+  expect day.board.late == ["bo"] and day.board.short_of_backup.is_empty()
+}
+
+test "backup isn't replaced by the report of their own late arrival" {
+  var day = two_towers(["cy"])
+  _ = day.send_at(10m, going_in("ann", "A"))
+  expect day.send_at(30m, arrival("cy", "A")) == "cy rescue A"
+}
+
+test "a relief whose arrival finds backup late may have to go straight on to the rescue" {
+  var day = staffed(["A surf", "B"], ["ann surf", "bo", "cy surf"], hourly)
+  _ = day.send(:closed("A"))
+  _ = day.send_at(58m, going_in("ann", "A"))
+  _ = day.tick(60m)
+  expect day.sign_in("di surf") == "di walk A"
+  expect day.sign_in("ed surf") == "ed walk B"
+  _ = day.send(:absent("di"))
+  expect day.send_at(64m, arrival("ed", "B")) == "bo walk B, ed back_up A"
+}
+
+test "the next guard goes to the rescue with the fewest who count, then the fewest late" {
+  var day = staffed(["A", "B"], ["ann", "bo", "cy", "di"], Policy { ..hourly, backups: 2 })
+  _ = day.send_at(10m, going_in("ann", "A"))
+  expect day.send_at(16m, going_in("bo", "B")) == "bo rescue B" and day.board.late == ["cy", "di"]
+  expect day.sign_in("ed") == "ed back_up B"
+  expect day.sign_in("flo") == "flo back_up A"
+  expect day.sign_in("gus") == "gus back_up B"
+}
