@@ -236,10 +236,13 @@ pub spec fn has_nobody_left(state: State, stretch: TowerId) -> Bool {
   }
 }
 
+// The guard is in this stretch's water, or is on the way to it and on time.
+pub spec fn is_helping(state: State, guard: Guard, stretch: TowerId) -> Bool {
+  guard.duty is :backing_up(at) | :rescuing(at) and at == stretch and not is_overdue(state, guard)
+}
+
 pub spec fn has_full_party(state: State, stretch: TowerId) -> Bool {
-  party =
-    state.guards.count(guard => guard.duty is :backing_up(at) | :rescuing(at) and at == stretch)
-  party >= 1 + state.policy.backups
+  state.guards.count(guard => is_helping(state, guard, stretch)) >= 1 + state.policy.backups
 }
 
 pub spec fn lacks_backup(state: State, stretch: TowerId) -> Bool {

@@ -163,6 +163,22 @@ test "guards who come free together give as much backup as they can" (seed: u32)
   day.free_together(each(3..=6), other_rescues: each(2..=4))
 }
 
+test "rescues are shared fairly when many walks run late" (seed: u32) {
+  var day = patchwork_day(seed)
+  for n in 0..10 { day.sign_in("g{n}", 60) }
+  for _ in 0..40 {
+    elapsed = day.some_time(7)
+    guard = "g{day.rng.below(10)}"
+    tower = "T{day.rng.below(3)}"
+    match day.rng.below(6) {
+      0 => day.report(elapsed, :entered_water(GuardAt { guard, tower }))
+      1 => day.report(elapsed, :rescue_over(tower))
+      2 => day.report(elapsed, :tick)
+      else => day.move_on(elapsed / 3)
+    }
+  }
+}
+
 test "on a quiet day with one spare, each break goes to whoever has watched longest" (seed: u32) {
   var day = Day(seed), rested = Set<Text>()
   for n in 0..=day.towers.size { day.sign_in("g{n}", 100) }

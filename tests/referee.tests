@@ -70,6 +70,7 @@ fn Referee.not_sent(self, at: GuardAt) -> Refusal? {
 // Judges the answer to a report that was accepted. The referee never hears of a refused one, so
 // anything that it changed shows on the next board.
 pub fn Referee.judge(edit self, time: Moment, event: Event, board: Board, errands: [Errand?]) {
+  expected_backup = @on_time().filter(p => p.task == :back_up)
   @pass_time(max(time, @now))
   before = copy @people
   @hear_event(event)
@@ -84,8 +85,9 @@ pub fn Referee.judge(edit self, time: Moment, event: Event, board: Board, errand
   expect board.orders.all(order => board.guards.has(order))
   expect board.late == @people.filter(p => @is_late(p)).map(p => p.name)
 
+  is_emergency = event is :absent(_) | :entered_water(_) or expected_backup.any(p => @is_late(p))
   for at, tower in @towers {
-    @check_handover(tower, before, event)
+    @check_handover(tower, before, undecided, event, is_emergency)
     @check_staffing(at)
     @check_water(at, board)
     @check_backup(tower, board)
@@ -181,6 +183,11 @@ fn party_at(people: [Person], tower: Tower) -> List<Person> {
   people.filter(p => p.is_on_rescue() and p.tower == tower.name)
 }
 
+// Those of the party who are in the water or on time.
+fn Referee.helpers_at(self, people: [Person], tower: Tower) -> List<Person> {
+  party_at(people, tower).filter(p => not @is_late(p))
+}
+
 fn doing(people: [Person], task: Task, tower: Tower) -> List<Person> {
   people.filter(p => p.task == task and p.tower == tower.name)
 }
@@ -226,18 +233,26 @@ fn is_new_walk(person: Person, was: Person) -> Bool {
   person.task == :walk and (was.task != :walk or was.tower != person.tower)
 }
 
-fn Referee.check_handover(self, tower: Tower, before: [Person], event: Event) {
+fn Referee.check_handover(
+  self,
+  tower: Tower,
+  before: [Person],
+  undecided: [Person],
+  event: Event,
+  is_emergency: Bool,
+) {
   was = doing(before, :watch, tower).map(p => p.name)
   now = doing(@people, :watch, tower).map(p => p.name)
   if was == now { return }
 
   if now is [relief] {
     expect event is :arrived(at) and at.guard == relief and at.tower == tower.name
+  } else if doing(undecided, :watch, tower) is [last] {
+    expect is_emergency and @people.any(p => p.name == last.name and p.task == :back_up)
   } else {
-    went_as_backup = @people.any(p => p.name == was[0] and p.task == :back_up)
     expect match event {
-      :absent(guard) => guard == was[0] or went_as_backup
-      :entered_water(at) => at.guard == was[0] or went_as_backup
+      :absent(guard) => guard == was[0]
+      :entered_water(at) => at.guard == was[0]
       else => false
     }
   }
@@ -338,8 +353,8 @@ fn Referee.check_sharing_of_backup(self, undecided: [Person]) {
 
   var places = List<List<Text>>(), sent = 0
   for scene in @towers.filter(tower => @rescues.has(tower.name)) {
-    had = party_at(undecided, scene).size
-    sent += party_at(@people, scene).size - had
+    had = @helpers_at(undecided, scene).size
+    sent += @helpers_at(@people, scene).size - had
     able: List<Text> = undecided.filter(was => was.could_back_up(scene)).map(was => was.name)
     for _ in had..1 + @policy.backups {
       if not able.is_empty() { places.push(able) }
@@ -369,7 +384,7 @@ fn Referee.check_sharing_of_spares(self, undecided: [Person]) {
 }
 
 fn Referee.is_short(self, tower: Tower) -> Bool {
-  @rescues.has(tower.name) and party_at(@people, tower).size < 1 + @policy.backups
+  @rescues.has(tower.name) and @helpers_at(@people, tower).size < 1 + @policy.backups
 }
 
 fn Referee.check_backup(self, tower: Tower, board: Board) {
@@ -393,7 +408,7 @@ fn Referee.check_choice_of_backup(self, scene: Tower, undecided: [Person]) {
   party = party_at(@people, scene)
   sent = undecided.filter(was => not was.is_on_rescue() and party.any(p => p.name == was.name))
   if sent.is_empty() { return }
-  expect party.size <= 1 + @policy.backups
+  expect @helpers_at(@people, scene).size <= 1 + @policy.backups
 
   left = undecided.filter(was => @people.any(p => p.name == was.name and p.could_back_up(scene)))
   for chosen in sent {
@@ -401,16 +416,21 @@ fn Referee.check_choice_of_backup(self, scene: Tower, undecided: [Person]) {
   }
 
   for rival in @towers.filter(tower => tower != scene and @is_short(tower)) {
-    // A guard whom both rescues could use went to the one with the fewest, or else the older.
+    // A guard whom both rescues could use went to the one whose turn it was.
     wanted = sent.count(p => p.suits(rival))
     if wanted == 0 { continue }
 
     // No rescue is left short by a choice that someone else could have spared it.
     expect left.is_empty()
-    had = party.size - sent.size + wanted - 1
-    expect (had, @rescues.find(scene.name) else 0)
-      < (party_at(@people, rival).size, @rescues.find(rival.name) else 0)
+    (helping, late, age) = @backup_turn(scene)
+    expect (helping - sent.size + wanted - 1, late, age) < @backup_turn(rival)
   }
+}
+
+// Lowest first: the rescue with the fewest who count, then the fewest late, and then the oldest.
+fn Referee.backup_turn(self, scene: Tower) -> (Int, Int, Int) {
+  late = party_at(@people, scene).count(p => @is_late(p))
+  (@helpers_at(@people, scene).size, late, @rescues.find(scene.name) else 0)
 }
 
 // Whether the handovers that start with this walk could carry out the errand.
