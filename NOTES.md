@@ -1,7 +1,6 @@
 # Notes
 
 ## Open questions
-- **Should late backup be replaced?** It still counts as backup, so no more is sent and the rescue isn't named as short.
 - **Should a late walker be sent as backup at all?** They are if nobody else can go. That's a new order with a new due time, so the board stops naming them as late, and doesn't name the rescue as short. The alternative is to leave them out, and call for outside help at once.
 - **Should two crossed messages about one stretch be put back in order?** They aren't: the one that's reported last wins, whatever its time. So a delayed "rescue over" also ends a newer rescue in that stretch, and after a delayed "closed", water that has reopened gets no widening and no warning. The service has to keep each stretch's messages in order.
 - **What if the service's clock is wrong?** A report with an earlier time is accepted and counts as no time passing, so that crossed messages can't get a rescue refused. So one time far in the future stops the library's clock, and the day has to be replayed without it.
@@ -11,7 +10,7 @@
 2. Every open stretch has a named, qualified watcher, or is reported as uncovered and named for closing.
 3. When a break becomes possible, it goes to the eligible guard who has watched longest.
 4. Nobody is sent to a tower or a rescue that they aren't qualified for, and no tower has two guards.
-5. A rescue gets its backup at once, if anyone qualified can go.
+5. Every rescue has its full backup, in the water or on time, or else is named as short, with nobody qualified left to send.
 6. A report that's refused changes nothing, and a rescue is never refused if its names are known.
 7. Every call comes to an end.
 
@@ -27,8 +26,9 @@
 - An empty tower on open water cuts a break short or turns a routine walker around. A closed stretch keeps its guard, but its tower is refilled only from standby, and nobody widens over it.
 - The library only advises closing. A stretch is open until it's reported closed, and closed until it's reported reopened.
 - A guard watches at most their own stretch and one next to it. One who is between two stretches that nobody else can watch takes the one that's earlier along the shore.
-- Backup comes off a tower as a last resort, even if that leaves a stretch to be closed.
-- With several rescues, the next free guard goes to the one with the fewest, and then the oldest. Nobody is moved from one rescue to another, and a late walker is asked only after the guards on towers.
+- Late backup doesn't count in the party. The report that finds them late, even a tick, sends someone else. The late guard keeps their order, and counts again if they arrive. Nobody is called back.
+- Backup comes off a tower as a last resort, even if that leaves a stretch to be closed. Replacing late backup is a rescue move too, so it may take a relief who has only just arrived.
+- With several rescues, the next free guard goes to the one with the fewest who count, then the fewest late, and then the oldest. Nobody is moved from one rescue to another, and a late walker is asked only after the guards on towers.
 - A guard whom the other rescues can't do without is sent to one only if nobody else can go there, so as much backup goes as possible. Guards who can go straight to empty towers are shared in the same way.
 - Anyone who has ever signed in may be reported in the water, whatever their duty or qualifications.
 - An arrival anywhere but where the guard was last sent is refused, and that tower's guard stays. Reporting a guard where they already are changes nothing.

@@ -47,7 +47,7 @@ pub type Reason =
 pub data Refusal { reason: Reason, subject: Text }
 
 pub type Beach { state: State }
-  // Each rescue has its backup, unless nobody qualified is left.
+  // Each rescue has its backup, in the water or on time, unless nobody qualified is left.
   claim rules.has_sent_all_backup(@state)
   // A walk is for a guard or an empty tower only while it's on time and leads there.
   claim rules.can_do_all_errands(@state)
@@ -124,11 +124,12 @@ export fn Beach.report(edit self, now: Moment, event: Event) -> Board fails Refu
   var next = copy @state
   next.advance(now)
   spec advanced = next
+  proof lemmas.backup_lasts(@state, advanced)
   record(edit next, event)
   spec recorded = next
   dispatch(edit next, @state)
   proof lemmas.time_is_kept(@state, advanced, recorded, next)
-  prove if is_routine(event) { rules.needs_no_watcher(recorded) }
+  prove if is_routine(@state, event, next.now) { rules.needs_no_watcher(recorded) }
 
   drawn = board.draw(next, @state)
   @state = next
@@ -139,11 +140,10 @@ export fn Beach.report(edit self, now: Moment, event: Event) -> Board fails Refu
 spec fn empties_no_tower(before: State, event: Event, after: State) -> Bool {
   before.guards.size <= after.guards.size and every id, guard in before.guards {
     if guard.duty is :watching(tower) and not rules.watches(after.guards[id], tower) {
-      if is_routine(event) {
-        is_handover(event, after, tower)
-      } else {
-        calls_away(event, guard) or rules.is_backup(after, after.guards[id])
-      }
+      calls_away(event, guard)
+        or is_handover(event, after, tower)
+        or (not is_routine(before, event, after.now)
+          and (rules.is_backup(after, after.guards[id]) or is_relief_diverted(event, after, tower)))
     }
   }
 }
@@ -219,14 +219,30 @@ spec fn has_rescue(state: State, name: Str) -> Bool {
   }
 }
 
-spec fn is_routine(event: Event) -> Bool { event is not (:absent(_) | :entered_water(_)) }
+// Neither the event nor the time up to it gives any rescue a new need for backup.
+spec fn is_routine(state: State, event: Event, time: Moment) -> Bool {
+  event is not (:absent(_) | :entered_water(_)) and not rules.finds_backup_late(state, time)
+}
 
-// Someone has just arrived at the tower, and it has a guard.
+// Someone has just arrived at the tower, and is its guard.
 spec fn is_handover(event: Event, state: State, tower: TowerId) -> Bool {
+  any guard in state.guards {
+    arrives(event, guard, state, tower) and rules.watches(guard, tower)
+  }
+}
+
+// Someone has just arrived at the tower, and has been sent straight on as backup.
+spec fn is_relief_diverted(event: Event, state: State, tower: TowerId) -> Bool {
+  any guard in state.guards {
+    arrives(event, guard, state, tower) and rules.is_backup(state, guard)
+  }
+}
+
+spec fn arrives(event: Event, guard: Guard, state: State, tower: TowerId) -> Bool {
   event is :arrived(at)
+    and at.guard == guard.name
     and tower < state.towers.size
     and at.tower == state.towers[tower].name
-    and rules.has_guard(state, tower)
 }
 
 spec fn calls_away(event: Event, guard: Guard) -> Bool {
@@ -246,7 +262,7 @@ fn record(edit state: State, event: Event) {
 
   claim state.now == old state.now and rules.keeps_time(old state, state)
   claim state.policy == old state.policy and rules.ends_tasks_for_good(old state, state)
-  claim if is_routine(event) and rules.has_sent_all_backup(old state) {
+  claim if is_routine(old state, event, state.now) and rules.has_sent_all_backup(old state) {
     rules.needs_no_watcher(state)
   }
 

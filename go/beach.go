@@ -65,7 +65,8 @@ func (b *Beach) Release() {
 	}
 }
 
-// Tick reports that only time has passed. Breaks fall due and end on a report, so call it often.
+// Tick reports that only time has passed. Call it often, since only a report starts or ends a break,
+// or replaces late backup.
 func (b *Beach) Tick(now time.Time) (Board, error) {
 	return b.report(now, event{kind: C.lifeguard_Event_tick})
 }

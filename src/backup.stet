@@ -33,11 +33,17 @@ pub fn is_short(state: State, stretch: TowerId) -> Bool {
   party_size(state, stretch) <= state.policy.backups
 }
 
+// Late backup may never come, so they don't count until they arrive.
 fn party_size(state: State, stretch: TowerId) -> Int {
-  state.guards.count(guard => guard.is_on_rescue(stretch))
+  state.guards.count(guard => guard.is_on_rescue(stretch) and not state.is_late(guard))
 }
 
-// The rescue with the fewest guards is helped first, or the older of two.
+fn late_count(state: State, stretch: TowerId) -> Int {
+  state.guards.count(guard => guard.is_on_rescue(stretch) and state.is_late(guard))
+}
+
+// The rescue with the smallest party is helped first, then the one with the fewest late, and then
+// the oldest.
 fn neediest_rescue(state: State) -> TowerId? {
   claim if result is some(stretch) {
     rules.lacks_backup(state, stretch)
@@ -47,7 +53,7 @@ fn neediest_rescue(state: State) -> TowerId? {
 
   waiting =
     state.rescues.filter(at => is_short(state, at) and not able_guards(state, at).is_empty())
-  waiting.min_by(at => party_size(state, at))
+  waiting.min_by(at => (party_size(state, at), late_count(state, at)))
 }
 
 // A guard whom the other rescues can't do without goes last. Otherwise, of the guards who are

@@ -98,6 +98,19 @@ pub proof fn time_is_kept(before: State, advanced: State, recorded: State, after
   claim rules.keeps_time(before, after)
 }
 
+// The clock alone leaves a rescue short only by making its backup late.
+pub proof fn backup_lasts(before: State, after: State) {
+  require rules.keeps_time(before, after), rules.only_ends_breaks(before, after)
+  require after.towers == before.towers, after.policy == before.policy
+  require after.rescues == before.rescues, after.now >= before.now
+  require every id, guard in before.guards {
+    after.guards[id].qualifications == guard.qualifications
+  }
+
+  require rules.has_sent_all_backup(before)
+  claim rules.finds_backup_late(before, after.now) or rules.has_sent_all_backup(after)
+}
+
 pub proof fn staffing_lasts(before: State, after: State) {
   require moves_only_free_guards(before, after), rules.moves_only_spares(before, after)
   require rules.fills_every_tower(before)

@@ -255,6 +255,14 @@ pub spec fn has_sent_all_backup(state: State) -> Bool {
   }
 }
 
+// Some backup who is on time now will be late by then.
+pub spec fn finds_backup_late(state: State, time: Moment) -> Bool {
+  any guard in state.guards {
+    guard.duty is :backing_up(_)
+      and state.now - guard.since <= state.policy.late_after < time - guard.since
+  }
+}
+
 // No rescue is waiting for a guard who is on a tower.
 pub spec fn needs_no_watcher(state: State) -> Bool {
   every stretch in state.rescues {

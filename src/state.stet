@@ -227,7 +227,7 @@ pub fn State.assign(edit self, id: GuardId, duty: Duty) {
   proved require duty is not :watching(_) and may_do(@guards[id], duty, @towers)
   proved require if duty is :backing_up(stretch) | :rescuing(stretch) { @rescues.has(stretch) }
 
-  // No rescue takes more guards than the policy gives it.
+  // Nobody is sent to a rescue that has its full party.
   proved require if duty is :backing_up(stretch) { rules.lacks_backup(self, stretch) }
 
   // A walk leads to what it's for.
