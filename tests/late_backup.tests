@@ -1,5 +1,5 @@
 import ../src/state { Policy }
-import ./radio { arrival, at, going_in, hourly, staffed, two_towers }
+import ./radio { Radio, arrival, at, going_in, hourly, staffed, two_towers }
 
 test "late backup is replaced on the tick that finds them late, and nobody is called back" {
   var day = two_towers(["cy", "di", "ed"])
@@ -50,4 +50,44 @@ test "the next guard goes to the rescue with the fewest who count, then the fewe
   expect day.sign_in("ed") == "ed back_up B"
   expect day.sign_in("flo") == "flo back_up A"
   expect day.sign_in("gus") == "gus back_up B"
+}
+
+test "a late walker who is sent as backup is still late, and the rescue is still short" {
+  var day = staffed(["A"], ["ann", "cy"], hourly)
+  expect day.tick(60m) == "cy walk A"
+  expect day.send_at(67m, going_in("ann", "A")) == "ann rescue A, cy back_up A"
+  expect day.board.orders[1].until == at(65m)
+  expect day.board.late == ["cy"] and day.board.short_of_backup == ["A"]
+  expect day.send_at(68m, arrival("cy", "A")) == "cy rescue A"
+  expect day.board.late.is_empty() and day.board.short_of_backup.is_empty()
+}
+
+test "a rescue that's short gets every late walker" {
+  var day = two_towers(["cy", "di"])
+  expect day.tick(60m) == "cy walk A, di walk B"
+  _ = day.send(:absent("bo"))
+  expect day.send_at(67m, going_in("ann", "A")) == "ann rescue A, cy back_up A, di back_up A"
+}
+
+// The backup for both rescues is due at 0:11. Ed is late for C, and flo is on time for B.
+fn two_rescues(ed: Str) -> Radio {
+  var day = staffed(["A", "B surf", "C"], ["bo surf", "ann"], hourly)
+  for guard in [ed, "cy", "di surf"] { _ = day.sign_in(guard) }
+  _ = day.send_at(6m, going_in("ann", "A"))
+  _ = day.send_at(6m, going_in("bo", "B"))
+  _ = day.tick(10m)
+  _ = day.sign_in("flo surf")
+  expect day.roll_call()
+    == "bo rescue B, ann rescue A, ed walk C, cy back_up A, di back_up B, flo walk B"
+  day
+}
+
+test "a late walker goes to whichever rescue is short once everyone else is shared out" {
+  var day = two_rescues("ed surf")
+  expect day.tick(12m) == "ed back_up B, flo back_up A" and day.board.short_of_backup == ["B"]
+}
+
+test "a rescue isn't given a late walker so as to keep a guard for a later one" {
+  var day = two_rescues("ed")
+  expect day.tick(12m) == "flo back_up A" and day.board.short_of_backup == ["B"]
 }
