@@ -116,6 +116,9 @@ export fn Beach.report(edit self, now: Moment, event: Event) -> Board fails Refu
       and rules.are_changes(result.orders, result.guards, board.roll_call(old @state))
   }
 
+  // No order hides a guard who is late.
+  claim if succeeds { keeps_late_warnings(old @state, event, result) }
+
   // A rescue is never refused or lost if its names are known.
   claim if event is :entered_water(at) and is_known(at, old @state) {
     succeeds and has_rescue(@state, at.tower)
@@ -183,6 +186,27 @@ spec fn records_water(before: State, event: Event, after: State, at: TowerId, na
 spec fn releases_guard(event: Event, state: State) -> Bool {
   every guard in state.guards {
     if calls_away(event, guard) { guard.duty is :absent | :rescuing(_) }
+  }
+}
+
+// A guard who was due before this board's time is named as late, unless the report accounts for
+// them.
+spec fn keeps_late_warnings(before: State, event: Event, board: Board) -> Bool {
+  every guard in before.guards {
+    if guard.duty is :walking(_, _) | :backing_up(_)
+        and board.now - guard.since > before.policy.late_after {
+      board.late.has(guard.name) == not accounts_for(event, guard, before)
+    }
+  }
+}
+
+// The guard has arrived, is absent or in the water, or their rescue has ended.
+spec fn accounts_for(event: Event, guard: Guard, state: State) -> Bool {
+  match event {
+    :arrived(at) => at.guard == guard.name
+    :rescue_over(name) =>
+      guard.duty is :backing_up(at) and at < state.towers.size and state.towers[at].name == name
+    else => calls_away(event, guard)
   }
 }
 

@@ -78,12 +78,18 @@ pub fn Referee.judge(edit self, time: Moment, event: Event, board: Board, errand
   for order in board.orders { @hear_order(order) }
   for id, errand in errands { @people[id].errand = errand }
 
+  // No order resets a late guard's due time.
+  for id, was in undecided {
+    if @is_late(was) { @people[id].since = was.since }
+  }
+
   // The orders alone keep everyone up to date.
   expect board.guards.map(g => (g.guard, g.task, g.tower, g.also_watches, g.watched))
     == @people.map(p => (p.name, p.task, p.tower, p.also_watches, p.watched))
   expect board.now == @now and board.guards.map(g => g.until) == @people.map(p => @due_time(p))
   expect board.orders.all(order => board.guards.has(order))
   expect board.late == @people.filter(p => @is_late(p)).map(p => p.name)
+  expect board.late == undecided.filter(was => @is_late(was)).map(was => was.name)
 
   is_emergency = event is :absent(_) | :entered_water(_) or expected_backup.any(p => @is_late(p))
   for at, tower in @towers {
@@ -355,7 +361,8 @@ fn Referee.check_sharing_of_backup(self, undecided: [Person]) {
   for scene in @towers.filter(tower => @rescues.has(tower.name)) {
     had = @helpers_at(undecided, scene).size
     sent += @helpers_at(@people, scene).size - had
-    able: List<Text> = undecided.filter(was => was.could_back_up(scene)).map(was => was.name)
+    able: List<Text> =
+      undecided.filter(was => was.could_back_up(scene) and not @is_late(was)).map(was => was.name)
     for _ in had..1 + @policy.backups {
       if not able.is_empty() { places.push(able) }
     }
@@ -409,28 +416,38 @@ fn Referee.check_choice_of_backup(self, scene: Tower, undecided: [Person]) {
   sent = undecided.filter(was => not was.is_on_rescue() and party.any(p => p.name == was.name))
   if sent.is_empty() { return }
   expect @helpers_at(@people, scene).size <= 1 + @policy.backups
+  expect @is_short(scene) or not sent.any(was => @is_late(was))
 
   left = undecided.filter(was => @people.any(p => p.name == was.name and p.could_back_up(scene)))
   for chosen in sent {
     expect left.all(other => @backup_rank(chosen, scene) <= @backup_rank(other, scene))
   }
 
+  // A guard whom both rescues could use went to the one whose turn it was. Those on time went
+  // first.
+  (helping, _, age) = @backup_turn(@people, scene)
+  (had, had_late, _) = @backup_turn(undecided, scene)
   for rival in @towers.filter(tower => tower != scene and @is_short(tower)) {
-    // A guard whom both rescues could use went to the one whose turn it was.
-    wanted = sent.count(p => p.suits(rival))
-    if wanted == 0 { continue }
+    (rival_helping, rival_late, rival_age) = @backup_turn(@people, rival)
+    (_, rival_had_late, _) = @backup_turn(undecided, rival)
+    wanted = sent.count(p => p.suits(rival) and not @is_late(p))
+    if wanted > 0 {
+      // No rescue is left short by a choice that someone else could have spared it.
+      expect left.all(p => @is_late(p))
+      expect (had + wanted - 1, had_late, age) < (rival_helping, rival_had_late, rival_age)
+    }
 
-    // No rescue is left short by a choice that someone else could have spared it.
-    expect left.is_empty()
-    (helping, late, age) = @backup_turn(scene)
-    expect (helping - sent.size + wanted - 1, late, age) < @backup_turn(rival)
+    wanted_late = sent.count(p => p.suits(rival) and @is_late(p))
+    if wanted_late > 0 {
+      expect (helping, had_late + wanted_late - 1, age) < (rival_helping, rival_late, rival_age)
+    }
   }
 }
 
 // Lowest first: the rescue with the fewest who count, then the fewest late, and then the oldest.
-fn Referee.backup_turn(self, scene: Tower) -> (Int, Int, Int) {
-  late = party_at(@people, scene).count(p => @is_late(p))
-  (@helpers_at(@people, scene).size, late, @rescues.find(scene.name) else 0)
+fn Referee.backup_turn(self, people: [Person], scene: Tower) -> (Int, Int, Int) {
+  late = party_at(people, scene).count(p => @is_late(p))
+  (@helpers_at(people, scene).size, late, @rescues.find(scene.name) else 0)
 }
 
 // Whether the handovers that start with this walk could carry out the errand.
