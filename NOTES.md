@@ -1,7 +1,6 @@
 # Notes
 
 ## Open questions
-- **Should a late walker be sent as backup at all?** They are if nobody else can go. That's a new order with a new due time, so the board stops naming them as late, and doesn't name the rescue as short. The alternative is to leave them out, and call for outside help at once.
 - **Should two crossed messages about one stretch be put back in order?** They aren't: the one that's reported last wins, whatever its time. So a delayed "rescue over" also ends a newer rescue in that stretch, and after a delayed "closed", water that has reopened gets no widening and no warning. The service has to keep each stretch's messages in order.
 - **What if the service's clock is wrong?** A report with an earlier time is accepted and counts as no time passing, so that crossed messages can't get a rescue refused. So one time far in the future stops the library's clock, and the day has to be replayed without it.
 
@@ -12,7 +11,8 @@
 4. Nobody is sent to a tower or a rescue that they aren't qualified for, and no tower has two guards.
 5. Every rescue has its full backup, in the water or on time, or else is named as short, with nobody qualified left to send.
 6. A report that's refused changes nothing, and a rescue is never refused if its names are known.
-7. Every call comes to an end.
+7. A guard who is late stays named as late until they arrive, are reported absent or in the water, or their rescue ends.
+8. Every call comes to an end.
 
 ## Other rules
 - Only time on a tower counts as watching. It carries over from tower to tower, and is cleared by a whole break, or by an unbroken standby or absence that's as long. A break that's cut short is still owed.
@@ -28,7 +28,8 @@
 - A guard watches at most their own stretch and one next to it. One who is between two stretches that nobody else can watch takes the one that's earlier along the shore.
 - Late backup doesn't count in the party. The report that finds them late, even a tick, sends someone else. The late guard keeps their order, and counts again if they arrive. Nobody is called back.
 - Backup comes off a tower as a last resort, even if that leaves a stretch to be closed. Replacing late backup is a rescue move too, so it may take a relief who has only just arrived.
-- With several rescues, the next free guard goes to the one with the fewest who count, then the fewest late, and then the oldest. Nobody is moved from one rescue to another, and a late walker is asked only after the guards on towers.
+- With several rescues, the next free guard goes to the one with the fewest who count, then the fewest late, and then the oldest. Nobody is moved from one rescue to another.
+- Late walkers are sent to a rescue that's short once everyone else has been shared out. They keep their old due time, so they're late backup from the start. The rescue stays short, and every late walker who is qualified for it is sent to one.
 - A guard whom the other rescues can't do without is sent to one only if nobody else can go there, so as much backup goes as possible. Guards who can go straight to empty towers are shared in the same way.
 - Anyone who has ever signed in may be reported in the water, whatever their duty or qualifications.
 - An arrival anywhere but where the guard was last sent is refused, and that tower's guard stays. Reporting a guard where they already are changes nothing.

@@ -284,6 +284,14 @@ fn record(edit state: State, event: Event) {
     records_facts(old state, event, state) and releases_guard(event, state)
   }
 
+  claim if succeeds {
+    every id, was in (old state).guards {
+      if rules.is_overdue(old state, was) {
+        rules.is_overdue(state, state.guards[id]) == not accounts_for(event, was, old state)
+      }
+    }
+  }
+
   claim state.now == old state.now and rules.keeps_time(old state, state)
   claim state.policy == old state.policy and rules.ends_tasks_for_good(old state, state)
   claim if is_routine(old state, event, state.now) and rules.has_sent_all_backup(old state) {

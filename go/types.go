@@ -67,7 +67,7 @@ type Board struct {
 	Guards        []Assignment // Everyone, in the order that they first signed in.
 	Stretches     []Stretch    // Every stretch, in order along the shore.
 	ToClose       []string     // The uncovered stretches, which should be closed.
-	ShortOfBackup []string     // The rescues for which nobody qualified is left.
+	ShortOfBackup []string     // The rescues that lack backup, with nobody qualified left.
 	Late          []string     // The guards who should have arrived by now.
 }
 

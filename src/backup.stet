@@ -4,13 +4,17 @@ import ./rules
 import ./sharing { Place }
 import ./state { Guard, GuardId, State, Tower, TowerId }
 
+// The guards who are being shared among the rescues.
+type Pool = on_time | everyone
+
 pub fn send(edit state: State) {
   claim rules.moves_only_backup(old state, state)
   claim rules.only_gives_orders(old state, state)
   claim rules.has_sent_all_backup(state)
   claim if rules.needs_no_watcher(old state) { rules.keeps_watchers(old state, state) }
 
-  while neediest_rescue(state) is some(stretch) {
+  // A late walker won't count, so they go only once everyone else has been shared out.
+  while (next_backup(state, :on_time) else next_backup(state, :everyone)) is some((id, stretch)) {
     decreases state.guards.count(guard => guard.duty is not :backing_up(_))
     invariant rules.moves_only_backup(old state, state)
     invariant rules.only_gives_orders(old state, state)
@@ -18,12 +22,16 @@ pub fn send(edit state: State) {
       rules.needs_no_watcher(state) and rules.keeps_watchers(old state, state)
     }
 
-    id = best_backup(state, stretch) else panic("the rescue was chosen because someone can go")
-
     // This step keeps the proof quick.
     prove if rules.needs_no_watcher(state) { rules.is_free(state.guards[id]) }
     state.assign(id, :backing_up(stretch))
   }
+}
+
+fn next_backup(state: State, pool: Pool) -> (GuardId, TowerId)? {
+  stretch = try neediest_rescue(state, pool)
+  id = best_backup(state, stretch, pool) else panic("the rescue was chosen because someone can go")
+  (id, stretch)
 }
 
 // A full party is the guard who went in, and the policy's backups.
@@ -44,42 +52,42 @@ fn late_count(state: State, stretch: TowerId) -> Int {
 
 // The rescue with the smallest party is helped first, then the one with the fewest late, and then
 // the oldest.
-fn neediest_rescue(state: State) -> TowerId? {
+fn neediest_rescue(state: State, pool: Pool) -> TowerId? {
   claim if result is some(stretch) {
     rules.lacks_backup(state, stretch)
   } else {
-    rules.has_sent_all_backup(state)
+    pool == :on_time or rules.has_sent_all_backup(state)
   }
 
   waiting =
-    state.rescues.filter(at => is_short(state, at) and not able_guards(state, at).is_empty())
+    state.rescues.filter(at => is_short(state, at) and not able_guards(state, at, pool).is_empty())
   waiting.min_by(at => (party_size(state, at), late_count(state, at)))
 }
 
 // A guard whom the other rescues can't do without goes last. Otherwise, of the guards who are
 // easiest to spare, the nearest goes, and then the freshest.
-fn best_backup(state: State, stretch: TowerId) -> GuardId? {
+fn best_backup(state: State, stretch: TowerId, pool: Pool) -> GuardId? {
   require stretch < state.towers.size
   claim if result is some(id) {
     id < state.guards.size and can_go(state.guards[id], state.towers[stretch])
   } else {
-    rules.has_nobody_left(state, stretch)
+    pool == :on_time or rules.has_nobody_left(state, stretch)
   }
 
-  needed_elsewhere = sharing.indispensable(state, other_gaps(state, stretch))
-  able_guards(state, stretch).min_by(id => {
+  needed_elsewhere = sharing.indispensable(state, other_gaps(state, stretch, pool))
+  able_guards(state, stretch, pool).min_by(id => {
     guard = state.guards[id]
     distance = if guard.post() is some(at) { (at - stretch).abs() } else { 0 }
-    (needed_elsewhere.has(id), state.reluctance(guard), distance, guard.watched)
+    (needed_elsewhere.has(id), guard.reluctance(), distance, guard.watched)
   })
 }
 
 // A place for each guard that the other rescues still lack, as far as there are guards to go.
-fn other_gaps(state: State, stretch: TowerId) -> List<Place> {
+fn other_gaps(state: State, stretch: TowerId, pool: Pool) -> List<Place> {
   var gaps = List<Place>()
   for other in state.rescues {
     if other == stretch or not is_short(state, other) { continue }
-    able = able_guards(state, other)
+    able = able_guards(state, other, pool)
     lacking = min(state.policy.backups - party_size(state, other), able.size - 1) + 1
     for _ in 0..lacking { gaps.push(able) }
   }
@@ -87,10 +95,13 @@ fn other_gaps(state: State, stretch: TowerId) -> List<Place> {
   gaps
 }
 
-fn able_guards(state: State, stretch: TowerId) -> List<GuardId> {
+fn able_guards(state: State, stretch: TowerId, pool: Pool) -> List<GuardId> {
   require stretch < state.towers.size
 
-  state.guard_ids().filter(id => can_go(state.guards[id], state.towers[stretch]))
+  state.guard_ids().filter(id => {
+    guard = state.guards[id]
+    can_go(guard, state.towers[stretch]) and (pool == :everyone or not state.is_late(guard))
+  })
 }
 
 fn can_go(guard: Guard, tower: Tower) -> Bool {

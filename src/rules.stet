@@ -398,12 +398,18 @@ pub spec fn watched_by(state: State, guard: Guard, time: Moment) -> Duration {
 }
 
 // The time watched is brought up to the later state's clock, and each task is timed from its start.
+// A late walker who is now backup may be timed from their walk, which the claims on lateness
+// settle.
 pub spec fn keeps_time(before: State, after: State) -> Bool {
   before.guards.size <= after.guards.size and every id, guard in after.guards {
     if before.guards.get(id) is some(was) {
       guard.name == was.name
         and guard.watched == watched_by(before, was, after.now)
-        and guard.since == if is_same_task(guard.duty, was.duty) { was.since } else { after.now }
+        and (guard.since == (if is_same_task(guard.duty, was.duty) { was.since } else { after.now })
+          or (guard.since == was.since
+            and was.duty is :walking(_, _)
+            and is_overdue(after, was)
+            and guard.duty is :backing_up(_)))
     } else {
       guard.watched == 0s and guard.since == after.now
     }
@@ -480,16 +486,25 @@ pub spec fn ends_tasks_for_good(before: State, after: State) -> Bool {
   }
 }
 
+pub spec fn keeps_lateness(before: State, after: State) -> Bool {
+  after.guards.size == before.guards.size and every id, was in before.guards {
+    is_overdue(after, after.guards[id]) == is_overdue(before, was)
+  }
+}
+
 // No time passes, and each guard either carries on, is sent somewhere, or starts a break that's
 // due.
 pub spec fn only_gives_orders(before: State, after: State) -> Bool {
-  is_same_beach(before, after) and keeps_time(before, after) and every id, was in before.guards {
-    is_same_task(after.guards[id].duty, was.duty) or match after.guards[id].duty {
-      :walking(_, _) => is_free(was)
-      :backing_up(stretch) =>
-        before.rescues.has(stretch) and (is_free(was) or was.duty is :watching(_))
-      :on_break => was.duty is :standby and was.watched >= before.policy.watch_before_break
-      :standby | :watching(_) | :rescuing(_) | :absent => false
+  is_same_beach(before, after)
+    and keeps_time(before, after)
+    and keeps_lateness(before, after)
+    and every id, was in before.guards {
+      is_same_task(after.guards[id].duty, was.duty) or match after.guards[id].duty {
+        :walking(_, _) => is_free(was)
+        :backing_up(stretch) =>
+          before.rescues.has(stretch) and (is_free(was) or was.duty is :watching(_))
+        :on_break => was.duty is :standby and was.watched >= before.policy.watch_before_break
+        :standby | :watching(_) | :rescuing(_) | :absent => false
+      }
     }
-  }
 }

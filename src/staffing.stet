@@ -12,6 +12,7 @@ data Offer { guard: GuardId, tower: TowerId, first_stop: TowerId, walks: Size }
 spec fn Offer.is_allowed(self, state: State) -> Bool {
   @guard < state.guards.size
     and state.guards[@guard].duty is :standby | :on_break | :walking(_, _)
+    and not rules.is_overdue(state, state.guards[@guard])
     and @tower < state.towers.size
     and @first_stop < state.towers.size
     and state.guards[@guard].is_qualified(state.towers[@first_stop])
@@ -88,7 +89,7 @@ fn rank(state: State, offer: Offer) -> ((Bool, Int, Int), Int, Int, Duration) {
 
   guard = state.guards[offer.guard]
   urgency = (state.closed.has(offer.tower), Int(offer.walks), -state.towers[offer.tower].needs.size)
-  (urgency, state.reluctance(guard), guard.qualifications.size, guard.watched)
+  (urgency, guard.reluctance(), guard.qualifications.size, guard.watched)
 }
 
 // The other towers that someone could go straight to. Open water doesn't give way to closed.

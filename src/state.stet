@@ -49,7 +49,7 @@ pub data Guard {
   name: Text,
   qualifications: List<Text>,
   duty: Duty,
-  // When this duty began.
+  // When this duty began. For a late walker who was sent on as backup, it's when their walk did.
   since: Moment,
   // The time spent on towers since the last full rest.
   watched: Duration = 0s,
@@ -72,6 +72,17 @@ pub fn Guard.is_on_rescue(self, stretch: Int) -> Bool {
 // The tower that a guard is on, or is walking to.
 pub fn Guard.post(self) -> TowerId? {
   if @duty is :watching(at) | :walking(at, _) { at } else { none }
+}
+
+// The order in which guards are called on in an emergency, lowest first.
+pub fn Guard.reluctance(self) -> Int {
+  match @duty {
+    :standby => 0
+    :walking(_, _) => 1
+    :on_break => 2
+    :watching(_) => 3
+    :backing_up(_) | :rescuing(_) | :absent => 4
+  }
 }
 
 fn Guard.begin(edit self, duty: Duty, now: Moment) {
@@ -164,18 +175,6 @@ pub fn State.is_late(self, guard: Guard) -> Bool {
   guard.duty is :walking(_, _) | :backing_up(_) and @now - guard.since > @policy.late_after
 }
 
-// The order in which guards are called on in an emergency, lowest first. A late walker comes after
-// even those on towers, since nobody knows where they are.
-pub fn State.reluctance(self, guard: Guard) -> Int {
-  match guard.duty {
-    :standby => 0
-    :walking(_, _) => if @is_late(guard) { 4 } else { 1 }
-    :on_break => 2
-    :watching(_) => 3
-    :backing_up(_) | :rescuing(_) | :absent => 5
-  }
-}
-
 // The towers that are waiting for a late walker.
 pub fn State.held_up_towers(self) -> List<TowerId> {
   claim result == rules.held_up(self)
@@ -241,7 +240,12 @@ pub fn State.assign(edit self, id: GuardId, duty: Duty) {
     rules.is_next_for_break(self, id, chosen) and rules.is_direct(self, @guards[id], to, chosen)
   }
 
-  if @guards[id].duty != duty { @guards[id].begin(duty, @now) }
+  if duty is :backing_up(_) and @is_late(@guards[id]) {
+    // Nobody knows where a late walker is, so a new order doesn't give them a new due time.
+    @guards[id].duty = duty
+  } else if @guards[id].duty != duty {
+    @guards[id].begin(duty, @now)
+  }
 }
 
 // The walker gets no new order, and is due at the same time as before.

@@ -91,3 +91,12 @@ test "a rescue isn't given a late walker so as to keep a guard for a later one" 
   var day = two_rescues("ed")
   expect day.tick(12m) == "flo back_up A" and day.board.short_of_backup == ["B"]
 }
+
+test "a rescue doesn't take the only late walker who can go to another" {
+  var day = staffed(["A", "B surf", "C", "D"], ["bo surf", "ann"], hourly)
+  expect day.sign_in("cy surf") == "cy walk C" and day.sign_in("di") == "di walk D"
+  for spare in ["ed", "flo surf"] { _ = day.sign_in(spare) }
+  _ = day.send_at(6m, going_in("ann", "A"))
+  _ = day.send_at(6m, going_in("bo", "B"))
+  expect day.tick(12m) == "cy back_up B, di back_up A" and day.board.short_of_backup == ["A", "B"]
+}
