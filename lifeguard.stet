@@ -42,6 +42,7 @@ pub type Reason =
   | already_on_duty
   | not_sent_there
   | no_rescue_there
+  | out_of_date
 
 // Why a call was refused. `subject` is the guard, tower or setting at fault.
 pub data Refusal { reason: Reason, subject: Text }

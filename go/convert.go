@@ -162,6 +162,7 @@ var reasons = [...]error{
 	C.lifeguard_Reason_already_on_duty: ErrAlreadyOnDuty,
 	C.lifeguard_Reason_not_sent_there:  ErrNotSentThere,
 	C.lifeguard_Reason_no_rescue_there: ErrNoRescueThere,
+	C.lifeguard_Reason_out_of_date:     ErrOutOfDate,
 }
 
 func fromRefusal(refusal *C.lifeguard_Refusal) error {

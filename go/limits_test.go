@@ -13,7 +13,7 @@ func errorOf[T any](_ T, err error) error { return err }
 
 func TestRefusalsChangeNothing(t *testing.T) {
 	beach := twoTowers(t)
-	before := must(beach.Tick(at(5)))
+	before := must(beach.StretchReopened(at(5), "A"))
 	for _, c := range []struct{ got, want error }{
 		{errorOf(New(at(0), nil, Policy{})), ErrBadPolicy},
 		{errorOf(New(at(0), []Tower{{Name: "A"}, {Name: "A"}}, usual)), ErrDuplicateTower},
@@ -25,6 +25,7 @@ func TestRefusalsChangeNothing(t *testing.T) {
 		{errorOf(beach.Arrived(at(9), "Bo", "Z")), ErrUnknownTower},
 		{errorOf(beach.Absent(at(9), "Bo\x00")), ErrUnknownGuard},
 		{errorOf(beach.RescueOver(at(9), "A")), ErrNoRescueThere},
+		{errorOf(beach.StretchClosed(at(4), "A")), ErrOutOfDate},
 		{errorOf(beach.Tick(at(9).AddDate(30_000, 0, 0))), ErrBadTime},
 	} {
 		if !errors.Is(c.got, c.want) {

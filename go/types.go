@@ -81,6 +81,7 @@ var (
 	ErrAlreadyOnDuty  = errors.New("guard is already on duty")
 	ErrNotSentThere   = errors.New("guard wasn't sent there")
 	ErrNoRescueThere  = errors.New("no rescue is under way there")
+	ErrOutOfDate      = errors.New("report is out of date")
 	ErrBadText        = errors.New("text isn't valid UTF-8")
 	ErrBadTime        = errors.New("time is out of range")
 	ErrReleased       = errors.New("the beach has been released")
