@@ -38,7 +38,7 @@ fn Day.on(take towers: List<Tower>, take rng: random.Rng) -> Day {
 
 fn Day.report(edit self, elapsed: Duration, event: Event) {
   time = @board.now + elapsed
-  expected = @referee.refusal(event)
+  expected = @referee.refusal(time, event)
   @board = @beach.report(time, event) catch refusal {
     expect expected == refusal
     return
@@ -175,6 +175,23 @@ test "rescues are shared fairly when many walks run late" (seed: u32) {
       1 => day.report(elapsed, :rescue_over(tower))
       2 => day.report(elapsed, :tick)
       else => day.move_on(elapsed / 3)
+    }
+  }
+}
+
+test "crossed messages never undo newer ones" (seed: u32) {
+  var day = patchwork_day(seed)
+  for n in 0..4 { day.sign_in("g{n}", 60) }
+  for _ in 0..60 {
+    elapsed = 1m * (day.rng.below(7) - 4)
+    guard = "g{day.rng.below(4)}"
+    tower = "T{day.rng.below(2)}"
+    match day.rng.below(5) {
+      0 => day.report(elapsed, :entered_water(GuardAt { guard, tower }))
+      1 => day.report(elapsed, :rescue_over(tower))
+      2 => day.report(elapsed, :closed(tower))
+      3 => day.report(elapsed, :reopened(tower))
+      else => day.move_on(elapsed)
     }
   }
 }

@@ -24,6 +24,8 @@ pub type Referee {
   closed: Set<Text> = Set(),
   // Oldest first.
   rescues: List<Text> = [],
+  // Every report that was accepted, with its own date.
+  log: List<(Moment, Event)> = [],
 }
 
 pub fn Referee.new(towers: [Tower], policy: Policy, now: Moment) -> Referee {
@@ -31,7 +33,22 @@ pub fn Referee.new(towers: [Tower], policy: Policy, now: Moment) -> Referee {
 }
 
 // Why the library should refuse this report, if it should.
-pub fn Referee.refusal(self, event: Event) -> Refusal? {
+pub fn Referee.refusal(self, date: Moment, event: Event) -> Refusal? {
+  @mistake(event) else @out_of_date(date, event)
+}
+
+fn Referee.out_of_date(self, date: Moment, event: Event) -> Refusal? {
+  :rescue_over(tower) | :closed(tower) = event else return none
+  would_undo = @log.any(((heard_at, heard)) => heard_at > date and match heard {
+    :entered_water(at) => event == :rescue_over(at.tower)
+    :reopened(stretch) => event == :closed(stretch)
+    else => false
+  })
+
+  if would_undo { Refusal { reason: :out_of_date, subject: tower } } else { none }
+}
+
+fn Referee.mistake(self, event: Event) -> Refusal? {
   match event {
     :tick => none
     :signed_in(entry) if entry.guard.is_blank() => Refusal {
@@ -71,6 +88,7 @@ fn Referee.not_sent(self, at: GuardAt) -> Refusal? {
 // anything that it changed shows on the next board.
 pub fn Referee.judge(edit self, time: Moment, event: Event, board: Board, errands: [Errand?]) {
   expected_backup = @on_time().filter(p => p.task == :back_up)
+  @log.push((time, event))
   @pass_time(max(time, @now))
   before = copy @people
   @hear_event(event)
