@@ -1,7 +1,6 @@
 # Notes
 
 ## Open questions
-- **Should two crossed messages about one stretch be put back in order?** They aren't: the one that's reported last wins, whatever its time. So a delayed "rescue over" also ends a newer rescue in that stretch, and after a delayed "closed", water that has reopened gets no widening and no warning. The service has to keep each stretch's messages in order.
 - **What if the service's clock is wrong?** A report with an earlier time is accepted and counts as no time passing, so that crossed messages can't get a rescue refused. So one time far in the future stops the library's clock, and the day has to be replayed without it.
 
 ## Rules that must always hold
@@ -12,7 +11,8 @@
 5. Every rescue has its full backup, in the water or on time, or else is named as short, with nobody qualified left to send.
 6. A report that's refused changes nothing, and a rescue is never refused if its names are known.
 7. A guard who is late stays named as late until they arrive, are reported absent or in the water, or their rescue ends.
-8. Every call comes to an end.
+8. An older message never ends a newer rescue or closes reopened water.
+9. Every call comes to an end.
 
 ## Other rules
 - Only time on a tower counts as watching. It carries over from tower to tower, and is cleared by a whole break, or by an unbroken standby or absence that's as long. A break that's cut short is still owed.
@@ -33,4 +33,7 @@
 - A guard whom the other rescues can't do without is sent to one only if nobody else can go there, so as much backup goes as possible. Guards who can go straight to empty towers are shared in the same way.
 - Anyone who has ever signed in may be reported in the water, whatever their duty or qualifications.
 - An arrival anywhere but where the guard was last sent is refused, and that tower's guard stays. Reporting a guard where they already are changes nothing.
+- A "rescue over" for a rescue that's under way is out of date if it's dated before any accepted report of a guard going into that stretch's water. A repeated report counts, and so does one from an earlier rescue. Backup's arrival doesn't.
+- A "closed" is out of date if it's dated before any accepted "reopened" for that stretch, even one that found it already open, and even if it's closed now.
+- Those two rules compare the reports' own dates, to the microsecond, and accept an equal one. Any other report with an earlier date is accepted, and counts as no time passing.
 - Names and qualifications are compared exactly as they're spelled.

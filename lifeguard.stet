@@ -88,7 +88,7 @@ fn bad_setting(policy: Policy) -> Text? {
 export fn Beach.report(edit self, now: Moment, event: Event) -> Board fails Refusal {
   // A call that hung would block every later report, a rescue included.
   claim terminates
-  claim succeeds == is_valid(event, old @state)
+  claim succeeds == (is_valid(event, old @state) and not is_stale(now, event, old @state))
   claim if fails { identical(self, old self) }
   claim empties_no_tower(old @state, event, @state)
 
@@ -97,6 +97,7 @@ export fn Beach.report(edit self, now: Moment, event: Event) -> Board fails Refu
   claim if succeeds {
     @state.now == max(old @state.now, now)
       and records_facts(old @state, event, @state)
+      and records_dates(old @state, now, event, @state)
       and releases_guard(event, @state)
   }
 
@@ -129,7 +130,7 @@ export fn Beach.report(edit self, now: Moment, event: Event) -> Board fails Refu
   next.advance(now)
   spec advanced = next
   proof lemmas.backup_lasts(@state, advanced)
-  record(edit next, event)
+  record(edit next, now, event)
   spec recorded = next
   dispatch(edit next, @state)
   proof lemmas.time_is_kept(@state, advanced, recorded, next)
@@ -181,6 +182,42 @@ spec fn records_water(before: State, event: Event, after: State, at: TowerId, na
   }
 
   after.closed.has(at) == is_closed and after.rescues.has(at) == is_rescue
+}
+
+// Each stretch keeps the latest date on which a guard went in, and on which it was reopened.
+spec fn records_dates(before: State, date: Moment, event: Event, after: State) -> Bool {
+  every at, tower in after.towers {
+    is_entry = event is :entered_water(entry) and entry.tower == tower.name
+    is_reopening = event is :reopened(name) and name == tower.name
+    keeps_latest(before.entry_dates.get(at), is_entry, date, after.entry_dates.get(at))
+      and keeps_latest(
+        before.reopening_dates.get(at),
+        is_reopening,
+        date,
+        after.reopening_dates.get(at),
+      )
+  }
+}
+
+spec fn keeps_latest(before: Moment?, is_reported: Bool, date: Moment, after: Moment?) -> Bool {
+  if is_reported and not (before is some(kept) and kept > date) {
+    after == date
+  } else {
+    after == before
+  }
+}
+
+// The report would undo one with a later date.
+spec fn is_stale(date: Moment, event: Event, state: State) -> Bool {
+  any at, tower in state.towers {
+    match event {
+      :rescue_over(name) =>
+        name == tower.name and state.entry_dates.get(at) is some(newer) and newer > date
+      :closed(name) =>
+        name == tower.name and state.reopening_dates.get(at) is some(newer) and newer > date
+      else => false
+    }
+  }
 }
 
 // A guard who is reported absent or in the water isn't counted on for anything else.
@@ -278,11 +315,13 @@ spec fn calls_away(event: Event, guard: Guard) -> Bool {
   }
 }
 
-fn record(edit state: State, event: Event) {
-  claim succeeds == is_valid(event, old state)
+fn record(edit state: State, date: Moment, event: Event) {
+  claim succeeds == (is_valid(event, old state) and not is_stale(date, event, old state))
   claim empties_no_tower(old state, event, state)
   claim if succeeds {
-    records_facts(old state, event, state) and releases_guard(event, state)
+    records_facts(old state, event, state)
+      and records_dates(old state, date, event, state)
+      and releases_guard(event, state)
   }
 
   claim if succeeds {
@@ -308,11 +347,11 @@ fn record(edit state: State, event: Event) {
     :signed_in(entry) => sign_in(edit state, entry)
     :arrived(at) => arrive(edit state, find_guard(state, at.guard), find_tower(state, at.tower))
     :entered_water(at) =>
-      state.enter_water(find_guard(state, at.guard), find_tower(state, at.tower))
-    :rescue_over(tower) => end_rescue(edit state, find_tower(state, tower))
+      state.enter_water(find_guard(state, at.guard), find_tower(state, at.tower), date)
+    :rescue_over(tower) => end_rescue(edit state, find_tower(state, tower), date)
     :absent(guard) => state.assign(find_guard(state, guard), :absent)
-    :closed(tower) => state.close(find_tower(state, tower))
-    :reopened(tower) => state.reopen(find_tower(state, tower))
+    :closed(tower) => close(edit state, find_tower(state, tower), date)
+    :reopened(tower) => state.reopen(find_tower(state, tower), date)
   }
 }
 
@@ -356,21 +395,36 @@ fn arrive(edit state: State, id: GuardId, tower: TowerId) {
 
   match state.guards[id].duty {
     :walking(to, _) if to == tower => state.take_over(id, tower)
-    :backing_up(at) if at == tower => state.enter_water(id, tower)
+    :backing_up(at) if at == tower => state.assign(id, :rescuing(tower))
     // Radio messages get repeated.
     :watching(at) | :rescuing(at) if at == tower => {}
     else => fail Refusal { reason: :not_sent_there, subject: state.guards[id].name }
   }
 }
 
-fn end_rescue(edit state: State, stretch: TowerId) {
+fn end_rescue(edit state: State, stretch: TowerId, date: Moment) {
   require stretch < state.towers.size
 
   if not state.rescues.has(stretch) {
     fail Refusal { reason: :no_rescue_there, subject: state.towers[stretch].name }
   }
 
+  check_date(date, state.entry_dates.get(stretch), state.towers[stretch])
   state.end_rescue(stretch)
+}
+
+fn close(edit state: State, stretch: TowerId, date: Moment) {
+  require stretch < state.towers.size
+
+  check_date(date, state.reopening_dates.get(stretch), state.towers[stretch])
+  state.close(stretch)
+}
+
+// Refuses a report that's older than the one that it would undo.
+fn check_date(date: Moment, undone: Moment?, tower: Tower) {
+  if undone is some(other) and date < other {
+    fail Refusal { reason: :out_of_date, subject: tower.name }
+  }
 }
 
 fn find_guard(state: State, name: Str) -> GuardId {

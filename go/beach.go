@@ -86,7 +86,8 @@ func (b *Beach) EnteredWater(now time.Time, guard, tower string) (Board, error) 
 	return b.report(now, event{kind: C.lifeguard_Event_entered_water, guard: guard, tower: tower})
 }
 
-// RescueOver reports that the rescue in a tower's stretch has ended, and its guards are free.
+// RescueOver reports that the rescue in a tower's stretch has ended, and its guards are free. It
+// returns ErrOutOfDate if it's dated before any report of a guard going into that water.
 func (b *Beach) RescueOver(now time.Time, tower string) (Board, error) {
 	return b.report(now, event{kind: C.lifeguard_Event_rescue_over, tower: tower})
 }
@@ -96,7 +97,8 @@ func (b *Beach) Absent(now time.Time, guard string) (Board, error) {
 	return b.report(now, event{kind: C.lifeguard_Event_absent, guard: guard})
 }
 
-// StretchClosed reports that a tower's stretch has been closed to swimmers.
+// StretchClosed reports that a tower's stretch has been closed to swimmers. It returns ErrOutOfDate
+// if it's dated before any report that the stretch was reopened.
 func (b *Beach) StretchClosed(now time.Time, tower string) (Board, error) {
 	return b.report(now, event{kind: C.lifeguard_Event_closed, tower: tower})
 }

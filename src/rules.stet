@@ -426,6 +426,8 @@ pub spec fn is_same_beach(before: State, after: State) -> Bool {
     and after.now == before.now
     and after.closed == before.closed
     and after.rescues == before.rescues
+    and after.entry_dates == before.entry_dates
+    and after.reopening_dates == before.reopening_dates
     and after.guards.size == before.guards.size
 }
 

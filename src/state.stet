@@ -100,6 +100,13 @@ pub spec fn may_do(guard: Guard, duty: Duty, towers: [Tower]) -> Bool {
   }
 }
 
+// For each stretch, the latest date on any accepted report of one kind.
+pub type Dates = Map<TowerId, Moment>
+
+fn note_date(edit dates: Dates, stretch: TowerId, date: Moment) {
+  dates[stretch] = max(dates.get(stretch) else date, date)
+}
+
 pub type State {
   pub readonly towers: List<Tower>,
   pub readonly policy: Policy,
@@ -109,6 +116,9 @@ pub type State {
   pub readonly closed: Set<TowerId> = Set(),
   // The stretches with a rescue under way, oldest first.
   pub readonly rescues: List<TowerId> = [],
+  // These are the reports' own dates, and not the clock's time when they came through.
+  pub readonly entry_dates: Dates = Map(),
+  pub readonly reopening_dates: Dates = Map(),
 }
   claim @policy.watch_before_break > 0s and @policy.break_length > 0s and @policy.late_after > 0s
   // A break ends by the clock.
@@ -266,11 +276,15 @@ pub fn State.take_over(edit self, id: GuardId, tower: TowerId) {
 
 pub fn State.close(edit self, stretch: TowerId) { _ = @closed.add(stretch) }
 
-pub fn State.reopen(edit self, stretch: TowerId) { _ = @closed.swap_remove(stretch) }
+pub fn State.reopen(edit self, stretch: TowerId, date: Moment) {
+  note_date(edit @reopening_dates, stretch, date)
+  _ = @closed.swap_remove(stretch)
+}
 
-pub fn State.enter_water(edit self, id: GuardId, stretch: TowerId) {
+pub fn State.enter_water(edit self, id: GuardId, stretch: TowerId, date: Moment) {
   require id < @guards.size, stretch < @towers.size
 
+  note_date(edit @entry_dates, stretch, date)
   _ = @rescues.push_unique(stretch)
   @assign(id, :rescuing(stretch))
 }

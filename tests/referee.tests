@@ -39,11 +39,13 @@ pub fn Referee.refusal(self, date: Moment, event: Event) -> Refusal? {
 
 fn Referee.out_of_date(self, date: Moment, event: Event) -> Refusal? {
   :rescue_over(tower) | :closed(tower) = event else return none
-  would_undo = @log.any(((heard_at, heard)) => heard_at > date and match heard {
-    :entered_water(at) => event == :rescue_over(at.tower)
-    :reopened(stretch) => event == :closed(stretch)
-    else => false
-  })
+  would_undo = @log.any(
+    ((heard_at, heard)) => heard_at > date and match heard {
+      :entered_water(at) => event == :rescue_over(at.tower)
+      :reopened(stretch) => event == :closed(stretch)
+      else => false
+    }
+  )
 
   if would_undo { Refusal { reason: :out_of_date, subject: tower } } else { none }
 }
