@@ -43,6 +43,7 @@ pub type Reason =
   | not_sent_there
   | no_rescue_there
   | out_of_date
+  | bad_time
 
 // Why a call was refused. `subject` is the guard, tower or setting at fault.
 pub data Refusal { reason: Reason, subject: Text }

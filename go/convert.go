@@ -163,6 +163,7 @@ var reasons = [...]error{
 	C.lifeguard_Reason_not_sent_there:  ErrNotSentThere,
 	C.lifeguard_Reason_no_rescue_there: ErrNoRescueThere,
 	C.lifeguard_Reason_out_of_date:     ErrOutOfDate,
+	C.lifeguard_Reason_bad_time:        ErrBadTime,
 }
 
 func fromRefusal(refusal *C.lifeguard_Refusal) error {

@@ -26,6 +26,7 @@ func TestRefusalsChangeNothing(t *testing.T) {
 		{errorOf(beach.Absent(at(9), "Bo\x00")), ErrUnknownGuard},
 		{errorOf(beach.RescueOver(at(9), "A")), ErrNoRescueThere},
 		{errorOf(beach.StretchClosed(at(4), "A")), ErrOutOfDate},
+		{errorOf(beach.Tick(at(9).AddDate(0, 0, 1))), ErrBadTime},
 		{errorOf(beach.Tick(at(9).AddDate(30_000, 0, 0))), ErrBadTime},
 	} {
 		if !errors.Is(c.got, c.want) {
@@ -34,6 +35,20 @@ func TestRefusalsChangeNothing(t *testing.T) {
 	}
 	expect(t, errorOf(beach.Absent(at(9), "Di")).Error(), `unknown guard: "Di"`)
 	expect(t, must(beach.Tick(at(5))), before)
+}
+
+func TestARescueIsNeverRefusedForItsDate(t *testing.T) {
+	for _, years := range []int{1, 30_000, -1, -30_000} {
+		beach := twoTowers(t)
+		must(beach.Tick(at(10)))
+		board, err := beach.EnteredWater(at(10).AddDate(years, 0, 0), "Bo", "A")
+		expect(t, err, nil)
+		expect(t, board.Now, at(10))
+		expect(t, board.Guards[1].Task, Rescue)
+
+		// Only a date that's too far ahead is replaced by the clock's.
+		expect(t, errors.Is(errorOf(beach.RescueOver(at(9), "A")), ErrOutOfDate), years > 0)
+	}
 }
 
 func TestTheEndsOfTime(t *testing.T) {

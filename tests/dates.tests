@@ -1,5 +1,5 @@
 import ../lifeguard { Refusal }
-import ./radio { arrival, going_in, two_towers }
+import ./radio { arrival, at, going_in, two_towers }
 
 test "a rescue isn't ended by a message from before a guard last went in" {
   var day = two_towers(["cy"])
@@ -45,4 +45,20 @@ test "water isn't closed by a message from before it was last reopened" {
   expect day.send_at(20m, :closed("A")) == "bo watch B"
   expect day.send_at(15m, :reopened("A")) == "bo watch B+A"
   expect day.send_at(17m, :closed("A")) fails Refusal { reason: :out_of_date, .. }
+}
+
+test "a report that's dated more than a day ahead is refused, and the clock carries on" {
+  var day = two_towers([])
+  expect day.tick(each(24h + 1us, 24h + 1s, 24h * 365)) fails Refusal { reason: :bad_time, .. }
+  expect day.tick(30m) == "" and day.board.guards[0].watched == 30m
+  expect day.tick(24h + 30m) == "" and day.board.now == at(24h + 30m)
+}
+
+test "a guard who goes in with a wrong date is taken to have gone in now" {
+  var day = two_towers(["cy"])
+  _ = day.tick(10m)
+  expect day.send_at(24h * 365, going_in("ann", "A")) == "ann rescue A, bo watch B+A, cy back_up A"
+  expect day.board.now == at(10m) and day.board.orders[2].until == at(15m)
+  expect day.send_at(9m, :rescue_over("A")) fails Refusal { reason: :out_of_date, .. }
+  expect day.send_at(12m, :rescue_over("A")) == "ann stand_by, cy walk A"
 }
