@@ -93,6 +93,9 @@ export fn Beach.report(edit self, now: Moment, event: Event) -> Board fails Refu
   claim if fails { identical(self, old self) }
   claim empties_no_tower(old @state, event, @state)
 
+  // No one report can put the clock more than a day ahead.
+  claim @state.now - old @state.now <= 24h
+
   // The report is recorded, and the time up to it is counted.
   claim rules.keeps_time(old @state, @state)
   claim if succeeds {

@@ -11,6 +11,8 @@ type Day { rng: random.Rng, towers: List<Tower>, beach: Beach, referee: Referee,
 
 const skills: List<Text> = ["surf", "rocks", "boat"]
 
+const wrong_times: List<Duration> = [24h, 24h + 1us, 24h * 365, -24h * 365]
+
 fn some_skills(edit rng: random.Rng, percent: Int) -> List<Text> {
   var chosen = List<Text>()
   for skill in skills {
@@ -94,7 +96,7 @@ fn Day.disturb(edit self) {
   @report(elapsed, event)
 }
 
-// A report that takes no account of who is where, and may have a name that's wrong.
+// A report that takes no account of who is where, and may have a name or a date that's wrong.
 fn Day.garble(edit self) {
   guards = @board.guards.map(entry => entry.guard) + ["G0", " "]
   towers = @towers.map(tower => tower.name) + ["t0"]
@@ -110,7 +112,12 @@ fn Day.garble(edit self) {
     else => :arrived(GuardAt { guard, tower })
   }
 
-  elapsed = @some_time(20)
+  elapsed = if @rng.below(8) == 0 {
+    wrong_times[@rng.below(wrong_times.size)]
+  } else {
+    @some_time(20)
+  }
+
   @report(elapsed, event)
 }
 

@@ -34,8 +34,14 @@ pub fn Referee.new(towers: [Tower], policy: Policy, now: Moment) -> Referee {
 
 // Why the library should refuse this report, if it should.
 pub fn Referee.refusal(self, date: Moment, event: Event) -> Refusal? {
+  if @is_too_far_ahead(date) and event is not :entered_water(_) {
+    return Refusal { reason: :bad_time, subject: "{date}" }
+  }
+
   @mistake(event) else @out_of_date(date, event)
 }
+
+fn Referee.is_too_far_ahead(self, date: Moment) -> Bool { date > @now + 24h }
 
 fn Referee.out_of_date(self, date: Moment, event: Event) -> Refusal? {
   :rescue_over(tower) | :closed(tower) = event else return none
@@ -88,7 +94,8 @@ fn Referee.not_sent(self, at: GuardAt) -> Refusal? {
 
 // Judges the answer to a report that was accepted. The referee never hears of a refused one, so
 // anything that it changed shows on the next board.
-pub fn Referee.judge(edit self, time: Moment, event: Event, board: Board, errands: [Errand?]) {
+pub fn Referee.judge(edit self, date: Moment, event: Event, board: Board, errands: [Errand?]) {
+  time = if @is_too_far_ahead(date) { @now } else { date }
   expected_backup = @on_time().filter(p => p.task == :back_up)
   @log.push((time, event))
   @pass_time(max(time, @now))
