@@ -1,7 +1,8 @@
 # Notes
 
 ## Open questions
-- **What if the service's clock is wrong?** A report with an earlier time is accepted and counts as no time passing, so that crossed messages can't get a rescue refused. So one time far in the future stops the library's clock, and the day has to be replayed without it.
+- **Should there be a way to take back a date that's less than 24 hours too late?** There's none but a replay. If such a date is on a guard going into the water, or on a "reopened", then a "rescue over" or a "closed" with the true date is refused there as out of date, until the wrong date comes round. Sending it with the board's time gets it accepted.
+- **Should backup who never arrived be trusted again when the rescue ends?** They are, since the ticket ends their late warning there. They can be sent to another rescue on that same report, and then count until they're late again.
 
 ## Rules that must always hold
 1. A routine move never leaves a tower empty. I leave my tower only once my relief has walked up.
@@ -9,7 +10,7 @@
 3. When a break becomes possible, it goes to the eligible guard who has watched longest.
 4. Nobody is sent to a tower or a rescue that they aren't qualified for, and no tower has two guards.
 5. Every rescue has its full backup, in the water or on time, or else is named as short, with nobody qualified left to send.
-6. A report that's refused changes nothing, and a rescue is never refused if its names are known.
+6. A report that's refused changes nothing, and a rescue is never refused if its names are known, whatever its date.
 7. A guard who is late stays named as late until they arrive, are reported absent or in the water, or their rescue ends.
 8. An older message never ends a newer rescue or closes reopened water.
 9. Every call comes to an end.
@@ -36,4 +37,5 @@
 - A "rescue over" for a rescue that's under way is out of date if it's dated before any accepted report of a guard going into that stretch's water. A repeated report counts, and so does one from an earlier rescue. Backup's arrival doesn't.
 - A "closed" is out of date if it's dated before any accepted "reopened" for that stretch, even one that found it already open, and even if it's closed now.
 - Those two rules compare the reports' own dates, to the microsecond, and accept an equal one. Any other report with an earlier date is accepted, and counts as no time passing.
+- A date that's too far ahead is the reason given for a refusal, even if the report has other faults.
 - Names and qualifications are compared exactly as they're spelled.

@@ -13,6 +13,10 @@ import ./src/rules
 import ./src/staffing
 import ./src/state { Guard, GuardId, Policy, State, Tower, TowerId }
 
+// How far ahead of the clock a report may be dated. The clock never goes back, so it would stand
+// still until a wrong date came round.
+const max_time_ahead = 24h
+
 pub data SignIn { guard: Text, qualifications: List<Text> }
 pub data GuardAt { guard: Text, tower: Text }
 
@@ -45,7 +49,7 @@ pub type Reason =
   | out_of_date
   | bad_time
 
-// Why a call was refused. `subject` is the guard, tower or setting at fault.
+// Why a call was refused. `subject` is the guard, tower, setting or time at fault.
 pub data Refusal { reason: Reason, subject: Text }
 
 pub type Beach { state: State }
@@ -89,7 +93,12 @@ fn bad_setting(policy: Policy) -> Text? {
 export fn Beach.report(edit self, now: Moment, event: Event) -> Board fails Refusal {
   // A call that hung would block every later report, a rescue included.
   claim terminates
-  claim succeeds == (is_valid(event, old @state) and not is_stale(now, event, old @state))
+  spec is_far_ahead = now > old @state.now + 24h
+  spec counted_date = if is_far_ahead { old @state.now } else { now }
+  claim succeeds
+    == (is_valid(event, old @state)
+      and not is_stale(now, event, old @state)
+      and (not is_far_ahead or event is :entered_water(_)))
   claim if fails { identical(self, old self) }
   claim empties_no_tower(old @state, event, @state)
 
@@ -99,9 +108,9 @@ export fn Beach.report(edit self, now: Moment, event: Event) -> Board fails Refu
   // The report is recorded, and the time up to it is counted.
   claim rules.keeps_time(old @state, @state)
   claim if succeeds {
-    @state.now == max(old @state.now, now)
+    @state.now == max(old @state.now, counted_date)
       and records_facts(old @state, event, @state)
-      and records_dates(old @state, now, event, @state)
+      and records_dates(old @state, counted_date, event, @state)
       and releases_guard(event, @state)
   }
 
@@ -125,16 +134,17 @@ export fn Beach.report(edit self, now: Moment, event: Event) -> Board fails Refu
   // No order hides a guard who is late.
   claim if succeeds { keeps_late_warnings(old @state, event, result) }
 
-  // A rescue is never refused or lost if its names are known.
+  // A rescue is never refused or lost if its names are known, whatever its date.
   claim if event is :entered_water(at) and is_known(at, old @state) {
     succeeds and has_rescue(@state, at.tower)
   }
 
+  date = checked_date(now, event, @state.now)
   var next = copy @state
-  next.advance(now)
+  next.advance(date)
   spec advanced = next
   proof lemmas.backup_lasts(@state, advanced)
-  record(edit next, now, event)
+  record(edit next, date, event)
   spec recorded = next
   dispatch(edit next, @state)
   proof lemmas.time_is_kept(@state, advanced, recorded, next)
@@ -143,6 +153,13 @@ export fn Beach.report(edit self, now: Moment, event: Event) -> Board fails Refu
   drawn = board.draw(next, @state)
   @state = next
   drawn
+}
+
+// A guard in the water needs backup whatever the date says, so that report is taken as dated now.
+fn checked_date(date: Moment, event: Event, clock: Moment) -> Moment {
+  if date - clock <= max_time_ahead { return date }
+  if event is :entered_water(_) { return clock }
+  fail Refusal { reason: :bad_time, subject: "{date}" }
 }
 
 // A guard stays on their tower until a relief arrives, unless an emergency takes them off it.

@@ -21,6 +21,9 @@ import (
 var _ string
 
 // Beach is one chain of towers and its guards. Any number of goroutines may report to it.
+//
+// Its clock is the latest time that it has accepted. Every report but EnteredWater returns
+// ErrBadTime if it's dated more than 24 hours after that.
 type Beach struct {
 	mutex  sync.Mutex
 	memory arena // Holds heap and handle.
@@ -82,8 +85,9 @@ func (b *Beach) Arrived(now time.Time, guard, tower string) (Board, error) {
 }
 
 // EnteredWater reports that a guard has gone into a tower's stretch, to start a rescue or join one.
+// It's never refused for its date. One that's more than 24 hours ahead is taken as the Beach's time.
 func (b *Beach) EnteredWater(now time.Time, guard, tower string) (Board, error) {
-	return b.report(now, event{kind: C.lifeguard_Event_entered_water, guard: guard, tower: tower})
+	return b.report(nearestInRange(now), event{kind: C.lifeguard_Event_entered_water, guard: guard, tower: tower})
 }
 
 // RescueOver reports that the rescue in a tower's stretch has ended, and its guards are free. It

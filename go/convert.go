@@ -45,6 +45,17 @@ func (a *arena) moment(t time.Time) C.lifeguard_Moment {
 	return C.lifeguard_Moment(t.UnixMicro())
 }
 
+// nearestInRange is for a report that mustn't be refused for its date.
+func nearestInRange(t time.Time) time.Time {
+	switch {
+	case t.Before(earliest):
+		return earliest.In(t.Location())
+	case t.After(latest):
+		return latest.In(t.Location())
+	}
+	return t
+}
+
 func (a *arena) text(s string) C.lifeguard_Text {
 	if !utf8.ValidString(s) {
 		a.err = fmt.Errorf("%w: %q", ErrBadText, s)

@@ -56,7 +56,18 @@ func TestTheEndsOfTime(t *testing.T) {
 	defer beach.Release()
 	must(beach.SignedIn(earliest, "Bo"))
 	must(beach.Arrived(earliest, "Bo", "A"))
-	expect(t, must(beach.Tick(latest)).Guards[0].Watched, 1<<63-1)
+	expect(t, errors.Is(errorOf(beach.Tick(latest)), ErrBadTime), true)
+
+	// A Duration holds 292 years.
+	var board Board
+	for day := range 300 * 365 {
+		board = must(beach.Tick(earliest.UTC().AddDate(0, 0, day)))
+	}
+	expect(t, board.Guards[0].Watched, 1<<63-1)
+
+	last := must(New(latest.Add(-time.Hour), nil, usual))
+	defer last.Release()
+	expect(t, must(last.Tick(latest)).Now, latest)
 }
 
 func TestRelease(t *testing.T) {

@@ -62,7 +62,7 @@ type Stretch struct {
 
 // Board is the answer to a report. It's a copy, which the caller may keep.
 type Board struct {
-	Now           time.Time    // The latest time that has been reported.
+	Now           time.Time    // The latest time that has been accepted.
 	Orders        []Assignment // What this report changed, to be sent over the radio.
 	Guards        []Assignment // Everyone, in the order that they first signed in.
 	Stretches     []Stretch    // Every stretch, in order along the shore.

@@ -43,7 +43,7 @@ pub type Cover =
 pub data Stretch { tower: Text, cover: Cover, watchers: List<Text> }
 
 pub data Board {
-  // The latest time that has been reported.
+  // The latest time that has been accepted.
   now: Moment,
   // The assignments that this report changed, to be sent over the radio.
   orders: List<Assignment>,

@@ -33,7 +33,7 @@ test "two spares go to the two who have watched longest" {
 
 test "nobody gets a break without a spare" {
   var day = staggered()
-  expect day.tick(24h * 365 * 1000) == ""
+  for days in 1..=365 * 1000 { expect day.tick(24h * days) == "" }
 }
 
 test "a tie goes to the first along the shore" {
