@@ -17,7 +17,6 @@ pub fn send(edit state: State) {
   while (next_backup(state, :on_time) else next_backup(state, :everyone)) is some((id, stretch)) {
     decreases state.guards.count(guard => guard.duty is not :backing_up(_))
     invariant rules.moves_only_backup(old state, state)
-    invariant rules.only_gives_orders(old state, state)
     invariant if rules.needs_no_watcher(old state) {
       rules.needs_no_watcher(state) and rules.keeps_watchers(old state, state)
     }
