@@ -23,17 +23,17 @@
 - A tie for a break goes to the guard who is already off a tower, and then to the first along the shore.
 - A relief is on the way only while the guard is on a tower, and the walk is on time and still leads there by qualified moves. Otherwise the guard has their turn back, and the walker carries on as they were told. A chain to an empty tower lapses in the same way.
 - If the guard whose turn it is is caught up in another move, the spare waits for that move rather than give the break to someone else. A spare never waits for a walker who is late.
-- A late walker bound for a tower isn't replaced until they're reported absent. The tower waits, even if it's empty and a spare is idle.
+- A late walker bound for a tower isn't replaced while they keep that order, so report a missing one as absent. The tower waits, even if it's empty and a spare is idle.
 - An empty tower on open water cuts a break short or turns a routine walker around. A closed stretch keeps its guard, but its tower is refilled only from standby, and nobody widens over it.
 - The library only advises closing. A stretch is open until it's reported closed, and closed until it's reported reopened.
 - A guard watches at most their own stretch and one next to it. One who is between two stretches that nobody else can watch takes the one that's earlier along the shore.
 - Late backup doesn't count in the party. The report that finds them late, even a tick, sends someone else. The late guard keeps their order, and counts again if they arrive. Nobody is called back.
 - Backup comes off a tower as a last resort, even if that leaves a stretch to be closed. Replacing late backup is a rescue move too, so it may take a relief who has only just arrived.
 - With several rescues, the next free guard goes to the one with the fewest who count, then the fewest late, and then the oldest. Nobody is moved from one rescue to another.
-- Late walkers are sent to a rescue that's short once everyone else has been shared out. They keep their old due time, so they're late backup from the start. The rescue stays short, and every late walker who is qualified for it is sent to one.
+- Late walkers are sent to a rescue that's short once everyone else has been shared out. They keep their old due time, so they're late backup from the start. The rescue stays short, and takes as many of them as are qualified, in turn with the other short rescues.
 - A guard whom the other rescues can't do without is sent to one only if nobody else can go there, so as much backup goes as possible. Guards who can go straight to empty towers are shared in the same way.
 - Anyone who has ever signed in may be reported in the water, whatever their duty or qualifications.
-- An arrival anywhere but where the guard was last sent is refused, and that tower's guard stays. Reporting a guard where they already are changes nothing.
+- An arrival anywhere but where the guard was last sent is refused, and that tower's guard stays. Reporting a guard where they already are moves nobody.
 - A "rescue over" for a rescue that's under way is out of date if it's dated before any accepted report of a guard going into that stretch's water. A repeated report counts, and so does one from an earlier rescue. Backup's arrival doesn't.
 - A "closed" is out of date if it's dated before any accepted "reopened" for that stretch, even one that found it already open, and even if it's closed now.
 - Those two rules compare the reports' own dates, to the microsecond, and accept an equal one. Any other report with an earlier date is accepted, and counts as no time passing.
