@@ -66,7 +66,11 @@ pub type Beach { state: State }
 export fn Beach.new(towers: [Tower], policy: Policy, now: Moment) -> Beach fails Refusal {
   claim terminates
   claim if succeeds {
-    result.state.towers == towers and result.state.policy == policy
+    result.state.towers == towers
+      and result.state.policy == policy
+      and result.state.now == now
+      and result.state.entry_dates.is_empty()
+      and result.state.reopening_dates.is_empty()
   }
 
   if bad_setting(policy) is some(subject) { fail Refusal { reason: :bad_policy, subject } }
