@@ -110,7 +110,7 @@ export fn Beach.report(edit self, now: Moment, event: Event) -> Board fails Refu
   claim @state.now - old @state.now <= 24h
 
   // The report is recorded, and the time up to it is counted.
-  claim rules.keeps_time(old @state, @state)
+  claim rules.keeps_time(old @state, @state, reached(event))
   claim if succeeds {
     @state.now == max(old @state.now, counted_date)
       and records_facts(old @state, event, @state)
@@ -151,7 +151,7 @@ export fn Beach.report(edit self, now: Moment, event: Event) -> Board fails Refu
   record(edit next, date, event)
   spec recorded = next
   dispatch(edit next, @state)
-  proof lemmas.time_is_kept(@state, advanced, recorded, next)
+  proof lemmas.time_is_kept(@state, advanced, recorded, next, reached(event))
   prove if is_routine(@state, event, next.now) { rules.needs_no_watcher(recorded) }
 
   drawn = board.draw(next, @state)
@@ -332,6 +332,10 @@ spec fn arrives(event: Event, guard: Guard, state: State, tower: TowerId) -> Boo
     and at.tower == state.towers[tower].name
 }
 
+spec fn reached(event: Event) -> Text? {
+  if event is :arrived(at) { at.tower } else { none }
+}
+
 spec fn calls_away(event: Event, guard: Guard) -> Bool {
   match event {
     :absent(name) => name == guard.name
@@ -357,8 +361,9 @@ fn record(edit state: State, date: Moment, event: Event) {
     }
   }
 
-  claim state.now == old state.now and rules.keeps_time(old state, state)
-  claim state.policy == old state.policy and rules.ends_tasks_for_good(old state, state)
+  claim state.now == old state.now and rules.keeps_time(old state, state, none)
+  claim state.policy == old state.policy
+    and rules.ends_tasks_for_good(old state, state, reached(event))
   claim if is_routine(old state, event, state.now) and rules.has_sent_all_backup(old state) {
     rules.needs_no_watcher(state)
   }
@@ -419,6 +424,8 @@ fn arrive(edit state: State, id: GuardId, tower: TowerId) {
   claim if rules.has_sent_all_backup(old state) { rules.needs_no_watcher(state) }
 
   match state.guards[id].duty {
+    :walking(to, _) if to == tower and state.is_replaced(state.guards[id]) =>
+      state.assign(id, :standby)
     :walking(to, _) if to == tower => state.take_over(id, tower)
     :backing_up(at) if at == tower => state.assign(id, :rescuing(tower))
     // Radio messages get repeated.

@@ -69,7 +69,7 @@ func (b *Beach) Release() {
 }
 
 // Tick reports that only time has passed. Call it often, since only a report starts or ends a break,
-// or replaces late backup.
+// or replaces a guard who is late.
 func (b *Beach) Tick(now time.Time) (Board, error) {
 	return b.report(now, event{kind: C.lifeguard_Event_tick})
 }
@@ -79,7 +79,8 @@ func (b *Beach) SignedIn(now time.Time, guard string, qualifications ...string) 
 	return b.report(now, event{kind: C.lifeguard_Event_signed_in, guard: guard, qualifications: qualifications})
 }
 
-// Arrived reports that a guard has reached the tower or the rescue that they were sent to.
+// Arrived reports that a guard has reached the tower or the rescue that they were sent to. A late
+// walker whose tower someone else has taken over since, and which still has a guard, becomes a spare.
 func (b *Beach) Arrived(now time.Time, guard, tower string) (Board, error) {
 	return b.report(now, event{kind: C.lifeguard_Event_arrived, guard: guard, tower: tower})
 }

@@ -97,8 +97,12 @@ fn changes(guards: [Assignment], previous: [Assignment]) -> List<Assignment> {
   orders
 }
 
+// A late arrival can end a walk that's ordered again at once, and then only its due time is new.
 fn is_same_order(a: Assignment, b: Assignment) -> Bool {
-  a.task == b.task and a.tower == b.tower and a.also_watches == b.also_watches
+  a.task == b.task
+    and a.tower == b.tower
+    and a.also_watches == b.also_watches
+    and a.until == b.until
 }
 
 fn short_of_backup(state: State) -> List<Text> {

@@ -62,6 +62,7 @@ spec fn is_fair_use(state: State, spare: GuardId, duty: Duty) -> Bool {
     :on_break => rules.is_next_for_break(state, spare, spare)
     :walking(stop, :relieve(chosen)) => rules.is_next_for_break(state, spare, chosen)
       and rules.may_take(state, state.guards[spare], stop, [])
+      and not rules.is_awaited(state, stop)
       and rules.can_be_done(state, stop, :relieve(chosen))
       and rules.is_direct(state, state.guards[spare], stop, chosen)
     else => false
@@ -114,12 +115,14 @@ fn next_break(state: State, spare: GuardId) -> GuardId? {
     every id in 0..state.guards.size { not rules.is_eligible(state, spare, id) }
   }
 
-  // Nobody waits for a tower whose walker is late, so one late relief doesn't stop every break.
-  reach = chains.search(state, state.guards[spare], state.held_up_towers())
+  reach = chains.search(state, state.guards[spare], [])
   promised = promised_guards(state)
   eligible = state.guard_ids().filter(id => {
     guard = state.guards[id]
-    can_be_freed = id == spare or (guard.post() is some(at) and reach[at] is not none)
+
+    // A late walker gets no turn, or the spare would wait for them.
+    can_be_freed = id == spare
+      or (guard.post() is some(at) and reach[at] is not none and not state.is_late(guard))
     can_be_freed and guard.watched >= state.policy.watch_before_break and not promised.has(id)
   })
 
@@ -141,8 +144,10 @@ fn promised_guards(state: State) -> List<GuardId> {
 fn first_stop(state: State, walker: Guard, from: TowerId?, chosen: GuardId) -> TowerId? {
   require chosen < state.guards.size
   proved require rules.can_do_all_errands(state) and state.guards[chosen].post() is not none
+  proved require not rules.is_overdue(state, state.guards[chosen])
   claim if result is some(stop) {
     rules.may_take(state, walker, stop, [])
+      and not rules.is_awaited(state, stop)
       and rules.can_be_done(state, stop, :relieve(chosen))
       and rules.is_direct(state, walker, stop, chosen)
   } else {
@@ -169,8 +174,9 @@ fn first_stop(state: State, walker: Guard, from: TowerId?, chosen: GuardId) -> T
 // The towers where a walker is expected, or whose guard has a relief on the way.
 fn busy_towers(state: State) -> List<TowerId> {
   proved require rules.can_do_all_errands(state)
-  claim every tower in result {
-    rules.is_in_a_move(state, tower) or rules.held_up(state).has(tower)
+  claim every tower in result { rules.is_in_a_move(state, tower) }
+  claim every tower: TowerId {
+    if rules.is_awaited(state, tower) { result.has(tower) }
   }
 
   state.destinations() + state.guards.filter_map(walker => promised_tower(state, walker))

@@ -78,29 +78,37 @@ pub proof fn no_spare_is_wasted(state: State) {
   require rules.gives_every_break(state), rules.can_do_all_errands(state)
   claim not rules.is_wasting_a_spare(state)
 
-  avoided = rules.held_up(state)
   if rules.are_all_walks_late(state) {
     prove every spare in state.guards {
       every at in 0..state.towers.size {
-        if may_take(state, spare, at, avoided) {
-          is_chain(state, spare, [at], avoided) and can_reach(state, spare, at, avoided)
+        if may_take(state, spare, at, []) {
+          is_chain(state, spare, [at], []) and can_reach(state, spare, at, [])
         }
       }
     }
   }
 }
 
-// No task ends and starts again within one report, so none is timed afresh without a new order.
-pub proof fn time_is_kept(before: State, advanced: State, recorded: State, after: State) {
-  require rules.keeps_time(before, advanced), rules.only_ends_breaks(before, advanced)
-  require rules.keeps_time(advanced, recorded), rules.ends_tasks_for_good(advanced, recorded)
+// Only a walk to the tower that's been `reached` can end and start again within one report, so no
+// other task that carries on is timed afresh.
+pub proof fn time_is_kept(
+  before: State,
+  advanced: State,
+  recorded: State,
+  after: State,
+  reached: Text?,
+) {
+  require advanced.towers == before.towers
+  require rules.keeps_time(before, advanced, none), rules.only_ends_breaks(before, advanced)
+  require rules.keeps_time(advanced, recorded, none),
+    rules.ends_tasks_for_good(advanced, recorded, reached)
   require recorded.now == advanced.now, rules.only_gives_orders(recorded, after)
-  claim rules.keeps_time(before, after)
+  claim rules.keeps_time(before, after, reached)
 }
 
 // The clock alone leaves a rescue short only by making its backup late.
 pub proof fn backup_lasts(before: State, after: State) {
-  require rules.keeps_time(before, after), rules.only_ends_breaks(before, after)
+  require rules.keeps_time(before, after, none), rules.only_ends_breaks(before, after)
   require after.towers == before.towers, after.policy == before.policy
   require after.rescues == before.rescues, after.now >= before.now
   require every id, guard in before.guards {
@@ -113,6 +121,6 @@ pub proof fn backup_lasts(before: State, after: State) {
 
 pub proof fn staffing_lasts(before: State, after: State) {
   require moves_only_free_guards(before, after), rules.moves_only_spares(before, after)
-  require rules.fills_every_tower(before)
+  require rules.fills_every_tower(before), rules.keeps_lateness(before, after)
   claim rules.fills_every_tower(after)
 }

@@ -63,15 +63,11 @@ pub spec fn can_do_all_errands(state: State) -> Bool {
   every guard in state.guards { can_do_errand(state, guard) }
 }
 
-pub spec fn held_up(state: State) -> [TowerId] {
-  state.guards.filter_map(
-    guard => if guard.duty is :walking(to, _)
-        and state.now - guard.since > state.policy.late_after {
-      to
-    } else {
-      none
-    }
-  )
+// A walker who is on time is heading for this tower.
+pub spec fn is_awaited(state: State, tower: Int) -> Bool {
+  any guard in state.guards {
+    guard.duty is :walking(to, _) and to == tower and not is_overdue(state, guard)
+  }
 }
 
 // --- Cover ---
@@ -191,7 +187,8 @@ pub spec fn tells_everyone(board: Board, state: State) -> Bool {
 
 pub spec fn is_news(previous: [Assignment], id: Int, entry: Assignment) -> Bool {
   last = previous.get(id) else return true
-  (last.task, last.tower, last.also_watches) != (entry.task, entry.tower, entry.also_watches)
+  (last.task, last.tower, last.also_watches, last.until)
+    != (entry.task, entry.tower, entry.also_watches, entry.until)
 }
 
 // The orders are exactly the assignments that differ from the previous board's.
@@ -275,11 +272,9 @@ pub spec fn needs_no_watcher(state: State) -> Bool {
 
 // --- Empty towers ---
 
-// Nobody is on this tower or walking to it.
+// Nobody is on this tower, and anyone who is walking to it is late.
 pub spec fn is_vacant(state: State, tower: Int) -> Bool {
-  every guard in state.guards {
-    not (guard.duty is :watching(at) | :walking(at, _) and at == tower)
-  }
+  not has_guard(state, tower) and not is_awaited(state, tower)
 }
 
 // The guard is qualified for the tower, and is on standby or, if its water is open, on a break.
@@ -310,7 +305,8 @@ pub spec fn is_eligible(state: State, spare: GuardId, id: GuardId) -> Bool {
     and not has_relief_coming(state, id)
     and (id == spare
       or (state.guards[id].duty is :watching(at) | :walking(at, _)
-        and can_reach(state, state.guards[spare], at, held_up(state))))
+        and not is_overdue(state, state.guards[id])
+        and can_reach(state, state.guards[spare], at, [])))
 }
 
 pub spec fn is_next_for_break(state: State, spare: GuardId, id: GuardId) -> Bool {
@@ -342,7 +338,7 @@ pub spec fn is_in_a_move(state: State, tower: TowerId) -> Bool {
 // Every chain by which the spare could free this guard runs into another move.
 pub spec fn is_caught_up(state: State, spare: Guard, guard: Guard) -> Bool {
   guard.duty is :watching(goal) | :walking(goal, _) and every chain: [TowerId] {
-    if is_chain(state, spare, chain, held_up(state)) and chain[chain.size - 1] == goal {
+    if is_chain(state, spare, chain, []) and chain[chain.size - 1] == goal {
       any tower in chain { is_in_a_move(state, tower) }
     }
   }
@@ -363,15 +359,13 @@ pub spec fn gives_every_break(state: State) -> Bool {
 }
 
 // The harm, in a guard's words: I'm due a break, and a spare who could take my tower is doing
-// nothing, though nobody is walking to it and every walk elsewhere is late.
+// nothing, though every walk, to my tower or any other, is late.
 pub spec fn is_wasting_a_spare(state: State) -> Bool {
   due = state.policy.watch_before_break
   are_all_walks_late(state) and any spare in state.guards {
     spare.duty is :standby
       and (spare.watched >= due or any guard in state.guards {
-        guard.watched >= due
-          and guard.duty is :watching(at)
-          and may_take(state, spare, at, held_up(state))
+        guard.watched >= due and guard.duty is :watching(at) and may_take(state, spare, at, [])
       })
   }
 }
@@ -389,6 +383,10 @@ pub spec fn is_same_task(a: Duty, b: Duty) -> Bool {
   a == b or (a is :walking(first, _) and b is :walking(second, _) and first == second)
 }
 
+pub spec fn is_bound_for(state: State, guard: Guard, name: Text?) -> Bool {
+  guard.duty is :walking(to, _) and to < state.towers.size and name == state.towers[to].name
+}
+
 // Only time on a tower counts, and only a rest as long as a break clears it.
 pub spec fn watched_by(state: State, guard: Guard, time: Moment) -> Duration {
   if time == state.now { return guard.watched }
@@ -399,8 +397,8 @@ pub spec fn watched_by(state: State, guard: Guard, time: Moment) -> Duration {
 
 // The time watched is brought up to the later state's clock, and each task is timed from its start.
 // A late walker who is now backup may be timed from their walk, which the claims on lateness
-// settle.
-pub spec fn keeps_time(before: State, after: State) -> Bool {
+// settle. A walk to a tower that someone has just `reached` may have ended and been ordered again.
+pub spec fn keeps_time(before: State, after: State, reached: Text?) -> Bool {
   before.guards.size <= after.guards.size and every id, guard in after.guards {
     if before.guards.get(id) is some(was) {
       guard.name == was.name
@@ -409,7 +407,8 @@ pub spec fn keeps_time(before: State, after: State) -> Bool {
           or (guard.since == was.since
             and was.duty is :walking(_, _)
             and is_overdue(after, was)
-            and guard.duty is :backing_up(_)))
+            and guard.duty is :backing_up(_))
+          or (guard.since == after.now and is_bound_for(before, was, reached)))
     } else {
       guard.watched == 0s and guard.since == after.now
     }
@@ -472,14 +471,16 @@ pub spec fn only_ends_breaks(before: State, after: State) -> Bool {
   }
 }
 
-// A report takes nobody off a task that they could at once be given again.
-pub spec fn ends_tasks_for_good(before: State, after: State) -> Bool {
+// A report takes nobody off a task that they could at once be given again, other than a walk to the
+// tower that someone has `reached`.
+pub spec fn ends_tasks_for_good(before: State, after: State, reached: Text?) -> Bool {
   before.guards.size <= after.guards.size and every id, was in before.guards {
     after.guards[id].duty == was.duty or match after.guards[id].duty {
       :standby => match was.duty {
         :backing_up(stretch) => not after.rescues.has(stretch)
         :watching(_) | :rescuing(_) | :absent => true
-        :standby | :on_break | :walking(_, _) => false
+        :walking(_, _) => is_bound_for(before, was, reached)
+        :standby | :on_break => false
       }
       :watching(_) => was.duty is :walking(_, _)
       :rescuing(_) | :absent => true
@@ -498,7 +499,7 @@ pub spec fn keeps_lateness(before: State, after: State) -> Bool {
 // due.
 pub spec fn only_gives_orders(before: State, after: State) -> Bool {
   is_same_beach(before, after)
-    and keeps_time(before, after)
+    and keeps_time(before, after, none)
     and keeps_lateness(before, after)
     and every id, was in before.guards {
       is_same_task(after.guards[id].duty, was.duty) or match after.guards[id].duty {

@@ -16,7 +16,7 @@ spec fn Offer.is_allowed(self, state: State) -> Bool {
     and @tower < state.towers.size
     and @first_stop < state.towers.size
     and state.guards[@guard].is_qualified(state.towers[@first_stop])
-    and not state.guards[@guard].is_walking_to(@first_stop)
+    and not rules.is_awaited(state, @first_stop)
     and rules.can_be_done(state, @first_stop, :fill(@tower))
     and orders_left(:walking(@first_stop, :fill(@tower)), exposed(state))
       < orders_left(state.guards[@guard].duty, exposed(state))

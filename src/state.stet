@@ -145,6 +145,14 @@ pub type State {
       if @guards[a].duty is :watching(tower) and rules.watches(@guards[b], tower) { a == b }
     }
   }
+  // No tower has two walkers who are on time.
+  claim every a, guard in @guards {
+    every b, other in @guards {
+      if guard.duty is :walking(to, _) and other.duty is :walking(same, _) and to == same {
+        a == b or @now - guard.since > @policy.late_after or @now - other.since > @policy.late_after
+      }
+    }
+  }
 
 pub fn State.new(take towers: List<Tower>, policy: Policy, now: Moment) -> State {
   proved require policy.watch_before_break > 0s, policy.break_length > 0s, policy.late_after > 0s
@@ -176,20 +184,19 @@ pub fn State.has_guard_for(self, from: Int, to: Int) -> Bool {
     and @guards.any(guard => guard.is_on(from) and guard.is_qualified(@towers[to]))
 }
 
-// The towers that someone is walking to.
+// The towers that someone is walking to, and is on time for. A late walker holds no tower.
 pub fn State.destinations(self) -> List<TowerId> {
-  @guards.filter_map(guard => if guard.duty is :walking(to, _) { to } else { none })
+  claim every tower: TowerId { result.has(tower) == rules.is_awaited(self, tower) }
+
+  @guards.filter_map(guard => if guard.duty is :walking(to, _) and not @is_late(guard) {
+    to
+  } else {
+    none
+  })
 }
 
 pub fn State.is_late(self, guard: Guard) -> Bool {
   guard.duty is :walking(_, _) | :backing_up(_) and @now - guard.since > @policy.late_after
-}
-
-// The towers that are waiting for a late walker.
-pub fn State.held_up_towers(self) -> List<TowerId> {
-  claim result == rules.held_up(self)
-
-  @guards.filter_map(guard => if @is_late(guard) { guard.post() } else { none })
 }
 
 // Whether a chain has started on this errand.
@@ -200,7 +207,7 @@ pub fn State.is_under_way(self, errand: Errand) -> Bool {
 // Counts the time up to `now`. An earlier time counts as no time passing, so that two radio
 // messages that cross can't get a rescue refused.
 pub fn State.advance(edit self, now: Moment) {
-  claim @now == max(old @now, now) and rules.keeps_time(old self, self)
+  claim @now == max(old @now, now) and rules.keeps_time(old self, self, none)
   claim rules.only_ends_breaks(old self, self)
 
   if now <= @now { return }
@@ -239,8 +246,10 @@ pub fn State.assign(edit self, id: GuardId, duty: Duty) {
   // Nobody is sent to a rescue that has its full party.
   proved require if duty is :backing_up(stretch) { rules.lacks_backup(self, stretch) }
 
-  // A walk leads to what it's for.
-  proved require if duty is :walking(to, errand) { rules.can_be_done(self, to, errand) }
+  // A walk leads to what it's for, and nobody who is on time is already making it.
+  proved require if duty is :walking(to, errand) {
+    rules.can_be_done(self, to, errand) and not rules.is_awaited(self, to)
+  }
 
   // A break, or a relief for one, goes only to the eligible guard who has watched longest. Nobody
   // is passed over then for a relief that can't reach them.
@@ -265,13 +274,28 @@ pub fn State.drop_errand(edit self, id: GuardId) {
   if @guards[id].duty is :walking(to, _) { @guards[id].duty = :walking(to, :lapsed) }
 }
 
-// Puts a walker on the tower that they've reached. Only now may its guard come down.
+// Whether a late walker's tower has a guard who took over after they were sent. That was also after
+// they were due, since a handover withdraws a walk that's on time.
+pub fn State.is_replaced(self, walker: Guard) -> Bool {
+  @is_late(walker)
+    and @guards.any(
+      guard => guard.duty is :watching(tower)
+        and walker.is_walking_to(tower)
+        and guard.since - walker.since > @policy.late_after
+    )
+}
+
+// Puts a walker on the tower that they've reached. Only now may its guard come down. Anyone who was
+// sent in their place, and is still on time, is no longer needed.
 pub fn State.take_over(edit self, id: GuardId, tower: TowerId) {
   require id < @guards.size
   proved require @guards[id].is_walking_to(tower)
 
   if @guard_on(tower) is some(relieved) { @assign(relieved, :standby) }
   @guards[id].begin(:watching(tower), @now)
+
+  replacement = @guards.find_where(guard => guard.is_walking_to(tower) and not @is_late(guard))
+  if replacement is some(other) { @assign(other, :standby) }
 }
 
 pub fn State.close(edit self, stretch: TowerId) { _ = @closed.add(stretch) }

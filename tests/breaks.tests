@@ -61,14 +61,14 @@ test "a relieved guard walks on to free someone who has watched longer" {
   expect day.arrive("bo", "A") == "ann take_break, bo watch A"
 }
 
-test "a late relief holds up one break, which goes to another spare once they're absent" {
+test "a late relief holds up no break, and their absence changes nothing" {
   var day = staggered()
   _ = day.tick(40m)
   expect day.sign_in("di") == "di walk B"
   expect day.tick(50m) == "" and day.board.late == ["di"]
-  expect day.sign_in("ed") == "ed walk C"
+  expect day.sign_in("ed") == "ed walk B"
   expect day.send(:absent("di")) == "di absent"
-  expect day.sign_in("flo") == "flo walk B"
+  expect day.sign_in("flo") == "flo walk C"
 }
 
 test "a break that's cut short for a rescue is still owed" {

@@ -73,6 +73,11 @@ pub fn Radio.arrive(edit self, guard: Str, tower: Str) -> Text { @send(arrival(g
 
 pub fn Radio.enter(edit self, guard: Str, tower: Str) -> Text { @send(going_in(guard, tower)) }
 
+// Each of the last report's orders that has a due time, with that time.
+pub fn Radio.due_times(self) -> List<(Text, Duration)> {
+  @board.orders.filter_map(order => order.until.map(until => (order.guard, until - at(0m))))
+}
+
 pub fn Radio.roll_call(self) -> Text { spoken(@board.guards) }
 
 pub fn Radio.water(self) -> Text {

@@ -14,6 +14,8 @@ data Person {
   errand: Errand? = none,
   since: Moment,
   watched: Duration = 0s,
+  // Whether someone else has taken over the tower since this walker was sent to it.
+  is_overtaken: Bool = false,
 }
 
 pub type Referee {
@@ -102,11 +104,22 @@ pub fn Referee.judge(edit self, date: Moment, event: Event, board: Board, errand
   before = copy @people
   @hear_event(event)
   undecided = @people.map(person => @before_decisions(person, event))
+  if @handover(event) is some(tower) {
+    for edit person in @people {
+      if person.task == :walk and person.tower == tower { person.is_overtaken = true }
+    }
+  }
+
   for order in board.orders { @hear_order(order) }
   for id, errand in errands { @people[id].errand = errand }
 
-  // No order resets a late guard's due time.
+  // No order resets a late guard's due time, and every new walk has its own.
   for id, was in undecided {
+    if is_new_walk(@people[id], was) {
+      @people[id].since = @now
+      @people[id].is_overtaken = false
+    }
+
     if @is_late(was) { @people[id].since = was.since }
   }
 
@@ -165,6 +178,14 @@ fn Referee.hear_event(edit self, event: Event) {
   }
 }
 
+// The tower that this report has a walker take over.
+fn Referee.handover(self, event: Event) -> Text? {
+  :arrived(at) = event else return none
+  walker = try @people.first_where(p => p.name == at.guard and p.task == :walk)
+  has_guard = @people.any(p => p.task == :watch and p.tower == at.tower)
+  if @is_late(walker) and walker.is_overtaken and has_guard { none } else { at.tower }
+}
+
 // Where the clock and the event leave a person, before the library has decided anything.
 fn Referee.before_decisions(self, person: Person, event: Event) -> Person {
   spare = Person { ..person, task: :stand_by, tower: none }
@@ -176,16 +197,14 @@ fn Referee.before_decisions(self, person: Person, event: Event) -> Person {
       task: :rescue,
       tower: at.tower,
     }
-    :arrived(at) if at.guard == person.name => Person {
-      ..person,
-      task: if person.is_on_rescue() { :rescue } else { :watch },
+    :arrived(at) if at.guard == person.name => match person.task {
+      :back_up | :rescue => Person { ..person, task: :rescue }
+      :walk if @handover(event) is none => spare
+      else => Person { ..person, task: :watch }
     }
-    :arrived(at) if person.task == :watch and person.tower == at.tower => if @people.any(
-      p => p.name == at.guard and p.task == :walk
-    ) {
-      spare
-    } else {
-      person
+    :arrived(at) if person.tower == at.tower and @handover(event) is not none => {
+      gives_way = person.task == :watch or (person.task == :walk and not @is_late(person))
+      if gives_way { spare } else { person }
     }
     :rescue_over(tower) if person.is_on_rescue() and person.tower == tower => spare
     _ if person.task == :take_break and @now - person.since >= @policy.break_length => spare
@@ -194,10 +213,13 @@ fn Referee.before_decisions(self, person: Person, event: Event) -> Person {
 }
 
 fn Referee.hear_order(edit self, order: Assignment) {
-  edit person = @people.first_where(p => p.name == order.guard) else panic("an order to a stranger")
-  expect (person.task, person.tower, person.also_watches)
-    != (order.task, order.tower, order.also_watches)
+  expect @people.all(
+    p => p.name != order.guard
+      or (p.task, p.tower, p.also_watches, @due_time(p))
+        != (order.task, order.tower, order.also_watches, order.until)
+  )
 
+  edit person = @people.first_where(p => p.name == order.guard) else panic("an order to a stranger")
   person.task = order.task
   person.tower = order.tower
   person.also_watches = order.also_watches
@@ -259,7 +281,7 @@ fn Referee.within_reach(self, spare: Person, avoided: [Int]) -> List<Int> {
 }
 
 fn Referee.destinations(self) -> List<Int> {
-  @people.filter(p => p.task == :walk).map(p => @position(p))
+  @on_time().filter(p => p.task == :walk).map(p => @position(p))
 }
 
 fn is_new_walk(person: Person, was: Person) -> Bool {
@@ -308,9 +330,9 @@ fn Referee.check_moves(self, undecided: [Person]) {
 fn Referee.check_staffing(self, at: Int) {
   tower = @towers[at]
   watchers = doing(@people, :watch, tower)
-  walkers = doing(@people, :walk, tower)
+  walkers = doing(@on_time(), :walk, tower)
   expect watchers.size <= 1 and walkers.size <= 1
-  expect (watchers + walkers).all(p => p.suits(tower))
+  expect (watchers + doing(@people, :walk, tower)).all(p => p.suits(tower))
   if watchers.size + walkers.size > 0 { return }
 
   has_chain_coming = @on_time().any(p => p.errand is some(:fill(goal)) and goal == at)
@@ -407,7 +429,7 @@ fn Referee.check_sharing_of_spares(self, undecided: [Person]) {
 
   var places = List<List<Text>>(), sent = 0
   for tower in @exposed() {
-    walkers = doing(@people, :walk, tower)
+    walkers = doing(@on_time(), :walk, tower)
     if not walkers.all(p => just_sent.has(p)) { continue }
     sent += walkers.size
     able = @people.filter(p => p.suits(tower) and (just_sent.has(p) or @may_be_sent(p, tower)))
@@ -505,11 +527,11 @@ fn Referee.check_errand(self, walker: Person, was: Person) {
 
 // The guards who are eligible for a break from `spare`.
 fn Referee.eligible(self, spare: Int) -> List<Int> {
-  held_up = @people.filter(p => p.task == :walk and @is_late(p)).map(p => @position(p))
-  reach = @within_reach(@people[spare], held_up)
+  reach = @within_reach(@people[spare], [])
   List.filled_by(@people.size, id => id).filter(id => {
     person = @people[id]
-    can_be_freed = id == spare or (person.task is :watch | :walk and reach.has(@position(person)))
+    has_post = person.task is :watch | :walk and not @is_late(person)
+    can_be_freed = id == spare or (has_post and reach.has(@position(person)))
     has_relief = @on_time().any(p => p.errand is some(:relieve(other)) and other == id)
     can_be_freed and not has_relief and person.watched >= @policy.watch_before_break
   })

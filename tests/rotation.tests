@@ -62,15 +62,16 @@ test "other breaks stop waiting for a chain once it's late" {
   var day = three_towers(["cy C", "ann A", "bo B"])
   for spare in ["di", "ed"] { _ = day.sign_in(spare) }
   expect day.tick(45m) == ""
-  expect day.tick(46m) == "ed walk B" and day.board.late == ["di"]
+  expect day.tick(46m) == "ed walk A" and day.board.late == ["di"]
 }
 
 test "a guard doesn't lose their turn to a relief who is late for another tower" {
   var day = three_towers(["cy C", "bo B", "ann A"])
   expect day.sign_in("di") == "di walk A"
   expect day.tick(46m) == "" and day.board.late == ["di"]
-  expect day.sign_in("ed") == "ed walk B"
-  expect day.arrive("ed", "B") == "bo walk C, ed watch B"
+  expect day.sign_in("ed") == "ed walk A"
+  expect day.arrive("ed", "A") == "ann walk B, ed watch A"
+  expect day.arrive("ann", "B") == "ann watch B, bo walk C"
   expect day.arrive("bo", "C") == "bo watch C, cy take_break"
 }
 
@@ -79,11 +80,12 @@ test "a spare isn't left idle by a relief who is late for another tower" {
   expect day.sign_in("di") == "di walk A"
   expect day.sign_in("ed") == "ed stand_by"
   expect day.tick(45m) == ""
-  expect day.tick(46m) == "ed walk B"
-  expect day.arrive("ed", "B") == "bo take_break, ed watch B"
+  expect day.tick(46m) == "ed walk A"
+  expect day.arrive("ed", "A") == "ann walk B, ed watch A"
+  expect day.arrive("ann", "B") == "ann watch B, bo take_break"
 
-  // Di is still expected, and frees whoever is there.
-  expect day.arrive("di", "A") == "ann take_break, di watch A"
+  // Di arrives as a spare, and starts the chain for ann's break.
+  expect day.arrive("di", "A") == "di walk A" and day.due_times() == [("di", 51m)]
 }
 
 test "a routine walker is turned around for an empty tower, unless it's closed or they're late" {
