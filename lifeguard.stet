@@ -17,7 +17,13 @@ import ./src/state { Guard, GuardId, Policy, State, Tower, TowerId }
 // still until a wrong date came round.
 const max_time_ahead = 24h
 
-pub data SignIn { guard: Text, qualifications: List<Text> }
+pub data SignIn {
+  guard: Text,
+  qualifications: List<Text>,
+  // Where the guard is. With none, it's the first tower.
+  tower: Text? = none,
+}
+
 pub data GuardAt { guard: Text, tower: Text }
 
 pub type Event =
@@ -279,6 +285,7 @@ spec fn is_valid(event: Event, state: State) -> Bool {
     :tick => true
     :signed_in(entry) => not entry.guard.is_blank()
       and every guard in state.guards { guard.name != entry.guard or guard.duty is :absent }
+      and if entry.tower is some(name) { state.towers.any(tower => tower.name == name) }
     :arrived(at) => any guard in state.guards {
       guard.name == at.guard and was_sent(guard, at.tower, state)
     }
@@ -413,10 +420,15 @@ fn sign_in(edit state: State, entry: SignIn) {
 
   if entry.guard.is_blank() { fail Refusal { reason: :blank_name, subject: entry.guard } }
   match state.guards.find_where(guard => guard.name == entry.guard) {
-    none => state.add_guard(entry.guard, entry.qualifications)
-    some(id) if state.guards[id].duty is :absent => state.bring_back(id, entry.qualifications)
+    none => state.add_guard(entry.guard, entry.qualifications, place_of(state, entry))
+    some(id) if state.guards[id].duty is :absent =>
+      state.bring_back(id, entry.qualifications, place_of(state, entry))
     some(_) => fail Refusal { reason: :already_on_duty, subject: entry.guard }
   }
+}
+
+fn place_of(state: State, entry: SignIn) -> TowerId {
+  if entry.tower is some(name) { find_tower(state, name) } else { 0 }
 }
 
 fn arrive(edit state: State, id: GuardId, tower: TowerId) {
@@ -432,6 +444,8 @@ fn arrive(edit state: State, id: GuardId, tower: TowerId) {
     :watching(at) | :rescuing(at) if at == tower => {}
     else => fail Refusal { reason: :not_sent_there, subject: state.guards[id].name }
   }
+
+  state.locate(id, tower)
 }
 
 fn end_rescue(edit state: State, stretch: TowerId, date: Moment) {

@@ -74,9 +74,14 @@ func (b *Beach) Tick(now time.Time) (Board, error) {
 	return b.report(now, event{kind: C.lifeguard_Event_tick})
 }
 
-// SignedIn reports that a new or absent guard is ready for duty.
+// SignedIn reports that a new or absent guard is ready for duty, at the first tower.
 func (b *Beach) SignedIn(now time.Time, guard string, qualifications ...string) (Board, error) {
 	return b.report(now, event{kind: C.lifeguard_Event_signed_in, guard: guard, qualifications: qualifications})
+}
+
+// SignedInAt is SignedIn for a guard who is at the given tower.
+func (b *Beach) SignedInAt(now time.Time, guard, tower string, qualifications ...string) (Board, error) {
+	return b.report(now, event{kind: C.lifeguard_Event_signed_in, guard: guard, qualifications: qualifications, place: &tower})
 }
 
 // Arrived reports that a guard has reached the tower or the rescue that they were sent to. A late

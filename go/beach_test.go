@@ -43,23 +43,23 @@ func twoTowers(t *testing.T) *Beach {
 
 func TestRotation(t *testing.T) {
 	beach := twoTowers(t)
-	expect(t, must(beach.SignedIn(at(2), "Cy", "surf")).Orders, []Assignment{{Guard: "Cy", Task: StandBy}})
-	expect(t, must(beach.Tick(at(30))).Orders, []Assignment{{Guard: "Cy", Task: Walk, Tower: "A", Until: at(35)}})
+	expect(t, must(beach.SignedIn(at(2), "Cy", "surf")).Orders, []Assignment{{Guard: "Cy", Task: StandBy, Place: "A"}})
+	expect(t, must(beach.Tick(at(30))).Orders, []Assignment{{Guard: "Cy", Task: Walk, Tower: "A", Until: at(35), Place: "A"}})
 	expect(t, must(beach.Tick(at(36))).Late, []string{"Cy"})
 	must(beach.Arrived(at(37), "Cy", "A"))
 	expect(t, must(beach.Arrived(at(40), "Bo", "B")).Orders, []Assignment{
-		{Guard: "Zoë", Task: TakeBreak, Until: at(55), Watched: 40 * time.Minute},
-		{Guard: "Bo", Task: Watch, Tower: "B", Watched: 36 * time.Minute},
+		{Guard: "Zoë", Task: TakeBreak, Until: at(55), Watched: 40 * time.Minute, Place: "B"},
+		{Guard: "Bo", Task: Watch, Tower: "B", Watched: 36 * time.Minute, Place: "B"},
 	})
 }
 
 func TestRescue(t *testing.T) {
 	beach := twoTowers(t)
-	must(beach.SignedIn(at(1), "Cy"))
+	must(beach.SignedInAt(at(1), "Cy", "B"))
 	everyone := []Assignment{
-		{Guard: "Zoë", Task: Watch, Tower: "B", AlsoWatches: "A", Watched: 10 * time.Minute},
-		{Guard: "Bo", Task: Rescue, Tower: "A", Watched: 9 * time.Minute},
-		{Guard: "Cy", Task: BackUp, Tower: "A", Until: at(15)},
+		{Guard: "Zoë", Task: Watch, Tower: "B", AlsoWatches: "A", Watched: 10 * time.Minute, Place: "B"},
+		{Guard: "Bo", Task: Rescue, Tower: "A", Watched: 9 * time.Minute, Place: "A"},
+		{Guard: "Cy", Task: BackUp, Tower: "A", Until: at(15), Place: "B"},
 	}
 	expect(t, must(beach.EnteredWater(at(10), "Bo", "A")), Board{
 		Now: at(10), Orders: everyone, Guards: everyone,

@@ -99,6 +99,7 @@ type event struct {
 	kind           C.uint8_t
 	guard, tower   string
 	qualifications []string
+	place          *string // Where a guard signs in, if they say.
 }
 
 func (a *arena) event(e event) *C.lifeguard_Event {
@@ -107,7 +108,11 @@ func (a *arena) event(e event) *C.lifeguard_Event {
 	payload := unsafe.Pointer(&result.anon0)
 	switch e.kind {
 	case C.lifeguard_Event_signed_in:
-		*(*C.lifeguard_SignIn)(payload) = C.lifeguard_SignIn{guard: a.text(e.guard), qualifications: a.texts(e.qualifications)}
+		entry := C.lifeguard_SignIn{guard: a.text(e.guard), qualifications: a.texts(e.qualifications)}
+		if e.place != nil {
+			entry.tower = C.lifeguard_TextOrNone{is_some: true, value: a.text(*e.place)}
+		}
+		*(*C.lifeguard_SignIn)(payload) = entry
 	case C.lifeguard_Event_arrived, C.lifeguard_Event_entered_water:
 		*(*C.lifeguard_GuardAt)(payload) = C.lifeguard_GuardAt{guard: a.text(e.guard), tower: a.text(e.tower)}
 	case C.lifeguard_Event_absent:
@@ -192,6 +197,7 @@ func fromBoard(board *C.lifeguard_Board, zone *time.Location) Board {
 			Task:        tasks[a.task],
 			Tower:       fromOptionalText(&a.tower),
 			AlsoWatches: fromOptionalText(&a.also_watches),
+			Place:       fromOptionalText(&a.place),
 			// Sub saturates at the 292 years that a Duration holds, where multiplying would wrap.
 			Watched: time.UnixMicro(int64(a.watched)).Sub(time.UnixMicro(0)),
 		}

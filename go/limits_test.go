@@ -21,6 +21,9 @@ func TestRefusalsChangeNothing(t *testing.T) {
 		{errorOf(beach.SignedIn(at(9), "")), ErrBlankName},
 		{errorOf(beach.SignedIn(at(9), "Bo")), ErrAlreadyOnDuty},
 		{errorOf(beach.SignedIn(at(9), "Cy", "\xff")), ErrBadText},
+		{errorOf(beach.SignedInAt(at(9), "Cy", "Z")), ErrUnknownTower},
+		{errorOf(beach.SignedInAt(at(9), "Cy", "")), ErrUnknownTower},
+		{errorOf(beach.SignedInAt(at(9), "Cy", "\xff")), ErrBadText},
 		{errorOf(beach.Arrived(at(9), "Bo", "B")), ErrNotSentThere},
 		{errorOf(beach.Arrived(at(9), "Bo", "Z")), ErrUnknownTower},
 		{errorOf(beach.Absent(at(9), "Bo\x00")), ErrUnknownGuard},

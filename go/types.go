@@ -41,6 +41,7 @@ type Assignment struct {
 	AlsoWatches string        // The neighboring stretch that's watched as well.
 	Until       time.Time     // When a walk or a break should be over.
 	Watched     time.Duration // The time spent on towers since the last full rest.
+	Place       string        // The tower where they last signed in, arrived or went into the water.
 }
 
 // Cover says how a stretch is watched.

@@ -28,6 +28,8 @@ pub data Assignment {
   until: Moment?,
   // The time spent on towers since the last full rest.
   watched: Duration,
+  // The tower where they last signed in, arrived or went into the water, if the beach has any.
+  place: Text?,
 }
 
 pub type Cover =
@@ -199,7 +201,8 @@ fn assignment(state: State, extra: [TowerId?], id: GuardId) -> Assignment {
     none
   }
 
-  Assignment { guard: guard.name, task, tower, also_watches, until, watched: guard.watched }
+  place: Text? = state.towers.get(guard.place)?.name
+  Assignment { guard: guard.name, task, tower, also_watches, until, watched: guard.watched, place }
 }
 
 spec fn is_survey(stretches: [Stretch], state: State, extra: [TowerId?]) -> Bool {

@@ -70,6 +70,11 @@ pub spec fn is_awaited(state: State, tower: Int) -> Bool {
   }
 }
 
+// A beach with no towers still takes sign-ins, and puts them all at 0.
+pub spec fn is_place(state: State, place: TowerId) -> Bool {
+  place == 0 or place < state.towers.size
+}
+
 // --- Cover ---
 
 // The guard is qualified for the stretch, and is on its tower or the next one.
@@ -177,7 +182,17 @@ pub spec fn tells(entry: Assignment, state: State, guard: Guard) -> Bool {
     :standby | :on_break | :absent => entry.tower is none
   }
 
-  entry.guard == guard.name and entry.watched == guard.watched and has_task and has_tower
+  has_place = if guard.place < state.towers.size {
+    entry.place == state.towers[guard.place].name
+  } else {
+    entry.place is none
+  }
+
+  entry.guard == guard.name
+    and entry.watched == guard.watched
+    and has_task
+    and has_tower
+    and has_place
 }
 
 pub spec fn tells_everyone(board: Board, state: State) -> Bool {

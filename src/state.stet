@@ -53,6 +53,8 @@ pub data Guard {
   since: Moment,
   // The time spent on towers since the last full rest.
   watched: Duration = 0s,
+  // Where they last signed in, arrived or went into the water.
+  place: TowerId,
 }
 
 pub fn Guard.is_qualified(self, tower: Tower) -> Bool {
@@ -225,16 +227,27 @@ fn Guard.later(self, from: Moment, to: Moment, policy: Policy) -> Guard {
   }
 }
 
-pub fn State.add_guard(edit self, name: Str, qualifications: [Text]) {
+pub fn State.add_guard(edit self, name: Str, qualifications: [Text], place: TowerId) {
+  proved require rules.is_place(self, place)
   proved require every guard in @guards { guard.name != name }
 
-  @guards.push(Guard { name, qualifications, duty: :standby, since: @now })
+  @guards.push(Guard { name, qualifications, duty: :standby, since: @now, place })
 }
 
-pub fn State.bring_back(edit self, id: GuardId, qualifications: [Text]) {
+pub fn State.bring_back(edit self, id: GuardId, qualifications: [Text], place: TowerId) {
   require id < @guards.size
+  proved require rules.is_place(self, place)
 
   @guards[id] = Guard { ..@guards[id], qualifications, duty: :standby, since: @now }
+  @locate(id, place)
+}
+
+// Records where a report has put a guard.
+pub fn State.locate(edit self, id: GuardId, place: TowerId) {
+  require id < @guards.size
+  proved require rules.is_place(self, place)
+
+  @guards[id].place = place
 }
 
 // Gives a guard any duty but watching, which only `take_over` starts.
@@ -311,6 +324,7 @@ pub fn State.enter_water(edit self, id: GuardId, stretch: TowerId, date: Moment)
   note_date(edit @entry_dates, stretch, date)
   _ = @rescues.push_unique(stretch)
   @assign(id, :rescuing(stretch))
+  @locate(id, stretch)
 }
 
 pub fn State.end_rescue(edit self, stretch: TowerId) {

@@ -11,8 +11,8 @@ fn before_handover() -> State {
   }
 
   var state = State([Tower { name: "A" }], policy, at(0m))
-  state.add_guard("ann", [])
-  state.add_guard("bo", [])
+  state.add_guard("ann", [], 0)
+  state.add_guard("bo", [], 0)
   state.assign(0, :walking(0, :fill(0)))
   state.take_over(0, 0)
   state.assign(1, :walking(0, :fill(0)))

@@ -52,7 +52,8 @@ fn Day.report(edit self, elapsed: Duration, event: Event) {
 
 fn Day.sign_in(edit self, guard: Str, percent_skilled: Int) {
   qualifications = some_skills(edit @rng, percent_skilled)
-  @report(10s, :signed_in(SignIn { guard, qualifications }))
+  tower: Text? = @towers.get(@rng.below(@towers.size + 1))?.name
+  @report(10s, :signed_in(SignIn { guard, qualifications, tower }))
 }
 
 fn Day.walkers(self) -> List<Assignment> {
@@ -103,7 +104,7 @@ fn Day.garble(edit self) {
   guard = guards[@rng.below(guards.size)]
   tower = towers[@rng.below(towers.size)]
   event: Event = match @rng.below(10) {
-    0 => :signed_in(SignIn { guard, qualifications: skills })
+    0 => :signed_in(SignIn { guard, qualifications: skills, tower })
     1 => :absent(guard)
     2 => :entered_water(GuardAt { guard, tower })
     3 => :closed(tower)

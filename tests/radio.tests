@@ -69,6 +69,11 @@ pub fn Radio.sign_in(edit self, entry: Str) -> Text {
   @send(:signed_in(SignIn { guard, qualifications }))
 }
 
+pub fn Radio.sign_in_at(edit self, entry: Str, tower: Str) -> Text {
+  (guard, qualifications) = parse(entry)
+  @send(:signed_in(SignIn { guard, qualifications, tower }))
+}
+
 pub fn Radio.arrive(edit self, guard: Str, tower: Str) -> Text { @send(arrival(guard, tower)) }
 
 pub fn Radio.enter(edit self, guard: Str, tower: Str) -> Text { @send(going_in(guard, tower)) }
@@ -76,6 +81,10 @@ pub fn Radio.enter(edit self, guard: Str, tower: Str) -> Text { @send(going_in(g
 // Each of the last report's orders that has a due time, with that time.
 pub fn Radio.due_times(self) -> List<(Text, Duration)> {
   @board.orders.filter_map(order => order.until.map(until => (order.guard, until - at(0m))))
+}
+
+pub fn Radio.place_of(self, guard: Str) -> Text? {
+  (try @board.guards.first_where(entry => entry.guard == guard)).place
 }
 
 pub fn Radio.roll_call(self) -> Text { spoken(@board.guards) }

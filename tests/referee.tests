@@ -14,6 +14,7 @@ data Person {
   errand: Errand? = none,
   since: Moment,
   watched: Duration = 0s,
+  place: Text? = none,
   // Whether someone else has taken over the tower since this walker was sent to it.
   is_overtaken: Bool = false,
 }
@@ -69,7 +70,7 @@ fn Referee.mistake(self, event: Event) -> Refusal? {
       reason: :already_on_duty,
       subject: entry.guard,
     }
-    :signed_in(_) => none
+    :signed_in(entry) => @unknown_tower(try entry.tower)
     :arrived(at) => @unknown_guard(at.guard) else @unknown_tower(at.tower) else @not_sent(at)
     :entered_water(at) => @unknown_guard(at.guard) else @unknown_tower(at.tower)
     :rescue_over(tower) if not @rescues.has(tower) => @unknown_tower(tower)
@@ -103,6 +104,7 @@ pub fn Referee.judge(edit self, date: Moment, event: Event, board: Board, errand
   @pass_time(max(time, @now))
   before = copy @people
   @hear_event(event)
+  @hear_place(event)
   undecided = @people.map(person => @before_decisions(person, event))
   if @handover(event) is some(tower) {
     for edit person in @people {
@@ -124,8 +126,8 @@ pub fn Referee.judge(edit self, date: Moment, event: Event, board: Board, errand
   }
 
   // The orders alone keep everyone up to date.
-  expect board.guards.map(g => (g.guard, g.task, g.tower, g.also_watches, g.watched))
-    == @people.map(p => (p.name, p.task, p.tower, p.also_watches, p.watched))
+  expect board.guards.map(g => (g.guard, g.task, g.tower, g.also_watches, g.watched, g.place))
+    == @people.map(p => (p.name, p.task, p.tower, p.also_watches, p.watched, p.place))
   expect board.now == @now and board.guards.map(g => g.until) == @people.map(p => @due_time(p))
   expect board.orders.all(order => board.guards.has(order))
   expect board.late == @people.filter(p => @is_late(p)).map(p => p.name)
@@ -175,6 +177,16 @@ fn Referee.hear_event(edit self, event: Event) {
     :closed(tower) => _ = @closed.add(tower)
     :reopened(tower) => _ = @closed.swap_remove(tower)
     :tick | :arrived(_) | :absent(_) => {}
+  }
+}
+
+fn Referee.hear_place(edit self, event: Event) {
+  for edit person in @people {
+    person.place = match event {
+      :signed_in(entry) if entry.guard == person.name => entry.tower else @towers[0].name
+      :arrived(at) | :entered_water(at) if at.guard == person.name => at.tower
+      else => continue
+    }
   }
 }
 
