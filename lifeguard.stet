@@ -10,12 +10,16 @@ import ./src/breaks
 import ./src/errands
 import ./src/lemmas
 import ./src/rules
+import ./src/shore { Shore }
 import ./src/staffing
 import ./src/state { Guard, GuardId, Policy, State, Tower, TowerId }
 
 // How far ahead of the clock a report may be dated. The clock never goes back, so it would stand
 // still until a wrong date came round.
 const max_time_ahead = 24h
+
+// The longest walk that a beach may give between one tower and the next.
+const max_walking_time = 1h
 
 pub data SignIn {
   guard: Text,
@@ -69,7 +73,13 @@ pub type Beach { state: State }
   claim rules.gives_every_break(@state) and not rules.is_wasting_a_spare(@state)
 
 // Starts a day with no guards. `towers` are in their order along the shore.
-export fn Beach.new(towers: [Tower], policy: Policy, now: Moment) -> Beach fails Refusal {
+// `walking_times` has the time between each tower and the next. If it's empty, they're all zero.
+export fn Beach.new(
+  towers: [Tower],
+  policy: Policy,
+  now: Moment,
+  walking_times: [Duration] = [],
+) -> Beach fails Refusal {
   claim terminates
   claim if succeeds {
     result.state.towers == towers
@@ -77,6 +87,13 @@ export fn Beach.new(towers: [Tower], policy: Policy, now: Moment) -> Beach fails
       and result.state.now == now
       and result.state.entry_dates.is_empty()
       and result.state.reopening_dates.is_empty()
+  }
+
+  claim if succeeds {
+    offsets = result.state.shore.offsets
+    every at in 1..towers.size {
+      offsets[at] == offsets[at - 1] + (walking_times.get(at - 1) else 0s)
+    }
   }
 
   if bad_setting(policy) is some(subject) { fail Refusal { reason: :bad_policy, subject } }
@@ -87,7 +104,17 @@ export fn Beach.new(towers: [Tower], policy: Policy, now: Moment) -> Beach fails
     }
   }
 
-  Beach { state: State(towers, policy, now) }
+  Beach { state: State(towers, measure(towers, walking_times), policy, now) }
+}
+
+fn measure(towers: [Tower], times: [Duration]) -> Shore {
+  gaps = max(towers.size - 1, 0)
+  if times.is_empty() { return Shore(List.filled(gaps, 0s)) }
+  if times.size != gaps or not times.all(time => 0s <= time <= max_walking_time) {
+    fail Refusal { reason: :bad_policy, subject: "walking_times" }
+  }
+
+  Shore(times)
 }
 
 fn bad_setting(policy: Policy) -> Text? {
@@ -188,6 +215,7 @@ spec fn empties_no_tower(before: State, event: Event, after: State) -> Bool {
 // those is as it was last reported.
 spec fn records_facts(before: State, event: Event, after: State) -> Bool {
   after.towers == before.towers
+    and after.shore == before.shore
     and after.policy == before.policy
     and (every at, tower in after.towers { records_water(before, event, after, at, tower.name) })
     and every id, guard in after.guards {
@@ -262,8 +290,7 @@ spec fn releases_guard(event: Event, state: State) -> Bool {
 // them.
 spec fn keeps_late_warnings(before: State, event: Event, board: Board) -> Bool {
   every guard in before.guards {
-    if guard.duty is :walking(_, _) | :backing_up(_)
-        and board.now - guard.since > before.policy.late_after {
+    if guard.duty is :walking(_, _) | :backing_up(_) and board.now > guard.due {
       board.late.has(guard.name) == not accounts_for(event, guard, before)
     }
   }

@@ -31,11 +31,19 @@ type Beach struct {
 	handle *C.lifeguard_Beach
 }
 
-// New starts a day with no guards. The towers are in their order along the shore.
+// New starts a day with no guards. The towers are in their order along the shore, and it takes
+// no time to walk between them.
 func New(now time.Time, towers []Tower, policy Policy) (*Beach, error) {
+	return NewWithWalking(now, towers, policy, Walking{})
+}
+
+// NewWithWalking is New for a beach that gives its walking times. It returns ErrBadPolicy if they're
+// out of range, or there's the wrong number of them.
+func NewWithWalking(now time.Time, towers []Tower, policy Policy, walking Walking) (*Beach, error) {
 	var args arena
 	defer args.free()
 	cTowers, cPolicy, cNow := args.towers(towers), toPolicy(policy), args.moment(now)
+	cTimes := args.walkingTimes(walking.Times)
 	if args.err != nil {
 		return nil, args.err
 	}
@@ -44,7 +52,7 @@ func New(now time.Time, towers []Tower, policy Policy) (*Beach, error) {
 	b.heap = allocate[C.lifeguard_Heap](&b.memory, 1)
 	result := allocate[C.lifeguard_BeachOrRefusal](&b.memory, 1)
 	err := try(func() C.lifeguard_TryStatus {
-		return C.lifeguard_try_Beach_new(b.heap, cTowers, &cPolicy, cNow, result)
+		return C.lifeguard_try_Beach_new(b.heap, cTowers, &cPolicy, cNow, cTimes, result)
 	})
 	if err == nil && result.kind != C.lifeguard_BeachOrRefusal_ok {
 		err = fromRefusal((*C.lifeguard_Refusal)(unsafe.Pointer(&result.anon0)))

@@ -74,3 +74,13 @@ func TestRescue(t *testing.T) {
 	expect(t, must(beach.RescueOver(at(20), "A")).ShortOfBackup, nil)
 	expect(t, must(beach.StretchReopened(at(20), "B")).ToClose, []string{"A", "B"})
 }
+
+func TestWalking(t *testing.T) {
+	towers := []Tower{{Name: "A", Needs: []string{"surf"}}, {Name: "B"}, {Name: "C"}}
+	walking := Walking{Times: []time.Duration{2 * time.Minute, time.Hour}}
+	beach := must(NewWithWalking(at(0), towers, usual, walking))
+	defer beach.Release()
+	expect(t, must(beach.SignedInAt(at(0), "Zoë", "C", "surf")).Orders, []Assignment{
+		{Guard: "Zoë", Task: Walk, Tower: "A", Until: at(67), Place: "C"},
+	})
+}

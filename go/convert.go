@@ -5,6 +5,7 @@ package lifeguard
 import "C"
 
 import (
+	"cmp"
 	"fmt"
 	"time"
 	"unicode/utf8"
@@ -83,6 +84,16 @@ func (a *arena) towers(towers []Tower) C.lifeguard_TowerSlice {
 		return C.lifeguard_Tower{name: a.text(tower.Name), needs: a.texts(tower.Needs)}
 	})
 	return C.lifeguard_TowerSlice{data: data, size: size}
+}
+
+// toWalkingTime rounds away from zero, so that a time that's just out of range stays so.
+func toWalkingTime(d time.Duration) C.lifeguard_Duration {
+	return C.lifeguard_Duration(d.Microseconds() + int64(cmp.Compare(d%time.Microsecond, 0)))
+}
+
+func (a *arena) walkingTimes(times []time.Duration) C.lifeguard_DurationSlice {
+	data, size := toList(a, times, toWalkingTime)
+	return C.lifeguard_DurationSlice{data: data, size: size}
 }
 
 func toPolicy(policy Policy) C.lifeguard_Policy {

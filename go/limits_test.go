@@ -18,6 +18,9 @@ func TestRefusalsChangeNothing(t *testing.T) {
 		{errorOf(New(at(0), nil, Policy{})), ErrBadPolicy},
 		{errorOf(New(at(0), []Tower{{Name: "A"}, {Name: "A"}}, usual)), ErrDuplicateTower},
 		{errorOf(New(at(0), []Tower{{Name: "\xff"}}, usual)), ErrBadText},
+		{errorOf(NewWithWalking(at(0), numberedTowers(3), usual, Walking{Times: []time.Duration{0}})), ErrBadPolicy},
+		{errorOf(NewWithWalking(at(0), numberedTowers(2), usual, Walking{Times: []time.Duration{-1}})), ErrBadPolicy},
+		{errorOf(NewWithWalking(at(0), numberedTowers(2), usual, Walking{Times: []time.Duration{time.Hour + 1}})), ErrBadPolicy},
 		{errorOf(beach.SignedIn(at(9), "")), ErrBlankName},
 		{errorOf(beach.SignedIn(at(9), "Bo")), ErrAlreadyOnDuty},
 		{errorOf(beach.SignedIn(at(9), "Cy", "\xff")), ErrBadText},

@@ -15,9 +15,16 @@ type Tower struct {
 type Policy struct {
 	WatchBeforeBreak time.Duration // How long a guard watches before a break is due.
 	BreakLength      time.Duration
-	LateAfter        time.Duration // A walk that takes longer is reported as late.
+	LateAfter        time.Duration // A walk that overruns its walking time by more is reported as late.
 	Backups          int           // How many guards follow one who enters the water.
 	MaxBumps         int           // How many towers before the one being relieved a relief may join.
+}
+
+// Walking says how far apart the towers are.
+type Walking struct {
+	// Times has the walking time between each tower and the next, from zero to one hour. If it's
+	// empty, they're all zero.
+	Times []time.Duration
 }
 
 // Task is the kind of thing that a guard is to do.

@@ -185,7 +185,7 @@ fn assignment(state: State, extra: [TowerId?], id: GuardId) -> Assignment {
   }
 
   until: Moment? = match task {
-    :walk | :back_up => guard.since + state.policy.late_after
+    :walk | :back_up => guard.due
     :take_break => guard.since + state.policy.break_length
     :stand_by | :watch | :rescue | :absent => none
   }

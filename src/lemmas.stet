@@ -99,6 +99,7 @@ pub proof fn time_is_kept(
   reached: Text?,
 ) {
   require advanced.towers == before.towers
+  require advanced.shore == after.shore, advanced.policy == after.policy
   require rules.keeps_time(before, advanced, none), rules.only_ends_breaks(before, advanced)
   require rules.keeps_time(advanced, recorded, none),
     rules.ends_tasks_for_good(advanced, recorded, reached)

@@ -75,6 +75,29 @@ pub spec fn is_place(state: State, place: TowerId) -> Bool {
   place == 0 or place < state.towers.size
 }
 
+// --- Walks ---
+
+pub spec fn is_within_span(guard: Guard) -> Bool {
+  guard.span.first <= guard.place <= guard.span.last
+    and if guard.duty is :walking(to, _) | :backing_up(to) {
+      guard.span.first <= to <= guard.span.last
+    }
+}
+
+pub spec fn time_between(state: State, a: Int, b: Int) -> Duration {
+  offsets = state.shore.offsets
+  if 0 <= a < offsets.size and 0 <= b < offsets.size { (offsets[a] - offsets[b]).abs() } else { 0s }
+}
+
+// A walker or backup who sets off now is due after their walk, from the far end of their span, plus
+// the late time.
+pub spec fn is_newly_due(state: State, guard: Guard) -> Bool {
+  if guard.duty is :walking(to, _) | :backing_up(to) {
+    walk = max(time_between(state, guard.span.first, to), time_between(state, guard.span.last, to))
+    guard.due == state.now + walk + state.policy.late_after
+  }
+}
+
 // --- Cover ---
 
 // The guard is qualified for the stretch, and is on its tower or the next one.
@@ -164,14 +187,13 @@ pub spec fn widens_where_needed(stretches: [Stretch], state: State) -> Bool {
 
 // The assignment says what was decided for this guard, and when it should be over.
 pub spec fn tells(entry: Assignment, state: State, guard: Guard) -> Bool {
-  due = guard.since + state.policy.late_after
   has_task = match guard.duty {
     :standby => entry.task == :stand_by and entry.until is none
     :on_break =>
       entry.task == :take_break and entry.until == guard.since + state.policy.break_length
-    :walking(_, _) => entry.task == :walk and entry.until == due
+    :walking(_, _) => entry.task == :walk and entry.until == guard.due
     :watching(_) => entry.task == :watch and entry.until is none
-    :backing_up(_) => entry.task == :back_up and entry.until == due
+    :backing_up(_) => entry.task == :back_up and entry.until == guard.due
     :rescuing(_) => entry.task == :rescue and entry.until is none
     :absent => entry.task == :absent and entry.until is none
   }
@@ -221,8 +243,7 @@ pub spec fn are_changes(
 }
 
 pub spec fn is_overdue(state: State, guard: Guard) -> Bool {
-  guard.duty is :walking(_, _) | :backing_up(_)
-    and state.now - guard.since > state.policy.late_after
+  guard.duty is :walking(_, _) | :backing_up(_) and state.now > guard.due
 }
 
 // Of the guards, just the late ones are named, and of the towers, just those that lack backup.
@@ -270,8 +291,7 @@ pub spec fn has_sent_all_backup(state: State) -> Bool {
 // Some backup who is on time now will be late by then.
 pub spec fn finds_backup_late(state: State, time: Moment) -> Bool {
   any guard in state.guards {
-    guard.duty is :backing_up(_)
-      and state.now - guard.since <= state.policy.late_after < time - guard.since
+    guard.duty is :backing_up(_) and state.now <= guard.due < time
   }
 }
 
@@ -344,7 +364,7 @@ pub spec fn is_direct(state: State, walker: Guard, stop: TowerId, chosen: GuardI
 pub spec fn is_in_a_move(state: State, tower: TowerId) -> Bool {
   any walker in state.guards {
     walker.duty is :walking(to, errand)
-      and state.now - walker.since <= state.policy.late_after
+      and state.now <= walker.due
       and (to == tower
         or (errand is :relieve(id) and id < state.guards.size and watches(state.guards[id], tower)))
   }
@@ -411,23 +431,31 @@ pub spec fn watched_by(state: State, guard: Guard, time: Moment) -> Duration {
 }
 
 // The time watched is brought up to the later state's clock, and each task is timed from its start.
-// A late walker who is now backup may be timed from their walk, which the claims on lateness
-// settle. A walk to a tower that someone has just `reached` may have ended and been ordered again.
+// A walk to a tower that someone has just `reached` may have ended and been ordered again.
 pub spec fn keeps_time(before: State, after: State, reached: Text?) -> Bool {
   before.guards.size <= after.guards.size and every id, guard in after.guards {
+    is_fresh = guard.since == after.now and is_newly_due(after, guard)
     if before.guards.get(id) is some(was) {
-      guard.name == was.name
-        and guard.watched == watched_by(before, was, after.now)
-        and (guard.since == (if is_same_task(guard.duty, was.duty) { was.since } else { after.now })
-          or (guard.since == was.since
-            and was.duty is :walking(_, _)
-            and is_overdue(after, was)
-            and guard.duty is :backing_up(_))
-          or (guard.since == after.now and is_bound_for(before, was, reached)))
+      is_timed = if is_same_task(guard.duty, was.duty) {
+        (guard.since == was.since and guard.due == was.due)
+          or (is_fresh and is_bound_for(before, was, reached))
+      } else {
+        is_fresh or is_late_backup(after, was, guard)
+      }
+
+      guard.name == was.name and guard.watched == watched_by(before, was, after.now) and is_timed
     } else {
-      guard.watched == 0s and guard.since == after.now
+      guard.watched == 0s and is_fresh
     }
   }
+}
+
+// A late walker who is now backup may keep their due time, which the claims on lateness settle.
+spec fn is_late_backup(state: State, was: Guard, guard: Guard) -> Bool {
+  was.duty is :walking(_, _)
+    and is_overdue(state, was)
+    and guard.duty is :backing_up(_)
+    and guard.due == was.due
 }
 
 // --- What each part of a report leaves alone ---
@@ -436,6 +464,7 @@ pub spec fn is_free(guard: Guard) -> Bool { guard.duty is :standby | :on_break |
 
 pub spec fn is_same_beach(before: State, after: State) -> Bool {
   after.towers == before.towers
+    and after.shore == before.shore
     and after.policy == before.policy
     and after.now == before.now
     and after.closed == before.closed

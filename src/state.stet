@@ -3,6 +3,7 @@
 
 import ./lemmas
 import ./rules
+import ./shore { Shore, Span }
 
 pub type TowerId = Size
 pub type GuardId = Size
@@ -19,7 +20,7 @@ pub data Policy {
   // How long a guard watches before a break is due.
   watch_before_break: Duration,
   break_length: Duration,
-  // A walk that takes longer than this is reported as late.
+  // A walk that overruns its walking time by more than this is reported as late.
   late_after: Duration,
   // How many guards are sent after one who enters the water. It has to be at least 1.
   backups: Int,
@@ -49,12 +50,16 @@ pub data Guard {
   name: Text,
   qualifications: List<Text>,
   duty: Duty,
-  // When this duty began. For a late walker who was sent on as backup, it's when their walk did.
+  // When this duty began.
   since: Moment,
+  // When they should arrive, if they're a walker or backup.
+  due: Moment,
   // The time spent on towers since the last full rest.
   watched: Duration = 0s,
   // Where they last signed in, arrived or went into the water.
   place: TowerId,
+  // It covers their place, and every tower that they've been sent to since that was reported.
+  span: Span,
 }
 
 pub fn Guard.is_qualified(self, tower: Tower) -> Bool {
@@ -111,6 +116,7 @@ fn note_date(edit dates: Dates, stretch: TowerId, date: Moment) {
 
 pub type State {
   pub readonly towers: List<Tower>,
+  pub readonly shore: Shore,
   pub readonly policy: Policy,
   pub readonly now: Moment,
   pub readonly guards: List<Guard> = [],
@@ -134,6 +140,11 @@ pub type State {
   claim every a, guard in @guards {
     every b in 0..a { @guards[b].name != guard.name }
   }
+  claim @shore.offsets.size == max(@towers.size, 1)
+  // A guard may be at their place, or at the tower of their task, or anywhere between.
+  claim every guard in @guards {
+    rules.is_within_span(guard) and guard.span.last < @shore.offsets.size
+  }
   claim every stretch in @rescues { stretch < @towers.size }
   // Nobody is on a tower, or sent anywhere, without the qualifications for it.
   claim every guard in @guards { may_do(guard, guard.duty, @towers) }
@@ -151,18 +162,24 @@ pub type State {
   claim every a, guard in @guards {
     every b, other in @guards {
       if guard.duty is :walking(to, _) and other.duty is :walking(same, _) and to == same {
-        a == b or @now - guard.since > @policy.late_after or @now - other.since > @policy.late_after
+        a == b or @now > guard.due or @now > other.due
       }
     }
   }
 
-pub fn State.new(take towers: List<Tower>, policy: Policy, now: Moment) -> State {
+pub fn State.new(
+  take towers: List<Tower>,
+  take shore: Shore,
+  policy: Policy,
+  now: Moment,
+) -> State {
+  proved require shore.offsets.size == max(towers.size, 1)
   proved require policy.watch_before_break > 0s, policy.break_length > 0s, policy.late_after > 0s
   proved require every a, tower in towers {
     every b in 0..a { towers[b].name != tower.name }
   }
 
-  State { towers, policy, now }
+  State { towers, shore, policy, now }
 }
 
 pub fn State.tower_ids(self) -> List<TowerId> { List.filled_by(@towers.size, id => id) }
@@ -198,7 +215,14 @@ pub fn State.destinations(self) -> List<TowerId> {
 }
 
 pub fn State.is_late(self, guard: Guard) -> Bool {
-  guard.duty is :walking(_, _) | :backing_up(_) and @now - guard.since > @policy.late_after
+  guard.duty is :walking(_, _) | :backing_up(_) and @now > guard.due
+}
+
+// How long a guard may take to get to a tower, from wherever they may be.
+pub fn State.walk_time(self, id: GuardId, to: TowerId) -> Duration {
+  require id < @guards.size, to < @towers.size
+
+  @shore.walk(@guards[id].span, to)
 }
 
 // Whether a chain has started on this errand.
@@ -231,7 +255,15 @@ pub fn State.add_guard(edit self, name: Str, qualifications: [Text], place: Towe
   proved require rules.is_place(self, place)
   proved require every guard in @guards { guard.name != name }
 
-  @guards.push(Guard { name, qualifications, duty: :standby, since: @now, place })
+  @guards.push(Guard {
+    name,
+    qualifications,
+    duty: :standby,
+    since: @now,
+    due: @now,
+    place,
+    span: Span.of(place),
+  })
 }
 
 pub fn State.bring_back(edit self, id: GuardId, qualifications: [Text], place: TowerId) {
@@ -247,7 +279,7 @@ pub fn State.locate(edit self, id: GuardId, place: TowerId) {
   require id < @guards.size
   proved require rules.is_place(self, place)
 
-  @guards[id].place = place
+  @guards[id] = Guard { ..@guards[id], place, span: Span.of(place) }
 }
 
 // Gives a guard any duty but watching, which only `take_over` starts.
@@ -272,12 +304,18 @@ pub fn State.assign(edit self, id: GuardId, duty: Duty) {
     rules.is_next_for_break(self, id, chosen) and rules.is_direct(self, @guards[id], to, chosen)
   }
 
-  if duty is :backing_up(_) and @is_late(@guards[id]) {
+  if @guards[id].duty == duty { return }
+
+  if duty is :walking(to, _) | :backing_up(to) {
     // Nobody knows where a late walker is, so a new order doesn't give them a new due time.
-    @guards[id].duty = duty
-  } else if @guards[id].duty != duty {
-    @guards[id].begin(duty, @now)
+    if not @is_late(@guards[id]) {
+      @guards[id].due = @now + @walk_time(id, to) + @policy.late_after
+    }
+
+    @guards[id].span = @guards[id].span.including(to)
   }
+
+  @guards[id].begin(duty, @now)
 }
 
 // The walker gets no new order, and is due at the same time as before.
@@ -290,12 +328,8 @@ pub fn State.drop_errand(edit self, id: GuardId) {
 // Whether a late walker's tower has a guard who took over after they were sent. That was also after
 // they were due, since a handover withdraws a walk that's on time.
 pub fn State.is_replaced(self, walker: Guard) -> Bool {
-  @is_late(walker)
-    and @guards.any(
-      guard => guard.duty is :watching(tower)
-        and walker.is_walking_to(tower)
-        and guard.since - walker.since > @policy.late_after
-    )
+  :walking(to, _) = walker.duty else return false
+  @is_late(walker) and @guards.any(guard => guard.is_on(to) and guard.since > walker.due)
 }
 
 // Puts a walker on the tower that they've reached. Only now may its guard come down. Anyone who was

@@ -10,7 +10,7 @@ fn before_handover() -> State {
     max_bumps: 0,
   }
 
-  var state = State([Tower { name: "A" }], policy, at(0m))
+  var state = State([Tower { name: "A" }], Shore([]), policy, at(0m))
   state.add_guard("ann", [], 0)
   state.add_guard("bo", [], 0)
   state.assign(0, :walking(0, :fill(0)))

@@ -22,6 +22,15 @@ fn some_skills(edit rng: random.Rng, percent: Int) -> List<Text> {
   chosen
 }
 
+// A third of the beaches give none. The others have short ones, so that ties are common.
+fn some_walking_times(edit rng: random.Rng, count: Int) -> List<Duration> {
+  if rng.below(3) == 0 { return [] }
+
+  var times = List<Duration>()
+  for _ in 0..count { times.push(1m * rng.below(4)) }
+  times
+}
+
 fn Day.new(seed: u32) -> Day {
   var rng = random.new(seed), towers = List<Tower>()
   for n in 0..=rng.below(7) {
@@ -33,9 +42,10 @@ fn Day.new(seed: u32) -> Day {
 
 fn Day.on(take towers: List<Tower>, take rng: random.Rng) -> Day {
   policy = Policy { ..usual, backups: 1 + rng.below(2), max_bumps: rng.below(5) }
-  var beach = Beach(towers, policy, at(0m))
+  times = some_walking_times(edit rng, towers.size - 1)
+  var beach = Beach(towers, policy, at(0m), times)
   board = beach.report(at(0m), :tick)
-  Day { rng, referee: Referee(towers, policy, at(0m)), towers, beach, board }
+  Day { rng, referee: Referee(towers, policy, at(0m), times), towers, beach, board }
 }
 
 fn Day.report(edit self, elapsed: Duration, event: Event) {

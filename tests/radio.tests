@@ -24,9 +24,9 @@ fn parse(entry: Str) -> (Text, List<Text>) {
 
 pub data Radio { beach: Beach, board: Board }
 
-pub fn Radio.new(towers: [Str], policy: Policy = usual) -> Radio {
+pub fn Radio.new(towers: [Str], policy: Policy = usual, walking_times: [Duration] = []) -> Radio {
   layout = towers.map(parse).map(((name, needs)) => Tower { name, needs })
-  var beach = Beach(layout, policy, at(0m))
+  var beach = Beach(layout, policy, at(0m), walking_times)
   board = beach.report(at(0m), :tick)
   Radio { beach, board }
 }
@@ -48,6 +48,21 @@ pub fn staffed(towers: [Str], guards: [Str], policy: Policy = usual) -> Radio {
 pub fn two_towers(spares: [Str]) -> Radio {
   var radio = staffed(["A", "B"], ["ann", "bo"], hourly)
   for spare in spares { _ = radio.sign_in(spare) }
+  radio
+}
+
+pub const no_bumps = Policy { ..hourly, max_bumps: 0 }
+
+// Ann, bo, cy and di are on A to D, which are 2, 4 and 6 minutes apart. Each spare is a name and
+// the tower where they stand by.
+pub fn four_towers(spares: [(Str, Str)], policy: Policy = no_bumps) -> Radio {
+  var radio = Radio(["A", "B", "C", "D"], policy, [2m, 4m, 6m])
+  for (guard, tower) in [("ann", "A"), ("bo", "B"), ("cy", "C"), ("di", "D")] {
+    _ = radio.sign_in_at(guard, tower)
+    _ = radio.arrive(guard, tower)
+  }
+
+  for (spare, tower) in spares { expect radio.sign_in_at(spare, tower) == "{spare} stand_by" }
   radio
 }
 

@@ -15,12 +15,17 @@ data Person {
   since: Moment,
   watched: Duration = 0s,
   place: Text? = none,
+  // Their place, and every tower that they've been sent to since.
+  may_be_at: List<Text> = [],
+  // How long their walk was when they set off.
+  walk: Duration = 0s,
   // Whether someone else has taken over the tower since this walker was sent to it.
   is_overtaken: Bool = false,
 }
 
 pub type Referee {
   towers: List<Tower>,
+  walking_times: List<Duration>,
   policy: Policy,
   now: Moment,
   people: List<Person> = [],
@@ -31,8 +36,13 @@ pub type Referee {
   log: List<(Moment, Event)> = [],
 }
 
-pub fn Referee.new(towers: [Tower], policy: Policy, now: Moment) -> Referee {
-  Referee { towers, policy, now }
+pub fn Referee.new(
+  towers: [Tower],
+  policy: Policy,
+  now: Moment,
+  walking_times: [Duration],
+) -> Referee {
+  Referee { towers, walking_times, policy, now }
 }
 
 // Why the library should refuse this report, if it should.
@@ -117,12 +127,10 @@ pub fn Referee.judge(edit self, date: Moment, event: Event, board: Board, errand
 
   // No order resets a late guard's due time, and every new walk has its own.
   for id, was in undecided {
-    if is_new_walk(@people[id], was) {
-      @people[id].since = @now
-      @people[id].is_overtaken = false
+    person = @people[id]
+    if person.task is :walk | :back_up and (person.task, person.tower) != (was.task, was.tower) {
+      @people[id] = @set_off(person, was)
     }
-
-    if @is_late(was) { @people[id].since = was.since }
   }
 
   // The orders alone keep everyone up to date.
@@ -182,12 +190,38 @@ fn Referee.hear_event(edit self, event: Event) {
 
 fn Referee.hear_place(edit self, event: Event) {
   for edit person in @people {
-    person.place = match event {
+    place: Text = match event {
       :signed_in(entry) if entry.guard == person.name => entry.tower else @towers[0].name
       :arrived(at) | :entered_water(at) if at.guard == person.name => at.tower
       else => continue
     }
+
+    person.place = place
+    person.may_be_at = [place]
   }
+}
+
+fn Referee.set_off(self, person: Person, was: Person) -> Person {
+  tower = person.tower else panic("a walk has a tower")
+  sent = Person { ..person, may_be_at: was.may_be_at + [tower], is_overtaken: false }
+  if @is_late(was) { return Person { ..sent, since: was.since } }
+  Person { ..sent, since: @now, walk: @walk(was, @position(person)) }
+}
+
+// The longest of the walks to a tower from each one where the person may be.
+fn Referee.walk(self, person: Person, to: Int) -> Duration {
+  var longest = 0s
+  for from, tower in @towers {
+    if not person.may_be_at.has(tower.name) { continue }
+    var total = 0s
+    for at, time in @walking_times {
+      if min(from, to) <= at < max(from, to) { total += time }
+    }
+
+    longest = max(longest, total)
+  }
+
+  longest
 }
 
 // The tower that this report has a walker take over.
@@ -261,7 +295,7 @@ fn doing(people: [Person], task: Task, tower: Tower) -> List<Person> {
 
 fn Referee.due_time(self, person: Person) -> Moment? {
   match person.task {
-    :walk | :back_up => person.since + @policy.late_after
+    :walk | :back_up => person.since + person.walk + @policy.late_after
     :take_break => person.since + @policy.break_length
     :stand_by | :watch | :rescue | :absent => none
   }
