@@ -123,6 +123,7 @@ fn bad_setting(policy: Policy) -> Text? {
   if policy.late_after <= 0s { return "late_after" }
   if policy.backups < 1 { return "backups" }
   if policy.max_bumps < 0 { return "max_bumps" }
+  if policy.reach is some(reach) and reach <= 0s { return "reach" }
   none
 }
 

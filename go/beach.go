@@ -38,11 +38,11 @@ func New(now time.Time, towers []Tower, policy Policy) (*Beach, error) {
 }
 
 // NewWithWalking is New for a beach that gives its walking times. It returns ErrBadPolicy if they're
-// out of range, or there's the wrong number of them.
+// out of range, there's the wrong number of them, or the reach is below zero.
 func NewWithWalking(now time.Time, towers []Tower, policy Policy, walking Walking) (*Beach, error) {
 	var args arena
 	defer args.free()
-	cTowers, cPolicy, cNow := args.towers(towers), toPolicy(policy), args.moment(now)
+	cTowers, cPolicy, cNow := args.towers(towers), toPolicy(policy, walking.Reach), args.moment(now)
 	cTimes := args.walkingTimes(walking.Times)
 	if args.err != nil {
 		return nil, args.err

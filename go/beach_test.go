@@ -2,6 +2,7 @@ package lifeguard
 
 import (
 	"reflect"
+	"slices"
 	"testing"
 	"time"
 )
@@ -83,4 +84,21 @@ func TestWalking(t *testing.T) {
 	expect(t, must(beach.SignedInAt(at(0), "Zoë", "C", "surf")).Orders, []Assignment{
 		{Guard: "Zoë", Task: Walk, Tower: "A", Until: at(67), Place: "C"},
 	})
+}
+
+func TestReach(t *testing.T) {
+	for reach, backup := range map[time.Duration]string{0: "G3", 5 * time.Minute: "G1", 6 * time.Minute: "G3"} {
+		walking := Walking{Times: []time.Duration{2 * time.Minute, 4 * time.Minute}, Reach: reach}
+		beach := must(NewWithWalking(at(0), numberedTowers(3), usual, walking))
+		defer beach.Release()
+		for i, guard := range []string{"G0", "G1", "G2"} {
+			tower := numberedTowers(3)[i].Name
+			must(beach.SignedInAt(at(0), guard, tower))
+			must(beach.Arrived(at(0), guard, tower))
+		}
+		must(beach.SignedIn(at(0), "G3"))
+
+		guards := must(beach.EnteredWater(at(1), "G2", "T2")).Guards
+		expect(t, guards[slices.IndexFunc(guards, func(a Assignment) bool { return a.Task == BackUp })].Guard, backup)
+	}
 }

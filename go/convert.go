@@ -96,13 +96,14 @@ func (a *arena) walkingTimes(times []time.Duration) C.lifeguard_DurationSlice {
 	return C.lifeguard_DurationSlice{data: data, size: size}
 }
 
-func toPolicy(policy Policy) C.lifeguard_Policy {
+func toPolicy(policy Policy, reach time.Duration) C.lifeguard_Policy {
 	return C.lifeguard_Policy{
 		watch_before_break: C.lifeguard_Duration(policy.WatchBeforeBreak.Microseconds()),
 		break_length:       C.lifeguard_Duration(policy.BreakLength.Microseconds()),
 		late_after:         C.lifeguard_Duration(policy.LateAfter.Microseconds()),
 		backups:            C.int64_t(policy.Backups),
 		max_bumps:          C.int64_t(policy.MaxBumps),
+		reach:              C.lifeguard_DurationOrNone{is_some: reach != 0, value: toWalkingTime(reach)},
 	}
 }
 

@@ -21,6 +21,7 @@ func TestRefusalsChangeNothing(t *testing.T) {
 		{errorOf(NewWithWalking(at(0), numberedTowers(3), usual, Walking{Times: []time.Duration{0}})), ErrBadPolicy},
 		{errorOf(NewWithWalking(at(0), numberedTowers(2), usual, Walking{Times: []time.Duration{-1}})), ErrBadPolicy},
 		{errorOf(NewWithWalking(at(0), numberedTowers(2), usual, Walking{Times: []time.Duration{time.Hour + 1}})), ErrBadPolicy},
+		{errorOf(NewWithWalking(at(0), nil, usual, Walking{Reach: -1})), ErrBadPolicy},
 		{errorOf(beach.SignedIn(at(9), "")), ErrBlankName},
 		{errorOf(beach.SignedIn(at(9), "Bo")), ErrAlreadyOnDuty},
 		{errorOf(beach.SignedIn(at(9), "Cy", "\xff")), ErrBadText},

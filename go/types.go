@@ -20,11 +20,13 @@ type Policy struct {
 	MaxBumps         int           // How many towers before the one being relieved a relief may join.
 }
 
-// Walking says how far apart the towers are.
+// Walking says how far apart the towers are, and how far backup should come from.
 type Walking struct {
 	// Times has the walking time between each tower and the next, from zero to one hour. If it's
 	// empty, they're all zero.
 	Times []time.Duration
+	// Guards whose walk is at most Reach are called on first as backup. With zero, everyone's is.
+	Reach time.Duration
 }
 
 // Task is the kind of thing that a guard is to do.

@@ -63,8 +63,9 @@ fn neediest_rescue(state: State, pool: Pool) -> TowerId? {
   waiting.min_by(at => (party_size(state, at), late_count(state, at)))
 }
 
-// A guard whom the other rescues can't do without goes last. Otherwise, of the guards who are
-// easiest to spare, the nearest goes, and then the freshest.
+// A guard whom the other rescues can't do without goes last. Otherwise the nearest goes, of those
+// within reach who are easiest to spare, or of everyone if there are none. Ties go by duty, then by
+// the fewest towers away, and then to the freshest.
 fn best_backup(state: State, stretch: TowerId, pool: Pool) -> GuardId? {
   require stretch < state.towers.size
   claim if result is some(id) {
@@ -76,8 +77,16 @@ fn best_backup(state: State, stretch: TowerId, pool: Pool) -> GuardId? {
   needed_elsewhere = sharing.indispensable(state, other_gaps(state, stretch, pool))
   able_guards(state, stretch, pool).min_by(id => {
     guard = state.guards[id]
+    walk = state.walk_time(id, stretch)
+    is_beyond_reach = state.policy.reach is some(reach) and walk > reach
+    turn = if is_beyond_reach { 0 } else { guard.reluctance() }
     distance = if guard.post() is some(at) { (at - stretch).abs() } else { 0 }
-    (needed_elsewhere.has(id), guard.reluctance(), distance, guard.watched)
+    (
+      (needed_elsewhere.has(id), is_beyond_reach, turn, walk),
+      guard.reluctance(),
+      distance,
+      guard.watched,
+    )
   })
 }
 

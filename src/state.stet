@@ -27,6 +27,8 @@ pub data Policy {
   // A relief joins the chain up to this many towers before the guard whose break it is, and the
   // guards in between each move along. With 0, guards move only where qualifications call for it.
   max_bumps: Int,
+  // Guards whose walk is at most this are called on first as backup. With none, everyone's is.
+  reach: Duration? = none,
 }
 
 // What a chain of walks is for. Only its next walk is stored, and the rest is decided again at each

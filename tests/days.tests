@@ -41,7 +41,8 @@ fn Day.new(seed: u32) -> Day {
 }
 
 fn Day.on(take towers: List<Tower>, take rng: random.Rng) -> Day {
-  policy = Policy { ..usual, backups: 1 + rng.below(2), max_bumps: rng.below(5) }
+  reach: Duration? = if rng.below(2) == 0 { none } else { 1m + 1m * rng.below(5) }
+  policy = Policy { ..usual, backups: 1 + rng.below(2), max_bumps: rng.below(5), reach }
   times = some_walking_times(edit rng, towers.size - 1)
   var beach = Beach(towers, policy, at(0m), times)
   board = beach.report(at(0m), :tick)

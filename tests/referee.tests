@@ -496,14 +496,22 @@ fn Referee.check_backup(self, tower: Tower, board: Board) {
   if @is_short(tower) { expect not @people.any(p => p.could_back_up(tower)) }
 }
 
-// README's order for backup, lowest first: by duty, then the nearest, and then the freshest.
-fn Referee.backup_rank(self, person: Person, scene: Tower) -> (Int, Int, Duration) {
+// README's order for backup, lowest first. Those within reach go by duty and then by their walk,
+// and the rest by their walk. Ties go by duty, then by the towers between, and then to the
+// freshest.
+fn Referee.backup_rank(
+  self,
+  person: Person,
+  scene: Tower,
+) -> ((Bool, Int, Duration), (Int, Int, Duration)) {
   usual_order: List<Task> = [:stand_by, :walk, :take_break, :watch]
-  turn = if @is_late(person) { none } else { usual_order.find(person.task) }
+  duty = usual_order.find(person.task) else panic("backup is on duty, and on no rescue")
   names = @towers.map(tower => tower.name)
   to = names.find(scene.name) else panic("a rescue is on the beach")
   from = names.find_where(name => person.tower == name) else to
-  (turn else usual_order.size, (to - from).abs(), person.watched)
+  walk = @walk(person, to)
+  group = if walk <= (@policy.reach else walk) { duty } else { usual_order.size }
+  ((@is_late(person), group, walk), (duty, (to - from).abs(), person.watched))
 }
 
 fn Referee.check_choice_of_backup(self, scene: Tower, undecided: [Person]) {

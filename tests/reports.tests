@@ -12,6 +12,8 @@ test "a beach needs distinct towers and a sound policy" {
     Policy { ..usual, late_after: 0s },
     Policy { ..usual, backups: 0 },
     Policy { ..usual, max_bumps: -1 },
+    Policy { ..usual, reach: 0s },
+    Policy { ..usual, reach: -1m },
   )
   expect Radio(["A"], policy) fails Refusal { reason: :bad_policy, .. }
 }
