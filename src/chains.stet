@@ -7,8 +7,18 @@ import ./state { Guard, State, TowerId }
 pub type Chain = List<TowerId>
 
 // For each tower, returns a shortest chain by which `walker` can get it taken over, if there is one
-// that stays clear of the `avoided` towers.
-pub fn search(state: State, walker: Guard, avoided: [TowerId]) -> List<Chain?> {
+// that stays clear of the `avoided` towers. Of equally short ones, it's the one that starts first
+// along the shore, or with `starts_nearest`, the one with the shortest first walk.
+pub fn search(
+  state: State,
+  walker: Guard,
+  avoided: [TowerId],
+  starts_nearest: Bool = false,
+) -> List<Chain?> {
+  proved require if starts_nearest {
+    walker.span.first <= walker.span.last < state.shore.offsets.size
+  }
+
   claim are_sound(result, state, walker, avoided)
   claim every tower, entry in result {
     (entry is not none) == can_reach(state, walker, tower, avoided)
@@ -18,6 +28,9 @@ pub fn search(state: State, walker: Guard, avoided: [TowerId]) -> List<Chain?> {
 
   var found = Search { chains: List.filled(state.towers.size, none), queue: [] }
   found.extend(state, walker, [], avoided)
+  if starts_nearest {
+    found.queue.sort_by(stop => state.shore.walk(walker.span, stop))
+  }
 
   var done = 0
   while done < found.queue.size and found.chains.any(entry => entry is none) {

@@ -6,8 +6,8 @@ import ./rules
 import ./sharing { Place }
 import ./state { Duty, Guard, GuardId, State, TowerId }
 
-// `guard` can get `tower` filled in so many `walks`, by going to `first_stop`.
-data Offer { guard: GuardId, tower: TowerId, first_stop: TowerId, walks: Size }
+// `guard` can get `tower` filled in so many `walks`, by going to `first_stop`, which takes `time`.
+data Offer { guard: GuardId, tower: TowerId, first_stop: TowerId, walks: Size, time: Duration }
 
 spec fn Offer.is_allowed(self, state: State) -> Bool {
   @guard < state.guards.size
@@ -68,28 +68,67 @@ pub fn fill_towers(edit state: State) {
   }
 }
 
-// The most urgent offer settles which tower is filled next. A guard whom the other empty towers
-// can't do without goes there last.
+// The most urgent offer settles which tower is filled next, unless one that's just as urgent would
+// get the same kind of guard by a shorter walk.
 fn best_offer(state: State) -> Offer? {
   claim if result is some(offer) { offer.is_allowed(state) } else { rules.fills_every_tower(state) }
 
   all = offers(state)
   first = try all.min_by(offer => rank(state, offer))
-  needed_elsewhere = sharing.indispensable(state, other_vacancies(state, all, first.tower))
-  all
-    .filter(offer => offer.tower == first.tower and offer.walks == first.walks)
-    .min_by(offer => (needed_elsewhere.has(offer.guard), rank(state, offer)))
+  var best = try best_for(state, all, first), asked = Set.of([first.tower])
+  for rival in all
+      .filter(offer => beats(state, offer, best))
+      .sorted_by(offer => (offer.time, rank(state, offer))) {
+    if not beats(state, rival, best) or not asked.add(rival.tower) { continue }
+    if best_for(state, all, rival) is some(offer) and beats(state, offer, best) { best = offer }
+  }
+
+  best
 }
 
-// Lowest first: open water, then the fewest walks, and then the most demanding tower. Of the guards
-// who are easiest to spare, the least qualified goes, which keeps the others for what only they can
-// do.
-fn rank(state: State, offer: Offer) -> ((Bool, Int, Int), Int, Int, Duration) {
+// The offer that's taken if this one's tower is filled next. A guard whom the other empty towers
+// can't do without goes there last.
+fn best_for(state: State, all: [Offer], like: Offer) -> Offer? {
+  proved require every offer in all { offer.is_allowed(state) }
+
+  needed_elsewhere = sharing.indispensable(state, other_vacancies(state, all, like.tower))
+  all
+    .filter(offer => offer.tower == like.tower and offer.walks == like.walks)
+    .min_by(
+      offer => (
+        needed_elsewhere.has(offer.guard),
+        priority(state, offer),
+        offer.time,
+        rank(state, offer),
+      )
+    )
+}
+
+fn beats(state: State, offer: Offer, other: Offer) -> Bool {
+  offer.time < other.time and priority(state, offer) == priority(state, other)
+}
+
+// Lowest first: open water, then the fewest walks, then the most demanding tower, and then the
+// guard who is easiest to spare.
+fn priority(state: State, offer: Offer) -> (Bool, Int, Int, Int) {
+  require offer.guard < state.guards.size, offer.tower < state.towers.size
+
+  demands = state.towers[offer.tower].needs.size
+  (
+    state.closed.has(offer.tower),
+    Int(offer.walks),
+    -demands,
+    state.guards[offer.guard].reluctance(),
+  )
+}
+
+// Where distance doesn't decide, the least qualified guard goes, which keeps the others for what
+// only they can do.
+fn rank(state: State, offer: Offer) -> ((Bool, Int, Int, Int), Int, Duration) {
   require offer.guard < state.guards.size, offer.tower < state.towers.size
 
   guard = state.guards[offer.guard]
-  urgency = (state.closed.has(offer.tower), Int(offer.walks), -state.towers[offer.tower].needs.size)
-  (urgency, guard.reluctance(), guard.qualifications.size, guard.watched)
+  (priority(state, offer), guard.qualifications.size, guard.watched)
 }
 
 // The other towers that someone could go straight to. Open water doesn't give way to closed.
@@ -122,7 +161,7 @@ fn offers(state: State) -> List<Offer> {
     }
 
     if not is_available(state, guard) { continue }
-    reach = chains.search(state, guard, awaited)
+    reach = chains.search(state, guard, awaited, starts_nearest: true)
     spec offered = found.size
     for at, tower in vacant {
       invariant found.size >= offered and every offer in found { offer.is_allowed(state) }
@@ -136,7 +175,8 @@ fn offers(state: State) -> List<Offer> {
       // Only going straight there is sure to beat a chain that has already started.
       if chain.size > 1 and state.is_under_way(:fill(tower)) { continue }
       proof lemmas.first_leads_to_last(state, guard, chain, awaited)
-      found.push(Offer { guard: id, tower, first_stop: chain[0], walks: chain.size })
+      time = state.walk_time(id, chain[0])
+      found.push(Offer { guard: id, tower, first_stop: chain[0], walks: chain.size, time })
     }
   }
 

@@ -281,7 +281,8 @@ pub fn State.locate(edit self, id: GuardId, place: TowerId) {
   require id < @guards.size
   proved require rules.is_place(self, place)
 
-  @guards[id] = Guard { ..@guards[id], place, span: Span.of(place) }
+  @guards[id].place = place
+  @guards[id].span = Span.of(place)
 }
 
 // Gives a guard any duty but watching, which only `take_over` starts.

@@ -1,3 +1,4 @@
+import ../lifeguard { Refusal }
 import ../src/state { Policy }
 import ./radio { Radio, arrival, four_towers, going_in, no_bumps }
 
@@ -46,4 +47,68 @@ test "the nearest guard is kept for a rescue that nobody else can back up" {
 
   // Cy sees a second swimmer. Only di is within reach of either rescue, but ann can only go to A.
   expect day.enter("cy", "B") == "ann back_up A, cy rescue B, di back_up B"
+}
+
+test "each guard who signs in is sent to the nearest empty tower" {
+  var day = Radio(["A", "B", "C", "D"], no_bumps, [2m, 4m, 6m])
+  expect day.sign_in_at("ann", "C") == "ann walk C" and day.due_times() == [("ann", 5m)]
+  expect day.sign_in_at("bo", "C") == "bo walk B" and day.due_times() == [("bo", 9m)]
+  expect day.sign_in("cy") == "cy walk A" and day.due_times() == [("cy", 5m)]
+  expect day.sign_in_at("di", "Z") fails Refusal { reason: :unknown_tower, subject: "Z" }
+}
+
+test "a more urgent tower is filled before a nearer one" {
+  var day = Radio(["A", "B", "C surf"], no_bumps, [2m, 4m])
+  _ = day.send(:closed("A"))
+  expect day.sign_in("ann surf") == "ann walk C"
+  expect day.sign_in("bo") == "bo walk B"
+}
+
+test "an empty tower gets the nearest spare, even if they're better qualified" {
+  var day = four_towers([("ed", "A")])
+  _ = day.sign_in_at("flo surf", "C")
+  expect day.send(:absent("di")) == "cy watch C+D, di absent, flo walk D"
+}
+
+test "a spare who is far away goes before a break is cut short" {
+  var day = Radio(["A", "B surf"], no_bumps, [9m])
+  for guard in ["ann", "bo"] { _ = day.sign_in(guard) }
+  _ = day.arrive("ann", "A")
+  _ = day.tick(60m)
+  expect day.arrive("bo", "A") == "ann take_break, bo watch A"
+  _ = day.sign_in_at("cy", "B")
+  expect day.send(:absent("bo")) == "bo absent, cy walk A"
+}
+
+test "a chain starts at the nearest tower that keeps it as short" {
+  var day = Radio(["A", "B surf", "C"], no_bumps, [2m, 4m])
+  for (guard, tower) in [("bo", "B"), ("ann", "A"), ("cy", "C")] {
+    _ = day.sign_in_at("{guard} surf", tower)
+    _ = day.arrive(guard, tower)
+  }
+
+  _ = day.sign_in_at("di", "C")
+  expect day.send(:absent("bo")) == "bo absent, ann watch A+B, cy watch C+B, di walk C"
+  expect day.due_times() == [("di", 5m)]
+}
+
+// The guards have all gone in at B, and are freed by one report.
+fn freed_together(towers: [Str], walking_times: [Duration], guards: [Str]) -> Text {
+  var day = Radio(towers, no_bumps, walking_times)
+  for guard in guards {
+    _ = day.sign_in(guard)
+    _ = day.enter(guard.cut(' ').0, "B")
+  }
+
+  day.send(:rescue_over("B"))
+}
+
+test "the shortest walk isn't ordered if it would leave another tower empty" {
+  orders = freed_together(["A surf", "B rocks"], [9m], ["ann surf rocks", "bo rocks boat dive"])
+  expect orders == "ann walk A, bo walk B"
+}
+
+test "a guard gets their shortest walk even if the first tower along the shore is waiting" {
+  towers = ["A surf", "B rocks", "C surf"]
+  expect freed_together(towers, [9m, 2m], ["ann surf rocks", "bo surf"]) == "ann walk B, bo walk C"
 }

@@ -153,6 +153,7 @@ pub fn Referee.judge(edit self, date: Moment, event: Event, board: Board, errand
   @check_widening(board)
   @check_sharing_of_backup(undecided)
   @check_sharing_of_spares(undecided)
+  @check_shortest_walks(undecided)
   @check_moves(undecided)
   for id, was in undecided {
     @check_errand(@people[id], was)
@@ -483,6 +484,47 @@ fn Referee.check_sharing_of_spares(self, undecided: [Person]) {
   }
 
   expect sent == most_picked(places)
+}
+
+// A guard who was sent to fill a tower had no shorter first walk to one that's just as urgent and
+// is still waiting, and nobody of their kind who was left behind had a shorter one to theirs.
+fn Referee.check_shortest_walks(self, undecided: [Person]) {
+  for id, was in undecided {
+    person = @people[id]
+    if not is_new_walk(person, was) { continue }
+    some(:fill(goal)) = person.errand else continue
+    tower = @towers[goal]
+    if @position(person) != goal {
+      // No other chain with one handover starts nearer.
+      is_short = doing(@people, :watch, @towers[@position(person)]).any(p => p.suits(tower))
+      for at, stop in @towers {
+        is_start = person.suits(stop) and doing(@people, :watch, stop).any(p => p.suits(tower))
+        was_awaited = doing(undecided, :walk, stop).any(p => not @is_late(p))
+        if is_start and not was_awaited and not @destinations().has(at) {
+          expect is_short and person.walk <= @walk(was, at)
+        }
+      }
+
+      continue
+    }
+
+    for other_id, other in undecided {
+      is_left = other.task == was.task and @people[other_id] == other
+      if is_left and other.suits(tower) and @may_be_sent(other, tower) {
+        expect person.walk <= @walk(other, goal)
+      }
+    }
+
+    for at, rival in @towers {
+      is_waiting = doing(@people, :watch, rival).is_empty() and not @destinations().has(at)
+      was_awaited = doing(undecided, :walk, rival).any(p => not @is_late(p))
+      is_as_urgent =
+        rival.needs.size == tower.needs.size and @closed.has(rival.name) == @closed.has(tower.name)
+      if is_waiting and not was_awaited and is_as_urgent and person.suits(rival) {
+        expect person.walk <= @walk(was, at)
+      }
+    }
+  }
 }
 
 fn Referee.is_short(self, tower: Tower) -> Bool {
