@@ -39,7 +39,6 @@ fn use_spares(edit state: State, before: State) -> Bool {
   idle = spares(state, before)
   var has_moved = false
   for at, spare in idle {
-    invariant every later in at..idle.size { state.guards[idle[later]].duty is :standby }
     invariant if has_moved {
       idle_count(state) < idle_count(old state)
     } else {
@@ -47,14 +46,56 @@ fn use_spares(edit state: State, before: State) -> Bool {
         and every asked in idle[..at] { rules.may_stay_idle(state, asked) }
     }
 
-    duty = use_for(state, spare, tower_left(before, spare)) else continue
-    spec last = state
-    state.assign(spare, duty)
-    proof lemmas.chains_last(last, state)
-    has_moved = true
+    // If a nearer spare goes instead, this one is asked again before the next.
+    while state.guards[spare].duty is :standby {
+      decreases idle_count(state)
+
+      planned = use_for(state, spare, tower_left(before, spare)) else break
+      (mover, duty) = nearer_relief(state, before, idle, spare, planned) else (spare, planned)
+      spec last = state
+      state.assign(mover, duty)
+      proof lemmas.chains_last(last, state)
+      has_moved = true
+    }
   }
 
   has_moved
+}
+
+// Another of the `idle` guards who would be sent to free the same guard as `spare`, and goes
+// instead, with their order. One who has just been relieved comes first, and then the nearest to
+// that tower.
+fn nearer_relief(
+  state: State,
+  before: State,
+  idle: [GuardId],
+  spare: GuardId,
+  planned: Duty,
+) -> (GuardId, Duty)? {
+  require spare < state.guards.size
+  proved require rules.can_do_all_errands(state) and every id in idle { id < state.guards.size }
+  claim if result is some((id, duty)) {
+    is_fair_use(state, id, duty) and state.guards[id].duty is :standby
+  }
+
+  :walking(_, :relieve(chosen)) = planned else return none
+  goal = try (try state.guards.get(chosen)).post()
+  to_beat = nearness(state, before, spare, goal)
+  rivals = idle.filter(
+    id => state.guards[id].duty is :standby and nearness(state, before, id, goal) < to_beat
+  )
+  for id in rivals.sorted_by(id => nearness(state, before, id, goal)) {
+    duty = use_for(state, id, tower_left(before, id)) else continue
+    if duty is :walking(_, :relieve(other)) and other == chosen { return (id, duty) }
+  }
+
+  none
+}
+
+fn nearness(state: State, before: State, spare: GuardId, goal: TowerId) -> (Bool, Duration) {
+  require spare < state.guards.size, goal < state.towers.size
+
+  (tower_left(before, spare) is none, state.walk_time(spare, goal))
 }
 
 spec fn is_fair_use(state: State, spare: GuardId, duty: Duty) -> Bool {

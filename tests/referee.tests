@@ -158,6 +158,7 @@ pub fn Referee.judge(edit self, date: Moment, event: Event, board: Board, errand
   for id, was in undecided {
     @check_errand(@people[id], was)
     @check_breaks(id, undecided)
+    @check_nearest_relief(id, before, undecided)
   }
 }
 
@@ -665,6 +666,27 @@ fn Referee.check_turn(self, spare: Int, chosen: Int, undecided: [Person]) {
     expect @turn(spare, chosen) <= @turn(spare, other)
   }
 }
+
+// A spare with the same qualifications would have been sent to free the same guard, if it wasn't
+// their own turn. None who was left behind, or sent for a later turn, should have gone first.
+fn Referee.check_nearest_relief(self, id: Int, before: [Person], undecided: [Person]) {
+  chosen = @people[new_relief(@people[id], undecided[id]) else return]
+  goal = @position(chosen)
+  for other, was in undecided {
+    is_twin = Set.of(was.qualifications) == Set.of(@people[id].qualifications)
+    is_later = match new_relief(@people[other], was) {
+      some(next) => (-@people[next].watched, @position(@people[next])) > (-chosen.watched, goal)
+      none => @people[other].task is :stand_by | :take_break
+    }
+
+    if was.task == :stand_by and is_twin and is_later and was.watched < chosen.watched {
+      expect (not was_watching(before, id), @walk(undecided[id], goal))
+        <= (not was_watching(before, other), @walk(was, goal))
+    }
+  }
+}
+
+fn was_watching(before: [Person], id: Int) -> Bool { before.get(id)?.task == :watch }
 
 // A relief who is qualified for the tower goes there, or bumps a guard shortly before it who is
 // too.
