@@ -152,6 +152,12 @@ export fn Beach.report(edit self, now: Moment, event: Event) -> Board fails Refu
       and releases_guard(event, @state)
   }
 
+  // Each guard is where they were last reported, and has time for their walk from wherever they may
+  // be.
+  claim if succeeds {
+    records_places(old @state, event, @state) and not rules.asks_too_much(old @state, @state)
+  }
+
   // The water is watched as the board says, and by as many neighbors as can help.
   claim if succeeds {
     rules.accounts_for_all_water(result, @state)
@@ -186,6 +192,7 @@ export fn Beach.report(edit self, now: Moment, event: Event) -> Board fails Refu
   spec recorded = next
   dispatch(edit next, @state)
   proof lemmas.time_is_kept(@state, advanced, recorded, next, reached(event))
+  proof lemmas.time_is_enough(@state, next, reached(event))
   prove if is_routine(@state, event, next.now) { rules.needs_no_watcher(recorded) }
 
   drawn = board.draw(next, @state)
@@ -242,6 +249,27 @@ spec fn records_water(before: State, event: Event, after: State, at: TowerId, na
   }
 
   after.closed.has(at) == is_closed and after.rescues.has(at) == is_rescue
+}
+
+// Only a report that says where a guard is changes their place, or rules out anywhere they might
+// be.
+spec fn records_places(before: State, event: Event, after: State) -> Bool {
+  every id, guard in after.guards {
+    match event {
+      :signed_in(entry) if entry.guard == guard.name => if entry.tower is some(name) {
+        is_placed(after, guard, name)
+      } else {
+        guard.place == 0
+      }
+      :arrived(at) | :entered_water(at) if at.guard == guard.name =>
+        is_placed(after, guard, at.tower)
+      else => id < before.guards.size and rules.keeps_place(before.guards[id], guard)
+    }
+  }
+}
+
+spec fn is_placed(state: State, guard: Guard, name: Str) -> Bool {
+  guard.place < state.towers.size and state.towers[guard.place].name == name
 }
 
 // Each stretch keeps the latest date on which a guard went in, and on which it was reopened.
@@ -396,6 +424,7 @@ fn record(edit state: State, date: Moment, event: Event) {
     }
   }
 
+  claim if succeeds { records_places(old state, event, state) }
   claim state.now == old state.now and rules.keeps_time(old state, state, none)
   claim state.policy == old state.policy
     and rules.ends_tasks_for_good(old state, state, reached(event))

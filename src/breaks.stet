@@ -47,19 +47,41 @@ fn use_spares(edit state: State, before: State) -> Bool {
     }
 
     // If a nearer spare goes instead, this one is asked again before the next.
-    while state.guards[spare].duty is :standby {
+    spec asked_in = state
+    spec had_moved = has_moved
+    while ask(edit state, before, idle, spare) {
       decreases idle_count(state)
+      invariant if has_moved {
+        idle_count(state) < idle_count(old state)
+      } else {
+        identical(state, asked_in) and not had_moved
+      }
 
-      planned = use_for(state, spare, tower_left(before, spare)) else break
-      (mover, duty) = nearer_relief(state, before, idle, spare, planned) else (spare, planned)
-      spec last = state
-      state.assign(mover, duty)
-      proof lemmas.chains_last(last, state)
       has_moved = true
     }
   }
 
   has_moved
+}
+
+// Gives the break that an idle spare makes possible, and returns whether there was one.
+fn ask(edit state: State, before: State, idle: [GuardId], spare: GuardId) -> Bool {
+  require spare < state.guards.size
+  proved require rules.can_do_all_errands(state) and every id in idle { id < state.guards.size }
+  claim only_uses_spares(old state, state) and rules.can_do_all_errands(state)
+  claim if result {
+    idle_count(state) < idle_count(old state)
+  } else {
+    identical(state, old state)
+      and if state.guards[spare].duty is :standby { rules.may_stay_idle(state, spare) }
+  }
+
+  if state.guards[spare].duty is not :standby { return false }
+  planned = use_for(state, spare, tower_left(before, spare)) else return false
+  (mover, duty) = nearer_relief(state, before, idle, spare, planned) else (spare, planned)
+  state.assign(mover, duty)
+  proof lemmas.chains_last(old state, state)
+  true
 }
 
 // Another of the `idle` guards who would be sent to free the same guard as `spare`, and goes

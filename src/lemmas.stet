@@ -107,6 +107,12 @@ pub proof fn time_is_kept(
   claim rules.keeps_time(before, after, reached)
 }
 
+// No tower in a span is farther away than both of its ends.
+pub proof fn time_is_enough(before: State, after: State, reached: Text?) {
+  require rules.keeps_time(before, after, reached)
+  claim not rules.asks_too_much(before, after)
+}
+
 // The clock alone leaves a rescue short only by making its backup late.
 pub proof fn backup_lasts(before: State, after: State) {
   require rules.keeps_time(before, after, none), rules.only_ends_breaks(before, after)

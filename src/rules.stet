@@ -84,6 +84,13 @@ pub spec fn is_within_span(guard: Guard) -> Bool {
     }
 }
 
+// The guard has the same place, and may still be anywhere that they might have been.
+pub spec fn keeps_place(was: Guard, guard: Guard) -> Bool {
+  guard.place == was.place
+    and guard.span.first <= was.span.first
+    and was.span.last <= guard.span.last
+}
+
 pub spec fn time_between(state: State, a: Int, b: Int) -> Duration {
   offsets = state.shore.offsets
   if 0 <= a < offsets.size and 0 <= b < offsets.size { (offsets[a] - offsets[b]).abs() } else { 0s }
@@ -95,6 +102,21 @@ pub spec fn is_newly_due(state: State, guard: Guard) -> Bool {
   if guard.duty is :walking(to, _) | :backing_up(to) {
     walk = max(time_between(state, guard.span.first, to), time_between(state, guard.span.last, to))
     guard.due == state.now + walk + state.policy.late_after
+  }
+}
+
+// The harm, in a guard's words: I've been given a new due time, and from where I am I can't make
+// it.
+pub spec fn asks_too_much(before: State, after: State) -> Bool {
+  any id, guard in after.guards {
+    is_old = before.guards.get(id) is some(was)
+      and was.duty is :walking(_, _) | :backing_up(_)
+      and was.due == guard.due
+    not is_old
+      and guard.duty is :walking(to, _) | :backing_up(to)
+      and any from in guard.span.first..=guard.span.last {
+        guard.due < after.now + time_between(after, from, to)
+      }
   }
 }
 
@@ -518,18 +540,28 @@ pub spec fn only_ends_breaks(before: State, after: State) -> Bool {
 // A report takes nobody off a task that they could at once be given again, other than a walk to the
 // tower that someone has `reached`.
 pub spec fn ends_tasks_for_good(before: State, after: State, reached: Text?) -> Bool {
-  before.guards.size <= after.guards.size and every id, was in before.guards {
-    after.guards[id].duty == was.duty or match after.guards[id].duty {
-      :standby => match was.duty {
-        :backing_up(stretch) => not after.rescues.has(stretch)
-        :watching(_) | :rescuing(_) | :absent => true
-        :walking(_, _) => is_bound_for(before, was, reached)
-        :standby | :on_break => false
+  before.guards.size <= after.guards.size
+    and (every id in before.guards.size..after.guards.size { after.guards[id].duty is :standby })
+    and every id, was in before.guards {
+      after.guards[id].duty == was.duty or match after.guards[id].duty {
+        :standby => match was.duty {
+          :backing_up(stretch) => not after.rescues.has(stretch)
+          :watching(_) | :rescuing(_) | :absent => true
+          :walking(_, _) => is_bound_for(before, was, reached)
+          :standby | :on_break => false
+        }
+        :watching(_) => was.duty is :walking(_, _)
+        :rescuing(_) | :absent => true
+        :on_break | :walking(_, _) | :backing_up(_) => false
       }
-      :watching(_) => was.duty is :walking(_, _)
-      :rescuing(_) | :absent => true
-      :on_break | :walking(_, _) | :backing_up(_) => false
     }
+}
+
+// Only a new order widens a span.
+pub spec fn keeps_places(before: State, after: State) -> Bool {
+  after.guards.size == before.guards.size and every id, was in before.guards {
+    guard = after.guards[id]
+    keeps_place(was, guard) and if is_same_task(guard.duty, was.duty) { guard.span == was.span }
   }
 }
 
@@ -545,6 +577,7 @@ pub spec fn only_gives_orders(before: State, after: State) -> Bool {
   is_same_beach(before, after)
     and keeps_time(before, after, none)
     and keeps_lateness(before, after)
+    and keeps_places(before, after)
     and every id, was in before.guards {
       is_same_task(after.guards[id].duty, was.duty) or match after.guards[id].duty {
         :walking(_, _) => is_free(was)

@@ -105,6 +105,9 @@ fn best_for(state: State, all: [Offer], like: Offer) -> Offer? {
 }
 
 fn beats(state: State, offer: Offer, other: Offer) -> Bool {
+  require offer.guard < state.guards.size, offer.tower < state.towers.size
+  require other.guard < state.guards.size, other.tower < state.towers.size
+
   offer.time < other.time and priority(state, offer) == priority(state, other)
 }
 

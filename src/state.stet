@@ -236,7 +236,7 @@ pub fn State.is_under_way(self, errand: Errand) -> Bool {
 // messages that cross can't get a rescue refused.
 pub fn State.advance(edit self, now: Moment) {
   claim @now == max(old @now, now) and rules.keeps_time(old self, self, none)
-  claim rules.only_ends_breaks(old self, self)
+  claim rules.only_ends_breaks(old self, self) and rules.keeps_places(old self, self)
 
   if now <= @now { return }
   @guards = @guards.map(guard => guard.later(@now, now, @policy))
@@ -280,6 +280,7 @@ pub fn State.bring_back(edit self, id: GuardId, qualifications: [Text], place: T
 pub fn State.locate(edit self, id: GuardId, place: TowerId) {
   require id < @guards.size
   proved require rules.is_place(self, place)
+  proved require @guards[id].duty is not (:walking(_, _) | :backing_up(_))
 
   @guards[id].place = place
   @guards[id].span = Span.of(place)
