@@ -144,7 +144,7 @@ export fn Beach.report(edit self, now: Moment, event: Event) -> Board fails Refu
   claim @state.now - old @state.now <= 24h
 
   // The report is recorded, and the time up to it is counted.
-  claim rules.keeps_time(old @state, @state, reached(event))
+  claim rules.keeps_time(old @state, @state, reached_late(event, old @state, @state.now))
   claim if succeeds {
     @state.now == max(old @state.now, counted_date)
       and records_facts(old @state, event, @state)
@@ -190,9 +190,10 @@ export fn Beach.report(edit self, now: Moment, event: Event) -> Board fails Refu
   proof lemmas.backup_lasts(@state, advanced)
   record(edit next, date, event)
   spec recorded = next
+  spec reached = reached_late(event, @state, next.now)
   dispatch(edit next, @state)
-  proof lemmas.time_is_kept(@state, advanced, recorded, next, reached(event))
-  proof lemmas.time_is_enough(@state, next, reached(event))
+  proof lemmas.time_is_kept(@state, advanced, recorded, next, reached)
+  proof lemmas.time_is_enough(@state, next, reached)
   prove if is_routine(@state, event, next.now) { rules.needs_no_watcher(recorded) }
 
   drawn = board.draw(next, @state)
@@ -395,8 +396,14 @@ spec fn arrives(event: Event, guard: Guard, state: State, tower: TowerId) -> Boo
     and at.tower == state.towers[tower].name
 }
 
-spec fn reached(event: Event) -> Text? {
-  if event is :arrived(at) { at.tower } else { none }
+// The tower that this report has a late walker arrive at.
+spec fn reached_late(event: Event, state: State, time: Moment) -> Text? {
+  :arrived(at) = event else return none
+  is_late = any guard in state.guards {
+    guard.name == at.guard and guard.duty is :walking(_, _) and time > guard.due
+  }
+
+  if is_late { at.tower } else { none }
 }
 
 spec fn calls_away(event: Event, guard: Guard) -> Bool {
@@ -427,7 +434,7 @@ fn record(edit state: State, date: Moment, event: Event) {
   claim if succeeds { records_places(old state, event, state) }
   claim state.now == old state.now and rules.keeps_time(old state, state, none)
   claim state.policy == old state.policy
-    and rules.ends_tasks_for_good(old state, state, reached(event))
+    and rules.ends_tasks_for_good(old state, state, reached_late(event, old state, state.now))
   claim if is_routine(old state, event, state.now) and rules.has_sent_all_backup(old state) {
     rules.needs_no_watcher(state)
   }

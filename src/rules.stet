@@ -453,7 +453,7 @@ pub spec fn watched_by(state: State, guard: Guard, time: Moment) -> Duration {
 }
 
 // The time watched is brought up to the later state's clock, and each task is timed from its start.
-// A walk to a tower that someone has just `reached` may have ended and been ordered again.
+// A walk to a tower that a late walker has just `reached` may have ended and been ordered again.
 pub spec fn keeps_time(before: State, after: State, reached: Text?) -> Bool {
   before.guards.size <= after.guards.size and every id, guard in after.guards {
     is_fresh = guard.since == after.now and is_newly_due(after, guard)
@@ -538,7 +538,7 @@ pub spec fn only_ends_breaks(before: State, after: State) -> Bool {
 }
 
 // A report takes nobody off a task that they could at once be given again, other than a walk to the
-// tower that someone has `reached`.
+// tower that a late walker has `reached`.
 pub spec fn ends_tasks_for_good(before: State, after: State, reached: Text?) -> Bool {
   before.guards.size <= after.guards.size
     and (every id in before.guards.size..after.guards.size { after.guards[id].duty is :standby })
