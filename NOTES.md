@@ -1,7 +1,7 @@
 # Notes
 
 ## Open questions
-- **Should the nearest spare give a break even if they're the only one who could give another?** They do, since the ticket shares guards only for backup and empty towers. So a farther spare with fewer qualifications may be left idle, and the second guard waits.
+- **Should the nearest spare give a break even if they're the only one who could give another?** They do, since the ticket shares guards only for backup and empty towers. So a farther spare with fewer qualifications may be left idle, and the second guard waits. In the same way, a spare who is owed a break themselves is sent if they're nearest to a guard who has watched longer, though a fresher one could have gone.
 
 ## Rules that must always hold
 1. A routine move never leaves a tower empty, and nor does a handover. I leave my tower only once my relief has walked up.
