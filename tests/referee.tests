@@ -510,6 +510,10 @@ fn Referee.check_shortest_walks(self, undecided: [Person]) {
     }
 
     for other_id, other in undecided {
+      // However near a walker or a break is, a spare goes first.
+      is_spare = other.task == :stand_by and @people[other_id].task is :stand_by | :take_break
+      if is_spare and other.suits(tower) { expect was.task == :stand_by }
+
       is_left = other.task == was.task and @people[other_id] == other
       if is_left and other.suits(tower) and @may_be_sent(other, tower) {
         expect person.walk <= @walk(other, goal)
