@@ -21,6 +21,9 @@ const max_time_ahead = 24h
 // The longest walk that a beach may give between one tower and the next.
 const max_walking_time = 1h
 
+// How far ahead of the clock a walker who is held up may expect to arrive.
+const max_delay = 30m
+
 pub data SignIn {
   guard: Text,
   qualifications: List<Text>,
@@ -29,6 +32,8 @@ pub data SignIn {
 }
 
 pub data GuardAt { guard: Text, tower: Text }
+
+pub data Delay { guard: Text, tower: Text, expected: Moment }
 
 pub type Event =
   // Only time has passed.
@@ -46,6 +51,8 @@ pub type Event =
   // This tower's stretch has been closed to swimmers.
   | closed(Text)
   | reopened(Text)
+  // A guard has been stopped on their walk to this tower, and now expects to get there later.
+  | held_up(Delay)
 
 pub type Reason =
   | bad_policy
@@ -134,7 +141,7 @@ export fn Beach.report(edit self, now: Moment, event: Event) -> Board fails Refu
   spec is_far_ahead = now > old @state.now + 24h
   spec counted_date = if is_far_ahead { old @state.now } else { now }
   claim succeeds
-    == (is_valid(event, old @state)
+    == (is_valid(event, old @state, max(old @state.now, now))
       and not is_stale(now, event, old @state)
       and (not is_far_ahead or event is :entered_water(_)))
   claim if fails { identical(self, old self) }
@@ -337,7 +344,7 @@ spec fn accounts_for(event: Event, guard: Guard, state: State) -> Bool {
 }
 
 // A library that refused every report would keep most of the other rules.
-spec fn is_valid(event: Event, state: State) -> Bool {
+spec fn is_valid(event: Event, state: State, time: Moment) -> Bool {
   match event {
     :tick => true
     :signed_in(entry) => not entry.guard.is_blank()
@@ -350,6 +357,9 @@ spec fn is_valid(event: Event, state: State) -> Bool {
     :rescue_over(name) => has_rescue(state, name)
     :absent(name) => state.guards.any(guard => guard.name == name)
     :closed(name) | :reopened(name) => state.towers.any(tower => tower.name == name)
+    :held_up(delay) => delay.expected - time <= 30m and any guard in state.guards {
+      guard.name == delay.guard and rules.is_bound_for(state, guard, delay.tower)
+    }
   }
 }
 
@@ -415,7 +425,8 @@ spec fn calls_away(event: Event, guard: Guard) -> Bool {
 }
 
 fn record(edit state: State, date: Moment, event: Event) {
-  claim succeeds == (is_valid(event, old state) and not is_stale(date, event, old state))
+  claim succeeds
+    == (is_valid(event, old state, old state.now) and not is_stale(date, event, old state))
   claim empties_no_tower(old state, event, state)
   claim if succeeds {
     records_facts(old state, event, state)
@@ -453,6 +464,7 @@ fn record(edit state: State, date: Moment, event: Event) {
     :absent(guard) => state.assign(find_guard(state, guard), :absent)
     :closed(tower) => close(edit state, find_tower(state, tower), date)
     :reopened(tower) => state.reopen(find_tower(state, tower), date)
+    :held_up(delay) => hold_up(edit state, delay)
   }
 }
 
@@ -510,6 +522,19 @@ fn arrive(edit state: State, id: GuardId, tower: TowerId) {
   }
 
   state.locate(id, tower)
+}
+
+fn hold_up(edit state: State, delay: Delay) {
+  id = find_guard(state, delay.guard)
+  if not state.guards[id].is_walking_to(find_tower(state, delay.tower)) {
+    fail Refusal { reason: :not_sent_there, subject: delay.guard }
+  }
+
+  if delay.expected - state.now > max_delay {
+    fail Refusal { reason: :bad_time, subject: "{delay.expected}" }
+  }
+
+  state.extend_walk(id, delay.expected)
 }
 
 fn end_rescue(edit state: State, stretch: TowerId, date: Moment) {

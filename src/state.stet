@@ -329,6 +329,16 @@ pub fn State.drop_errand(edit self, id: GuardId) {
   if @guards[id].duty is :walking(to, _) { @guards[id].duty = :walking(to, :lapsed) }
 }
 
+// Gives more time to a walker who is held up. One who is already late stays late, and someone else
+// may be on the way in their place.
+pub fn State.extend_walk(edit self, id: GuardId, expected: Moment) {
+  require id < @guards.size
+  proved require @guards[id].duty is :walking(_, _)
+
+  if @is_late(@guards[id]) { return }
+  @guards[id].due = max(@guards[id].due, expected + @policy.late_after)
+}
+
 // Whether a late walker's tower has a guard who took over after they were sent. That was also after
 // they were due, since a handover withdraws a walk that's on time.
 pub fn State.is_replaced(self, walker: Guard) -> Bool {

@@ -1,6 +1,6 @@
 // Drives a Beach as a supervisor would, and gives back each report's orders as one line.
 
-import ../lifeguard { Beach, Event, GuardAt, SignIn }
+import ../lifeguard { Beach, Delay, Event, GuardAt, SignIn }
 import ../src/board { Assignment, Board }
 import ../src/state { Policy, Tower }
 
@@ -70,6 +70,10 @@ pub fn arrival(guard: Str, tower: Str) -> Event { :arrived(GuardAt { guard, towe
 
 pub fn going_in(guard: Str, tower: Str) -> Event { :entered_water(GuardAt { guard, tower }) }
 
+pub fn held_up(guard: Str, tower: Str, expected: Duration) -> Event {
+  :held_up(Delay { guard, tower, expected: at(expected) })
+}
+
 pub fn Radio.send_at(edit self, time: Duration, event: Event) -> Text {
   @board = @beach.report(at(time), event)
   spoken(@board.orders)
@@ -96,6 +100,10 @@ pub fn Radio.enter(edit self, guard: Str, tower: Str) -> Text { @send(going_in(g
 // Each of the last report's orders that has a due time, with that time.
 pub fn Radio.due_times(self) -> List<(Text, Duration)> {
   @board.orders.filter_map(order => order.until.map(until => (order.guard, until - at(0m))))
+}
+
+pub fn Radio.due_time_of(self, guard: Str) -> Duration? {
+  (try (try @board.guards.first_where(entry => entry.guard == guard)).until) - at(0m)
 }
 
 pub fn Radio.place_of(self, guard: Str) -> Text? {

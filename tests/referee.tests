@@ -1,7 +1,7 @@
 // Judges each board by the rules in NOTES.md. It calls none of the library's code. It knows what
 // went over the radio, and is told what each walk is for, which it doesn't take on trust.
 
-import ../lifeguard { Event, GuardAt, Refusal }
+import ../lifeguard { Delay, Event, GuardAt, Refusal }
 import ../src/board { Assignment, Board, Task }
 import ../src/state { Errand, Policy, Tower }
 
@@ -51,7 +51,7 @@ pub fn Referee.refusal(self, date: Moment, event: Event) -> Refusal? {
     return Refusal { reason: :bad_time, subject: "{date}" }
   }
 
-  @mistake(event) else @out_of_date(date, event)
+  @mistake(event, max(date, @now)) else @out_of_date(date, event)
 }
 
 fn Referee.is_too_far_ahead(self, date: Moment) -> Bool { date > @now + 24h }
@@ -69,7 +69,7 @@ fn Referee.out_of_date(self, date: Moment, event: Event) -> Refusal? {
   if would_undo { Refusal { reason: :out_of_date, subject: tower } } else { none }
 }
 
-fn Referee.mistake(self, event: Event) -> Refusal? {
+fn Referee.mistake(self, event: Event, time: Moment) -> Refusal? {
   match event {
     :tick => none
     :signed_in(entry) if entry.guard.is_blank() => Refusal {
@@ -87,6 +87,8 @@ fn Referee.mistake(self, event: Event) -> Refusal? {
       else Refusal { reason: :no_rescue_there, subject: tower }
     :absent(guard) => @unknown_guard(guard)
     :rescue_over(tower) | :closed(tower) | :reopened(tower) => @unknown_tower(tower)
+    :held_up(delay) =>
+      @unknown_guard(delay.guard) else @unknown_tower(delay.tower) else @bad_delay(delay, time)
   }
 }
 
@@ -103,6 +105,15 @@ fn Referee.unknown_tower(self, name: Str) -> Refusal? {
 fn Referee.not_sent(self, at: GuardAt) -> Refusal? {
   if @people.any(p => p.name == at.guard and p.tower == at.tower) { return none }
   Refusal { reason: :not_sent_there, subject: at.guard }
+}
+
+fn Referee.bad_delay(self, delay: Delay, time: Moment) -> Refusal? {
+  if not @people.any(p => p.name == delay.guard and p.task == :walk and p.tower == delay.tower) {
+    return Refusal { reason: :not_sent_there, subject: delay.guard }
+  }
+
+  if delay.expected <= time + 30m { return none }
+  Refusal { reason: :bad_time, subject: "{delay.expected}" }
 }
 
 // Judges the answer to a report that was accepted. The referee never hears of a refused one, so
@@ -186,7 +197,7 @@ fn Referee.hear_event(edit self, event: Event) {
     :rescue_over(tower) => @rescues.retain(other => other != tower)
     :closed(tower) => _ = @closed.add(tower)
     :reopened(tower) => _ = @closed.swap_remove(tower)
-    :tick | :arrived(_) | :absent(_) => {}
+    :tick | :arrived(_) | :absent(_) | :held_up(_) => {}
   }
 }
 

@@ -1,0 +1,128 @@
+import ../lifeguard { Refusal, errands_of }
+import ./radio { Radio, arrival, at, four_towers, going_in, held_up }
+
+// Di is absent, and ed is on the way from C to D.
+fn walking_to_d(more_spares: [(Str, Str)] = [("flo", "A")]) -> Radio {
+  var day = four_towers([("ed", "C")])
+  for (spare, tower) in more_spares { _ = day.sign_in_at(spare, tower) }
+  expect day.send_at(10m, :absent("di")) == "cy watch C+D, di absent, ed walk D"
+  expect day.due_times() == [("ed", 21m)]
+  day
+}
+
+test "a walker who is held up is due at the time that they expect, plus the late time" {
+  var day = walking_to_d()
+  expect day.send_at(14m, held_up("ed", "D", 25m)) == "ed walk D"
+  expect day.due_times() == [("ed", 30m)] and day.place_of("ed") == "C"
+  expect day.tick(30m) == "" and day.board.late.is_empty()
+  expect day.tick(30m + 1s) == "flo walk D" and day.due_times() == [("flo", 47m + 1s)]
+  expect day.board.late == ["ed"]
+}
+
+test "a walker may be held up again, and only a later time moves their due time" {
+  var day = walking_to_d()
+  _ = day.send_at(14m, held_up("ed", "D", 25m))
+  expect day.send_at(15m, held_up("ed", "D", 25m)) == ""
+  expect day.send_at(16m, held_up("ed", "D", 18m)) == "" and day.due_time_of("ed") == 30m
+  expect day.send_at(28m, held_up("ed", "D", 35m)) == "ed walk D"
+  expect day.due_times() == [("ed", 40m)]
+  expect day.send_at(36m, arrival("ed", "D")) == "cy watch C, ed watch D"
+  expect day.board.guards[5].task == :stand_by
+}
+
+test "the expected time is at most 30 minutes after the board's" {
+  var day = walking_to_d()
+  expect day.send_at(14m, held_up("ed", "D", 44m + each(1us, 1s))) fails Refusal {
+    reason: :bad_time,
+    ..,
+  }
+
+  expect day.tick(14m) == "" and day.due_time_of("ed") == 21m
+  expect day.send_at(12m, held_up("ed", "D", 44m)) == "ed walk D"
+  expect day.due_times() == [("ed", 49m)] and day.board.now == at(14m)
+}
+
+test "a held-up report's own date is treated like a tick's" {
+  var day = walking_to_d()
+  expect day.send_at(25h, held_up("ed", "D", 25m)) fails Refusal {
+    reason: :bad_time,
+    subject: "{at(25h)}",
+  }
+
+  expect day.send_at(-24h, held_up("ed", "D", 25m)) == "ed walk D" and day.board.now == at(10m)
+  expect day.send_at(14m, held_up("ed", "D", 44m)) == "ed walk D" and day.board.now == at(14m)
+}
+
+test "only a guard who is walking to that tower can be held up" {
+  (guard, tower, refusal) = each(
+    ("ed", "B", Refusal { reason: :not_sent_there, subject: "ed" }),
+    ("ed", "Z", Refusal { reason: :unknown_tower, subject: "Z" }),
+    ("flo", "D", Refusal { reason: :not_sent_there, subject: "flo" }),
+    ("cy", "C", Refusal { reason: :not_sent_there, subject: "cy" }),
+    ("zed", "D", Refusal { reason: :unknown_guard, subject: "zed" }),
+  )
+  var day = walking_to_d()
+  _ = day.tick(10m)
+  before = day.board
+  expect day.send_at(14m, held_up(guard, tower, 25m)) fails refusal
+  expect day.tick(10m) == "" and day.board == before
+}
+
+test "backup can't be held up" {
+  var day = walking_to_d()
+  expect day.send_at(16m, going_in("bo", "B")) == "ann watch A+B, bo rescue B, flo back_up B"
+  expect day.send_at(17m, held_up("flo", "B", 25m)) fails Refusal {
+    reason: :not_sent_there,
+    subject: "flo",
+  }
+
+  expect day.tick(17m) == "" and day.due_time_of("flo") == 23m
+}
+
+test "a walker's extra time doesn't go with them to a rescue" {
+  var day = walking_to_d([])
+  expect day.send_at(14m, held_up("ed", "D", 40m)) == "ed walk D" and day.due_time_of("ed") == 45m
+  expect day.send_at(16m, going_in("bo", "B")) == "ann watch A+B, bo rescue B, ed back_up B"
+  expect day.due_times() == [("ed", 31m)]
+}
+
+// Ann is due a break, and ed is on the way to give it, but is held up.
+fn relief_held_up() -> Radio {
+  var day = four_towers([("ed", "C")])
+  expect day.tick(60m) == "ed walk A" and day.due_times() == [("ed", 71m)]
+  expect day.send_at(65m, held_up("ed", "A", 75m)) == "ed walk A"
+  expect day.due_times() == [("ed", 80m)]
+  day
+}
+
+test "a relief who is held up still gives the same break" {
+  var day = relief_held_up()
+  expect day.tick(77m) == "" and day.board.stretches[0].watchers == ["ann"]
+  expect errands_of(day.beach)[4] == :relieve(0)
+  expect day.send_at(78m, arrival("ed", "A")) == "ann take_break, ed watch A"
+}
+
+test "a relief who is held up and then turned around is timed as usual" {
+  var day = relief_held_up()
+  expect day.send_at(66m, :absent("bo")) == "ann watch A+B, bo absent, cy watch C+B, ed walk B"
+  expect day.due_times() == [("ed", 75m)]
+}
+
+test "a walker can be held up until the moment that they're due" {
+  var day = walking_to_d()
+  expect day.send_at(21m, held_up("ed", "D", 25m)) == "ed walk D" and day.due_time_of("ed") == 30m
+}
+
+test "a late walker who is held up stays late, and their replacement carries on" {
+  var day = walking_to_d()
+  expect day.tick(22m) == "flo walk D"
+  expect day.send_at(each(20m, 23m), held_up("ed", "D", each(10m, 16m + 1s, 30m))) == ""
+  expect day.board.late == ["ed"] and day.due_time_of("ed") == 21m
+}
+
+test "a held-up report that finds a walker late names them, as a tick would" {
+  var day = walking_to_d(), alone = walking_to_d([])
+  expect day.send_at(21m + 1us, held_up("ed", "D", 30m)) == "flo walk D"
+  expect alone.send_at(21m + 1us, held_up("ed", "D", 30m)) == ""
+  expect day.board.late == ["ed"] and alone.board.late == ["ed"]
+}
