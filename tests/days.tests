@@ -1,7 +1,7 @@
 // Whole days on generated beaches, with the referee judging every report.
 
 import random
-import ../lifeguard { Beach, Event, GuardAt, SignIn, errands_of }
+import ../lifeguard { Beach, Delay, Event, GuardAt, SignIn, errands_of }
 import ../src/board { Assignment, Board }
 import ../src/state { Policy, Tower }
 import ./radio { at, usual }
@@ -81,6 +81,16 @@ fn Day.move_on(edit self, elapsed: Duration) {
   }
 }
 
+// Any one walker or backup is held up. The time that they expect may be past, or too far ahead.
+fn Day.hold_up(edit self, elapsed: Duration) {
+  walkers = @walkers()
+  walker = @rng.choice(walkers) else return
+  tower = walker.tower else panic("a walk has a tower")
+  minutes = if @rng.below(4) == 0 { @rng.below(40) } else { @rng.below(12) }
+  expected = @board.now + 1m * (minutes - 3)
+  @report(elapsed, :held_up(Delay { guard: walker.guard, tower, expected }))
+}
+
 // While no more breaks fall due, there's at most a chain for each guard and each empty tower.
 fn Day.finish_walks(edit self, each_takes: Duration) {
   for _ in 0..(@board.guards.size + @towers.size) * @towers.size {
@@ -114,13 +124,14 @@ fn Day.garble(edit self) {
   towers = @towers.map(tower => tower.name) + ["t0"]
   guard = guards[@rng.below(guards.size)]
   tower = towers[@rng.below(towers.size)]
-  event: Event = match @rng.below(10) {
+  event: Event = match @rng.below(11) {
     0 => :signed_in(SignIn { guard, qualifications: skills, tower })
     1 => :absent(guard)
     2 => :entered_water(GuardAt { guard, tower })
     3 => :closed(tower)
     4 => :reopened(tower)
     5 | 6 => :rescue_over(tower)
+    7 => :held_up(Delay { guard, tower, expected: @board.now + @some_time(60) })
     else => :arrived(GuardAt { guard, tower })
   }
 
@@ -145,6 +156,21 @@ test "every rule holds all through a troubled day, and the walking comes to an e
     elapsed = day.some_time(3)
     if day.rng.below(3) == 0 { day.disturb() } else { day.move_on(elapsed) }
     if day.rng.below(6) == 0 { day.garble() }
+  }
+
+  day.finish_walks(0s)
+}
+
+test "every rule holds on a day when walkers keep being held up" (seed: u32) {
+  var day = Day(seed)
+  for n in 0..day.towers.size + day.rng.below(5) { day.sign_in("g{n}", 60) }
+  for _ in 0..100 {
+    elapsed = day.some_time(4)
+    match day.rng.below(5) {
+      0 | 1 => day.hold_up(elapsed)
+      2 => day.disturb()
+      else => day.move_on(elapsed)
+    }
   }
 
   day.finish_walks(0s)

@@ -19,6 +19,8 @@ data Person {
   may_be_at: List<Text> = [],
   // How long their walk was when they set off.
   walk: Duration = 0s,
+  // How much longer they've been given for it, by being held up.
+  extra: Duration = 0s,
   // Whether someone else has taken over the tower since this walker was sent to it.
   is_overtaken: Bool = false,
 }
@@ -141,6 +143,10 @@ pub fn Referee.judge(edit self, date: Moment, event: Event, board: Board, errand
     person = @people[id]
     if person.task is :walk | :back_up and (person.task, person.tower) != (was.task, was.tower) {
       @people[id] = @set_off(person, was)
+    } else if person.extra != was.extra {
+      // Extra time goes out as an order, but it's still the same walk.
+      expect board.orders.any(order => order.guard == person.name)
+      @people[id] = was
     }
   }
 
@@ -218,7 +224,7 @@ fn Referee.set_off(self, person: Person, was: Person) -> Person {
   tower = person.tower else panic("a walk has a tower")
   sent = Person { ..person, may_be_at: was.may_be_at + [tower], is_overtaken: false }
   if @is_late(was) { return Person { ..sent, since: was.since } }
-  Person { ..sent, since: @now, walk: @walk(was, @position(person)) }
+  Person { ..sent, since: @now, walk: @walk(was, @position(person)), extra: 0s }
 }
 
 // The longest of the walks to a tower from each one where the person may be.
@@ -266,9 +272,19 @@ fn Referee.before_decisions(self, person: Person, event: Event) -> Person {
       if gives_way { spare } else { person }
     }
     :rescue_over(tower) if person.is_on_rescue() and person.tower == tower => spare
+    :held_up(delay) if delay.guard == person.name => @held_up(person, delay.expected)
     _ if person.task == :take_break and @now - person.since >= @policy.break_length => spare
     else => person
   }
+}
+
+fn Referee.held_up(self, walker: Person, expected: Moment) -> Person {
+  due = @due_time(walker) else panic("a walk has a due time")
+  asked_for = expected + @policy.late_after - due
+  if asked_for <= 0s or @is_late(walker) { return walker }
+
+  needed = @now + @walk(walker, @position(walker)) - due
+  Person { ..walker, extra: walker.extra + max(asked_for, needed) }
 }
 
 fn Referee.hear_order(edit self, order: Assignment) {
@@ -308,7 +324,7 @@ fn doing(people: [Person], task: Task, tower: Tower) -> List<Person> {
 
 fn Referee.due_time(self, person: Person) -> Moment? {
   match person.task {
-    :walk | :back_up => person.since + person.walk + @policy.late_after
+    :walk | :back_up => person.since + person.walk + person.extra + @policy.late_after
     :take_break => person.since + @policy.break_length
     :stand_by | :watch | :rescue | :absent => none
   }
