@@ -98,6 +98,16 @@ func (b *Beach) Arrived(now time.Time, guard, tower string) (Board, error) {
 	return b.report(now, event{kind: C.lifeguard_Event_arrived, guard: guard, tower: tower})
 }
 
+// HeldUp reports that a guard has been stopped on their walk to a tower, and when they now expect to
+// get there. They're then due at that time plus LateAfter, if that's later than they were due, and
+// no sooner than their whole walk would take. A walker who is already late gets no more time.
+//
+// It returns ErrNotSentThere if the guard isn't walking to that tower, or is backup, and ErrBadTime
+// if the expected time is more than 30 minutes after the time that its board would show.
+func (b *Beach) HeldUp(now time.Time, guard, tower string, expected time.Time) (Board, error) {
+	return b.report(now, event{kind: C.lifeguard_Event_held_up, guard: guard, tower: tower, expected: expected})
+}
+
 // EnteredWater reports that a guard has gone into a tower's stretch, to start a rescue or join one.
 // It's never refused for its date. One that's more than 24 hours ahead is taken as the Beach's time.
 func (b *Beach) EnteredWater(now time.Time, guard, tower string) (Board, error) {

@@ -1,6 +1,7 @@
 package lifeguard
 
 import (
+	"errors"
 	"reflect"
 	"slices"
 	"testing"
@@ -84,6 +85,19 @@ func TestWalking(t *testing.T) {
 	expect(t, must(beach.SignedInAt(at(0), "Zoë", "C", "surf")).Orders, []Assignment{
 		{Guard: "Zoë", Task: Walk, Tower: "A", Until: at(67), Place: "C"},
 	})
+}
+
+func TestHeldUp(t *testing.T) {
+	beach := must(New(at(0), []Tower{{Name: "A"}}, usual))
+	defer beach.Release()
+	must(beach.SignedIn(at(0), "Zoë"))
+	expect(t, errors.Is(errorOf(beach.HeldUp(at(2), "Zoë", "A", at(33))), ErrBadTime), true)
+	expect(t, must(beach.HeldUp(at(2), "Zoë", "A", at(32))).Orders, []Assignment{
+		{Guard: "Zoë", Task: Walk, Tower: "A", Until: at(37), Place: "A"},
+	})
+	expect(t, must(beach.HeldUp(at(3), "Zoë", "A", time.Time{})).Orders, nil)
+	expect(t, must(beach.Tick(at(37))).Late, nil)
+	expect(t, must(beach.Tick(at(38))).Late, []string{"Zoë"})
 }
 
 func TestReach(t *testing.T) {

@@ -111,7 +111,8 @@ type event struct {
 	kind           C.uint8_t
 	guard, tower   string
 	qualifications []string
-	place          *string // Where a guard signs in, if they say.
+	place          *string   // Where a guard signs in, if they say.
+	expected       time.Time // When a walker who is held up expects to arrive.
 }
 
 func (a *arena) event(e event) *C.lifeguard_Event {
@@ -127,6 +128,8 @@ func (a *arena) event(e event) *C.lifeguard_Event {
 		*(*C.lifeguard_SignIn)(payload) = entry
 	case C.lifeguard_Event_arrived, C.lifeguard_Event_entered_water:
 		*(*C.lifeguard_GuardAt)(payload) = C.lifeguard_GuardAt{guard: a.text(e.guard), tower: a.text(e.tower)}
+	case C.lifeguard_Event_held_up:
+		*(*C.lifeguard_Delay)(payload) = C.lifeguard_Delay{guard: a.text(e.guard), tower: a.text(e.tower), expected: a.moment(e.expected)}
 	case C.lifeguard_Event_absent:
 		*(*C.lifeguard_Text)(payload) = a.text(e.guard)
 	case C.lifeguard_Event_rescue_over, C.lifeguard_Event_closed, C.lifeguard_Event_reopened:

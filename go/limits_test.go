@@ -30,6 +30,10 @@ func TestRefusalsChangeNothing(t *testing.T) {
 		{errorOf(beach.SignedInAt(at(9), "Cy", "\xff")), ErrBadText},
 		{errorOf(beach.Arrived(at(9), "Bo", "B")), ErrNotSentThere},
 		{errorOf(beach.Arrived(at(9), "Bo", "Z")), ErrUnknownTower},
+		{errorOf(beach.HeldUp(at(9), "Bo", "A", at(10))), ErrNotSentThere},
+		{errorOf(beach.HeldUp(at(9), "Bo", "Z", at(10))), ErrUnknownTower},
+		{errorOf(beach.HeldUp(at(9), "\xff", "A", at(10))), ErrBadText},
+		{errorOf(beach.HeldUp(at(9), "Bo", "A", at(10).AddDate(30_000, 0, 0))), ErrBadTime},
 		{errorOf(beach.Absent(at(9), "Bo\x00")), ErrUnknownGuard},
 		{errorOf(beach.RescueOver(at(9), "A")), ErrNoRescueThere},
 		{errorOf(beach.StretchClosed(at(4), "A")), ErrOutOfDate},
