@@ -151,7 +151,12 @@ export fn Beach.report(edit self, now: Moment, event: Event) -> Board fails Refu
   claim @state.now - old @state.now <= 24h
 
   // The report is recorded, and the time up to it is counted.
-  claim rules.keeps_time(old @state, @state, reached_late(event, old @state, @state.now))
+  claim rules.keeps_time(
+    old @state,
+    @state,
+    reached_late(event, old @state, @state.now),
+    who_is_held_up(event),
+  )
   claim if succeeds {
     @state.now == max(old @state.now, counted_date)
       and records_facts(old @state, event, @state)
@@ -164,6 +169,13 @@ export fn Beach.report(edit self, now: Moment, event: Event) -> Board fails Refu
   claim if succeeds {
     records_places(old @state, event, @state) and not rules.asks_too_much(old @state, @state)
   }
+
+  // A walker who is held up gets the time that they should, which never costs anyone time.
+  claim if succeeds and event is :held_up(delay) {
+    records_delay(old @state, delay, @state) and not hurries_a_guard(old @state, @state)
+  }
+
+  claim not rules.lets_backup_dawdle(old @state, @state)
 
   // The water is watched as the board says, and by as many neighbors as can help.
   claim if succeeds {
@@ -199,8 +211,8 @@ export fn Beach.report(edit self, now: Moment, event: Event) -> Board fails Refu
   spec recorded = next
   spec reached = reached_late(event, @state, next.now)
   dispatch(edit next, @state)
-  proof lemmas.time_is_kept(@state, advanced, recorded, next, reached)
-  proof lemmas.time_is_enough(@state, next, reached)
+  proof lemmas.time_is_kept(@state, advanced, recorded, next, reached, who_is_held_up(event))
+  proof lemmas.time_is_enough(@state, next, reached, who_is_held_up(event))
   prove if is_routine(@state, event, next.now) { rules.needs_no_watcher(recorded) }
 
   drawn = board.draw(next, @state)
@@ -301,6 +313,35 @@ spec fn keeps_latest(before: Moment?, is_reported: Bool, date: Moment, after: Mo
   } else {
     after == before
   }
+}
+
+// It says nothing of a walker whom the same report sends somewhere else.
+spec fn records_delay(before: State, delay: Delay, after: State) -> Bool {
+  asked = delay.expected + after.policy.late_after
+  every id, was in before.guards {
+    guard = after.guards[id]
+    if was.name == delay.guard
+        and was.duty is :walking(to, _)
+        and rules.is_same_task(guard.duty, was.duty) {
+      guard.due
+        == if rules.is_overdue(after, was) or asked <= was.due {
+          was.due
+        } else {
+          max(asked, after.now + rules.longest_walk(after, was, to))
+        }
+    }
+  }
+}
+
+// The harm, in a guard's words: I have the same order as before, and less time for it.
+spec fn hurries_a_guard(before: State, after: State) -> Bool {
+  any id, was in before.guards {
+    rules.is_same_task(after.guards[id].duty, was.duty) and after.guards[id].due < was.due
+  }
+}
+
+spec fn who_is_held_up(event: Event) -> Text? {
+  if event is :held_up(delay) { delay.guard } else { none }
 }
 
 // The report would undo one with a later date.
@@ -443,7 +484,9 @@ fn record(edit state: State, date: Moment, event: Event) {
   }
 
   claim if succeeds { records_places(old state, event, state) }
-  claim state.now == old state.now and rules.keeps_time(old state, state, none)
+  claim state.now == old state.now
+    and rules.keeps_time(old state, state, none, who_is_held_up(event))
+  claim if succeeds and event is :held_up(delay) { records_delay(old state, delay, state) }
   claim state.policy == old state.policy
     and rules.ends_tasks_for_good(old state, state, reached_late(event, old state, state.now))
   claim if is_routine(old state, event, state.now) and rules.has_sent_all_backup(old state) {

@@ -97,25 +97,26 @@ pub proof fn time_is_kept(
   recorded: State,
   after: State,
   reached: Text?,
+  held_up: Text?,
 ) {
   require advanced.towers == before.towers
   require advanced.shore == after.shore, advanced.policy == after.policy
-  require rules.keeps_time(before, advanced, none), rules.only_ends_breaks(before, advanced)
-  require rules.keeps_time(advanced, recorded, none),
+  require rules.keeps_time(before, advanced, none, none), rules.only_ends_breaks(before, advanced)
+  require rules.keeps_time(advanced, recorded, none, held_up),
     rules.ends_tasks_for_good(advanced, recorded, reached)
   require recorded.now == advanced.now, rules.only_gives_orders(recorded, after)
-  claim rules.keeps_time(before, after, reached)
+  claim rules.keeps_time(before, after, reached, held_up)
 }
 
 // No tower in a span is farther away than both of its ends.
-pub proof fn time_is_enough(before: State, after: State, reached: Text?) {
-  require rules.keeps_time(before, after, reached)
+pub proof fn time_is_enough(before: State, after: State, reached: Text?, held_up: Text?) {
+  require rules.keeps_time(before, after, reached, held_up)
   claim not rules.asks_too_much(before, after)
 }
 
 // The clock alone leaves a rescue short only by making its backup late.
 pub proof fn backup_lasts(before: State, after: State) {
-  require rules.keeps_time(before, after, none), rules.only_ends_breaks(before, after)
+  require rules.keeps_time(before, after, none, none), rules.only_ends_breaks(before, after)
   require after.towers == before.towers, after.policy == before.policy
   require after.rescues == before.rescues, after.now >= before.now
   require every id, guard in before.guards {

@@ -96,12 +96,34 @@ pub spec fn time_between(state: State, a: Int, b: Int) -> Duration {
   if 0 <= a < offsets.size and 0 <= b < offsets.size { (offsets[a] - offsets[b]).abs() } else { 0s }
 }
 
-// A walker or backup who sets off now is due after their walk, from the far end of their span, plus
-// the late time.
+// A walk is measured from the far end of the guard's span.
+pub spec fn longest_walk(state: State, guard: Guard, to: TowerId) -> Duration {
+  max(time_between(state, guard.span.first, to), time_between(state, guard.span.last, to))
+}
+
+// A walker or backup who sets off now is due after their walk plus the late time.
 pub spec fn is_newly_due(state: State, guard: Guard) -> Bool {
   if guard.duty is :walking(to, _) | :backing_up(to) {
-    walk = max(time_between(state, guard.span.first, to), time_between(state, guard.span.last, to))
-    guard.due == state.now + walk + state.policy.late_after
+    guard.due == state.now + longest_walk(state, guard, to) + state.policy.late_after
+  }
+}
+
+// A walker who wasn't late is now due later, and has time for their whole walk.
+pub spec fn is_extended(state: State, was: Guard, guard: Guard) -> Bool {
+  guard.duty is :walking(to, _)
+    and state.now <= was.due < guard.due
+    and guard.due >= state.now + longest_walk(state, guard, to)
+}
+
+// The harm, in a rescuer's words: my backup is due later than they were, or than their run needs.
+pub spec fn lets_backup_dawdle(before: State, after: State) -> Bool {
+  any id, guard in after.guards {
+    guard.duty is :backing_up(to)
+      and if before.guards.get(id) is some(was) and was.duty == guard.duty {
+        guard.due > was.due
+      } else {
+        guard.due > after.now + longest_walk(after, guard, to) + after.policy.late_after
+      }
   }
 }
 
@@ -454,13 +476,14 @@ pub spec fn watched_by(state: State, guard: Guard, time: Moment) -> Duration {
 
 // The time watched is brought up to the later state's clock, and each task is timed from its start.
 // A walk to a tower that a late walker has just `reached` may have ended and been ordered again.
-pub spec fn keeps_time(before: State, after: State, reached: Text?) -> Bool {
+// Otherwise only the guard who is `held_up` may get a new due time for the same task.
+pub spec fn keeps_time(before: State, after: State, reached: Text?, held_up: Text?) -> Bool {
   before.guards.size <= after.guards.size and every id, guard in after.guards {
     is_fresh = guard.since == after.now and is_newly_due(after, guard)
     if before.guards.get(id) is some(was) {
       is_timed = if is_same_task(guard.duty, was.duty) {
-        (guard.since == was.since and guard.due == was.due)
-          or (is_fresh and is_bound_for(before, was, reached))
+        has_time = guard.due == was.due or (held_up == was.name and is_extended(after, was, guard))
+        (guard.since == was.since and has_time) or (is_fresh and is_bound_for(before, was, reached))
       } else {
         is_fresh or is_late_backup(after, was, guard)
       }
@@ -575,7 +598,7 @@ pub spec fn keeps_lateness(before: State, after: State) -> Bool {
 // due.
 pub spec fn only_gives_orders(before: State, after: State) -> Bool {
   is_same_beach(before, after)
-    and keeps_time(before, after, none)
+    and keeps_time(before, after, none, none)
     and keeps_lateness(before, after)
     and keeps_places(before, after)
     and every id, was in before.guards {

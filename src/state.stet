@@ -235,7 +235,7 @@ pub fn State.is_under_way(self, errand: Errand) -> Bool {
 // Counts the time up to `now`. An earlier time counts as no time passing, so that two radio
 // messages that cross can't get a rescue refused.
 pub fn State.advance(edit self, now: Moment) {
-  claim @now == max(old @now, now) and rules.keeps_time(old self, self, none)
+  claim @now == max(old @now, now) and rules.keeps_time(old self, self, none, none)
   claim rules.only_ends_breaks(old self, self) and rules.keeps_places(old self, self)
 
   if now <= @now { return }
