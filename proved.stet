@@ -1,0 +1,27 @@
+// The rules that are about several reports.
+
+import ./lifeguard { Beach, Delay }
+import ./src/board { Assignment }
+
+// The same message heard twice gives no more time than once, whatever the two dates are.
+pub fn repeat_gives_no_time(
+  edit beach: Beach,
+  first: Moment,
+  again: Moment,
+  delay: Delay,
+) -> ProofOnly<Bool> {
+  claim if succeeds { result }
+
+  once = beach.report(first, :held_up(delay))
+  twice = beach.report(again, :held_up(delay))
+  proof_only(
+    every id,
+    entry in once.guards {
+      if is_same_walk(entry, twice.guards[id]) { twice.guards[id].until == entry.until }
+    },
+  )
+}
+
+spec fn is_same_walk(a: Assignment, b: Assignment) -> Bool {
+  a.task == :walk and b.task == :walk and a.tower == b.tower
+}
