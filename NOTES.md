@@ -3,7 +3,7 @@
 ## Open questions
 - **Should a walker who is already late get more time by being held up?** They don't, since rule 7 outranks the ticket, and rule 4 does too once a replacement has been sent. The report is accepted, and they keep their due time and stay named as late. To change that, say what becomes of the replacement.
 - **Should a held-up walker be believed when they expect to arrive sooner than their whole walk takes?** Not fully, since rule 10 outranks the ticket, and they may still be at their place. One who has a 12-minute walk, and says at 9:26 that they'll be there at 9:28, is due at 9:38. With a late time of 5, the ticket alone would give 9:33.
-- **Should a held-up report from an earlier walk to the same tower be ignored?** It isn't, since its date is treated like a tick's, and nothing else says which walk it's about. So if a guard is called away and then sent back, a delayed or repeated report counts for the new walk.
+- **Should a held-up report from an earlier walk to the same tower be ignored?** It isn't, since its date is treated like a tick's, and nothing else says which walk it's about. So if a guard is called away and then sent back, a delayed or repeated report counts for the new walk. Rule 12 is read as being about one walk.
 
 ## Rules that must always hold
 1. A routine move never leaves a tower empty, and nor does a handover. I leave my tower only once my relief has walked up.
