@@ -1,4 +1,4 @@
-import ./radio { Radio, staffed }
+import ./radio { Radio, arrival, no_bumps, staffed }
 
 test "guards go to the most demanding tower that they're fully qualified for" {
   var day = Radio(["A", "B surf", "C surf rocks"])
@@ -73,4 +73,26 @@ test "a tower doesn't take the only guard who can fill another" {
   _ = day.arrive("bo", "B")
   expect day.enter("ann", "A") == "ann rescue A, bo back_up A"
   expect day.send(:rescue_over("A")) == "ann walk A, bo walk B"
+}
+
+// Ed is on the way to relieve ann. He can't take B, but she and di can.
+fn relief_on_the_way(ed_starts_at: Str) -> Radio {
+  var day = Radio(["A", "B surf", "C", "D"], no_bumps, [2m, 4m, 6m])
+  for (entry, tower) in [("bo surf", "B"), ("ann surf", "A"), ("cy", "C"), ("di surf", "D")] {
+    _ = day.sign_in_at(entry, tower)
+    _ = day.arrive(entry.cut(' ').0, tower)
+  }
+
+  _ = day.sign_in_at("ed", ed_starts_at)
+  expect day.tick(60m) == "ed walk A"
+  day
+}
+
+test "a relief carries on to the guard who can fill an empty tower" {
+  var day = relief_on_the_way("A")
+  expect day.send_at(61m, :absent("bo")) == "bo absent, ann watch A+B"
+  expect day.due_time_of("ed") == 65m
+  expect day.send_at(62m, arrival("ed", "A")) == "ann walk B, ed watch A+B"
+  expect day.due_times() == [("ann", 69m)]
+  expect day.send_at(64m, arrival("ann", "B")) == "ann watch B, ed watch A"
 }
