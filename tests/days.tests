@@ -300,3 +300,15 @@ test "a chain that nothing disturbs ends with the break that it set out to give"
   day.finish_walks(0s)
   expect day.on_break() == promised
 }
+
+test "a tower that empties while reliefs are walking gets the chain that it should" (seed: u32) {
+  var day = overdue_day(seed, 60)
+  watchers = day.board.guards.filter(entry => entry.task == :watch).map(entry => entry.guard)
+  for n in 0..=day.rng.below(3) { day.sign_in("spare{n}", 20) }
+  for _ in 0..2 {
+    if day.rng.below(2) == 0 { day.hold_up(0s) }
+    day.report(0s, :absent(watchers[day.rng.below(watchers.size)]))
+  }
+
+  day.finish_walks(0s)
+}

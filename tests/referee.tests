@@ -359,6 +359,13 @@ fn Referee.destinations(self) -> List<Int> {
   @on_time().filter(p => p.task == :walk).map(p => @position(p))
 }
 
+// The towers that somebody else has been sent to, and is on time for.
+fn Referee.taken_by_others(self, people: [Person], person: Person) -> List<Int> {
+  people
+    .filter(p => p.name != person.name and p.task == :walk and not @is_late(p))
+    .map(p => @position(p))
+}
+
 fn is_new_walk(person: Person, was: Person) -> Bool {
   person.task == :walk and (was.task != :walk or was.tower != person.tower)
 }
@@ -413,7 +420,8 @@ fn Referee.check_staffing(self, at: Int) {
   has_chain_coming = @on_time().any(p => p.errand is some(:fill(goal)) and goal == at)
   for person in @people.filter(p => @may_be_sent(p, tower)) {
     expect not person.suits(tower)
-    expect has_chain_coming or not @within_reach(person, @destinations()).has(at)
+    taken = @taken_by_others(@people, person)
+    expect has_chain_coming or not @within_reach(person, taken).has(at)
   }
 }
 
@@ -519,18 +527,16 @@ fn Referee.check_sharing_of_spares(self, undecided: [Person]) {
 fn Referee.check_shortest_walks(self, undecided: [Person]) {
   for id, was in undecided {
     person = @people[id]
-    if not is_new_walk(person, was) { continue }
+    if not is_new_walk(person, was) and person.errand == was.errand { continue }
     some(:fill(goal)) = person.errand else continue
     tower = @towers[goal]
     if @position(person) != goal {
       // No other chain with one handover starts nearer.
       is_short = doing(@people, :watch, @towers[@position(person)]).any(p => p.suits(tower))
+      taken = @taken_by_others(undecided + @people, person)
       for at, stop in @towers {
         is_start = person.suits(stop) and doing(@people, :watch, stop).any(p => p.suits(tower))
-        was_awaited = doing(undecided, :walk, stop).any(p => not @is_late(p))
-        if is_start and not was_awaited and not @destinations().has(at) {
-          expect is_short and person.walk <= @walk(was, at)
-        }
+        if is_start and not taken.has(at) { expect is_short and person.walk <= @walk(was, at) }
       }
 
       continue
@@ -644,10 +650,16 @@ fn Referee.check_errand(self, walker: Person, was: Person) {
   if is_new_walk(walker, was) {
     expect @can_be_done(walker, errand)
   } else {
-    // An errand lasts exactly as long as it's on time and can be done.
+    // An errand lasts exactly as long as it's on time and can be done, unless open water needs the
+    // same walk.
     first = was.errand else panic("a walk has an errand")
-    is_kept = not @is_late(walker) and @can_be_done(walker, first)
-    expect errand == if is_kept { first } else { Errand.lapsed }
+    kept = if not @is_late(walker) and @can_be_done(walker, first) { first } else { Errand.lapsed }
+    if errand != kept and errand is :fill(goal) {
+      expect @may_be_sent(Person { ..walker, errand: kept }, @towers[goal])
+      expect @can_be_done(walker, errand)
+    } else {
+      expect errand == kept
+    }
   }
 
   if errand is :relieve(_) { expect @people.count(p => p.errand == errand) == 1 }
