@@ -36,6 +36,7 @@
 - A late walker who arrives takes over, and a walker bound there who is still on time becomes a spare. But if someone else has taken over that tower since they were sent, and it has a guard now, they become a spare there and no walk is withdrawn.
 - Either of those spares may at once be sent to the same tower, if its guard is due a break. That's a new order, with a new due time.
 - Among equally urgent empty towers, and guards of the same kind, the shortest first walk that still lets the most towers be filled is ordered first. Urgency goes by open water, then the fewest walks, and then the most qualifications needed. Of a guard's equally short chains to a tower, the one that starts nearest is taken.
+- A walker's own walk never bars them from a chain to an empty tower. If their chain starts where they're already going, they keep that walk and its due time, with no new order. It's then for the empty tower, so a guard whom they were to relieve has their turn back.
 - An empty tower on open water cuts a break short or turns a routine walker around. A closed stretch keeps its guard, but its tower is refilled only from standby, and nobody widens over it.
 - The library only advises closing. A stretch is open until it's reported closed, and closed until it's reported reopened.
 - A guard watches at most their own stretch and one next to it. One who is between two stretches that nobody else can watch takes the one that's earlier along the shore.

@@ -70,6 +70,11 @@ pub spec fn is_awaited(state: State, tower: Int) -> Bool {
   }
 }
 
+// The guard is already heading for this tower, or else nobody who is on time is.
+pub spec fn is_open_to(state: State, guard: Guard, tower: Int) -> Bool {
+  (guard.duty is :walking(to, _) and to == tower) or not is_awaited(state, tower)
+}
+
 // A beach with no towers still takes sign-ins, and puts them all at 0.
 pub spec fn is_place(state: State, place: TowerId) -> Bool {
   place == 0 or place < state.towers.size

@@ -16,7 +16,7 @@ spec fn Offer.is_allowed(self, state: State) -> Bool {
     and @tower < state.towers.size
     and @first_stop < state.towers.size
     and state.guards[@guard].is_qualified(state.towers[@first_stop])
-    and not rules.is_awaited(state, @first_stop)
+    and rules.is_open_to(state, state.guards[@guard], @first_stop)
     and rules.can_be_done(state, @first_stop, :fill(@tower))
     and orders_left(:walking(@first_stop, :fill(@tower)), exposed(state))
       < orders_left(state.guards[@guard].duty, exposed(state))
@@ -164,7 +164,8 @@ fn offers(state: State) -> List<Offer> {
     }
 
     if not is_available(state, guard) { continue }
-    reach = chains.search(state, guard, awaited, starts_nearest: true)
+    taken = awaited.filter(at => not guard.is_walking_to(at))
+    reach = chains.search(state, guard, taken, starts_nearest: true)
     spec offered = found.size
     for at, tower in vacant {
       invariant found.size >= offered and every offer in found { offer.is_allowed(state) }
@@ -177,7 +178,7 @@ fn offers(state: State) -> List<Offer> {
 
       // Only going straight there is sure to beat a chain that has already started.
       if chain.size > 1 and state.is_under_way(:fill(tower)) { continue }
-      proof lemmas.first_leads_to_last(state, guard, chain, awaited)
+      proof lemmas.first_leads_to_last(state, guard, chain, taken)
       time = state.walk_time(id, chain[0])
       found.push(Offer { guard: id, tower, first_stop: chain[0], walks: chain.size, time })
     }

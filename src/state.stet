@@ -295,9 +295,9 @@ pub fn State.assign(edit self, id: GuardId, duty: Duty) {
   // Nobody is sent to a rescue that has its full party.
   proved require if duty is :backing_up(stretch) { rules.lacks_backup(self, stretch) }
 
-  // A walk leads to what it's for, and nobody who is on time is already making it.
+  // A walk leads to what it's for, and nobody else who is on time is already making it.
   proved require if duty is :walking(to, errand) {
-    rules.can_be_done(self, to, errand) and not rules.is_awaited(self, to)
+    rules.can_be_done(self, to, errand) and rules.is_open_to(self, @guards[id], to)
   }
 
   // A break, or a relief for one, goes only to the eligible guard who has watched longest. Nobody
@@ -309,6 +309,12 @@ pub fn State.assign(edit self, id: GuardId, duty: Duty) {
   }
 
   if @guards[id].duty == duty { return }
+
+  // It's the same walk, with the same due time, whatever it's now for.
+  if duty is :walking(to, _) and @guards[id].is_walking_to(to) {
+    @guards[id].duty = duty
+    return
+  }
 
   if duty is :walking(to, _) | :backing_up(to) {
     // Nobody knows where a late walker is, so a new order doesn't give them a new due time.

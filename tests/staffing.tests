@@ -1,4 +1,5 @@
-import ./radio { Radio, arrival, no_bumps, staffed }
+import ../lifeguard { errands_of }
+import ./radio { Radio, arrival, held_up, no_bumps, staffed }
 
 test "guards go to the most demanding tower that they're fully qualified for" {
   var day = Radio(["A", "B surf", "C surf rocks"])
@@ -76,23 +77,45 @@ test "a tower doesn't take the only guard who can fill another" {
 }
 
 // Ed is on the way to relieve ann. He can't take B, but she and di can.
-fn relief_on_the_way(ed_starts_at: Str) -> Radio {
+fn relief_on_the_way() -> Radio {
   var day = Radio(["A", "B surf", "C", "D"], no_bumps, [2m, 4m, 6m])
   for (entry, tower) in [("bo surf", "B"), ("ann surf", "A"), ("cy", "C"), ("di surf", "D")] {
     _ = day.sign_in_at(entry, tower)
     _ = day.arrive(entry.cut(' ').0, tower)
   }
 
-  _ = day.sign_in_at("ed", ed_starts_at)
+  _ = day.sign_in_at("ed", "A")
   expect day.tick(60m) == "ed walk A"
   day
 }
 
 test "a relief carries on to the guard who can fill an empty tower" {
-  var day = relief_on_the_way("A")
+  var day = relief_on_the_way()
   expect day.send_at(61m, :absent("bo")) == "bo absent, ann watch A+B"
   expect day.due_time_of("ed") == 65m
-  expect day.send_at(62m, arrival("ed", "A")) == "ann walk B, ed watch A+B"
+  expect day.send_at(62m, arrival("ed", "A")) == "ann walk B, ed watch A"
   expect day.due_times() == [("ann", 69m)]
-  expect day.send_at(64m, arrival("ann", "B")) == "ann watch B, ed watch A"
+  expect day.send_at(64m, arrival("ann", "B")) == "ann watch B"
+}
+
+test "a relief who carries on keeps any extra time, and is now going for the empty tower" {
+  var day = relief_on_the_way()
+  _ = day.send_at(61m, held_up("ed", "A", 70m))
+  expect day.send_at(62m, :absent("bo")) == "bo absent, ann watch A+B"
+  expect day.due_time_of("ed") == 75m and errands_of(day.beach)[4] == :fill(1)
+}
+
+test "a relief is still turned around for a chain that starts nearer" {
+  var day = Radio(["A", "B surf", "C", "D"], no_bumps, [2m, 4m, 6m])
+  for (guard, tower) in [("bo", "B"), ("ann", "A"), ("cy", "C"), ("di", "D")] {
+    _ = day.sign_in_at("{guard} surf", tower)
+    _ = day.arrive(guard, tower)
+  }
+
+  _ = day.sign_in_at("ed", "D")
+  expect day.tick(60m) == "ed walk A"
+
+  // He may be anywhere from A to D by now, so it's 12 minutes to A and 6 to C.
+  expect day.send_at(61m, :absent("bo")) == "bo absent, ann watch A+B, cy watch C+B, ed walk C"
+  expect day.due_times() == [("ed", 72m)]
 }
