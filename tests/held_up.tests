@@ -137,3 +137,22 @@ test "a walker who is held up has time for the whole walk, since they may not ha
   expect day.send_at(30m, held_up("ed", "D", 28m)) == "" and day.due_time_of("ed") == 38m
   expect day.send_at(30m, held_up("ed", "D", 38m)) == "ed walk D" and day.due_time_of("ed") == 43m
 }
+
+test "a short hold-up near the end of a long walk gives just the time that's asked for" {
+  var day = four_towers([("ed", "A")], walking_times: [20m, 20m, 20m])
+  _ = day.send_at(10m, :absent("di"))
+  expect day.due_times() == [("ed", 75m)]
+  expect day.send_at(70m, held_up("ed", "D", 72m)) == "ed walk D"
+  expect day.due_times() == [("ed", 77m)]
+}
+
+test "a walker who misses the time that they gave is replaced, however long their walk" {
+  var day = four_towers([("ed", "A"), ("flo", "A")])
+  _ = day.send_at(10m, :absent("di"))
+  expect day.due_times() == [("ed", 27m)]
+  expect day.send_at(26m, held_up("ed", "D", 28m)) == "ed walk D"
+  expect day.due_times() == [("ed", 33m)]
+  expect day.tick(33m) == "" and day.board.late.is_empty()
+  expect day.tick(33m + 1s) == "flo walk D" and day.due_times() == [("flo", 50m + 1s)]
+  expect day.board.late == ["ed"]
+}

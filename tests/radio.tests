@@ -53,10 +53,13 @@ pub fn two_towers(spares: [Str]) -> Radio {
 
 pub const no_bumps = Policy { ..hourly, max_bumps: 0 }
 
-// Ann, bo, cy and di are on A to D, which are 2, 4 and 6 minutes apart. Each spare is a name and
-// the tower where they stand by.
-pub fn four_towers(spares: [(Str, Str)], policy: Policy = no_bumps) -> Radio {
-  var radio = Radio(["A", "B", "C", "D"], policy, [2m, 4m, 6m])
+// Ann, bo, cy and di are on A to D. Each spare is a name and the tower where they stand by.
+pub fn four_towers(
+  spares: [(Str, Str)],
+  policy: Policy = no_bumps,
+  walking_times: [Duration] = [2m, 4m, 6m],
+) -> Radio {
+  var radio = Radio(["A", "B", "C", "D"], policy, walking_times)
   for (guard, tower) in [("ann", "A"), ("bo", "B"), ("cy", "C"), ("di", "D")] {
     _ = radio.sign_in_at(guard, tower)
     _ = radio.arrive(guard, tower)
