@@ -175,6 +175,7 @@ export fn Beach.report(edit self, now: Moment, event: Event) -> Board fails Refu
     records_delay(old @state, delay, @state) and not hurries_a_guard(old @state, @state)
   }
 
+  claim if event is :held_up(delay) { not puts_off_alarm(old @state, delay, @state) }
   claim not rules.lets_backup_dawdle(old @state, @state)
 
   // The water is watched as the board says, and by as many neighbors as can help.
@@ -337,6 +338,17 @@ spec fn records_delay(before: State, delay: Delay, after: State) -> Bool {
 spec fn hurries_a_guard(before: State, after: State) -> Bool {
   any id, was in before.guards {
     rules.is_same_task(after.guards[id].duty, was.duty) and after.guards[id].due < was.due
+  }
+}
+
+// The harm, in a supervisor's words: I'll wait longer to hear that a guard is late, and for more
+// than they asked.
+spec fn puts_off_alarm(before: State, delay: Delay, after: State) -> Bool {
+  any id, was in before.guards {
+    guard = after.guards[id]
+    rules.is_same_task(guard.duty, was.duty)
+      and guard.due > was.due
+      and (was.name != delay.guard or guard.due > delay.expected + after.policy.late_after)
   }
 }
 

@@ -282,9 +282,7 @@ fn Referee.held_up(self, walker: Person, expected: Moment) -> Person {
   due = @due_time(walker) else panic("a walk has a due time")
   asked_for = expected + @policy.late_after - due
   if asked_for <= 0s or @is_late(walker) { return walker }
-
-  needed = @now + @walk(walker, @position(walker)) - due
-  Person { ..walker, extra: walker.extra + max(asked_for, needed) }
+  Person { ..walker, extra: walker.extra + asked_for }
 }
 
 fn Referee.hear_order(edit self, order: Assignment) {
