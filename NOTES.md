@@ -1,8 +1,6 @@
 # Notes
 
 ## Open questions
-- **Should a walker who is already late get more time by being held up?** They don't, since rule 7 outranks the ticket, and rule 4 does too once a replacement has been sent. The report is accepted, and they keep their due time and stay named as late. To change that, say what becomes of the replacement.
-- **Should a held-up walker be believed when they expect to arrive sooner than their whole walk takes?** Not fully, since rule 10 outranks the ticket, and they may still be at their place. One who has a 12-minute walk, and says at 9:26 that they'll be there at 9:28, is due at 9:38. With a late time of 5, the ticket alone would give 9:33.
 - **Should a held-up report from an earlier walk to the same tower be ignored?** It isn't, since its date is treated like a tick's, and nothing else says which walk it's about. So if a guard is called away and then sent back, a delayed or repeated report counts for the new walk. Rule 12 is read as being about one walk.
 
 ## Rules that must always hold
@@ -15,10 +13,11 @@
 7. A guard who is late stays named as late until they arrive, are reported absent or in the water, or their rescue ends.
 8. An older message never ends a newer rescue or closes reopened water.
 9. Every call comes to an end.
-10. No guard is given a new due time that they couldn't meet, at the given pace, from anywhere that they may be.
+10. No walk or backup is ordered with a new due time that the guard couldn't meet, at the given pace, from anywhere that they may be.
 11. A late walker never keeps a tower empty, or a guard from a break, while a spare could go instead.
 12. Being held up never brings a due time forward, and the same message heard twice gives no more time than once.
 13. Backup is never given more time.
+14. A hold-up never gives time beyond the expected time plus the late time.
 
 ## Other rules
 - Only time on a tower counts as watching. It carries over from tower to tower, and is cleared by a whole break, or by an unbroken standby or absence that's as long. A break that's cut short is still owed.
@@ -29,8 +28,8 @@
 - A relief is on the way only while the guard is on a tower, and the walk is on time and still leads there by qualified moves. Otherwise the guard has their turn back, and the walker carries on as they were told. A chain to an empty tower lapses in the same way.
 - If the guard whose turn it is is caught up in another move, the spare waits for that move rather than give the break to someone else. A spare never waits for a walker who is late.
 - Distance never changes whose turn it is for a break, or a spare's route. Of the spares who would be sent to free the same guard, one who has just been relieved goes, or else the nearest to that guard's tower, even if their first stop is another. They go even if they're the only one who could give another break, or are owed one themselves.
-- A walker who is held up is due at the time that they expect plus the late time, if that's later than they were due. A due time that moves also leaves time for their whole walk, from the board's time. It's the same walk, for the same purpose, and their next order is timed as usual.
-- A held-up report gives no time to a walker who is late at its board's time, even if it's the first report to find them late, or is dated before they were due.
+- A walker who is held up is due at the time that they expect plus the late time, if that's later than they were due, however long the walk. It's the same walk, for the same purpose, and their next order is timed as usual.
+- A held-up report gives no time to a walker who is late at its board's time, even if it's the first report to find them late, or is dated before they were due. It's accepted, and they stay named as late.
 - A held-up report is refused for an unknown guard, an unknown tower, a guard who isn't walking there (backup isn't), or an expected time more than 30 minutes after its board's, in that order. An expected time may be in the past, and repeated reports have no limit.
 - A late walker holds no tower. From the report that finds them late, even a tick, it's filled, relieved or used in a chain as if nobody were walking there. They keep their order, and a late replacement is replaced in turn.
 - A late walker who arrives takes over, and a walker bound there who is still on time becomes a spare. But if someone else has taken over that tower since they were sent, and it has a guard now, they become a spare there and no walk is withdrawn.

@@ -167,7 +167,8 @@ export fn Beach.report(edit self, now: Moment, event: Event) -> Board fails Refu
   // Each guard is where they were last reported, and has time for their walk from wherever they may
   // be.
   claim if succeeds {
-    records_places(old @state, event, @state) and not rules.asks_too_much(old @state, @state)
+    records_places(old @state, event, @state)
+      and not rules.asks_too_much(old @state, @state, who_is_held_up(event))
   }
 
   // A walker who is held up gets the time that they should, which never costs anyone time.
@@ -321,15 +322,8 @@ spec fn records_delay(before: State, delay: Delay, after: State) -> Bool {
   asked = delay.expected + after.policy.late_after
   every id, was in before.guards {
     guard = after.guards[id]
-    if was.name == delay.guard
-        and was.duty is :walking(to, _)
-        and rules.is_same_task(guard.duty, was.duty) {
-      guard.due
-        == if rules.is_overdue(after, was) or asked <= was.due {
-          was.due
-        } else {
-          max(asked, after.now + rules.longest_walk(after, was, to))
-        }
+    if was.name == delay.guard and rules.is_same_task(guard.duty, was.duty) {
+      guard.due == if rules.is_overdue(after, was) { was.due } else { max(asked, was.due) }
     }
   }
 }

@@ -99,8 +99,8 @@ func (b *Beach) Arrived(now time.Time, guard, tower string) (Board, error) {
 }
 
 // HeldUp reports that a guard has been stopped on their walk to a tower, and when they now expect to
-// get there. They're then due at that time plus LateAfter, if that's later than they were due, and
-// no sooner than their whole walk would take. A walker who is already late gets no more time.
+// get there. They're then due at that time plus LateAfter, if that's later than they were due,
+// however long their walk. A walker who is already late gets no more time.
 //
 // It returns ErrNotSentThere if the guard isn't walking to that tower, or is backup, and ErrBadTime
 // if the expected time is more than 30 minutes after the time that its board would show.

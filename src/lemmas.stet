@@ -111,7 +111,7 @@ pub proof fn time_is_kept(
 // No tower in a span is farther away than both of its ends.
 pub proof fn time_is_enough(before: State, after: State, reached: Text?, held_up: Text?) {
   require rules.keeps_time(before, after, reached, held_up)
-  claim not rules.asks_too_much(before, after)
+  claim not rules.asks_too_much(before, after, held_up)
 }
 
 // The clock alone leaves a rescue short only by making its backup late.

@@ -113,11 +113,9 @@ pub spec fn is_newly_due(state: State, guard: Guard) -> Bool {
   }
 }
 
-// A walker who wasn't late is now due later, and has time for their whole walk.
+// A walker who wasn't late is now due later.
 pub spec fn is_extended(state: State, was: Guard, guard: Guard) -> Bool {
-  guard.duty is :walking(to, _)
-    and state.now <= was.due < guard.due
-    and guard.due >= state.now + longest_walk(state, guard, to)
+  guard.duty is :walking(_, _) and state.now <= was.due < guard.due
 }
 
 // The harm, in a rescuer's words: my backup is due later than they were, or than their run needs.
@@ -133,12 +131,12 @@ pub spec fn lets_backup_dawdle(before: State, after: State) -> Bool {
 }
 
 // The harm, in a guard's words: I've been given a new due time, and from where I am I can't make
-// it.
-pub spec fn asks_too_much(before: State, after: State) -> Bool {
+// it. A guard who is `held_up` is believed about the walk that they're on.
+pub spec fn asks_too_much(before: State, after: State, held_up: Text?) -> Bool {
   any id, guard in after.guards {
     is_old = before.guards.get(id) is some(was)
       and was.duty is :walking(_, _) | :backing_up(_)
-      and was.due == guard.due
+      and (was.due == guard.due or (held_up == was.name and is_same_task(guard.duty, was.duty)))
     not is_old
       and guard.duty is :walking(to, _) | :backing_up(to)
       and any from in guard.span.first..=guard.span.last {

@@ -339,13 +339,12 @@ pub fn State.drop_errand(edit self, id: GuardId) {
 // may be on the way in their place.
 pub fn State.extend_walk(edit self, id: GuardId, expected: Moment) {
   require id < @guards.size
+  proved require @guards[id].duty is :walking(_, _)
 
-  :walking(to, _) = @guards[id].duty else return
   asked = expected + @policy.late_after
   if @is_late(@guards[id]) or asked <= @guards[id].due { return }
 
-  // They may have been stopped before they got anywhere.
-  @guards[id].due = max(asked, @now + @walk_time(id, to))
+  @guards[id].due = asked
 }
 
 // Whether a late walker's tower has a guard who took over after they were sent. That was also after

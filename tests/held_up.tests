@@ -127,14 +127,12 @@ test "a held-up report that finds a walker late names them, as a tick would" {
   expect day.board.late == ["ed"] and alone.board.late == ["ed"]
 }
 
-test "a walker who is held up has time for the whole walk, since they may not have got far" {
+test "a walker who is held up is believed, even if their whole walk would take longer" {
   var day = four_towers([("ed", "A")])
   _ = day.send_at(10m, :absent("di"))
   expect day.send_at(26m, held_up("ed", "D", 22m)) == "" and day.due_time_of("ed") == 27m
-  expect day.send_at(26m, held_up("ed", "D", 28m)) == "ed walk D" and day.due_time_of("ed") == 38m
-
-  // The walk isn't counted again for a message that's heard twice.
-  expect day.send_at(30m, held_up("ed", "D", 28m)) == "" and day.due_time_of("ed") == 38m
+  expect day.send_at(26m, held_up("ed", "D", 28m)) == "ed walk D" and day.due_time_of("ed") == 33m
+  expect day.send_at(30m, held_up("ed", "D", 28m)) == "" and day.due_time_of("ed") == 33m
   expect day.send_at(30m, held_up("ed", "D", 38m)) == "ed walk D" and day.due_time_of("ed") == 43m
 }
 
