@@ -154,3 +154,27 @@ test "a walker who misses the time that they gave is replaced, however long thei
   expect day.tick(33m + 1s) == "flo walk D" and day.due_times() == [("flo", 50m + 1s)]
   expect day.board.late == ["ed"]
 }
+
+// Ed was held up on the way to D, was called away to a rescue, and was sent to D afresh at 0:18.
+fn sent_afresh() -> Radio {
+  var day = walking_to_d()
+  expect day.send_at(14m, held_up("ed", "D", 44m)) == "ed walk D" and day.due_time_of("ed") == 49m
+  _ = day.send_at(16m, going_in("ed", "D"))
+  expect day.send_at(18m, :rescue_over("D")) == "ed walk D, flo stand_by"
+  expect day.due_times() == [("ed", 23m)]
+  day
+}
+
+test "a hold-up that's dated before a walk was ordered gives it no time" {
+  var day = sent_afresh()
+  expect day.send_at(each(14m, 18m - 1us), held_up("ed", "D", 44m)) == ""
+  expect day.tick(23m + 1s) == "flo walk D" and day.due_times() == [("flo", 40m + 1s)]
+  expect day.board.late == ["ed"]
+}
+
+test "a hold-up with the same date as the order counts for that walk" {
+  var day = sent_afresh()
+  _ = day.send_at(14m, held_up("ed", "D", 44m))
+  expect day.send_at(18m, held_up("ed", "D", 30m)) == "ed walk D"
+  expect day.due_times() == [("ed", 35m)]
+}
