@@ -176,7 +176,7 @@ export fn Beach.report(edit self, now: Moment, event: Event) -> Board fails Refu
     records_delay(old @state, delay, @state) and not hurries_a_guard(old @state, @state)
   }
 
-  claim if event is :held_up(delay) { not puts_off_alarm(old @state, delay, @state) }
+  claim if event is :held_up(delay) { not puts_off_alarm(old @state, now, delay, @state) }
   claim not rules.lets_backup_dawdle(old @state, @state)
 
   // The water is watched as the board says, and by as many neighbors as can help.
@@ -335,14 +335,15 @@ spec fn hurries_a_guard(before: State, after: State) -> Bool {
   }
 }
 
-// The harm, in a supervisor's words: I'll wait longer to hear that a guard is late, and for more
-// than they asked.
-spec fn puts_off_alarm(before: State, delay: Delay, after: State) -> Bool {
+// The harm, in a supervisor's words: I'll wait longer to hear that a guard is late, though they
+// haven't asked for that long since they were sent.
+spec fn puts_off_alarm(before: State, date: Moment, delay: Delay, after: State) -> Bool {
   any id, was in before.guards {
     guard = after.guards[id]
-    rules.is_same_task(guard.duty, was.duty)
-      and guard.due > was.due
-      and (was.name != delay.guard or guard.due > delay.expected + after.policy.late_after)
+    has_asked = was.name == delay.guard
+      and date >= was.since
+      and guard.due <= delay.expected + after.policy.late_after
+    rules.is_same_task(guard.duty, was.duty) and guard.due > was.due and not has_asked
   }
 }
 

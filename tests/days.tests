@@ -176,6 +176,28 @@ test "every rule holds on a day when walkers keep being held up" (seed: u32) {
   day.finish_walks(0s)
 }
 
+test "a hold-up that's heard again later gives no time to a newer walk" (seed: u32) {
+  var day = Day(seed), heard = List<(Moment, Event)>()
+  for n in 0..day.towers.size + day.rng.below(3) { day.sign_in("g{n}", 60) }
+  for _ in 0..60 {
+    walkers = day.walkers()
+    match day.rng.below(4) {
+      0 if day.rng.choice(walkers) is some(walker) and walker.tower is some(tower) => {
+        expected = day.board.now + 1m * day.rng.below(31)
+        event: Event = :held_up(Delay { guard: walker.guard, tower, expected })
+        heard.push((day.board.now, event))
+        day.report(0s, event)
+      }
+      1 if day.rng.choice(walkers) is some(walker) => {
+        day.report(0s, :absent(walker.guard))
+        day.sign_in(walker.guard, 60)
+      }
+      2 if day.rng.choice(heard) is some((date, event)) => day.report(date - day.board.now, event)
+      else => day.move_on(1m)
+    }
+  }
+}
+
 // Every tower needs one skill, so a guard who suits one may or may not suit the next.
 fn patchwork_day(seed: u32) -> Day {
   var rng = random.new(seed), towers = List<Tower>()

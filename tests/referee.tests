@@ -128,7 +128,7 @@ pub fn Referee.judge(edit self, date: Moment, event: Event, board: Board, errand
   before = copy @people
   @hear_event(event)
   @hear_place(event)
-  undecided = @people.map(person => @before_decisions(person, event))
+  undecided = @people.map(person => @before_decisions(person, time, event))
   if @handover(event) is some(tower) {
     for edit person in @people {
       if person.task == :walk and person.tower == tower { person.is_overtaken = true }
@@ -252,7 +252,7 @@ fn Referee.handover(self, event: Event) -> Text? {
 }
 
 // Where the clock and the event leave a person, before the library has decided anything.
-fn Referee.before_decisions(self, person: Person, event: Event) -> Person {
+fn Referee.before_decisions(self, person: Person, date: Moment, event: Event) -> Person {
   spare = Person { ..person, task: :stand_by, tower: none }
   match event {
     :signed_in(entry) if entry.guard == person.name => spare
@@ -272,16 +272,16 @@ fn Referee.before_decisions(self, person: Person, event: Event) -> Person {
       if gives_way { spare } else { person }
     }
     :rescue_over(tower) if person.is_on_rescue() and person.tower == tower => spare
-    :held_up(delay) if delay.guard == person.name => @held_up(person, delay.expected)
+    :held_up(delay) if delay.guard == person.name => @held_up(person, date, delay.expected)
     _ if person.task == :take_break and @now - person.since >= @policy.break_length => spare
     else => person
   }
 }
 
-fn Referee.held_up(self, walker: Person, expected: Moment) -> Person {
+fn Referee.held_up(self, walker: Person, date: Moment, expected: Moment) -> Person {
   due = @due_time(walker) else panic("a walk has a due time")
   asked_for = expected + @policy.late_after - due
-  if asked_for <= 0s or @is_late(walker) { return walker }
+  if asked_for <= 0s or @is_late(walker) or date < walker.since { return walker }
   Person { ..walker, extra: walker.extra + asked_for }
 }
 
