@@ -1,7 +1,7 @@
 # Notes
 
 ## Open questions
-- **Should a held-up report from an earlier walk to the same tower be ignored?** It isn't, since its date is treated like a tick's, and nothing else says which walk it's about. So if a guard is called away and then sent back, a delayed or repeated report counts for the new walk. Rule 12 is read as being about one walk.
+None.
 
 ## Rules that must always hold
 1. A routine move never leaves a tower empty, and nor does a handover. I leave my tower only once my relief has walked up.
@@ -15,9 +15,9 @@
 9. Every call comes to an end.
 10. No walk or backup is ordered with a new due time that the guard couldn't meet, at the given pace, from anywhere that they may be.
 11. A late walker never keeps a tower empty, or a guard from a break, while a spare could go instead.
-12. Being held up never brings a due time forward, and the same message heard twice gives no more time than once.
+12. Being held up never brings a due time forward, and the same message heard twice gives a walk no more time than once.
 13. Backup is never given more time.
-14. A hold-up never gives time beyond the expected time plus the late time.
+14. A hold-up gives time only to a walk that had been ordered by its date, and never beyond the expected time plus the late time.
 
 ## Other rules
 - Only time on a tower counts as watching. It carries over from tower to tower, and is cleared by a whole break, or by an unbroken standby or absence that's as long. A break that's cut short is still owed.
@@ -30,6 +30,7 @@
 - Distance never changes whose turn it is for a break, or a spare's route. Of the spares who would be sent to free the same guard, one who has just been relieved goes, or else the nearest to that guard's tower, even if their first stop is another. They go even if they're the only one who could give another break, or are owed one themselves.
 - A walker who is held up is due at the time that they expect plus the late time, if that's later than they were due, however long the walk. It's the same walk, for the same purpose, and their next order is timed as usual.
 - A held-up report gives no time to a walker who is late at its board's time, even if it's the first report to find them late, or is dated before they were due. It's accepted, and they stay named as late.
+- A held-up report that's dated before the board that ordered the walk is accepted, and gives no time. An equal date counts for the walk. More time, or a new purpose, doesn't make it a new walk.
 - A held-up report is refused for an unknown guard, an unknown tower, a guard who isn't walking there (backup isn't), or an expected time more than 30 minutes after its board's, in that order. An expected time may be in the past, and repeated reports have no limit.
 - A late walker holds no tower. From the report that finds them late, even a tick, it's filled, relieved or used in a chain as if nobody were walking there. They keep their order, and a late replacement is replaced in turn.
 - A late walker who arrives takes over, and a walker bound there who is still on time becomes a spare. But if someone else has taken over that tower since they were sent, and it has a guard now, they become a spare there and no walk is withdrawn.

@@ -173,7 +173,7 @@ export fn Beach.report(edit self, now: Moment, event: Event) -> Board fails Refu
 
   // A walker who is held up gets the time that they should, which never costs anyone time.
   claim if succeeds and event is :held_up(delay) {
-    records_delay(old @state, delay, @state) and not hurries_a_guard(old @state, @state)
+    records_delay(old @state, now, delay, @state) and not hurries_a_guard(old @state, @state)
   }
 
   claim if event is :held_up(delay) { not puts_off_alarm(old @state, now, delay, @state) }
@@ -220,6 +220,13 @@ export fn Beach.report(edit self, now: Moment, event: Event) -> Board fails Refu
   drawn = board.draw(next, @state)
   @state = next
   drawn
+}
+
+// Whether this guard already had their present task at that date.
+pub spec fn Beach.had_sent(self, guard: Str, date: Moment) -> Bool {
+  every other in @state.guards {
+    if other.name == guard { other.since <= date }
+  }
 }
 
 // A guard in the water needs backup whatever the date says, so that report is taken as dated now.
@@ -318,12 +325,13 @@ spec fn keeps_latest(before: Moment?, is_reported: Bool, date: Moment, after: Mo
 }
 
 // It says nothing of a walker whom the same report sends somewhere else.
-spec fn records_delay(before: State, delay: Delay, after: State) -> Bool {
+spec fn records_delay(before: State, date: Moment, delay: Delay, after: State) -> Bool {
   asked = delay.expected + after.policy.late_after
   every id, was in before.guards {
     guard = after.guards[id]
     if was.name == delay.guard and rules.is_same_task(guard.duty, was.duty) {
-      guard.due == if rules.is_overdue(after, was) { was.due } else { max(asked, was.due) }
+      counts = date >= was.since and not rules.is_overdue(after, was)
+      guard.due == if counts { max(asked, was.due) } else { was.due }
     }
   }
 }
@@ -493,7 +501,7 @@ fn record(edit state: State, date: Moment, event: Event) {
   claim if succeeds { records_places(old state, event, state) }
   claim state.now == old state.now
     and rules.keeps_time(old state, state, none, who_is_held_up(event))
-  claim if succeeds and event is :held_up(delay) { records_delay(old state, delay, state) }
+  claim if succeeds and event is :held_up(delay) { records_delay(old state, date, delay, state) }
   claim state.policy == old state.policy
     and rules.ends_tasks_for_good(old state, state, reached_late(event, old state, state.now))
   claim if is_routine(old state, event, state.now) and rules.has_sent_all_backup(old state) {
@@ -514,7 +522,7 @@ fn record(edit state: State, date: Moment, event: Event) {
     :absent(guard) => state.assign(find_guard(state, guard), :absent)
     :closed(tower) => close(edit state, find_tower(state, tower), date)
     :reopened(tower) => state.reopen(find_tower(state, tower), date)
-    :held_up(delay) => hold_up(edit state, delay)
+    :held_up(delay) => hold_up(edit state, date, delay)
   }
 }
 
@@ -574,7 +582,7 @@ fn arrive(edit state: State, id: GuardId, tower: TowerId) {
   state.locate(id, tower)
 }
 
-fn hold_up(edit state: State, delay: Delay) {
+fn hold_up(edit state: State, date: Moment, delay: Delay) {
   id = find_guard(state, delay.guard)
   if not state.guards[id].is_walking_to(find_tower(state, delay.tower)) {
     fail Refusal { reason: :not_sent_there, subject: delay.guard }
@@ -584,7 +592,7 @@ fn hold_up(edit state: State, delay: Delay) {
     fail Refusal { reason: :bad_time, subject: "{delay.expected}" }
   }
 
-  state.extend_walk(id, delay.expected)
+  state.extend_walk(id, date, delay.expected)
 }
 
 fn end_rescue(edit state: State, stretch: TowerId, date: Moment) {

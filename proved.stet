@@ -3,14 +3,15 @@
 import ./lifeguard { Beach, Delay }
 import ./src/board { Assignment }
 
-// The same message heard twice gives no more time than once, whatever the two dates are.
+// The same message heard twice gives no more time than once. The exception is one that was dated
+// before the walk was ordered, and comes again with a later date, like a new report.
 pub fn repeat_gives_no_time(
   edit beach: Beach,
   first: Moment,
   again: Moment,
   delay: Delay,
 ) -> ProofOnly<Bool> {
-  claim if succeeds { result }
+  claim if succeeds and (again <= first or (old beach).had_sent(delay.guard, first)) { result }
 
   once = beach.report(first, :held_up(delay))
   twice = beach.report(again, :held_up(delay))

@@ -336,13 +336,14 @@ pub fn State.drop_errand(edit self, id: GuardId) {
 }
 
 // Gives more time to a walker who is held up. One who is already late stays late, and someone else
-// may be on the way in their place.
-pub fn State.extend_walk(edit self, id: GuardId, expected: Moment) {
+// may be on the way in their place. A report that's dated before the walk was ordered is about an
+// earlier one.
+pub fn State.extend_walk(edit self, id: GuardId, date: Moment, expected: Moment) {
   require id < @guards.size
   proved require @guards[id].duty is :walking(_, _)
 
   asked = expected + @policy.late_after
-  if @is_late(@guards[id]) or asked <= @guards[id].due { return }
+  if @is_late(@guards[id]) or date < @guards[id].since or asked <= @guards[id].due { return }
 
   @guards[id].due = asked
 }

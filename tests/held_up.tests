@@ -42,14 +42,14 @@ test "the expected time is at most 30 minutes after the board's" {
   expect day.due_times() == [("ed", 49m)] and day.board.now == at(14m)
 }
 
-test "a held-up report's own date is treated like a tick's" {
+test "a held-up report's own date is refused, and moves the clock, like a tick's" {
   var day = walking_to_d()
   expect day.send_at(25h, held_up("ed", "D", 25m)) fails Refusal {
     reason: :bad_time,
     subject: "{at(25h)}",
   }
 
-  expect day.send_at(-24h, held_up("ed", "D", 25m)) == "ed walk D" and day.board.now == at(10m)
+  expect day.send_at(-24h, held_up("ed", "D", 25m)) == "" and day.board.now == at(10m)
   expect day.send_at(14m, held_up("ed", "D", 44m)) == "ed walk D" and day.board.now == at(14m)
 }
 
@@ -177,4 +177,15 @@ test "a hold-up with the same date as the order counts for that walk" {
   _ = day.send_at(14m, held_up("ed", "D", 44m))
   expect day.send_at(18m, held_up("ed", "D", 30m)) == "ed walk D"
   expect day.due_times() == [("ed", 35m)]
+}
+
+test "a delayed hold-up counts if the walk had been ordered, whatever has happened to it since" {
+  var day = walking_to_d()
+  _ = day.send_at(14m, held_up("ed", "D", 25m))
+  expect day.send_at(10m, held_up("ed", "D", 28m)) == "ed walk D" and day.due_time_of("ed") == 33m
+}
+
+test "a hold-up that's dated before the order is still refused if it asks for too long" {
+  var day = sent_afresh()
+  expect day.send_at(14m, held_up("ed", "D", 48m + 1us)) fails Refusal { reason: :bad_time, .. }
 }

@@ -103,6 +103,9 @@ test "a relief who carries on keeps any extra time, and is now going for the emp
   _ = day.send_at(61m, held_up("ed", "A", 70m))
   expect day.send_at(62m, :absent("bo")) == "bo absent, ann watch A+B"
   expect day.due_time_of("ed") == 75m and errands_of(day.beach)[4] == :fill(1)
+
+  // It's still the walk that was ordered at 1:00.
+  expect day.send_at(60m, held_up("ed", "A", 72m)) == "ed walk A" and day.due_time_of("ed") == 77m
 }
 
 test "a relief is still turned around for a chain that starts nearer" {
