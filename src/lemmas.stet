@@ -78,7 +78,7 @@ pub proof fn no_spare_is_wasted(state: State) {
   require rules.gives_every_break(state), rules.can_do_all_errands(state)
   claim not rules.is_wasting_a_spare(state)
 
-  if rules.are_all_walks_late(state) {
+  if rules.are_all_walks_delayed(state) {
     prove every spare in state.guards {
       every at in 0..state.towers.size {
         if may_take(state, spare, at, []) {

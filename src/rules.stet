@@ -113,9 +113,9 @@ pub spec fn is_newly_due(state: State, guard: Guard) -> Bool {
   }
 }
 
-// A walker who wasn't late is now due later.
+// A walker who wasn't late is now due later, and is known to have been given more time.
 pub spec fn is_extended(state: State, was: Guard, guard: Guard) -> Bool {
-  guard.duty is :walking(_, _) and state.now <= was.due < guard.due
+  guard.duty is :walking(_, _) and state.now <= was.due < guard.due and guard.has_more_time
 }
 
 // The harm, in a rescuer's words: my backup is due later than they were, or than their run needs.
@@ -441,20 +441,24 @@ pub spec fn gives_every_break(state: State) -> Bool {
 }
 
 // The harm, in a guard's words: I'm due a break, and a spare who could take my tower is doing
-// nothing, though every walk, to my tower or any other, is late.
+// nothing, though every walk is late or has been given more time, and none of those is for me or
+// my tower.
 pub spec fn is_wasting_a_spare(state: State) -> Bool {
   due = state.policy.watch_before_break
-  are_all_walks_late(state) and any spare in state.guards {
+  are_all_walks_delayed(state) and any spare in state.guards {
     spare.duty is :standby
       and (spare.watched >= due or any guard in state.guards {
-        guard.watched >= due and guard.duty is :watching(at) and may_take(state, spare, at, [])
+        guard.watched >= due
+          and guard.duty is :watching(at)
+          and may_take(state, spare, at, [])
+          and not is_in_a_move(state, at)
       })
   }
 }
 
-pub spec fn are_all_walks_late(state: State) -> Bool {
+pub spec fn are_all_walks_delayed(state: State) -> Bool {
   every guard in state.guards {
-    if guard.duty is :walking(_, _) { is_overdue(state, guard) }
+    if guard.duty is :walking(_, _) { is_overdue(state, guard) or guard.has_more_time }
   }
 }
 
@@ -482,10 +486,11 @@ pub spec fn watched_by(state: State, guard: Guard, time: Moment) -> Duration {
 // Otherwise only the guard who is `held_up` may get a new due time for the same task.
 pub spec fn keeps_time(before: State, after: State, reached: Text?, held_up: Text?) -> Bool {
   before.guards.size <= after.guards.size and every id, guard in after.guards {
-    is_fresh = guard.since == after.now and is_newly_due(after, guard)
+    is_fresh = guard.since == after.now and is_newly_due(after, guard) and not guard.has_more_time
     if before.guards.get(id) is some(was) {
       is_timed = if is_same_task(guard.duty, was.duty) {
-        has_time = guard.due == was.due or (held_up == was.name and is_extended(after, was, guard))
+        has_time = (guard.due == was.due and guard.has_more_time == was.has_more_time)
+          or (held_up == was.name and is_extended(after, was, guard))
         (guard.since == was.since and has_time) or (is_fresh and is_bound_for(before, was, reached))
       } else {
         is_fresh or is_late_backup(after, was, guard)

@@ -56,6 +56,8 @@ pub data Guard {
   since: Moment,
   // When they should arrive, if they're a walker or backup.
   due: Moment,
+  // Whether a hold-up has moved that due time.
+  has_more_time: Bool = false,
   // The time spent on towers since the last full rest.
   watched: Duration = 0s,
   // Where they last signed in, arrived or went into the water.
@@ -97,6 +99,7 @@ pub fn Guard.reluctance(self) -> Int {
 fn Guard.begin(edit self, duty: Duty, now: Moment) {
   @duty = duty
   @since = now
+  @has_more_time = false
 }
 
 pub spec fn may_do(guard: Guard, duty: Duty, towers: [Tower]) -> Bool {
@@ -146,6 +149,10 @@ pub type State {
   // A guard may be at their place, or at the tower of their task, or anywhere between.
   claim every guard in @guards {
     rules.is_within_span(guard) and guard.span.last < @shore.offsets.size
+  }
+  // Extra time belongs to a walk.
+  claim every guard in @guards {
+    if guard.has_more_time { guard.duty is :walking(_, _) }
   }
   claim every stretch in @rescues { stretch < @towers.size }
   // Nobody is on a tower, or sent anywhere, without the qualifications for it.
@@ -272,7 +279,8 @@ pub fn State.bring_back(edit self, id: GuardId, qualifications: [Text], place: T
   require id < @guards.size
   proved require rules.is_place(self, place)
 
-  @guards[id] = Guard { ..@guards[id], qualifications, duty: :standby, since: @now }
+  @guards[id].begin(:standby, @now)
+  @guards[id].qualifications = qualifications
   @locate(id, place)
 }
 
@@ -346,6 +354,7 @@ pub fn State.extend_walk(edit self, id: GuardId, date: Moment, expected: Moment)
   if @is_late(@guards[id]) or date < @guards[id].since or asked <= @guards[id].due { return }
 
   @guards[id].due = asked
+  @guards[id].has_more_time = true
 }
 
 // Whether a late walker's tower has a guard who took over after they were sent. That was also after

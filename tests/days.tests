@@ -334,3 +334,17 @@ test "a tower that empties while reliefs are walking gets the chain that it shou
 
   day.finish_walks(0s)
 }
+
+test "spares give the breaks that they can while reliefs are held up" (seed: u32) {
+  var day = overdue_day(seed, each(60, 100))
+  for n in 0..12 {
+    match day.rng.below(6) {
+      0 | 1 => day.sign_in("spare{n}", 60)
+      2 | 3 => day.hold_up(1m)
+      4 => day.disturb()
+      else => day.move_on(1m)
+    }
+  }
+
+  day.finish_walks(0s)
+}

@@ -663,9 +663,21 @@ fn Referee.check_errand(self, walker: Person, was: Person) {
   if errand is :relieve(_) { expect @people.count(p => p.errand == errand) == 1 }
 }
 
+// The towers that a spare could use only by waiting for a walker who has been given more time.
+fn Referee.held_up_towers(self) -> List<Int> {
+  var towers = List<Int>()
+  for walker in @on_time().filter(p => p.task == :walk and p.extra > 0s) {
+    towers.push(@position(walker))
+    some(:relieve(id)) = walker.errand else continue
+    if not @destinations().has(@position(@people[id])) { towers.push(@position(@people[id])) }
+  }
+
+  towers
+}
+
 // The guards who are eligible for a break from `spare`.
 fn Referee.eligible(self, spare: Int) -> List<Int> {
-  reach = @within_reach(@people[spare], [])
+  reach = @within_reach(@people[spare], @held_up_towers())
   List.filled_by(@people.size, id => id).filter(id => {
     person = @people[id]
     has_post = person.task is :watch | :walk and not @is_late(person)
