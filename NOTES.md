@@ -18,6 +18,7 @@ None.
 12. Being held up never brings a due time forward, and the same message heard twice gives a walk no more time than once.
 13. Backup is never given more time.
 14. A hold-up gives time only to a walk that had been ordered by its date, and never beyond the expected time plus the late time.
+15. A held-up walker never delays a break that could be given without their move.
 
 ## Other rules
 - Only time on a tower counts as watching. It carries over from tower to tower, and is cleared by a whole break, or by an unbroken standby or absence that's as long. A break that's cut short is still owed.
@@ -26,7 +27,8 @@ None.
 - A chain goes only through the guards who are on towers now. A spare doesn't wait for one that another's walk will open, and may free a guard who has watched less.
 - A tie for a break goes to the guard who is already off a tower, and then to the first along the shore.
 - A relief is on the way only while the guard is on a tower, and the walk is on time and still leads there by qualified moves. Otherwise the guard has their turn back, and the walker carries on as they were told. A chain to an empty tower lapses in the same way.
-- If the guard whose turn it is is caught up in another move, the spare waits for that move rather than give the break to someone else. A spare never waits for a walker who is late.
+- If the guard whose turn it is is caught up in another move, the spare waits for that move rather than give the break to someone else. A spare never waits for a walker who is late, or who has been given more time.
+- While a walk that has been given more time lasts and is on time, its walker isn't eligible for a break, and nor is a guard who can be freed only through its move. They keep their time watched. The move covers the tower ahead, and that of the guard whom it's to free, unless another walker who is on time is bound there. That guard still has a relief on the way, so no second one is sent.
 - Distance never changes whose turn it is for a break, or a spare's route. Of the spares who would be sent to free the same guard, one who has just been relieved goes, or else the nearest to that guard's tower, even if their first stop is another. They go even if they're the only one who could give another break, or are owed one themselves.
 - A walker who is held up is due at the time that they expect plus the late time, if that's later than they were due, however long the walk. It's the same walk, for the same purpose, and their next order is timed as usual.
 - A held-up report gives no time to a walker who is late at its board's time, even if it's the first report to find them late, or is dated before they were due. It's accepted, and they stay named as late.

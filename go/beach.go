@@ -101,7 +101,7 @@ func (b *Beach) Arrived(now time.Time, guard, tower string) (Board, error) {
 // HeldUp reports that a guard has been stopped on their walk to a tower, and when they now expect to
 // get there. They're then due at that time plus LateAfter, if that's later than they were due,
 // however long their walk. It gives no time to a walker who is already late, or if it's dated before
-// the board that ordered the walk.
+// the board that ordered the walk. Once a walker has more time, no spare waits for their move.
 //
 // It returns ErrNotSentThere if the guard isn't walking to that tower, or is backup, and ErrBadTime
 // if the expected time is more than 30 minutes after the time that its board would show.

@@ -172,13 +172,16 @@ fn tower_left(before: State, spare: GuardId) -> TowerId? {
 // Other ties go to the first along the shore.
 fn next_break(state: State, spare: GuardId) -> GuardId? {
   require spare < state.guards.size
+  proved require rules.can_do_all_errands(state)
   claim if result is some(id) {
     rules.is_next_for_break(state, spare, id)
   } else {
     every id in 0..state.guards.size { not rules.is_eligible(state, spare, id) }
   }
 
-  reach = chains.search(state, state.guards[spare], [])
+  held_up = held_up_towers(state)
+  reach = chains.search(state, state.guards[spare], held_up)
+  proof lemmas.avoiding_is_clear(state, state.guards[spare], held_up)
   promised = promised_guards(state)
   eligible = state.guard_ids().filter(id => {
     guard = state.guards[id]
@@ -190,6 +193,18 @@ fn next_break(state: State, spare: GuardId) -> GuardId? {
   })
 
   eligible.min_by(id => (-state.guards[id].watched, state.guards[id].post() else -1))
+}
+
+// The towers in the moves of walkers who have been given more time, which no spare waits for. One
+// whose guard they're to free is left out if another walker will do that anyway.
+fn held_up_towers(state: State) -> List<TowerId> {
+  proved require rules.can_do_all_errands(state)
+  claim every tower: TowerId { result.has(tower) == rules.is_held_up(state, tower) }
+
+  walkers = state.guards.filter(guard => guard.has_more_time and not state.is_late(guard))
+  awaited = state.destinations()
+  promised = walkers.filter_map(walker => promised_tower(state, walker))
+  walkers.filter_map(walker => walker.post()) + promised.filter(at => not awaited.has(at))
 }
 
 fn promised_guards(state: State) -> List<GuardId> {

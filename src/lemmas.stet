@@ -74,6 +74,18 @@ pub proof fn one_handover_leads(state: State, from: TowerId, goal: TowerId) {
   }
 }
 
+// A chain is clear just when it avoids the towers that are held up.
+pub proof fn avoiding_is_clear(state: State, spare: Guard, held_up: [TowerId]) {
+  require every tower: TowerId { held_up.has(tower) == rules.is_held_up(state, tower) }
+  claim every goal: TowerId {
+    can_reach(state, spare, goal, held_up) == rules.has_clear_chain(state, spare, goal)
+  }
+
+  prove every chain: [TowerId] {
+    is_chain(state, spare, chain, held_up) == rules.is_clear_chain(state, spare, chain)
+  }
+}
+
 pub proof fn no_spare_is_wasted(state: State) {
   require rules.gives_every_break(state), rules.can_do_all_errands(state)
   claim not rules.is_wasting_a_spare(state)
@@ -81,8 +93,8 @@ pub proof fn no_spare_is_wasted(state: State) {
   if rules.are_all_walks_delayed(state) {
     prove every spare in state.guards {
       every at in 0..state.towers.size {
-        if may_take(state, spare, at, []) {
-          is_chain(state, spare, [at], []) and can_reach(state, spare, at, [])
+        if may_take(state, spare, at, []) and not rules.is_in_a_move(state, at) {
+          rules.is_clear_chain(state, spare, [at]) and rules.has_clear_chain(state, spare, at)
         }
       }
     }

@@ -379,6 +379,27 @@ pub spec fn has_relief_coming(state: State, id: GuardId) -> Bool {
   any walker in state.guards { walker.duty is :walking(_, :relieve(other)) and other == id }
 }
 
+// A walker who has been given more time, and is on time, is heading for this tower, or is on the
+// way to free its guard. If another walker is heading there too, that guard needn't wait for them.
+pub spec fn is_held_up(state: State, tower: TowerId) -> Bool {
+  any walker in state.guards {
+    walker.has_more_time
+      and is_move_of(state, walker, tower)
+      and ((walker.duty is :walking(to, _) and to == tower) or not is_awaited(state, tower))
+  }
+}
+
+// The spare can get this tower taken over without waiting for a walker who is held up.
+pub spec fn has_clear_chain(state: State, spare: Guard, goal: TowerId) -> Bool {
+  any chain: [TowerId] {
+    is_clear_chain(state, spare, chain) and chain[chain.size - 1] == goal
+  }
+}
+
+pub spec fn is_clear_chain(state: State, spare: Guard, chain: [TowerId]) -> Bool {
+  is_chain(state, spare, chain, []) and every tower in chain { not is_held_up(state, tower) }
+}
+
 // The guard is due a break, has no relief on the way, and can be freed by using the spare.
 pub spec fn is_eligible(state: State, spare: GuardId, id: GuardId) -> Bool {
   spare < state.guards.size
@@ -388,7 +409,7 @@ pub spec fn is_eligible(state: State, spare: GuardId, id: GuardId) -> Bool {
     and (id == spare
       or (state.guards[id].duty is :watching(at) | :walking(at, _)
         and not is_overdue(state, state.guards[id])
-        and can_reach(state, state.guards[spare], at, [])))
+        and has_clear_chain(state, state.guards[spare], at)))
 }
 
 pub spec fn is_next_for_break(state: State, spare: GuardId, id: GuardId) -> Bool {
@@ -407,14 +428,16 @@ pub spec fn is_direct(state: State, walker: Guard, stop: TowerId, chosen: GuardI
       or (0 < goal - stop <= state.policy.max_bumps and is_link(state, stop, goal, [])))
 }
 
-// A walker who is on time is heading for this tower, or is on the way to free its guard.
+// The walker is on time, and is heading for this tower or is on the way to free its guard.
+pub spec fn is_move_of(state: State, walker: Guard, tower: TowerId) -> Bool {
+  walker.duty is :walking(to, errand)
+    and state.now <= walker.due
+    and (to == tower
+      or (errand is :relieve(id) and id < state.guards.size and watches(state.guards[id], tower)))
+}
+
 pub spec fn is_in_a_move(state: State, tower: TowerId) -> Bool {
-  any walker in state.guards {
-    walker.duty is :walking(to, errand)
-      and state.now <= walker.due
-      and (to == tower
-        or (errand is :relieve(id) and id < state.guards.size and watches(state.guards[id], tower)))
-  }
+  any walker in state.guards { is_move_of(state, walker, tower) }
 }
 
 // Every chain by which the spare could free this guard runs into another move.

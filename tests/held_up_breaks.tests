@@ -1,21 +1,19 @@
 import ../src/state { Policy }
-import ./radio { Radio, arrival, held_up, no_bumps }
+import ./radio { Radio, arrival, four_towers, held_up, no_bumps }
 
-// Bo has watched since 0:00, ann since 0:01, and cy and di since 0:02. Ed is on the way to A, to
-// free bo, and the next turn is ann's. Flo and gus stand by.
+// Each guard takes over a tower at the given time.
+fn Radio.staff(edit self, guards: [(Str, Str, Duration)]) {
+  for (entry, tower, time) in guards {
+    _ = @tick(time)
+    _ = @sign_in_at(entry, tower)
+    _ = @arrive(entry.cut(' ').0, tower)
+  }
+}
+
+// Ed is on the way to A, to free bo, and the next turn is ann's. Flo and gus stand by.
 fn bumping_ann() -> Radio {
   var day = Radio(["A", "B", "C", "D"], Policy { ..no_bumps, max_bumps: 1 }, [2m, 4m, 6m])
-  for (guard, tower, time) in [
-    ("bo", "B", 0m),
-    ("ann", "A", 1m),
-    ("cy", "C", 2m),
-    ("di", "D", 2m),
-  ] {
-    _ = day.tick(time)
-    _ = day.sign_in_at(guard, tower)
-    _ = day.arrive(guard, tower)
-  }
-
+  day.staff([("bo", "B", 0m), ("ann", "A", 1m), ("cy", "C", 2m), ("di", "D", 2m)])
   for (spare, tower) in [("ed", "A"), ("flo", "C"), ("gus", "D")] {
     _ = day.sign_in_at(spare, tower)
   }
@@ -41,4 +39,49 @@ test "the spares still wait for a walker who hasn't been given more time" {
   var day = bumping_ann()
   if each(false, true) { expect day.send_at(61m, held_up("ed", "A", 60m)) == "" }
   expect day.tick(62m) == ""
+}
+
+test "a guard is passed over only while the held-up walker is on time" {
+  var day = bumping_ann()
+  _ = day.send_at(61m, held_up("ed", "A", 65m))
+  expect day.tick(70m) == "flo walk C, gus walk D" and day.sign_in("hal") == "hal stand_by"
+  expect day.tick(70m + 1us) == "hal walk A" and day.board.late == ["ed"]
+}
+
+test "a held-up walker who is due a break is passed over too" {
+  var day = four_towers([("ed", "A")])
+  _ = day.tick(60m)
+  _ = day.arrive("ed", "A")
+  expect day.send(:absent("ed")) == "ann walk A, bo watch B+A, ed absent"
+
+  // Ann's break was cut short, and it's still her turn.
+  expect day.sign_in_at("flo", "B") == "flo stand_by"
+  expect day.send(held_up("ann", "A", 70m)) == "ann walk A, flo walk B"
+}
+
+test "a guard whose only chain runs through a held-up move is passed over" {
+  var day = Radio(["A", "B surf", "C surf", "D"], no_bumps, [2m, 4m, 6m])
+  day.staff([("bo surf", "B", 0m), ("cy surf", "C", 1m), ("ann surf", "A", 2m), ("di", "D", 3m)])
+  _ = day.tick(70m)
+  expect day.sign_in("ed") == "ed walk A" and day.sign_in("flo") == "flo stand_by"
+  expect day.send(held_up("ed", "A", 90m)) == "ed walk A, flo walk D"
+
+  // Gus needs no chain, so cy still has the next turn.
+  expect day.sign_in("gus surf") == "gus walk C"
+}
+
+test "a spare still waits for another walker to the tower that a held-up relief is for" {
+  var day = Radio(["A", "B rocks", "C surf", "D rocks", "E"], no_bumps, [1m, 1m, 1m, 1m])
+  day.staff([("di rocks", "D", 0m), ("bo rocks surf", "B", 1m), ("ann rocks", "A", 2m)])
+  day.staff([("cy surf", "C", 2m), ("eve", "E", 2m)])
+  _ = day.tick(70m)
+  _ = day.sign_in("flo rocks")
+  expect day.arrive("flo", "D") == "di take_break, flo watch D"
+
+  // Ed is going to free bo through ann. Then di's break is cut short, to free bo for C.
+  expect day.sign_in("ed") == "ed walk A"
+  expect day.send(:absent("cy")) == "di walk B, bo watch B+C, cy absent"
+  expect day.send(held_up("ed", "A", 90m)) == "ed walk A"
+  expect day.sign_in("gus rocks") == "gus stand_by"
+  expect day.arrive("di", "B") == "di watch B, bo walk C, gus walk B"
 }
