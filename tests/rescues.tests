@@ -1,6 +1,6 @@
 import ../lifeguard { Refusal }
 import ../src/state { Policy }
-import ./radio { Radio, staffed, usual }
+import ./radio { Radio, arrival, four_towers, going_in, staffed, usual }
 
 test "a rescue widens the neighbors, gets backup, and ends with the tower filled" {
   var day = staffed(["A", "B", "C"], ["ann", "bo", "cy", "di"])
@@ -76,4 +76,22 @@ test "a rescue is accepted from an absent, unqualified guard in closed water" {
   _ = day.send(:absent("bo"))
   _ = day.send(:closed("A"))
   expect day.enter("bo", "A") == "ann back_up A, bo rescue A"
+}
+
+// Bo was reported absent, and has then gone into the water at B. Ed is his backup.
+fn absent_rescuer() -> Radio {
+  var day = four_towers([("ed", "C"), ("flo", "A")])
+  _ = day.send_at(5m, :absent("bo"))
+  _ = day.send_at(7m, arrival("flo", "B"))
+  expect day.send_at(10m, going_in("bo", "B")) == "bo rescue B, ed back_up B"
+  expect day.send_at(14m, arrival("ed", "B")) == "ed rescue B"
+  day
+}
+
+test "an absent guard who helps in a rescue is absent again until they sign in" {
+  var day = absent_rescuer()
+  expect day.send_at(20m, :rescue_over("B")) == "bo absent, ed stand_by"
+  expect day.tick(60m) == "ed walk A" and day.due_times() == [("ed", 67m)]
+  _ = day.tick(61m)
+  expect day.sign_in_at("bo", "B") == "bo walk C" and day.due_times() == [("bo", 70m)]
 }
