@@ -164,6 +164,9 @@ export fn Beach.report(edit self, now: Moment, event: Event) -> Board fails Refu
       and releases_guard(event, @state)
   }
 
+  // Whoever was reported absent stays off duty until they sign in, and nobody else is absent.
+  claim if succeeds { records_attendance(old @state, event, @state) }
+
   // Each guard is where they were last reported, and has time for their walk from wherever they may
   // be.
   claim if succeeds {
@@ -278,6 +281,17 @@ spec fn records_water(before: State, event: Event, after: State, at: TowerId, na
   }
 
   after.closed.has(at) == is_closed and after.rescues.has(at) == is_rescue
+}
+
+// Only a guard's own sign-in or absence changes whether they're signed in.
+spec fn records_attendance(before: State, event: Event, after: State) -> Bool {
+  every id, guard in after.guards {
+    match event {
+      :signed_in(entry) if entry.guard == guard.name => guard.is_signed_in
+      :absent(name) if name == guard.name => not guard.is_signed_in
+      else => id < before.guards.size and guard.is_signed_in == before.guards[id].is_signed_in
+    }
+  }
 }
 
 // Only a report that says where a guard is changes their place, or rules out anywhere they might
@@ -498,6 +512,7 @@ fn record(edit state: State, date: Moment, event: Event) {
     }
   }
 
+  claim if succeeds { records_attendance(old state, event, state) }
   claim if succeeds { records_places(old state, event, state) }
   claim state.now == old state.now
     and rules.keeps_time(old state, state, none, who_is_held_up(event))
@@ -519,7 +534,7 @@ fn record(edit state: State, date: Moment, event: Event) {
     :entered_water(at) =>
       state.enter_water(find_guard(state, at.guard), find_tower(state, at.tower), date)
     :rescue_over(tower) => end_rescue(edit state, find_tower(state, tower), date)
-    :absent(guard) => state.assign(find_guard(state, guard), :absent)
+    :absent(guard) => state.sign_out(find_guard(state, guard))
     :closed(tower) => close(edit state, find_tower(state, tower), date)
     :reopened(tower) => state.reopen(find_tower(state, tower), date)
     :held_up(delay) => hold_up(edit state, date, delay)
@@ -531,7 +546,8 @@ fn dispatch(edit state: State, before: State) {
   claim rules.has_sent_all_backup(state) and rules.can_do_all_errands(state)
   claim rules.only_gives_orders(old state, state)
   claim every id, guard in state.guards {
-    guard.qualifications == (old state).guards[id].qualifications
+    was = (old state).guards[id]
+    guard.qualifications == was.qualifications and guard.is_signed_in == was.is_signed_in
   }
 
   claim rules.fills_every_tower(state)

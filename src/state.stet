@@ -52,6 +52,9 @@ pub data Guard {
   name: Text,
   qualifications: List<Text>,
   duty: Duty,
+  // This is false from when they're reported absent until they sign in, even if they go into the
+  // water meanwhile.
+  is_signed_in: Bool = true,
   // When this duty began.
   since: Moment,
   // When they should arrive, if they're a walker or backup.
@@ -157,6 +160,10 @@ pub type State {
   claim every stretch in @rescues { stretch < @towers.size }
   // Nobody is on a tower, or sent anywhere, without the qualifications for it.
   claim every guard in @guards { may_do(guard, guard.duty, @towers) }
+  // A guard who isn't in the water is absent just when they aren't signed in.
+  claim every guard in @guards {
+    guard.duty is :rescuing(_) or (guard.duty is :absent) == not guard.is_signed_in
+  }
   // Nobody is left on a rescue that has ended.
   claim every guard in @guards {
     if guard.duty is :backing_up(stretch) | :rescuing(stretch) { @rescues.has(stretch) }
@@ -280,8 +287,16 @@ pub fn State.bring_back(edit self, id: GuardId, qualifications: [Text], place: T
   proved require rules.is_place(self, place)
 
   @guards[id].begin(:standby, @now)
+  @guards[id].is_signed_in = true
   @guards[id].qualifications = qualifications
   @locate(id, place)
+}
+
+pub fn State.sign_out(edit self, id: GuardId) {
+  require id < @guards.size
+
+  if @guards[id].duty is not :absent { @guards[id].begin(:absent, @now) }
+  @guards[id].is_signed_in = false
 }
 
 // Records where a report has put a guard.
@@ -294,11 +309,14 @@ pub fn State.locate(edit self, id: GuardId, place: TowerId) {
   @guards[id].span = Span.of(place)
 }
 
-// Gives a guard any duty but watching, which only `take_over` starts.
+// Gives a guard any duty but watching or absence, which only `take_over` and `sign_out` start.
 pub fn State.assign(edit self, id: GuardId, duty: Duty) {
   require id < @guards.size
-  proved require duty is not :watching(_) and may_do(@guards[id], duty, @towers)
+  proved require duty is not (:watching(_) | :absent) and may_do(@guards[id], duty, @towers)
   proved require if duty is :backing_up(stretch) | :rescuing(stretch) { @rescues.has(stretch) }
+
+  // A guard who was reported absent is sent nowhere.
+  proved require @guards[id].is_signed_in or duty is :rescuing(_)
 
   // Nobody is sent to a rescue that has its full party.
   proved require if duty is :backing_up(stretch) { rules.lacks_backup(self, stretch) }

@@ -33,7 +33,7 @@ test "a guard watches until the relief arrives, and walking isn't watching" {
 test "only a rest as long as a break clears the time watched" {
   var state = before_handover()
   state.advance(at(10m))
-  state.assign(0, each(:standby, :absent))
+  if each(false, true) { state.sign_out(0) } else { state.assign(0, :standby) }
   state.advance(at(25m - 1us))
   expect state.guards[0].watched == 10m
   state.advance(at(25m))

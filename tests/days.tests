@@ -348,3 +348,19 @@ test "spares give the breaks that they can while reliefs are held up" (seed: u32
 
   day.finish_walks(0s)
 }
+
+test "guards who are absent stay off duty, whatever rescues they join" (seed: u32) {
+  var day = patchwork_day(seed)
+  for n in 0..4 { day.sign_in("g{n}", 60) }
+  for _ in 0..40 {
+    guard = "g{day.rng.below(4)}"
+    tower = "T{day.rng.below(2)}"
+    match day.rng.below(6) {
+      0 => day.report(1m, :absent(guard))
+      1 => day.sign_in(guard, 60)
+      2 | 3 => day.report(1m, :entered_water(GuardAt { guard, tower }))
+      4 => day.report(1m, :rescue_over(tower))
+      else => day.move_on(5m)
+    }
+  }
+}

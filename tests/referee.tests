@@ -271,11 +271,28 @@ fn Referee.before_decisions(self, person: Person, date: Moment, event: Event) ->
       gives_way = person.task == :watch or (person.task == :walk and not @is_late(person))
       if gives_way { spare } else { person }
     }
-    :rescue_over(tower) if person.is_on_rescue() and person.tower == tower => spare
+    :rescue_over(tower) if person.is_on_rescue() and person.tower == tower => if @is_signed_in(
+      person
+    ) {
+      spare
+    } else {
+      Person { ..spare, task: :absent }
+    }
     :held_up(delay) if delay.guard == person.name => @held_up(person, date, delay.expected)
     _ if person.task == :take_break and @now - person.since >= @policy.break_length => spare
     else => person
   }
+}
+
+// Whether the last that was heard of their coming and going is a sign-in.
+fn Referee.is_signed_in(self, person: Person) -> Bool {
+  last = @log.last_where(((_, heard)) => match heard {
+    :signed_in(entry) => entry.guard == person.name
+    :absent(guard) => guard == person.name
+    else => false
+  })
+
+  last is some((_, :signed_in(_)))
 }
 
 fn Referee.held_up(self, walker: Person, date: Moment, expected: Moment) -> Person {
