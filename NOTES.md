@@ -19,6 +19,7 @@ None.
 13. Backup is never given more time.
 14. A hold-up gives time only to a walk that had been ordered by its date, and never beyond the expected time plus the late time.
 15. A held-up walker never delays a break that could be given without their move.
+16. A guard who was reported absent is sent nowhere until they sign in.
 
 ## Other rules
 - Only time on a tower counts as watching. It carries over from tower to tower, and is cleared by a whole break, or by an unbroken standby or absence that's as long. A break that's cut short is still owed.
@@ -49,6 +50,7 @@ None.
 - Late walkers are sent to a rescue that's short once everyone else has been shared out. They keep their old due time, so they're late backup from the start. The rescue stays short, and takes as many of them as are qualified, in turn with the other short rescues.
 - A guard whom the other rescues can't do without is sent to one only if nobody else can go there, so as much backup goes as possible. Guards who can go straight to empty towers are shared in the same way.
 - Anyone who has ever signed in may be reported in the water, whatever their duty or qualifications.
+- An absent guard who goes into the water counts in that rescue's party, and is absent again when the rescue that they're on ends. Until then, their sign-in is refused as already on duty.
 - A guard's place is the tower of their last sign-in, accepted arrival or going into the water. A sign-in that names none gives the first tower, even for a guard who was last seen elsewhere. Breaks and standby are taken on the spot.
 - A guard may have got as far as any tower that they've been sent to since, even if that order was withdrawn. Their walk is measured from whichever of those, or their place, is farthest, and they're due after it plus the policy's late time.
 - An arrival anywhere but where the guard was last sent is refused, and that tower's guard stays. So is one for a walk that has been withdrawn. Reporting a guard where they already are moves nobody.

@@ -44,7 +44,7 @@ pub type Event =
   | arrived(GuardAt)
   // A guard has gone into this tower's stretch, which starts a rescue or joins one.
   | entered_water(GuardAt)
-  // The rescue in this tower's stretch has ended, and all of its guards are free.
+  // The rescue in this tower's stretch has ended. Its guards are free, or absent again.
   | rescue_over(Text)
   // A guard is gone, from wherever they were.
   | absent(Text)

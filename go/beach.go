@@ -100,8 +100,9 @@ func (b *Beach) Arrived(now time.Time, guard, tower string) (Board, error) {
 
 // HeldUp reports that a guard has been stopped on their walk to a tower, and when they now expect to
 // get there. They're then due at that time plus LateAfter, if that's later than they were due,
-// however long their walk. It gives no time to a walker who is already late, or if it's dated before
-// the board that ordered the walk. Once a walker has more time, no spare waits for their move.
+// however long their walk. It gives no time to a walker who is already late, or if it's dated
+// before the board that ordered the walk. Once a walker has more time, no spare waits for their
+// move.
 //
 // It returns ErrNotSentThere if the guard isn't walking to that tower, or is backup, and ErrBadTime
 // if the expected time is more than 30 minutes after the time that its board would show.
@@ -115,13 +116,15 @@ func (b *Beach) EnteredWater(now time.Time, guard, tower string) (Board, error) 
 	return b.report(nearestInRange(now), event{kind: C.lifeguard_Event_entered_water, guard: guard, tower: tower})
 }
 
-// RescueOver reports that the rescue in a tower's stretch has ended, and its guards are free. It
-// returns ErrOutOfDate if it's dated before any report of a guard going into that water.
+// RescueOver reports that the rescue in a tower's stretch has ended, and its guards are free. One
+// who had been reported absent is absent again. It returns ErrOutOfDate if it's dated before any
+// report of a guard going into that water.
 func (b *Beach) RescueOver(now time.Time, tower string) (Board, error) {
 	return b.report(now, event{kind: C.lifeguard_Event_rescue_over, tower: tower})
 }
 
-// Absent reports that a guard is gone, from wherever they were.
+// Absent reports that a guard is gone, from wherever they were. They're sent nowhere until they sign
+// in, even if they help in a rescue.
 func (b *Beach) Absent(now time.Time, guard string) (Board, error) {
 	return b.report(now, event{kind: C.lifeguard_Event_absent, guard: guard})
 }

@@ -417,7 +417,7 @@ pub fn State.end_rescue(edit self, stretch: TowerId) {
 
   @rescues.retain(other => other != stretch)
   @guards = @guards.map(guard => if guard.is_on_rescue(stretch) {
-    Guard { ..guard, duty: :standby, since: @now }
+    Guard { ..guard, duty: if guard.is_signed_in { :standby } else { :absent }, since: @now }
   } else {
     guard
   })

@@ -95,3 +95,24 @@ test "an absent guard who helps in a rescue is absent again until they sign in" 
   _ = day.tick(61m)
   expect day.sign_in_at("bo", "B") == "bo walk C" and day.due_times() == [("bo", 70m)]
 }
+
+test "an absent guard who goes on into other water is absent when that rescue ends" {
+  var day = absent_rescuer()
+  _ = day.send_at(15m, going_in("bo", "D"))
+  _ = day.send_at(20m, :rescue_over("B"))
+  expect day.board.guards[1].task == :rescue
+  _ = day.send_at(25m, :rescue_over("D"))
+  expect day.board.guards[1].task == :absent
+}
+
+test "an absent guard counts in the party, and can sign in once the rescue has ended" {
+  var day = absent_rescuer()
+  expect day.board.short_of_backup.is_empty()
+  expect day.sign_in("bo") fails Refusal { reason: :already_on_duty, subject: "bo" }
+  _ = day.send(:rescue_over("B"))
+  expect day.sign_in("bo") == "bo stand_by"
+
+  // After that he's a rescuer like any other.
+  _ = day.enter("bo", "B")
+  expect day.send(:rescue_over("B")) == "bo stand_by, ed stand_by"
+}
