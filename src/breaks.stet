@@ -202,6 +202,8 @@ fn held_up_towers(state: State) -> List<TowerId> {
   claim every tower: TowerId { result.has(tower) == rules.is_held_up(state, tower) }
 
   walkers = state.guards.filter(guard => guard.has_more_time and not state.is_late(guard))
+  if walkers.is_empty() { return [] }
+
   awaited = state.destinations()
   promised = walkers.filter_map(walker => promised_tower(state, walker))
   walkers.filter_map(walker => walker.post()) + promised.filter(at => not awaited.has(at))
