@@ -146,7 +146,7 @@ pub fn Referee.judge(edit self, date: Moment, event: Event, board: Board, errand
     } else if person.extra != was.extra {
       // Extra time goes out as an order, but it's still the same walk.
       expect board.orders.any(order => order.guard == person.name)
-      @people[id] = was
+      @people[id] = Person { ..was, errand: person.errand }
     }
   }
 

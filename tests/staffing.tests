@@ -122,3 +122,16 @@ test "a relief is still turned around for a chain that starts nearer" {
   expect day.send_at(61m, :absent("bo")) == "bo absent, ann watch A+B, cy watch C+B, ed walk C"
   expect day.due_times() == [("ed", 72m)]
 }
+
+test "one report can give a relief more time, and make their walk the chain to an empty tower" {
+  var day = relief_on_the_way()
+  _ = day.send_at(60m, held_up("ed", "A", 70m))
+  _ = day.send(:closed("B"))
+  _ = day.send(:absent("bo"))
+  expect day.sign_in_at("flo surf", "B") == "flo walk B"
+  _ = day.send(:reopened("B"))
+
+  // This report is the first to find flo late.
+  expect day.send_at(66m, held_up("ed", "A", 72m)) == "ed walk A" and day.board.late == ["flo"]
+  expect day.due_times() == [("ed", 77m)] and errands_of(day.beach)[4] == :fill(1)
+}
