@@ -1,5 +1,5 @@
 import ../lifeguard { Refusal }
-import ./radio { Radio, arrival, four_towers, going_in, no_bumps }
+import ./radio { Radio, arrival, four_towers, going_in, hourly }
 
 test "a beach needs one walking time for each gap, from zero to an hour" {
   towers = ["A", "B", "C", "D"]
@@ -10,13 +10,13 @@ test "a beach needs one walking time for each gap, from zero to an hour" {
     [1h + 1us, 4m, 6m],
     [2m, 4m, -1us],
   )
-  expect Radio(towers, no_bumps, times) fails Refusal {
+  expect Radio(towers, hourly, times) fails Refusal {
     reason: :bad_policy,
     subject: "walking_times",
   }
 
-  expect Radio(towers[..each(0, 1)], no_bumps, [0s]) fails Refusal { reason: :bad_policy, .. }
-  _ = Radio(towers, no_bumps, [0s, 1h, 1us])
+  expect Radio(towers[..each(0, 1)], hourly, [0s]) fails Refusal { reason: :bad_policy, .. }
+  _ = Radio(towers, hourly, [0s, 1h, 1us])
 }
 
 test "a guard is due after their walk plus the late time, in either direction" {

@@ -1,19 +1,12 @@
 import ../src/state { Policy }
-import ./radio { Radio, arrival, four_towers, held_up, no_bumps }
-
-// Each guard takes over a tower at the given time.
-fn Radio.staff(edit self, guards: [(Str, Str, Duration)]) {
-  for (entry, tower, time) in guards {
-    _ = @tick(time)
-    _ = @sign_in_at(entry, tower)
-    _ = @arrive(entry.cut(' ').0, tower)
-  }
-}
+import ./radio { Radio, arrival, four_towers, held_up, hourly }
 
 // Ed is on the way to A, to free bo, and the next turn is ann's. Flo and gus stand by.
 fn bumping_ann() -> Radio {
-  var day = Radio(["A", "B", "C", "D"], Policy { ..no_bumps, max_bumps: 1 }, [2m, 4m, 6m])
-  day.staff([("bo", "B", 0m), ("ann", "A", 1m), ("cy", "C", 2m), ("di", "D", 2m)])
+  var day = Radio(["A", "B", "C", "D"], Policy { ..hourly, max_bumps: 1 }, [2m, 4m, 6m])
+  day.staff([("bo", "B")])
+  day.staff([("ann", "A")], since: 1m)
+  day.staff([("cy", "C"), ("di", "D")], since: 2m)
   for (spare, tower) in [("ed", "A"), ("flo", "C"), ("gus", "D")] {
     _ = day.sign_in_at(spare, tower)
   }
@@ -60,8 +53,11 @@ test "a held-up walker who is due a break is passed over too" {
 }
 
 test "a guard whose only chain runs through a held-up move is passed over" {
-  var day = Radio(["A", "B surf", "C surf", "D"], no_bumps, [2m, 4m, 6m])
-  day.staff([("bo surf", "B", 0m), ("cy surf", "C", 1m), ("ann surf", "A", 2m), ("di", "D", 3m)])
+  var day = Radio(["A", "B surf", "C surf", "D"], hourly, [2m, 4m, 6m])
+  day.staff([("bo surf", "B")])
+  day.staff([("cy surf", "C")], since: 1m)
+  day.staff([("ann surf", "A")], since: 2m)
+  day.staff([("di", "D")], since: 3m)
   _ = day.tick(70m)
   expect day.sign_in("ed") == "ed walk A" and day.sign_in("flo") == "flo stand_by"
   expect day.send(held_up("ed", "A", 90m)) == "ed walk A, flo walk D"
@@ -71,9 +67,10 @@ test "a guard whose only chain runs through a held-up move is passed over" {
 }
 
 test "a spare still waits for another walker to the tower that a held-up relief is for" {
-  var day = Radio(["A", "B rocks", "C surf", "D rocks", "E"], no_bumps, [1m, 1m, 1m, 1m])
-  day.staff([("di rocks", "D", 0m), ("bo rocks surf", "B", 1m), ("ann rocks", "A", 2m)])
-  day.staff([("cy surf", "C", 2m), ("eve", "E", 2m)])
+  var day = Radio(["A", "B rocks", "C surf", "D rocks", "E"], hourly, [1m, 1m, 1m, 1m])
+  day.staff([("di rocks", "D")])
+  day.staff([("bo rocks surf", "B")], since: 1m)
+  day.staff([("ann rocks", "A"), ("cy surf", "C"), ("eve", "E")], since: 2m)
   _ = day.tick(70m)
   _ = day.sign_in("flo rocks")
   expect day.arrive("flo", "D") == "di take_break, flo watch D"

@@ -1,5 +1,5 @@
 import ../src/state { Policy }
-import ./radio { Radio, arrival, at, going_in, hourly, staffed, two_towers }
+import ./radio { Radio, arrival, at, going_in, hourly_with_bumps, staffed, two_towers }
 
 test "late backup is replaced on the tick that finds them late, and nobody is called back" {
   var day = two_towers(["cy", "di", "ed"])
@@ -33,7 +33,7 @@ test "backup isn't replaced by the report of their own late arrival" {
 }
 
 test "a relief whose arrival finds backup late may have to go straight on to the rescue" {
-  var day = staffed(["A surf", "B"], ["ann surf", "bo", "cy surf"], hourly)
+  var day = staffed(["A surf", "B"], ["ann surf", "bo", "cy surf"], hourly_with_bumps)
   _ = day.send(:closed("A"))
   _ = day.send_at(58m, going_in("ann", "A"))
   _ = day.tick(60m)
@@ -44,7 +44,8 @@ test "a relief whose arrival finds backup late may have to go straight on to the
 }
 
 test "the next guard goes to the rescue with the fewest who count, then the fewest late" {
-  var day = staffed(["A", "B"], ["ann", "bo", "cy", "di"], Policy { ..hourly, backups: 2 })
+  var day =
+    staffed(["A", "B"], ["ann", "bo", "cy", "di"], Policy { ..hourly_with_bumps, backups: 2 })
   _ = day.send_at(10m, going_in("ann", "A"))
   expect day.send_at(16m, going_in("bo", "B")) == "bo rescue B" and day.board.late == ["cy", "di"]
   expect day.sign_in("ed") == "ed back_up B"
@@ -53,7 +54,7 @@ test "the next guard goes to the rescue with the fewest who count, then the fewe
 }
 
 test "a late walker who is sent as backup is still late, and the rescue is still short" {
-  var day = staffed(["A"], ["ann", "cy"], hourly)
+  var day = staffed(["A"], ["ann", "cy"], hourly_with_bumps)
   expect day.tick(60m) == "cy walk A"
   expect day.send_at(67m, going_in("ann", "A")) == "ann rescue A, cy back_up A"
   expect day.board.orders[1].until == at(65m)
@@ -71,7 +72,7 @@ test "a rescue that's short gets every late walker" {
 
 // The backup for both rescues is due at 0:11. Ed is late for C, and flo is on time for B.
 fn two_rescues(ed: Str) -> Radio {
-  var day = staffed(["A", "B surf", "C"], ["bo surf", "ann"], hourly)
+  var day = staffed(["A", "B surf", "C"], ["bo surf", "ann"], hourly_with_bumps)
   for guard in [ed, "cy", "di surf"] { _ = day.sign_in(guard) }
   _ = day.send_at(6m, going_in("ann", "A"))
   _ = day.send_at(6m, going_in("bo", "B"))
@@ -93,7 +94,7 @@ test "a rescue isn't given a late walker so as to keep a guard for a later one" 
 }
 
 test "a rescue doesn't take the only late walker who can go to another" {
-  var day = staffed(["A", "B surf", "C", "D"], ["bo surf", "ann"], hourly)
+  var day = staffed(["A", "B surf", "C", "D"], ["bo surf", "ann"], hourly_with_bumps)
   expect day.sign_in("cy surf") == "cy walk C" and day.sign_in("di") == "di walk D"
   for spare in ["ed", "flo surf"] { _ = day.sign_in(spare) }
   _ = day.send_at(6m, going_in("ann", "A"))

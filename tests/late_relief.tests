@@ -1,10 +1,9 @@
 import ../lifeguard { Refusal }
-import ../src/state { Policy }
-import ./radio { Radio, arrival, hourly, staffed }
+import ./radio { Radio, arrival, hourly, hourly_with_bumps, staffed }
 
 // Ann is due a break, ed is late to relieve her, and flo has been sent in his place.
 fn replaced(more_spares: [Str] = []) -> Radio {
-  var day = staffed(["A"], ["ann", "ed", "flo"], hourly)
+  var day = staffed(["A"], ["ann", "ed", "flo"], hourly_with_bumps)
   for spare in more_spares { _ = day.sign_in(spare) }
   expect day.tick(60m) == "ed walk A" and day.due_times() == [("ed", 65m)]
   expect day.tick(65m) == ""
@@ -60,7 +59,7 @@ test "a late walker who arrives as a spare gets a new order if that tower's guar
 
 // Ann's break has been cut short to fill the tower, and she's late for it.
 fn late_and_owed_a_break() -> Radio {
-  var day = staffed(["A"], ["ann", "bo"], hourly)
+  var day = staffed(["A"], ["ann", "bo"], hourly_with_bumps)
   _ = day.tick(60m)
   _ = day.arrive("bo", "A")
   expect day.send(:absent("bo")) == "ann walk A, bo absent"
@@ -83,7 +82,7 @@ test "a spare doesn't wait to give a late walker their break" {
 }
 
 test "a late walker's empty tower cuts a break short" {
-  var day = staffed(["A"], ["ann", "bo", "cy"], hourly)
+  var day = staffed(["A"], ["ann", "bo", "cy"], hourly_with_bumps)
   _ = day.tick(60m)
   _ = day.arrive("bo", "A")
   expect day.send(:absent("bo")) == "bo absent, cy walk A"
@@ -91,8 +90,7 @@ test "a late walker's empty tower cuts a break short" {
 }
 
 test "a chain may go through a tower whose walker is late" {
-  var day =
-    staffed(["A", "B surf"], ["bo surf", "ann surf", "cy", "di"], Policy { ..hourly, max_bumps: 0 })
+  var day = staffed(["A", "B surf"], ["bo surf", "ann surf", "cy", "di"], hourly)
   expect day.send(:absent("bo")) == "bo absent, ann watch A+B, cy walk A"
   expect day.tick(6m) == "di walk A"
   expect day.arrive("di", "A") == "ann walk B, di watch A"

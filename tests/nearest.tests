@@ -1,6 +1,6 @@
 import ../lifeguard { Refusal }
 import ../src/state { Policy }
-import ./radio { Radio, arrival, four_towers, going_in, no_bumps }
+import ./radio { Radio, arrival, four_towers, going_in, hourly }
 
 test "the nearest spare is backup, and the other takes the tower" {
   var day = four_towers([("ed", "A"), ("flo", "D")])
@@ -13,31 +13,31 @@ test "the nearest spare is backup, and the other takes the tower" {
 }
 
 test "a guard comes off a tower if no spare is within reach, even if they aren't either" {
-  var day = four_towers([("ed", "A")], Policy { ..no_bumps, reach: each(1m, 7m, 12m - 1us) })
+  var day = four_towers([("ed", "A")], Policy { ..hourly, reach: each(1m, 7m, 12m - 1us) })
   expect day.send_at(10m, going_in("di", "D"))
     == "bo watch B+C, cy back_up D, di rescue D, ed walk C"
   expect day.due_times() == [("cy", 21m), ("ed", 21m)] and day.board.to_close == ["D"]
 }
 
 test "a spare who is just within reach goes before a nearer guard on a tower" {
-  var day = four_towers([("ed", "A")], Policy { ..no_bumps, reach: each<Duration?>(12m, 2h, none) })
+  var day = four_towers([("ed", "A")], Policy { ..hourly, reach: each<Duration?>(12m, 2h, none) })
   expect day.send_at(10m, going_in("di", "D")) == "cy watch C+D, di rescue D, ed back_up D"
   expect day.due_times() == [("ed", 27m)]
 }
 
 test "beyond reach, a spare goes before a guard on a tower who is just as near" {
-  var day = four_towers([("ed", "C")], Policy { ..no_bumps, reach: 1m })
+  var day = four_towers([("ed", "C")], Policy { ..hourly, reach: 1m })
   expect day.enter("di", "D") == "cy watch C+D, di rescue D, ed back_up D"
 }
 
 test "a late walker within reach goes after a guard who is beyond it" {
-  var day = four_towers([("ed", "D")], Policy { ..no_bumps, reach: 1m })
+  var day = four_towers([("ed", "D")], Policy { ..hourly, reach: 1m })
   _ = day.send(:absent("di"))
   expect day.send_at(6m, going_in("ann", "D")) == "ann rescue D, bo watch B+A, cy back_up D"
 }
 
 test "the nearest guard is kept for a rescue that nobody else can back up" {
-  var day = Radio(["A", "B surf", "C"], Policy { ..no_bumps, reach: 2m }, [1m, 9m])
+  var day = Radio(["A", "B surf", "C"], Policy { ..hourly, reach: 2m }, [1m, 9m])
   for guard in ["ann", "bo", "cy"] { _ = day.sign_in(guard) }
   for guard in ["bo", "cy"] { _ = day.enter(guard, "A") }
   _ = day.send(:absent("ann"))
@@ -50,7 +50,7 @@ test "the nearest guard is kept for a rescue that nobody else can back up" {
 }
 
 test "each guard who signs in is sent to the nearest empty tower" {
-  var day = Radio(["A", "B", "C", "D"], no_bumps, [2m, 4m, 6m])
+  var day = Radio(["A", "B", "C", "D"], hourly, [2m, 4m, 6m])
   expect day.sign_in_at("ann", "C") == "ann walk C" and day.due_times() == [("ann", 5m)]
   expect day.sign_in_at("bo", "C") == "bo walk B" and day.due_times() == [("bo", 9m)]
   expect day.sign_in("cy") == "cy walk A" and day.due_times() == [("cy", 5m)]
@@ -58,7 +58,7 @@ test "each guard who signs in is sent to the nearest empty tower" {
 }
 
 test "a more urgent tower is filled before a nearer one" {
-  var day = Radio(["A", "B", "C surf"], no_bumps, [2m, 4m])
+  var day = Radio(["A", "B", "C surf"], hourly, [2m, 4m])
   _ = day.send(:closed("A"))
   expect day.sign_in("ann surf") == "ann walk C"
   expect day.sign_in("bo") == "bo walk B"
@@ -71,7 +71,7 @@ test "an empty tower gets the nearest spare, even if they're better qualified" {
 }
 
 test "a spare who is far away goes before a break is cut short" {
-  var day = Radio(["A", "B surf"], no_bumps, [9m])
+  var day = Radio(["A", "B surf"], hourly, [9m])
   for guard in ["ann", "bo"] { _ = day.sign_in(guard) }
   _ = day.arrive("ann", "A")
   _ = day.tick(60m)
@@ -81,12 +81,8 @@ test "a spare who is far away goes before a break is cut short" {
 }
 
 test "a chain starts at the nearest tower that keeps it as short" {
-  var day = Radio(["A", "B surf", "C"], no_bumps, [2m, 4m])
-  for (guard, tower) in [("bo", "B"), ("ann", "A"), ("cy", "C")] {
-    _ = day.sign_in_at("{guard} surf", tower)
-    _ = day.arrive(guard, tower)
-  }
-
+  var day = Radio(["A", "B surf", "C"], hourly, [2m, 4m])
+  day.staff([("bo surf", "B"), ("ann surf", "A"), ("cy surf", "C")])
   _ = day.sign_in_at("di", "C")
   expect day.send(:absent("bo")) == "bo absent, ann watch A+B, cy watch C+B, di walk C"
   expect day.due_times() == [("di", 5m)]
@@ -94,7 +90,7 @@ test "a chain starts at the nearest tower that keeps it as short" {
 
 // The guards have all gone in at B, and are freed by one report.
 fn freed_together(towers: [Str], walking_times: [Duration], guards: [Str]) -> Text {
-  var day = Radio(towers, no_bumps, walking_times)
+  var day = Radio(towers, hourly, walking_times)
   for guard in guards {
     _ = day.sign_in(guard)
     _ = day.enter(guard.cut(' ').0, "B")
@@ -126,13 +122,9 @@ test "a spare passes nearer guards to free the one whose turn it is" {
 
 // Di has watched since 0:00, and the others since 0:01. Ed stands by at A, and flo at D.
 fn far_end_first() -> Radio {
-  var day = Radio(["A", "B", "C", "D"], Policy { ..no_bumps, max_bumps: 3 }, [2m, 4m, 6m])
-  for (guard, tower) in [("di", "D"), ("ann", "A"), ("bo", "B"), ("cy", "C")] {
-    _ = day.sign_in_at(guard, tower)
-    _ = day.arrive(guard, tower)
-    _ = day.tick(1m)
-  }
-
+  var day = Radio(["A", "B", "C", "D"], Policy { ..hourly, max_bumps: 3 }, [2m, 4m, 6m])
+  day.staff([("di", "D")])
+  day.staff([("ann", "A"), ("bo", "B"), ("cy", "C")], since: 1m)
   _ = day.sign_in_at("ed", "A")
   _ = day.sign_in_at("flo", "D")
   day
@@ -152,13 +144,9 @@ test "a guard who has just been relieved carries the chain on, though a spare is
 }
 
 test "a nearer spare who would free someone else doesn't take this break's turn" {
-  var day = Radio(["A", "B surf"], no_bumps, [9m])
-  for (guard, tower, entry) in [("bo", "B", "bo surf"), ("ann", "A", "ann")] {
-    _ = day.sign_in_at(entry, tower)
-    _ = day.arrive(guard, tower)
-    _ = day.tick(1m)
-  }
-
+  var day = Radio(["A", "B surf"], hourly, [9m])
+  day.staff([("bo surf", "B")])
+  day.staff([("ann", "A")], since: 1m)
   _ = day.sign_in_at("cy", "B")
   _ = day.sign_in_at("di surf", "A")
   expect day.tick(61m) == "cy walk A, di walk B"

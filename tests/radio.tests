@@ -12,7 +12,8 @@ pub const usual = Policy {
   max_bumps: 0,
 }
 
-pub const hourly = Policy { ..usual, watch_before_break: 60m, max_bumps: 2 }
+pub const hourly = Policy { ..usual, watch_before_break: 60m }
+pub const hourly_with_bumps = Policy { ..hourly, max_bumps: 2 }
 
 pub fn at(time: Duration) -> Moment { Moment.epoch() + time }
 
@@ -46,25 +47,19 @@ pub fn staffed(towers: [Str], guards: [Str], policy: Policy = usual) -> Radio {
 
 // Ann is on A and bo is on B, and the spares stand by.
 pub fn two_towers(spares: [Str]) -> Radio {
-  var radio = staffed(["A", "B"], ["ann", "bo"], hourly)
+  var radio = staffed(["A", "B"], ["ann", "bo"], hourly_with_bumps)
   for spare in spares { _ = radio.sign_in(spare) }
   radio
 }
 
-pub const no_bumps = Policy { ..hourly, max_bumps: 0 }
-
 // Ann, bo, cy and di are on A to D. Each spare is a name and the tower where they stand by.
 pub fn four_towers(
   spares: [(Str, Str)],
-  policy: Policy = no_bumps,
+  policy: Policy = hourly,
   walking_times: [Duration] = [2m, 4m, 6m],
 ) -> Radio {
   var radio = Radio(["A", "B", "C", "D"], policy, walking_times)
-  for (guard, tower) in [("ann", "A"), ("bo", "B"), ("cy", "C"), ("di", "D")] {
-    _ = radio.sign_in_at(guard, tower)
-    _ = radio.arrive(guard, tower)
-  }
-
+  radio.staff([("ann", "A"), ("bo", "B"), ("cy", "C"), ("di", "D")])
   for (spare, tower) in spares { expect radio.sign_in_at(spare, tower) == "{spare} stand_by" }
   radio
 }
@@ -94,6 +89,15 @@ pub fn Radio.sign_in(edit self, entry: Str) -> Text {
 pub fn Radio.sign_in_at(edit self, entry: Str, tower: Str) -> Text {
   (guard, qualifications) = parse(entry)
   @send(:signed_in(SignIn { guard, qualifications, tower }))
+}
+
+// Each guard in turn signs in at their tower, and takes it over.
+pub fn Radio.staff(edit self, guards: [(Str, Str)], since: Duration = 0m) {
+  _ = @tick(since)
+  for (entry, tower) in guards {
+    _ = @sign_in_at(entry, tower)
+    _ = @arrive(parse(entry).0, tower)
+  }
 }
 
 pub fn Radio.arrive(edit self, guard: Str, tower: Str) -> Text { @send(arrival(guard, tower)) }

@@ -1,5 +1,5 @@
 import ../lifeguard { errands_of }
-import ./radio { Radio, arrival, held_up, no_bumps, staffed }
+import ./radio { Radio, arrival, held_up, hourly, staffed }
 
 test "guards go to the most demanding tower that they're fully qualified for" {
   var day = Radio(["A", "B surf", "C surf rocks"])
@@ -78,12 +78,8 @@ test "a tower doesn't take the only guard who can fill another" {
 
 // Ed is on the way to relieve ann. He can't take B, but she and di can.
 fn relief_on_the_way() -> Radio {
-  var day = Radio(["A", "B surf", "C", "D"], no_bumps, [2m, 4m, 6m])
-  for (entry, tower) in [("bo surf", "B"), ("ann surf", "A"), ("cy", "C"), ("di surf", "D")] {
-    _ = day.sign_in_at(entry, tower)
-    _ = day.arrive(entry.cut(' ').0, tower)
-  }
-
+  var day = Radio(["A", "B surf", "C", "D"], hourly, [2m, 4m, 6m])
+  day.staff([("bo surf", "B"), ("ann surf", "A"), ("cy", "C"), ("di surf", "D")])
   _ = day.sign_in_at("ed", "A")
   expect day.tick(60m) == "ed walk A"
   day
@@ -109,12 +105,8 @@ test "a relief who carries on keeps any extra time, and is now going for the emp
 }
 
 test "a relief is still turned around for a chain that starts nearer" {
-  var day = Radio(["A", "B surf", "C", "D"], no_bumps, [2m, 4m, 6m])
-  for (guard, tower) in [("bo", "B"), ("ann", "A"), ("cy", "C"), ("di", "D")] {
-    _ = day.sign_in_at("{guard} surf", tower)
-    _ = day.arrive(guard, tower)
-  }
-
+  var day = Radio(["A", "B surf", "C", "D"], hourly, [2m, 4m, 6m])
+  day.staff([("bo surf", "B"), ("ann surf", "A"), ("cy surf", "C"), ("di surf", "D")])
   _ = day.sign_in_at("ed", "D")
   expect day.tick(60m) == "ed walk A"
 
