@@ -32,6 +32,10 @@ func expect[T any](t *testing.T, got, want T) {
 	}
 }
 
+func named(board Board, guard string) Assignment {
+	return board.Guards[slices.IndexFunc(board.Guards, func(a Assignment) bool { return a.Guard == guard })]
+}
+
 // Zoë has been on B since minute 0, and Bo on A since minute 1.
 func twoTowers(t *testing.T) *Beach {
 	beach := must(New(at(0), []Tower{{Name: "A"}, {Name: "B", Needs: []string{"surf"}}}, usual))
@@ -69,7 +73,7 @@ func TestRescue(t *testing.T) {
 	})
 
 	board := must(beach.Absent(at(11), "Cy"))
-	expect(t, board.Guards[2].Task, Absent)
+	expect(t, named(board, "Cy").Task, Absent)
 	expect(t, board.ToClose, []string{"A", "B"})
 	expect(t, must(beach.StretchClosed(at(11), "B")).Stretches, []Stretch{{"A", Uncovered, nil}, {"B", Closed, nil}})
 	expect(t, must(beach.Absent(at(12), "Zoë")).ShortOfBackup, []string{"A"})

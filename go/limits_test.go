@@ -55,7 +55,7 @@ func TestARescueIsNeverRefusedForItsDate(t *testing.T) {
 		board, err := beach.EnteredWater(at(10).AddDate(years, 0, 0), "Bo", "A")
 		expect(t, err, nil)
 		expect(t, board.Now, at(10))
-		expect(t, board.Guards[1].Task, Rescue)
+		expect(t, named(board, "Bo").Task, Rescue)
 
 		// Only a date that's too far ahead is replaced by the clock's.
 		expect(t, errors.Is(errorOf(beach.RescueOver(at(9), "A")), ErrOutOfDate), years > 0)
@@ -74,7 +74,7 @@ func TestTheEndsOfTime(t *testing.T) {
 	for day := range 300 * 365 {
 		board = must(beach.Tick(earliest.UTC().AddDate(0, 0, day)))
 	}
-	expect(t, board.Guards[0].Watched, 1<<63-1)
+	expect(t, named(board, "Bo").Watched, 1<<63-1)
 
 	last := must(New(latest.Add(-time.Hour), nil, usual))
 	defer last.Release()

@@ -1,4 +1,4 @@
-import ./radio { Radio, at, staffed }
+import ./radio { Radio, staffed }
 
 // Bo has watched since 0:00, cy since 0:01 and ann since 0:02.
 fn staggered() -> Radio {
@@ -20,9 +20,9 @@ test "a break starts when the relief arrives, and the rested guard gives the nex
   expect day.tick(30m) == "di walk B"
   expect day.tick(33m) == ""
   expect day.arrive("di", "B") == "bo take_break, di watch B"
-  expect day.board.orders[0].until == at(48m) and day.board.orders[0].watched == 33m
+  expect day.due_time_of("bo") == 48m and day.guard("bo").watched == 33m
   expect day.tick(48m - 1us) == ""
-  expect day.tick(48m) == "bo walk C" and day.board.orders[0].watched == 0s
+  expect day.tick(48m) == "bo walk C" and day.guard("bo").watched == 0s
 }
 
 test "two spares go to the two who have watched longest" {
@@ -87,5 +87,5 @@ test "a break is cut short for an empty tower only while its water is open" {
   _ = day.arrive("bo", "A")
   _ = day.send(:closed("A"))
   expect day.send(:absent("bo")) == "bo absent"
-  expect day.send(:reopened("A")) == "ann walk A" and day.board.orders[0].watched == 30m
+  expect day.send(:reopened("A")) == "ann walk A" and day.guard("ann").watched == 30m
 }

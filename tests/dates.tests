@@ -50,7 +50,7 @@ test "water isn't closed by a message from before it was last reopened" {
 test "a report that's dated more than a day ahead is refused, and the clock carries on" {
   var day = two_towers([])
   expect day.tick(each(24h + 1us, 24h + 1s, 24h * 365)) fails Refusal { reason: :bad_time, .. }
-  expect day.tick(30m) == "" and day.board.guards[0].watched == 30m
+  expect day.tick(30m) == "" and day.guard("ann").watched == 30m
   expect day.tick(24h + 30m) == "" and day.board.now == at(24h + 30m)
 }
 
@@ -58,7 +58,7 @@ test "a guard who goes in with a wrong date is taken to have gone in now" {
   var day = two_towers(["cy"])
   _ = day.tick(10m)
   expect day.send_at(24h * 365, going_in("ann", "A")) == "ann rescue A, bo watch B+A, cy back_up A"
-  expect day.board.now == at(10m) and day.board.orders[2].until == at(15m)
+  expect day.board.now == at(10m) and day.due_time_of("cy") == 15m
   expect day.send_at(9m, :rescue_over("A")) fails Refusal { reason: :out_of_date, .. }
   expect day.send_at(12m, :rescue_over("A")) == "ann stand_by, cy walk A"
 }

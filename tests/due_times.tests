@@ -24,7 +24,7 @@ test "a guard is due after their walk plus the late time, in either direction" {
     each(("di", "D", "A", 27m), ("ann", "A", "D", 27m), ("bo", "B", "C", 19m))
   var day = four_towers([("ed", from)])
   _ = day.send_at(10m, :absent(guard))
-  expect day.board.guards[4].tower == tower and day.due_times() == [("ed", due)]
+  expect day.guard("ed").tower == tower and day.due_times() == [("ed", due)]
   expect day.tick(due) == "" and day.board.late.is_empty()
   expect day.tick(due + 1s) == "" and day.board.late == ["ed"]
 }
@@ -48,9 +48,9 @@ test "a late walker who is sent as backup keeps their due time, however far it i
   var day = four_towers([("ed", "D")])
   for guard in ["di", "bo", "cy"] { _ = day.send(:absent(guard)) }
   _ = day.tick(1h)
-  due = day.board.guards[4].until
+  due = day.due_time_of("ed")
   expect day.enter("ann", "A") == "ann rescue A, ed back_up A"
-  expect day.board.guards[4].until == due and day.board.late == ["ed"]
+  expect day.due_time_of("ed") == due and day.board.late == ["ed"]
 }
 
 // Ed is late for D, and flo has been sent there from C.
@@ -68,7 +68,7 @@ test "a late walker who arrives after their replacement stands by there" {
   expect day.send_at(22m, arrival("flo", "D")) == "cy watch C, flo watch D"
   expect day.board.late == ["ed"]
   expect day.send_at(25m, arrival("ed", "D")) == "ed stand_by" and day.place_of("ed") == "D"
-  expect day.board.stretches[3].watchers == ["flo"] and day.board.late.is_empty()
+  expect day.watchers_of("D") == ["flo"] and day.board.late.is_empty()
 }
 
 test "a walk that was withdrawn still counts toward where a guard may be" {

@@ -1,4 +1,4 @@
-import ../lifeguard { Refusal, errands_of }
+import ../lifeguard { Refusal }
 import ./radio { Radio, arrival, at, four_towers, going_in, held_up }
 
 // Di is absent, and ed is on the way from C to D.
@@ -27,7 +27,7 @@ test "a walker may be held up again, and only a later time moves their due time"
   expect day.send_at(28m, held_up("ed", "D", 35m)) == "ed walk D"
   expect day.due_times() == [("ed", 40m)]
   expect day.send_at(36m, arrival("ed", "D")) == "cy watch C, ed watch D"
-  expect day.board.guards[5].task == :stand_by
+  expect day.guard("flo").task == :stand_by
 }
 
 test "the expected time is at most 30 minutes after the board's" {
@@ -97,8 +97,8 @@ fn relief_held_up() -> Radio {
 
 test "a relief who is held up still gives the same break" {
   var day = relief_held_up()
-  expect day.tick(77m) == "" and day.board.stretches[0].watchers == ["ann"]
-  expect errands_of(day.beach)[4] == :relieve(0)
+  expect day.tick(77m) == "" and day.watchers_of("A") == ["ann"]
+  expect day.errand_of("ed") == "relieve ann"
   expect day.send_at(78m, arrival("ed", "A")) == "ann take_break, ed watch A"
 }
 

@@ -25,7 +25,7 @@ test "no spare waits for a walker who has been given more time" {
   expect day.send_at(63m, arrival("gus", "D")) == "di take_break, gus watch D"
   expect day.tick(89m) == "cy stand_by, di stand_by"
   expect day.send_at(90m, arrival("ed", "A")) == "ann walk B, ed watch A"
-  expect day.due_times() == [("ann", 97m)] and day.board.orders[0].watched == 89m
+  expect day.due_times() == [("ann", 97m)] and day.guard("ann").watched == 89m
 }
 
 test "the spares still wait for a walker who hasn't been given more time" {

@@ -1,5 +1,5 @@
 import ../src/state { Policy }
-import ./radio { Radio, arrival, at, going_in, hourly_with_bumps, staffed, two_towers }
+import ./radio { Radio, arrival, going_in, hourly_with_bumps, staffed, two_towers }
 
 test "late backup is replaced on the tick that finds them late, and nobody is called back" {
   var day = two_towers(["cy", "di", "ed"])
@@ -18,7 +18,7 @@ test "late backup is replaced from a tower, and then the rescue is short until o
   var day = two_towers(["cy"])
   _ = day.send_at(10m, going_in("ann", "A"))
 
-  expect day.tick(16m) == "bo back_up A" and day.board.orders[0].until == at(21m)
+  expect day.tick(16m) == "bo back_up A" and day.due_time_of("bo") == 21m
   expect day.board.to_close == ["A", "B"] and day.board.short_of_backup.is_empty()
   expect day.tick(22m) == ""
   expect day.board.late == ["bo", "cy"] and day.board.short_of_backup == ["A"]
@@ -57,7 +57,7 @@ test "a late walker who is sent as backup is still late, and the rescue is still
   var day = staffed(["A"], ["ann", "cy"], hourly_with_bumps)
   expect day.tick(60m) == "cy walk A"
   expect day.send_at(67m, going_in("ann", "A")) == "ann rescue A, cy back_up A"
-  expect day.board.orders[1].until == at(65m)
+  expect day.due_time_of("cy") == 65m
   expect day.board.late == ["cy"] and day.board.short_of_backup == ["A"]
   expect day.send_at(68m, arrival("cy", "A")) == "cy rescue A"
   expect day.board.late.is_empty() and day.board.short_of_backup.is_empty()

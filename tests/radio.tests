@@ -1,6 +1,6 @@
 // Drives a Beach as a supervisor would, and gives back each report's orders as one line.
 
-import ../lifeguard { Beach, Delay, Event, GuardAt, SignIn }
+import ../lifeguard { Beach, Delay, Event, GuardAt, SignIn, errands_of }
 import ../src/board { Assignment, Board }
 import ../src/state { Policy, Tower }
 
@@ -109,12 +109,27 @@ pub fn Radio.due_times(self) -> List<(Text, Duration)> {
   @board.orders.filter_map(order => order.until.map(until => (order.guard, until - at(0m))))
 }
 
-pub fn Radio.due_time_of(self, guard: Str) -> Duration? {
-  (try (try @board.guards.first_where(entry => entry.guard == guard)).until) - at(0m)
+pub fn Radio.guard(self, name: Str) -> Assignment { @board.guards[@position_of(name)] }
+
+fn Radio.position_of(self, name: Str) -> Int {
+  @board.guards.find_where(entry => entry.guard == name) else panic("{name} hasn't signed in")
 }
 
-pub fn Radio.place_of(self, guard: Str) -> Text? {
-  (try @board.guards.first_where(entry => entry.guard == guard)).place
+pub fn Radio.due_time_of(self, guard: Str) -> Duration? { (try @guard(guard).until) - at(0m) }
+
+pub fn Radio.place_of(self, guard: Str) -> Text? { @guard(guard).place }
+
+// What a guard's walk is for, such as "fill B" or "relieve ann".
+pub fn Radio.errand_of(self, guard: Str) -> Text? {
+  match try errands_of(@beach)[@position_of(guard)] {
+    :fill(tower) => "fill {@board.stretches[tower].tower}"
+    :relieve(id) => "relieve {@board.guards[id].guard}"
+    :lapsed => "lapsed"
+  }
+}
+
+pub fn Radio.watchers_of(self, tower: Str) -> List<Text> {
+  @board.stretches.filter(stretch => stretch.tower == tower).flat_map(stretch => stretch.watchers)
 }
 
 pub fn Radio.roll_call(self) -> Text { spoken(@board.guards) }

@@ -55,7 +55,7 @@ test "a guard can come back with other qualifications" {
 test "a walker is named once they're late" {
   var day = Radio(["A"])
   expect day.sign_in("ann") == "ann walk A"
-  expect day.board.orders[0].until == at(5m)
+  expect day.due_time_of("ann") == 5m
   expect day.tick(5m) == "" and day.board.late.is_empty()
   expect day.tick(5m + 1s) == "" and day.board.late == ["ann"]
   expect day.arrive("ann", "A") == "ann watch A" and day.board.late.is_empty()

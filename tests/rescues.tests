@@ -100,9 +100,9 @@ test "an absent guard who goes on into other water is absent when that rescue en
   var day = absent_rescuer()
   _ = day.send_at(15m, going_in("bo", "D"))
   _ = day.send_at(20m, :rescue_over("B"))
-  expect day.board.guards[1].task == :rescue
+  expect day.guard("bo").task == :rescue
   _ = day.send_at(25m, :rescue_over("D"))
-  expect day.board.guards[1].task == :absent
+  expect day.guard("bo").task == :absent
 }
 
 test "an absent guard counts in the party, and can sign in once the rescue has ended" {

@@ -1,5 +1,5 @@
 import ../src/state { Policy }
-import ./radio { Radio, at, usual }
+import ./radio { Radio, usual }
 
 // The guards sign in in order, and reach their towers a minute apart, in the order of `arrivals`.
 // It's then 0:40, when they're all due a break.
@@ -137,7 +137,7 @@ test "a guard keeps their turn when the chain to them breaks" {
 
   // Bo is no longer qualified for C, so di's walk can't free cy.
   expect day.sign_in("ed surf rocks") == "ed walk C"
-  expect day.board.guards[3].until == at(45m)
+  expect day.due_time_of("di") == 45m
 }
 
 test "a guard who has left their tower isn't still waiting for its relief" {

@@ -1,4 +1,3 @@
-import ../lifeguard { errands_of }
 import ./radio { Radio, arrival, held_up, hourly, staffed }
 
 test "guards go to the most demanding tower that they're fully qualified for" {
@@ -98,7 +97,7 @@ test "a relief who carries on keeps any extra time, and is now going for the emp
   var day = relief_on_the_way()
   _ = day.send_at(61m, held_up("ed", "A", 70m))
   expect day.send_at(62m, :absent("bo")) == "bo absent, ann watch A+B"
-  expect day.due_time_of("ed") == 75m and errands_of(day.beach)[4] == :fill(1)
+  expect day.due_time_of("ed") == 75m and day.errand_of("ed") == "fill B"
 
   // It's still the walk that was ordered at 1:00.
   expect day.send_at(60m, held_up("ed", "A", 72m)) == "ed walk A" and day.due_time_of("ed") == 77m
@@ -125,5 +124,5 @@ test "one report can give a relief more time, and make their walk the chain to a
 
   // This report is the first to find flo late.
   expect day.send_at(66m, held_up("ed", "A", 72m)) == "ed walk A" and day.board.late == ["flo"]
-  expect day.due_times() == [("ed", 77m)] and errands_of(day.beach)[4] == :fill(1)
+  expect day.due_times() == [("ed", 77m)] and day.errand_of("ed") == "fill B"
 }
