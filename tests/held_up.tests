@@ -1,5 +1,5 @@
 import ../lifeguard { Refusal }
-import ./radio { Radio, arrival, at, four_towers, going_in, held_up }
+import ./radio { Radio, arrival, at, four_towers, going_in, held_up, hourly }
 
 // Di is absent, and ed is on the way from C to D.
 fn walking_to_d(more_spares: [(Str, Str)] = [("flo", "A")]) -> Radio {
@@ -108,6 +108,19 @@ test "a relief who is held up and then turned around is timed as usual" {
   expect day.due_times() == [("ed", 75m)]
 }
 
+test "a relief who is held up keeps a chain to an empty tower waiting until they're late" {
+  var day = Radio(["A", "B surf"], hourly, [2m])
+  day.staff([("bo surf", "B"), ("ann surf", "A")])
+  _ = day.sign_in_at("ed", "A")
+  expect day.tick(60m) == "ed walk A"
+  expect day.send_at(61m, held_up("ed", "A", 90m)) == "ed walk A" and day.due_time_of("ed") == 95m
+  expect day.send_at(62m, :absent("bo")) == "bo absent, ann watch A+B"
+  expect day.sign_in_at("flo", "A") == "flo stand_by"
+  expect day.tick(95m) == ""
+  expect day.tick(95m + 1s) == "flo walk A" and day.due_times() == [("flo", 100m + 1s)]
+  expect day.board.late == ["ed"]
+}
+
 test "a walker can be held up until the moment that they're due" {
   var day = walking_to_d()
   expect day.send_at(21m, held_up("ed", "D", 25m)) == "ed walk D" and day.due_time_of("ed") == 30m
@@ -177,6 +190,12 @@ test "a hold-up with the same date as the order counts for that walk" {
   _ = day.send_at(14m, held_up("ed", "D", 44m))
   expect day.send_at(18m, held_up("ed", "D", 30m)) == "ed walk D"
   expect day.due_times() == [("ed", 35m)]
+}
+
+test "a hold-up that's heard again with a fresh date counts as a new report" {
+  var day = sent_afresh()
+  expect day.send_at(19m, held_up("ed", "D", 44m)) == "ed walk D"
+  expect day.due_times() == [("ed", 49m)]
 }
 
 test "a delayed hold-up counts if the walk had been ordered, whatever has happened to it since" {

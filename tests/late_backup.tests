@@ -1,5 +1,5 @@
 import ../src/state { Policy }
-import ./radio { Radio, arrival, going_in, hourly_with_bumps, staffed, two_towers }
+import ./radio { Radio, arrival, four_towers, going_in, hourly_with_bumps, staffed, two_towers }
 
 test "late backup is replaced on the tick that finds them late, and nobody is called back" {
   var day = two_towers(["cy", "di", "ed"])
@@ -24,6 +24,16 @@ test "late backup is replaced from a tower, and then the rescue is short until o
   expect day.board.late == ["bo", "cy"] and day.board.short_of_backup == ["A"]
   expect day.send_at(23m, arrival("cy", "A")) == "cy rescue A"
   expect day.board.late == ["bo"] and day.board.short_of_backup.is_empty()
+}
+
+test "backup whose arrival is never reported is replaced until every tower is empty" {
+  var day = four_towers([])
+  expect day.send_at(10m, going_in("bo", "B")) == "ann back_up B, bo rescue B, cy watch C+B"
+  expect day.due_times() == [("ann", 17m)]
+  expect day.tick(18m) == "cy back_up B, di watch D+C" and day.due_times() == [("cy", 27m)]
+  expect day.tick(28m) == "di back_up B" and day.due_times() == [("di", 43m)]
+  expect day.board.late == ["ann", "cy"] and day.board.to_close == ["A", "B", "C", "D"]
+  expect day.board.short_of_backup.is_empty()
 }
 
 test "backup isn't replaced by the report of their own late arrival" {

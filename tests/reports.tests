@@ -1,6 +1,6 @@
 import ../lifeguard { Beach, Refusal, SignIn }
 import ../src/state { Policy, Tower }
-import ./radio { Radio, at, staffed, usual }
+import ./radio { Radio, at, hourly, staffed, usual }
 
 test "a beach needs distinct towers and a sound policy" {
   expect Radio(["A", "B", "A"]) fails Refusal { reason: :duplicate_tower, subject: "A" }
@@ -50,6 +50,16 @@ test "a guard can come back with other qualifications" {
   var day = staffed(["A surf"], ["ann"])
   expect day.send(:absent("ann")) == "ann absent"
   expect day.sign_in("ann surf") == "ann walk A"
+}
+
+test "names and qualifications are compared exactly as they're spelled" {
+  var day = Radio(["A", "B surf", "C", "D"], hourly, [2m, 4m, 6m])
+  day.staff([("bo surf", "B"), ("ann", "A"), ("cy", "C"), ("di", "D")])
+  _ = day.send_at(10m, :absent("bo"))
+  _ = day.tick(11m)
+  expect day.sign_in_at("ed Surf", "B") == "ed stand_by"
+  _ = day.tick(12m)
+  expect day.sign_in_at("Ed surf", "B") == "Ed walk B" and day.due_times() == [("Ed", 17m)]
 }
 
 test "a walker is named once they're late" {

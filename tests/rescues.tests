@@ -47,6 +47,16 @@ test "two rescues share the backup that there is" {
   expect day.sign_in("ed surf") == "ed back_up B" and day.board.short_of_backup == ["A"]
 }
 
+test "a policy may ask for any number of backups" {
+  var day =
+    staffed(["A", "B surf"], ["bo surf", "ann"], Policy { ..usual, backups: Int.max_value() })
+  _ = day.enter("ann", "A")
+  _ = day.enter("bo", "B")
+  _ = day.send(:absent("bo"))
+  expect day.sign_in("cy surf") == "cy back_up B"
+  expect day.sign_in("di") == "di back_up A" and day.board.short_of_backup == ["A", "B"]
+}
+
 test "a rescue doesn't take the only guard who can back up another" {
   var day = staffed(["A", "B surf"], ["ann", "bo", "cy"])
   expect day.enter("bo", "A") == "bo rescue A, cy back_up A"
@@ -76,6 +86,18 @@ test "a rescue is accepted from an absent, unqualified guard in closed water" {
   _ = day.send(:absent("bo"))
   _ = day.send(:closed("A"))
   expect day.enter("bo", "A") == "ann back_up A, bo rescue A"
+}
+
+test "a rescue goes on when the guard who started it is reported absent" {
+  var day = four_towers([("ed", "C"), ("flo", "A")])
+  expect day.send_at(10m, going_in("bo", "B"))
+    == "ann watch A+B, bo rescue B, cy watch C+B, ed walk B, flo back_up B"
+  expect day.due_times() == [("ed", 19m), ("flo", 17m)]
+  _ = day.send_at(12m, arrival("flo", "B"))
+  expect day.send_at(13m, :absent("bo")) == "bo absent, ed back_up B"
+  expect day.due_times() == [("ed", 22m)]
+  expect day.send_at(20m, :rescue_over("B")) == "ed stand_by, flo walk B"
+  expect day.due_times() == [("flo", 25m)] and day.guard("bo").task == :absent
 }
 
 // Bo was reported absent, and has then gone into the water at B. Ed is his backup.

@@ -1,4 +1,4 @@
-import ./radio { Radio, arrival, held_up, hourly, staffed }
+import ./radio { Radio, arrival, four_towers, held_up, hourly, staffed }
 
 test "guards go to the most demanding tower that they're fully qualified for" {
   var day = Radio(["A", "B surf", "C surf rocks"])
@@ -12,6 +12,16 @@ test "an absence is filled by the least qualified spare who can do it" {
   var day = staffed(["A"], ["ann", "bo surf", "cy"])
   expect day.send(:absent("ann")) == "ann absent, cy walk A"
   expect day.send(:absent("cy")) == "bo walk A, cy absent"
+}
+
+test "a closed stretch's tower may take the only spare, and then nobody gets a break" {
+  var day = four_towers([("ed", "C")])
+  _ = day.send_at(5m, :closed("D"))
+  expect day.send_at(10m, :absent("di")) == "di absent, ed walk D"
+  expect day.due_times() == [("ed", 21m)]
+  expect day.send_at(16m, arrival("ed", "D")) == "ed watch D"
+  expect day.tick(2h) == ""
+  expect ["ann", "bo", "cy", "ed"].all(name => day.guard(name).watched >= 60m)
 }
 
 // Only bo can fill C, only ann can free bo, and the spares can only free ann.
@@ -35,6 +45,19 @@ test "a guard who can go straight there overtakes the chain" {
   _ = day.send(:absent("cy"))
   expect day.sign_in("flo surf rocks") == "flo walk C"
   expect day.arrive("di", "A") == "ann stand_by, di watch A"
+}
+
+test "a chain that's been overtaken keeps its walker until the tower is filled" {
+  var day = Radio(["A", "B surf", "C", "D"], hourly, [2m, 4m, 6m])
+  day.staff([("bo surf", "B"), ("ann", "A"), ("cy", "C"), ("di surf", "D")])
+  _ = day.sign_in_at("ed", "A")
+  expect day.send_at(10m, :absent("bo")) == "bo absent, ed walk D"
+  expect day.due_times() == [("ed", 27m)]
+  _ = day.tick(11m)
+  expect day.sign_in_at("flo surf", "C") == "flo walk B" and day.due_times() == [("flo", 20m)]
+  expect day.send_at(12m, :absent("ann")) == "ann absent" and day.board.to_close == ["A", "B"]
+  expect day.send_at(15m, arrival("flo", "B")) == "ed walk A, flo watch B+A"
+  expect day.due_times() == [("ed", 32m)]
 }
 
 test "a chain starts again if its walker goes absent" {
