@@ -66,3 +66,23 @@ pub spec fn gives_warnings(board: Board, state: State) -> Bool {
       board.short_of_backup.has(tower.name) == lacks_backup(state, at)
     }
 }
+
+// A guard who was due before this board's time is named as late, unless the report accounts for
+// them.
+pub spec fn keeps_late_warnings(before: State, event: Event, board: Board) -> Bool {
+  every guard in before.guards {
+    if guard.duty is :walking(_, _) | :backing_up(_) and board.now > guard.due {
+      board.late.has(guard.name) == not accounts_for(event, guard, before)
+    }
+  }
+}
+
+// The guard has arrived, is absent or in the water, or their rescue has ended.
+pub spec fn accounts_for(event: Event, guard: Guard, state: State) -> Bool {
+  match event {
+    :arrived(at) => at.guard == guard.name
+    :rescue_over(name) =>
+      guard.duty is :backing_up(at) and at < state.towers.size and state.towers[at].name == name
+    else => calls_away(event, guard)
+  }
+}

@@ -37,11 +37,6 @@ pub spec fn is_newly_due(state: State, guard: Guard) -> Bool {
   }
 }
 
-// A walker who wasn't late is now due later, and is known to have been given more time.
-pub spec fn is_extended(state: State, was: Guard, guard: Guard) -> Bool {
-  guard.duty is :walking(_, _) and state.now <= was.due < guard.due and guard.has_more_time
-}
-
 // The harm, in a rescuer's words: my backup is due later than they were, or than their run needs.
 pub spec fn lets_backup_dawdle(before: State, after: State) -> Bool {
   any id, guard in after.guards {
@@ -106,6 +101,16 @@ pub spec fn keeps_time(before: State, after: State, reached: Text?, held_up: Tex
       guard.watched == 0s and is_fresh
     }
   }
+}
+
+// The tower that this report has a late walker arrive at.
+pub spec fn reached_late(event: Event, state: State, time: Moment) -> Text? {
+  :arrived(at) = event else return none
+  is_late = any guard in state.guards {
+    guard.name == at.guard and guard.duty is :walking(_, _) and time > guard.due
+  }
+
+  if is_late { at.tower } else { none }
 }
 
 // A late walker who is now backup may keep their due time, which the claims on lateness settle.

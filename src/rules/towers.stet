@@ -10,6 +10,48 @@ pub spec fn has_guard(state: State, tower: Int) -> Bool {
   any guard in state.guards { watches(guard, tower) }
 }
 
+// --- Handovers ---
+
+// A guard stays on their tower until a relief arrives, unless an emergency takes them off it.
+pub spec fn empties_no_tower(before: State, event: Event, after: State) -> Bool {
+  before.guards.size <= after.guards.size and every id, guard in before.guards {
+    if guard.duty is :watching(tower) and not watches(after.guards[id], tower) {
+      calls_away(event, guard)
+        or is_handover(event, after, tower)
+        or (not is_routine(before, event, after.now)
+          and (is_backup(after, after.guards[id]) or is_relief_diverted(event, after, tower)))
+    }
+  }
+}
+
+// Neither the event nor the time up to it gives any rescue a new need for backup.
+pub spec fn is_routine(state: State, event: Event, time: Moment) -> Bool {
+  event is not (:absent(_) | :entered_water(_)) and not finds_backup_late(state, time)
+}
+
+// Someone has just arrived at the tower, and is its guard.
+spec fn is_handover(event: Event, state: State, tower: TowerId) -> Bool {
+  any guard in state.guards {
+    arrives(event, guard, state, tower) and watches(guard, tower)
+  }
+}
+
+// Someone has just arrived at the tower, and has been sent straight on as backup.
+spec fn is_relief_diverted(event: Event, state: State, tower: TowerId) -> Bool {
+  any guard in state.guards {
+    arrives(event, guard, state, tower) and is_backup(state, guard)
+  }
+}
+
+spec fn arrives(event: Event, guard: Guard, state: State, tower: TowerId) -> Bool {
+  event is :arrived(at)
+    and at.guard == guard.name
+    and tower < state.towers.size
+    and at.tower == state.towers[tower].name
+}
+
+// --- Chains ---
+
 pub spec fn may_take(state: State, guard: Guard, tower: TowerId, avoided: [TowerId]) -> Bool {
   tower < state.towers.size and guard.is_qualified(state.towers[tower]) and not avoided.has(tower)
 }
@@ -71,10 +113,7 @@ pub spec fn is_open_to(state: State, guard: Guard, tower: Int) -> Bool {
   (guard.duty is :walking(to, _) and to == tower) or not is_awaited(state, tower)
 }
 
-// A beach with no towers still takes sign-ins, and puts them all at 0.
-pub spec fn is_place(state: State, place: TowerId) -> Bool {
-  place == 0 or place < state.towers.size
-}
+// --- Empty towers ---
 
 // Nobody is on this tower, and anyone who is walking to it is late.
 pub spec fn is_vacant(state: State, tower: Int) -> Bool {
