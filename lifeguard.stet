@@ -63,7 +63,7 @@ pub type Reason =
 // Why a call was refused. `subject` is the guard, tower, setting or time at fault.
 pub data Refusal { reason: Reason, subject: Text }
 
-pub type Beach { state: State }
+pub type Beach { internal readonly state: State }
   // Each rescue has its backup, in the water or on time, unless nobody qualified is left.
   claim rules.has_sent_all_backup(@state)
   // A walk is for a guard or an empty tower only while it's on time and leads there.
@@ -130,21 +130,38 @@ fn bad_setting(policy: Policy) -> Text? {
 
 // Records what happened at `now`, and decides what everyone does next.
 export fn Beach.report(edit self, now: Moment, event: Event) -> Board fails Refusal {
-  // A call that hung would block every later report, a rescue included.
-  claim terminates
   spec is_far_ahead = now > old @state.now + 24h
   spec counted_date = if is_far_ahead { old @state.now } else { now }
+
+  // A call that hung would block every later report, a rescue included.
+  claim terminates
+
+  // Refusals. One changes nothing, and a rescue with known names is never refused or lost.
   claim succeeds
     == (rules.is_valid(event, old @state, max(old @state.now, now))
       and not rules.is_stale(now, event, old @state)
       and (not is_far_ahead or event is :entered_water(_)))
   claim if fails { identical(self, old self) }
-  claim rules.empties_no_tower(old @state, event, @state)
+  claim if event is :entered_water(at) and rules.is_known(at, old @state) {
+    succeeds and rules.has_rescue(@state, at.tower)
+  }
 
-  // No one report can put the clock more than a day ahead.
+  // The clock. It never goes back, and no one report puts it more than a day ahead.
+  claim if succeeds { @state.now == max(old @state.now, counted_date) }
   claim @state.now - old @state.now <= 24h
 
-  // The report is recorded, and the time up to it is counted.
+  // Records. The water, and each guard's attendance and place, are as they were last reported.
+  claim if succeeds {
+    rules.records_facts(old @state, event, @state)
+      and rules.records_dates(old @state, counted_date, event, @state)
+      and rules.releases_guard(event, @state)
+  }
+
+  claim if succeeds { rules.records_attendance(old @state, event, @state) }
+  claim if succeeds { rules.records_places(old @state, event, @state) }
+
+  // Due times. Each task is timed from its start, and leaves time for the walk. Backup gets no
+  // more, and no order hides a guard who is late.
   claim rules.keeps_time(
     old @state,
     @state,
@@ -152,32 +169,23 @@ export fn Beach.report(edit self, now: Moment, event: Event) -> Board fails Refu
     rules.who_is_held_up(event),
   )
   claim if succeeds {
-    @state.now == max(old @state.now, counted_date)
-      and rules.records_facts(old @state, event, @state)
-      and rules.records_dates(old @state, counted_date, event, @state)
-      and rules.releases_guard(event, @state)
+    not rules.asks_too_much(old @state, @state, rules.who_is_held_up(event))
   }
 
-  // Whoever was reported absent stays off duty until they sign in, and nobody else is absent.
-  claim if succeeds { rules.records_attendance(old @state, event, @state) }
+  claim not rules.lets_backup_dawdle(old @state, @state)
+  claim if succeeds { rules.keeps_late_warnings(old @state, event, result) }
 
-  // Each guard is where they were last reported, and has time for their walk from wherever they may
-  // be.
-  claim if succeeds {
-    rules.records_places(old @state, event, @state)
-      and not rules.asks_too_much(old @state, @state, rules.who_is_held_up(event))
-  }
-
-  // A walker who is held up gets the time that they should, which never costs anyone time.
+  // Hold-ups. The walker gets the time that they should, and nobody else gains or loses any.
   claim if succeeds and event is :held_up(delay) {
     rules.records_delay(old @state, now, delay, @state)
       and not rules.hurries_a_guard(old @state, @state)
   }
 
   claim if event is :held_up(delay) { not rules.puts_off_alarm(old @state, now, delay, @state) }
-  claim not rules.lets_backup_dawdle(old @state, @state)
 
-  // The water is watched as the board says, and by as many neighbors as can help.
+  // Cover. No routine move empties a tower, and the water is watched as the board says, by as many
+  // neighbors as can help.
+  claim rules.empties_no_tower(old @state, event, @state)
   claim if succeeds {
     rules.accounts_for_all_water(result, @state)
       and rules.names_those_told(result)
@@ -185,7 +193,7 @@ export fn Beach.report(edit self, now: Moment, event: Event) -> Board fails Refu
       and rules.widens_where_needed(result.stretches, @state)
   }
 
-  // The board says what was decided. Its assignments are where the next report's orders start from.
+  // The board. It says what was decided, and the next report's orders start from its assignments.
   claim if succeeds {
     result.now == @state.now
       and rules.tells_everyone(result, @state)
@@ -194,14 +202,7 @@ export fn Beach.report(edit self, now: Moment, event: Event) -> Board fails Refu
       and rules.are_changes(result.orders, result.guards, board.roll_call(old @state))
   }
 
-  // No order hides a guard who is late.
-  claim if succeeds { rules.keeps_late_warnings(old @state, event, result) }
-
-  // A rescue is never refused or lost if its names are known, whatever its date.
-  claim if event is :entered_water(at) and rules.is_known(at, old @state) {
-    succeeds and rules.has_rescue(@state, at.tower)
-  }
-
+  // The work is done on a copy, which a refusal throws away.
   date = reports.checked_date(now, event, @state.now)
   var next = copy @state
   next.advance(date)
@@ -218,13 +219,6 @@ export fn Beach.report(edit self, now: Moment, event: Event) -> Board fails Refu
   drawn = board.draw(next, @state)
   @state = next
   drawn
-}
-
-// Whether this guard already had their present task at that date.
-pub spec fn Beach.had_sent(self, guard: Str, date: Moment) -> Bool {
-  every other in @state.guards {
-    if other.name == guard { other.since <= date }
-  }
 }
 
 // Meets the most urgent needs first.

@@ -11,7 +11,7 @@ pub fn repeat_gives_no_time(
   again: Moment,
   delay: Delay,
 ) -> ProofOnly<Bool> {
-  claim if succeeds and (again <= first or (old beach).had_sent(delay.guard, first)) { result }
+  claim if succeeds and (again <= first or had_sent(old beach, delay.guard, first)) { result }
 
   once = beach.report(first, :held_up(delay))
   twice = beach.report(again, :held_up(delay))
@@ -21,6 +21,13 @@ pub fn repeat_gives_no_time(
       if is_same_walk(entry, twice.guards[id]) { twice.guards[id].until == entry.until }
     },
   )
+}
+
+// Whether this guard already had their present task at that date.
+spec fn had_sent(beach: Beach, guard: Str, date: Moment) -> Bool {
+  every other in beach.state.guards {
+    if other.name == guard { other.since <= date }
+  }
 }
 
 spec fn is_same_walk(a: Assignment, b: Assignment) -> Bool {
