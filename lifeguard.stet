@@ -165,7 +165,7 @@ export fn Beach.report(edit self, now: Moment, event: Event) -> Board fails Refu
   claim rules.keeps_time(
     old @state,
     @state,
-    rules.reached_late(event, old @state, @state.now),
+    rules.late_arrival_at(event, old @state, @state.now),
     rules.who_is_held_up(event),
   )
   claim if succeeds {
@@ -177,7 +177,7 @@ export fn Beach.report(edit self, now: Moment, event: Event) -> Board fails Refu
 
   // Hold-ups. The walker gets the time that they should, and nobody else gains or loses any.
   claim if succeeds and event is :held_up(delay) {
-    rules.records_delay(old @state, now, delay, @state)
+    rules.records_hold_up(old @state, now, delay, @state)
       and not rules.hurries_a_guard(old @state, @state)
   }
 
@@ -210,10 +210,17 @@ export fn Beach.report(edit self, now: Moment, event: Event) -> Board fails Refu
   proof lemmas.backup_lasts(@state, advanced)
   reports.record(edit next, date, event)
   spec recorded = next
-  spec reached = rules.reached_late(event, @state, next.now)
+  spec late_arrival = rules.late_arrival_at(event, @state, next.now)
   dispatch(edit next, @state)
-  proof lemmas.time_is_kept(@state, advanced, recorded, next, reached, rules.who_is_held_up(event))
-  proof lemmas.time_is_enough(@state, next, reached, rules.who_is_held_up(event))
+  proof lemmas.time_is_kept(
+    @state,
+    advanced,
+    recorded,
+    next,
+    late_arrival,
+    rules.who_is_held_up(event),
+  )
+  proof lemmas.time_is_enough(@state, next, late_arrival, rules.who_is_held_up(event))
   prove if rules.is_routine(@state, event, next.now) { rules.needs_no_watcher(recorded) }
 
   drawn = board.draw(next, @state)

@@ -1,7 +1,7 @@
 // Sends backup to rescues, ahead of every other need.
 
 import ./rules
-import ./sharing { Place }
+import ./sharing { Candidates }
 import ./state { Guard, GuardId, State, Tower, TowerId }
 
 // The guards who are being shared among the rescues.
@@ -90,9 +90,9 @@ fn best_backup(state: State, stretch: TowerId, pool: Pool) -> GuardId? {
   })
 }
 
-// A place for each guard that the other rescues still lack, as far as there are guards to go.
-fn other_gaps(state: State, stretch: TowerId, pool: Pool) -> List<Place> {
-  var gaps = List<Place>()
+// An opening for each guard that the other rescues still lack, as far as there are guards to go.
+fn other_gaps(state: State, stretch: TowerId, pool: Pool) -> List<Candidates> {
+  var gaps = List<Candidates>()
   for other in state.rescues {
     if other == stretch or not is_short(state, other) { continue }
     able = able_guards(state, other, pool)

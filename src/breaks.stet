@@ -180,7 +180,7 @@ fn next_break(state: State, spare: GuardId) -> GuardId? {
   }
 
   held_up = held_up_towers(state)
-  reach = chains.search(state, state.guards[spare], held_up)
+  chain_to = chains.search(state, state.guards[spare], held_up)
   proof lemmas.avoiding_is_clear(state, state.guards[spare], held_up)
   promised = promised_guards(state)
   eligible = state.guard_ids().filter(id => {
@@ -188,7 +188,7 @@ fn next_break(state: State, spare: GuardId) -> GuardId? {
 
     // A late walker gets no turn, or the spare would wait for them.
     can_be_freed = id == spare
-      or (guard.post() is some(at) and reach[at] is not none and not state.is_late(guard))
+      or (guard.post() is some(at) and chain_to[at] is not none and not state.is_late(guard))
     can_be_freed and guard.watched >= state.policy.watch_before_break and not promised.has(id)
   })
 

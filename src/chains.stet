@@ -1,7 +1,7 @@
 // A chain is a list of towers. A walker takes over the first, its guard takes over the second, and
 // so on. That lets a guard free someone for a tower that they aren't qualified for themselves.
 
-import ./rules { can_reach, is_chain, may_take }
+import ./rules { has_chain, is_chain, may_take }
 import ./state { Guard, State, TowerId }
 
 pub type Chain = List<TowerId>
@@ -21,7 +21,7 @@ pub fn search(
 
   claim are_sound(result, state, walker, avoided)
   claim every tower, entry in result {
-    (entry is not none) == can_reach(state, walker, tower, avoided)
+    (entry is not none) == has_chain(state, walker, tower, avoided)
   }
 
   claim goes_straight(result, state, walker, avoided)
@@ -34,7 +34,7 @@ pub fn search(
 
   var done = 0
   while done < found.queue.size and found.chains.any(entry => entry is none) {
-    decreases found.queue.size - done + found.unreached()
+    decreases found.queue.size - done + found.missing_count()
 
     // Every chain found is a real one.
     invariant are_sound(found.chains, state, walker, avoided)
@@ -79,14 +79,14 @@ spec fn goes_straight(chains: [Chain?], state: State, walker: Guard, avoided: [T
   }
 }
 
-// `queue` has the towers that have a chain, in the order that they were reached.
+// `queue` has the towers that have a chain, in the order that they were found.
 data Search { chains: List<Chain?>, queue: List<TowerId> }
 
 // Adds each new tower that `mover`, who is freed by `chain`, could walk on to.
 fn Search.extend(edit self, state: State, mover: Guard, chain: [TowerId], avoided: [TowerId]) {
   proved require @chains.size == state.towers.size
   claim @chains.size == state.towers.size
-  claim @queue.size + @unreached() == (old @queue).size + (old self).unreached()
+  claim @queue.size + @missing_count() == (old @queue).size + (old self).missing_count()
   claim if (old self).is_queued() { @is_queued() }
   claim @queue.size >= (old @queue).size and every at, tower in old @queue { @queue[at] == tower }
   claim every at in 0..@chains.size {
@@ -105,7 +105,7 @@ fn Search.extend(edit self, state: State, mover: Guard, chain: [TowerId], avoide
   }
 }
 
-spec fn Search.unreached(self) -> Int { @chains.count(entry => entry is none) }
+spec fn Search.missing_count(self) -> Int { @chains.count(entry => entry is none) }
 
 spec fn Search.is_queued(self) -> Bool {
   every tower: TowerId { is_found(@chains, tower) == @queue.has(tower) }

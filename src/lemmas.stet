@@ -1,6 +1,6 @@
 // Facts about the terms in rules.stet that several proofs use.
 
-import ./rules { can_reach, is_chain, leads_to, may_take, moves_only_free_guards, watches }
+import ./rules { has_chain, is_chain, leads_to, may_take, moves_only_free_guards, watches }
 import ./state { Guard, State, TowerId }
 
 // Chains are made of the guards on towers, so they're the same whatever the others are sent to do.
@@ -24,15 +24,15 @@ proof fn lead_lasts(before: State, after: State, from: TowerId, goal: TowerId) {
   claim if leads_to(before, from, goal) { leads_to(after, from, goal) }
 
   prove every id, guard in before.guards {
-    if watches(guard, from) and can_reach(before, guard, goal, []) {
-      watches(after.guards[id], from) and can_reach(after, after.guards[id], goal, [])
+    if watches(guard, from) and has_chain(before, guard, goal, []) {
+      watches(after.guards[id], from) and has_chain(after, after.guards[id], goal, [])
     }
   } by {
-    reach_lasts(before, after, guard, after.guards[id], goal, [])
+    one_chain_lasts(before, after, guard, after.guards[id], goal, [])
   }
 }
 
-pub proof fn reach_lasts(
+pub proof fn one_chain_lasts(
   before: State,
   after: State,
   walker: Guard,
@@ -41,7 +41,7 @@ pub proof fn reach_lasts(
   avoided: [TowerId],
 ) {
   require moves_only_free_guards(before, after), same.qualifications == walker.qualifications
-  claim if can_reach(before, walker, goal, avoided) { can_reach(after, same, goal, avoided) }
+  claim if has_chain(before, walker, goal, avoided) { has_chain(after, same, goal, avoided) }
 }
 
 // A walk to the first tower of a chain leads to its last.
@@ -58,7 +58,7 @@ pub proof fn first_leads_to_last(
     prove every guard in state.guards {
       if may_take(state, guard, chain[1], avoided) {
         is_chain(state, guard, chain[1..], [])
-          and can_reach(state, guard, chain[chain.size - 1], [])
+          and has_chain(state, guard, chain[chain.size - 1], [])
       }
     }
   }
@@ -69,7 +69,7 @@ pub proof fn one_handover_leads(state: State, from: TowerId, goal: TowerId) {
 
   prove every guard in state.guards {
     if may_take(state, guard, goal, []) {
-      is_chain(state, guard, [goal], []) and can_reach(state, guard, goal, [])
+      is_chain(state, guard, [goal], []) and has_chain(state, guard, goal, [])
     }
   }
 }
@@ -78,7 +78,7 @@ pub proof fn one_handover_leads(state: State, from: TowerId, goal: TowerId) {
 pub proof fn avoiding_is_clear(state: State, spare: Guard, held_up: [TowerId]) {
   require every tower: TowerId { held_up.has(tower) == rules.is_held_up(state, tower) }
   claim every goal: TowerId {
-    can_reach(state, spare, goal, held_up) == rules.has_clear_chain(state, spare, goal)
+    has_chain(state, spare, goal, held_up) == rules.has_clear_chain(state, spare, goal)
   }
 
   prove every chain: [TowerId] {
@@ -90,7 +90,7 @@ pub proof fn no_spare_is_wasted(state: State) {
   require rules.gives_every_break(state), rules.can_do_all_errands(state)
   claim not rules.is_wasting_a_spare(state)
 
-  if rules.are_all_walks_delayed(state) {
+  if rules.are_all_walks_late_or_given_more_time(state) {
     prove every spare in state.guards {
       every at in 0..state.towers.size {
         if may_take(state, spare, at, []) and not rules.is_in_a_move(state, at) {
@@ -101,28 +101,28 @@ pub proof fn no_spare_is_wasted(state: State) {
   }
 }
 
-// Only a walk to the tower that's been `reached` can end and start again within one report, so no
+// Only a walk to the tower of a `late_arrival` can end and start again within one report, so no
 // other task that carries on is timed afresh.
 pub proof fn time_is_kept(
   before: State,
   advanced: State,
   recorded: State,
   after: State,
-  reached: Text?,
+  late_arrival: Text?,
   held_up: Text?,
 ) {
   require advanced.towers == before.towers
   require advanced.shore == after.shore, advanced.policy == after.policy
   require rules.keeps_time(before, advanced, none, none), rules.only_ends_breaks(before, advanced)
   require rules.keeps_time(advanced, recorded, none, held_up),
-    rules.ends_tasks_for_good(advanced, recorded, reached)
+    rules.ends_tasks_for_good(advanced, recorded, late_arrival)
   require recorded.now == advanced.now, rules.only_gives_orders(recorded, after)
-  claim rules.keeps_time(before, after, reached, held_up)
+  claim rules.keeps_time(before, after, late_arrival, held_up)
 }
 
 // No tower in a span is farther away than both of its ends.
-pub proof fn time_is_enough(before: State, after: State, reached: Text?, held_up: Text?) {
-  require rules.keeps_time(before, after, reached, held_up)
+pub proof fn time_is_enough(before: State, after: State, late_arrival: Text?, held_up: Text?) {
+  require rules.keeps_time(before, after, late_arrival, held_up)
   claim not rules.asks_too_much(before, after, held_up)
 }
 

@@ -43,11 +43,15 @@ pub fn record(edit state: State, date: Moment, event: Event) {
   claim state.now == old state.now
     and rules.keeps_time(old state, state, none, rules.who_is_held_up(event))
   claim if succeeds and event is :held_up(delay) {
-    rules.records_delay(old state, date, delay, state)
+    rules.records_hold_up(old state, date, delay, state)
   }
 
   claim state.policy == old state.policy
-    and rules.ends_tasks_for_good(old state, state, rules.reached_late(event, old state, state.now))
+    and rules.ends_tasks_for_good(
+      old state,
+      state,
+      rules.late_arrival_at(event, old state, state.now),
+    )
   claim if rules.is_routine(old state, event, state.now) and rules.has_sent_all_backup(old state) {
     rules.needs_no_watcher(state)
   }
@@ -113,7 +117,7 @@ fn hold_up(edit state: State, date: Moment, delay: Delay) {
     fail Refusal { reason: :bad_time, subject: "{delay.expected}" }
   }
 
-  state.extend_walk(id, date, delay.expected)
+  state.give_more_time(id, date, delay.expected)
 }
 
 fn end_rescue(edit state: State, stretch: TowerId, date: Moment) {

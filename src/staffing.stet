@@ -3,7 +3,7 @@
 import ./chains
 import ./lemmas
 import ./rules
-import ./sharing { Place }
+import ./sharing { Candidates }
 import ./state { Duty, Guard, GuardId, State, TowerId }
 
 // `guard` can get `tower` filled in so many `walks`, by going to `first_stop`, which takes `time`.
@@ -135,14 +135,14 @@ fn rank(state: State, offer: Offer) -> ((Bool, Int, Int, Int), Int, Duration) {
 }
 
 // The other towers that someone could go straight to. Open water doesn't give way to closed.
-fn other_vacancies(state: State, all: [Offer], tower: TowerId) -> List<Place> {
-  var places = Map<TowerId, Place>()
+fn other_vacancies(state: State, all: [Offer], tower: TowerId) -> List<Candidates> {
+  var openings = Map<TowerId, Candidates>()
   for offer in all {
     is_rival = offer.tower != tower and state.closed.has(offer.tower) == state.closed.has(tower)
-    if is_rival and offer.walks == 1 { places.get_or_insert(offer.tower, []).push(offer.guard) }
+    if is_rival and offer.walks == 1 { openings.get_or_insert(offer.tower, []).push(offer.guard) }
   }
 
-  places.values()
+  openings.values()
 }
 
 fn offers(state: State) -> List<Offer> {
@@ -165,7 +165,7 @@ fn offers(state: State) -> List<Offer> {
 
     if not is_available(state, guard) { continue }
     taken = awaited.filter(at => not guard.is_walking_to(at))
-    reach = chains.search(state, guard, taken, starts_nearest: true)
+    chain_to = chains.search(state, guard, taken, starts_nearest: true)
     spec offered = found.size
     for at, tower in vacant {
       invariant found.size >= offered and every offer in found { offer.is_allowed(state) }
@@ -173,7 +173,7 @@ fn offers(state: State) -> List<Offer> {
         every tried in vacant[..at] { not rules.must_go(state, guard, tried) }
       }
 
-      chain = reach[tower] else continue
+      chain = chain_to[tower] else continue
       if state.closed.has(tower) and guard.duty is not :standby { continue }
 
       // Only going straight there is sure to beat a chain that has already started.
@@ -187,8 +187,8 @@ fn offers(state: State) -> List<Offer> {
   found
 }
 
-// Open water is worth cutting a break short for, or turning a walker around. A late walker may be
-// out of reach, and isn't counted on.
+// Open water is worth cutting a break short for, or turning a walker around. A late walker may not
+// hear the order, and isn't counted on.
 fn is_available(state: State, guard: Guard) -> Bool {
   match guard.duty {
     :standby | :on_break => true

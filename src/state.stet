@@ -153,7 +153,7 @@ pub type State {
   claim every guard in @guards {
     rules.is_within_span(guard) and guard.span.last < @shore.offsets.size
   }
-  // Extra time belongs to a walk.
+  // Only a walk is given more time.
   claim every guard in @guards {
     if guard.has_more_time { guard.duty is :walking(_, _) }
   }
@@ -327,7 +327,7 @@ pub fn State.assign(edit self, id: GuardId, duty: Duty) {
   }
 
   // A break, or a relief for one, goes only to the eligible guard who has watched longest. Nobody
-  // is passed over then for a relief that can't reach them.
+  // is passed over then for a relief that can't free them.
   proved require if duty is :on_break | :walking(_, :relieve(_)) { rules.can_do_all_errands(self) }
   proved require if duty is :on_break { rules.is_next_for_break(self, id, id) }
   proved require if duty is :walking(to, :relieve(chosen)) {
@@ -364,7 +364,7 @@ pub fn State.drop_errand(edit self, id: GuardId) {
 // Gives more time to a walker who is held up. One who is already late stays late, and someone else
 // may be on the way in their place. A report that's dated before the walk was ordered is about an
 // earlier one.
-pub fn State.extend_walk(edit self, id: GuardId, date: Moment, expected: Moment) {
+pub fn State.give_more_time(edit self, id: GuardId, date: Moment, expected: Moment) {
   require id < @guards.size
   proved require @guards[id].duty is :walking(_, _)
 

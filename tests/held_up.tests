@@ -79,7 +79,7 @@ test "backup can't be held up" {
   expect day.tick(17m) == "" and day.due_time_of("flo") == 23m
 }
 
-test "a walker's extra time doesn't go with them to a rescue" {
+test "a walker who was given more time doesn't take it to a rescue" {
   var day = walking_to_d([])
   expect day.send_at(14m, held_up("ed", "D", 40m)) == "ed walk D" and day.due_time_of("ed") == 45m
   expect day.send_at(16m, going_in("bo", "B")) == "ann watch A+B, bo rescue B, ed back_up B"

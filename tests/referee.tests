@@ -357,17 +357,17 @@ fn Referee.position(self, person: Person) -> Int {
 }
 
 // The towers that `spare` could get taken over, by any number of handovers.
-fn Referee.within_reach(self, spare: Person, avoided: [Int]) -> List<Int> {
-  var reached = List<Int>(), freed: List<Person> = [spare]
+fn Referee.chain_ends(self, spare: Person, avoided: [Int]) -> List<Int> {
+  var ends = List<Int>(), freed: List<Person> = [spare]
   while freed.pop() is some(mover) {
     for at, tower in @towers {
-      if reached.has(at) or avoided.has(at) or not mover.suits(tower) { continue }
-      reached.push(at)
+      if ends.has(at) or avoided.has(at) or not mover.suits(tower) { continue }
+      ends.push(at)
       freed += doing(@people, :watch, tower)
     }
   }
 
-  reached
+  ends
 }
 
 fn Referee.destinations(self) -> List<Int> {
@@ -436,7 +436,7 @@ fn Referee.check_staffing(self, at: Int) {
   for person in @people.filter(p => @may_be_sent(p, tower)) {
     expect not person.suits(tower)
     taken = @taken_by_others(@people, person)
-    expect has_chain_coming or not @within_reach(person, taken).has(at)
+    expect has_chain_coming or not @chain_ends(person, taken).has(at)
   }
 }
 
@@ -504,18 +504,18 @@ fn most_picked(choices: [List<Text>], picked: [Text] = []) -> Int {
 fn Referee.check_sharing_of_backup(self, undecided: [Person]) {
   if not @towers.any(tower => @is_short(tower)) { return }
 
-  var places = List<List<Text>>(), sent = 0
+  var openings = List<List<Text>>(), sent = 0
   for scene in @towers.filter(tower => @rescues.has(tower.name)) {
     had = @helpers_at(undecided, scene).size
     sent += @helpers_at(@people, scene).size - had
     able: List<Text> =
       undecided.filter(was => was.could_back_up(scene) and not @is_late(was)).map(was => was.name)
     for _ in had..1 + @policy.backups {
-      if not able.is_empty() { places.push(able) }
+      if not able.is_empty() { openings.push(able) }
     }
   }
 
-  expect sent == most_picked(places)
+  expect sent == most_picked(openings)
 }
 
 // No other way of sharing the guards would have sent more of them straight to open water's towers.
@@ -525,16 +525,16 @@ fn Referee.check_sharing_of_spares(self, undecided: [Person]) {
     if is_new_walk(person, undecided[id]) { just_sent.push(person) }
   }
 
-  var places = List<List<Text>>(), sent = 0
+  var openings = List<List<Text>>(), sent = 0
   for tower in @exposed() {
     walkers = doing(@on_time(), :walk, tower)
     if not walkers.all(p => just_sent.has(p)) { continue }
     sent += walkers.size
     able = @people.filter(p => p.suits(tower) and (just_sent.has(p) or @may_be_sent(p, tower)))
-    places.push(able.map(p => p.name))
+    openings.push(able.map(p => p.name))
   }
 
-  expect sent == most_picked(places)
+  expect sent == most_picked(openings)
 }
 
 // A guard who was sent to fill a tower had no shorter first walk to one that's just as urgent and
@@ -657,7 +657,7 @@ fn Referee.can_be_done(self, walker: Person, errand: Errand) -> Bool {
   }
 
   stop = @position(walker)
-  stop == goal or doing(@people, :watch, @towers[stop]).any(p => @within_reach(p, []).has(goal))
+  stop == goal or doing(@people, :watch, @towers[stop]).any(p => @chain_ends(p, []).has(goal))
 }
 
 fn Referee.check_errand(self, walker: Person, was: Person) {
@@ -694,11 +694,11 @@ fn Referee.held_up_towers(self) -> List<Int> {
 
 // The guards who are eligible for a break from `spare`.
 fn Referee.eligible(self, spare: Int) -> List<Int> {
-  reach = @within_reach(@people[spare], @held_up_towers())
+  ends = @chain_ends(@people[spare], @held_up_towers())
   List.filled_by(@people.size, id => id).filter(id => {
     person = @people[id]
     has_post = person.task is :watch | :walk and not @is_late(person)
-    can_be_freed = id == spare or (has_post and reach.has(@position(person)))
+    can_be_freed = id == spare or (has_post and ends.has(@position(person)))
     has_relief = @on_time().any(p => p.errand is some(:relieve(other)) and other == id)
     can_be_freed and not has_relief and person.watched >= @policy.watch_before_break
   })
@@ -778,5 +778,5 @@ fn Referee.check_idle_spare(self, spare: Int) {
     if walker.errand is some(:relieve(id)) { busy.push(@position(@people[id])) }
   }
 
-  expect not @within_reach(@people[spare], busy).has(@position(@people[next]))
+  expect not @chain_ends(@people[spare], busy).has(@position(@people[next]))
 }

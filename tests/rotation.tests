@@ -150,7 +150,7 @@ test "a guard who has left their tower isn't still waiting for its relief" {
 }
 
 // Di is on the way to A, to free bo. Cy is next, and ed could only free cy through bo.
-fn held_up() -> Radio {
+fn waiting_behind_a_relief() -> Radio {
   var day = chain(
     ["A", "B surf", "C surf rocks", "D"],
     ["cy surf rocks", "bo surf rocks", "ann surf", "gus"],
@@ -163,13 +163,13 @@ fn held_up() -> Radio {
 }
 
 test "a spare doesn't wait behind the guard whom a late walker was to free" {
-  var day = held_up()
+  var day = waiting_behind_a_relief()
   expect day.tick(45m) == ""
   expect day.tick(46m) == "ed walk B"
   expect day.arrive("ed", "B") == "bo take_break, ed watch B"
 }
 
 test "a spare who was waiting goes at once when another takes that turn" {
-  var day = held_up()
+  var day = waiting_behind_a_relief()
   expect day.sign_in("flo surf rocks") == "ed walk D, flo walk C"
 }

@@ -116,7 +116,7 @@ test "a relief carries on to the guard who can fill an empty tower" {
   expect day.send_at(64m, arrival("ann", "B")) == "ann watch B"
 }
 
-test "a relief who carries on keeps any extra time, and is now going for the empty tower" {
+test "a relief who carries on still has more time, and is now going for the empty tower" {
   var day = relief_on_the_way()
   _ = day.send_at(61m, held_up("ed", "A", 70m))
   expect day.send_at(62m, :absent("bo")) == "bo absent, ann watch A+B"

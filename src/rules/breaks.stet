@@ -95,7 +95,7 @@ pub spec fn gives_every_break(state: State) -> Bool {
 // my tower.
 pub spec fn is_wasting_a_spare(state: State) -> Bool {
   due = state.policy.watch_before_break
-  are_all_walks_delayed(state) and any spare in state.guards {
+  are_all_walks_late_or_given_more_time(state) and any spare in state.guards {
     spare.duty is :standby
       and (spare.watched >= due or any guard in state.guards {
         guard.watched >= due
@@ -106,7 +106,7 @@ pub spec fn is_wasting_a_spare(state: State) -> Bool {
   }
 }
 
-pub spec fn are_all_walks_delayed(state: State) -> Bool {
+pub spec fn are_all_walks_late_or_given_more_time(state: State) -> Bool {
   every guard in state.guards {
     if guard.duty is :walking(_, _) { is_overdue(state, guard) or guard.has_more_time }
   }

@@ -7,7 +7,7 @@ pub spec fn who_is_held_up(event: Event) -> Text? {
 }
 
 // It says nothing of a walker whom the same report sends somewhere else.
-pub spec fn records_delay(before: State, date: Moment, delay: Delay, after: State) -> Bool {
+pub spec fn records_hold_up(before: State, date: Moment, delay: Delay, after: State) -> Bool {
   asked = delay.expected + after.policy.late_after
   every id, was in before.guards {
     guard = after.guards[id]
@@ -19,7 +19,7 @@ pub spec fn records_delay(before: State, date: Moment, delay: Delay, after: Stat
 }
 
 // A walker who wasn't late is now due later, and is known to have been given more time.
-pub spec fn is_extended(state: State, was: Guard, guard: Guard) -> Bool {
+pub spec fn gets_more_time(state: State, was: Guard, guard: Guard) -> Bool {
   guard.duty is :walking(_, _) and state.now <= was.due < guard.due and guard.has_more_time
 }
 

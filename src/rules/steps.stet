@@ -58,8 +58,8 @@ pub spec fn only_ends_breaks(before: State, after: State) -> Bool {
 }
 
 // A report takes nobody off a task that they could at once be given again, other than a walk to the
-// tower that a late walker has `reached`.
-pub spec fn ends_tasks_for_good(before: State, after: State, reached: Text?) -> Bool {
+// tower of a `late_arrival`.
+pub spec fn ends_tasks_for_good(before: State, after: State, late_arrival: Text?) -> Bool {
   before.guards.size <= after.guards.size
     and (every id in before.guards.size..after.guards.size { after.guards[id].duty is :standby })
     and every id, was in before.guards {
@@ -67,7 +67,7 @@ pub spec fn ends_tasks_for_good(before: State, after: State, reached: Text?) -> 
         :standby => match was.duty {
           :backing_up(stretch) => not after.rescues.has(stretch)
           :watching(_) | :rescuing(_) | :absent => true
-          :walking(_, _) => is_bound_for(before, was, reached)
+          :walking(_, _) => is_bound_for(before, was, late_arrival)
           :standby | :on_break => false
         }
         :watching(_) => was.duty is :walking(_, _)

@@ -82,16 +82,17 @@ pub spec fn watched_by(state: State, guard: Guard, time: Moment) -> Duration {
 }
 
 // The time watched is brought up to the later state's clock, and each task is timed from its start.
-// A walk to a tower that a late walker has just `reached` may have ended and been ordered again.
+// A walk to the tower of a `late_arrival` may have ended and been ordered again.
 // Otherwise only the guard who is `held_up` may get a new due time for the same task.
-pub spec fn keeps_time(before: State, after: State, reached: Text?, held_up: Text?) -> Bool {
+pub spec fn keeps_time(before: State, after: State, late_arrival: Text?, held_up: Text?) -> Bool {
   before.guards.size <= after.guards.size and every id, guard in after.guards {
     is_fresh = guard.since == after.now and is_newly_due(after, guard) and not guard.has_more_time
     if before.guards.get(id) is some(was) {
       is_timed = if is_same_task(guard.duty, was.duty) {
         has_time = (guard.due == was.due and guard.has_more_time == was.has_more_time)
-          or (held_up == was.name and is_extended(after, was, guard))
-        (guard.since == was.since and has_time) or (is_fresh and is_bound_for(before, was, reached))
+          or (held_up == was.name and gets_more_time(after, was, guard))
+        (guard.since == was.since and has_time)
+          or (is_fresh and is_bound_for(before, was, late_arrival))
       } else {
         is_fresh or is_late_backup(after, was, guard)
       }
@@ -104,7 +105,7 @@ pub spec fn keeps_time(before: State, after: State, reached: Text?, held_up: Tex
 }
 
 // The tower that this report has a late walker arrive at.
-pub spec fn reached_late(event: Event, state: State, time: Moment) -> Text? {
+pub spec fn late_arrival_at(event: Event, state: State, time: Moment) -> Text? {
   :arrived(at) = event else return none
   is_late = any guard in state.guards {
     guard.name == at.guard and guard.duty is :walking(_, _) and time > guard.due

@@ -67,7 +67,7 @@ pub spec fn is_chain(state: State, walker: Guard, chain: [TowerId], avoided: [To
     and every at in 1..chain.size { is_link(state, chain[at - 1], chain[at], avoided) }
 }
 
-pub spec fn can_reach(state: State, walker: Guard, tower: TowerId, avoided: [TowerId]) -> Bool {
+pub spec fn has_chain(state: State, walker: Guard, tower: TowerId, avoided: [TowerId]) -> Bool {
   any chain: [TowerId] {
     is_chain(state, walker, chain, avoided) and chain[chain.size - 1] == tower
   }
@@ -76,7 +76,7 @@ pub spec fn can_reach(state: State, walker: Guard, tower: TowerId, avoided: [Tow
 // Whoever takes over `from` has taken over `goal`, or has freed a guard who can get that done.
 pub spec fn leads_to(state: State, from: TowerId, goal: TowerId) -> Bool {
   from == goal
-    or any guard in state.guards { watches(guard, from) and can_reach(state, guard, goal, []) }
+    or any guard in state.guards { watches(guard, from) and has_chain(state, guard, goal, []) }
 }
 
 // A walk to this tower leads to the empty tower, or to the guard, that it's for.
