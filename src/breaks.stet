@@ -3,6 +3,7 @@
 
 import ./chains
 import ./lemmas
+import ./moves
 import ./rules
 import ./state { Duty, Guard, GuardId, State, TowerId }
 
@@ -179,10 +180,10 @@ fn next_break(state: State, spare: GuardId) -> GuardId? {
     every id in 0..state.guards.size { not rules.is_eligible(state, spare, id) }
   }
 
-  held_up = held_up_towers(state)
-  chain_to = chains.search(state, state.guards[spare], held_up)
-  proof lemmas.avoiding_is_clear(state, state.guards[spare], held_up)
-  promised = promised_guards(state)
+  avoided = moves.towers_in_moves_with_more_time(state)
+  chain_to = chains.search(state, state.guards[spare], avoided)
+  proof lemmas.avoiding_is_clear(state, state.guards[spare], avoided)
+  promised = moves.promised_guards(state)
   eligible = state.guard_ids().filter(id => {
     guard = state.guards[id]
 
@@ -193,30 +194,6 @@ fn next_break(state: State, spare: GuardId) -> GuardId? {
   })
 
   eligible.min_by(id => (-state.guards[id].watched, state.guards[id].post() else -1))
-}
-
-// The towers in the moves of walkers who have been given more time, which no spare waits for. One
-// whose guard they're to free is left out if another walker will do that anyway.
-fn held_up_towers(state: State) -> List<TowerId> {
-  proved require rules.can_do_all_errands(state)
-  claim every tower: TowerId { result.has(tower) == rules.is_held_up(state, tower) }
-
-  walkers = state.guards.filter(guard => guard.has_more_time and not state.is_late(guard))
-  if walkers.is_empty() { return [] }
-
-  awaited = state.destinations()
-  promised = walkers.filter_map(walker => promised_tower(state, walker))
-  walkers.filter_map(walker => walker.post()) + promised.filter(at => not awaited.has(at))
-}
-
-fn promised_guards(state: State) -> List<GuardId> {
-  claim every id: GuardId { result.has(id) == rules.has_relief_coming(state, id) }
-
-  state.guards.filter_map(walker => if walker.duty is :walking(_, :relieve(id)) {
-    id
-  } else {
-    none
-  })
 }
 
 // Returns none if another move is in the way. The spare then waits for it, since going to someone
@@ -235,34 +212,18 @@ fn first_stop(state: State, walker: Guard, from: TowerId?, chosen: GuardId) -> T
   }
 
   :watching(goal) = state.guards[chosen].duty else return none
-  busy = busy_towers(state)
-  chain = try chains.search(state, walker, busy)[goal]
-  proof lemmas.first_leads_to_last(state, walker, chain, busy)
+  in_moves = moves.towers_in_moves(state)
+  chain = try chains.search(state, walker, in_moves)[goal]
+  proof lemmas.first_leads_to_last(state, walker, chain, in_moves)
   if chain.size > 1 { return chain[0] }
 
   // Bumps only go forward, and only move a guard who could finish the job, so the chain ends.
   start = if from is some(left) { left + 1 } else { 0 }
   for stop in start..goal {
-    if goal - stop > state.policy.max_bumps or busy.has(stop) { continue }
+    if goal - stop > state.policy.max_bumps or in_moves.has(stop) { continue }
     proof lemmas.one_handover_leads(state, stop, goal)
     if walker.is_qualified(state.towers[stop]) and state.has_guard_for(stop, goal) { return stop }
   }
 
   goal
-}
-
-// The towers where a walker is expected, or whose guard has a relief on the way.
-fn busy_towers(state: State) -> List<TowerId> {
-  proved require rules.can_do_all_errands(state)
-  claim every tower in result { rules.is_in_a_move(state, tower) }
-  claim every tower: TowerId {
-    if rules.is_awaited(state, tower) { result.has(tower) }
-  }
-
-  state.destinations() + state.guards.filter_map(walker => promised_tower(state, walker))
-}
-
-fn promised_tower(state: State, walker: Guard) -> TowerId? {
-  :walking(_, :relieve(id)) = walker.duty else return none
-  (try state.guards.get(id)).post()
 }

@@ -74,15 +74,18 @@ pub proof fn one_handover_leads(state: State, from: TowerId, goal: TowerId) {
   }
 }
 
-// A chain is clear just when it avoids the towers that are held up.
-pub proof fn avoiding_is_clear(state: State, spare: Guard, held_up: [TowerId]) {
-  require every tower: TowerId { held_up.has(tower) == rules.is_held_up(state, tower) }
+// A chain is clear just when it avoids the moves of walkers who have been given more time.
+pub proof fn avoiding_is_clear(state: State, spare: Guard, avoided: [TowerId]) {
+  require every tower: TowerId {
+    avoided.has(tower) == rules.is_in_a_move_with_more_time(state, tower)
+  }
+
   claim every goal: TowerId {
-    has_chain(state, spare, goal, held_up) == rules.has_clear_chain(state, spare, goal)
+    has_chain(state, spare, goal, avoided) == rules.has_clear_chain(state, spare, goal)
   }
 
   prove every chain: [TowerId] {
-    is_chain(state, spare, chain, held_up) == rules.is_clear_chain(state, spare, chain)
+    is_chain(state, spare, chain, avoided) == rules.is_clear_chain(state, spare, chain)
   }
 }
 

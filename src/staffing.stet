@@ -2,6 +2,7 @@
 
 import ./chains
 import ./lemmas
+import ./moves
 import ./rules
 import ./sharing { Candidates }
 import ./state { Duty, Guard, GuardId, State, TowerId }
@@ -149,7 +150,7 @@ fn offers(state: State) -> List<Offer> {
   claim every offer in result { offer.is_allowed(state) }
   claim if result.is_empty() { rules.fills_every_tower(state) }
 
-  awaited = state.destinations()
+  awaited = moves.awaited_towers(state)
   vacant = state.tower_ids().filter(at => not state.is_staffed(at) and not awaited.has(at))
   prove every at in 0..state.towers.size { vacant.has(at) == rules.is_vacant(state, at) }
   if vacant.is_empty() { return [] }

@@ -219,17 +219,6 @@ pub fn State.has_guard_for(self, from: Int, to: Int) -> Bool {
     and @guards.any(guard => guard.is_on(from) and guard.is_qualified(@towers[to]))
 }
 
-// The towers that someone is walking to, and is on time for. A late walker holds no tower.
-pub fn State.destinations(self) -> List<TowerId> {
-  claim every tower: TowerId { result.has(tower) == rules.is_awaited(self, tower) }
-
-  @guards.filter_map(guard => if guard.duty is :walking(to, _) and not @is_late(guard) {
-    to
-  } else {
-    none
-  })
-}
-
 pub fn State.is_late(self, guard: Guard) -> Bool {
   guard.duty is :walking(_, _) | :backing_up(_) and @now > guard.due
 }

@@ -370,7 +370,7 @@ fn Referee.chain_ends(self, spare: Person, avoided: [Int]) -> List<Int> {
   ends
 }
 
-fn Referee.destinations(self) -> List<Int> {
+fn Referee.awaited_towers(self) -> List<Int> {
   @on_time().filter(p => p.task == :walk).map(p => @position(p))
 }
 
@@ -569,7 +569,7 @@ fn Referee.check_shortest_walks(self, undecided: [Person]) {
     }
 
     for at, rival in @towers {
-      is_waiting = doing(@people, :watch, rival).is_empty() and not @destinations().has(at)
+      is_waiting = doing(@people, :watch, rival).is_empty() and not @awaited_towers().has(at)
       was_awaited = doing(undecided, :walk, rival).any(p => not @is_late(p))
       is_as_urgent =
         rival.needs.size == tower.needs.size and @closed.has(rival.name) == @closed.has(tower.name)
@@ -681,12 +681,12 @@ fn Referee.check_errand(self, walker: Person, was: Person) {
 }
 
 // The towers that a spare could use only by waiting for a walker who has been given more time.
-fn Referee.held_up_towers(self) -> List<Int> {
+fn Referee.towers_in_moves_with_more_time(self) -> List<Int> {
   var towers = List<Int>()
   for walker in @on_time().filter(p => p.task == :walk and p.extra > 0s) {
     towers.push(@position(walker))
     some(:relieve(id)) = walker.errand else continue
-    if not @destinations().has(@position(@people[id])) { towers.push(@position(@people[id])) }
+    if not @awaited_towers().has(@position(@people[id])) { towers.push(@position(@people[id])) }
   }
 
   towers
@@ -694,7 +694,7 @@ fn Referee.held_up_towers(self) -> List<Int> {
 
 // The guards who are eligible for a break from `spare`.
 fn Referee.eligible(self, spare: Int) -> List<Int> {
-  ends = @chain_ends(@people[spare], @held_up_towers())
+  ends = @chain_ends(@people[spare], @towers_in_moves_with_more_time())
   List.filled_by(@people.size, id => id).filter(id => {
     person = @people[id]
     has_post = person.task is :watch | :walk and not @is_late(person)
@@ -773,10 +773,10 @@ fn Referee.check_idle_spare(self, spare: Int) {
   expect next != spare
   if @people[next].task == :walk { return }
 
-  var busy = @destinations()
+  var in_moves = @awaited_towers()
   for walker in @on_time() {
-    if walker.errand is some(:relieve(id)) { busy.push(@position(@people[id])) }
+    if walker.errand is some(:relieve(id)) { in_moves.push(@position(@people[id])) }
   }
 
-  expect not @chain_ends(@people[spare], busy).has(@position(@people[next]))
+  expect not @chain_ends(@people[spare], in_moves).has(@position(@people[next]))
 }

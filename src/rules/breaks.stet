@@ -6,9 +6,21 @@ pub spec fn has_relief_coming(state: State, id: GuardId) -> Bool {
   any walker in state.guards { walker.duty is :walking(_, :relieve(other)) and other == id }
 }
 
+// The walker is on time, and is heading for this tower or is on the way to free its guard.
+pub spec fn is_move_of(state: State, walker: Guard, tower: TowerId) -> Bool {
+  walker.duty is :walking(to, errand)
+    and state.now <= walker.due
+    and (to == tower
+      or (errand is :relieve(id) and id < state.guards.size and watches(state.guards[id], tower)))
+}
+
+pub spec fn is_in_a_move(state: State, tower: TowerId) -> Bool {
+  any walker in state.guards { is_move_of(state, walker, tower) }
+}
+
 // A walker who has been given more time, and is on time, is heading for this tower, or is on the
 // way to free its guard. If another walker is heading there too, that guard needn't wait for them.
-pub spec fn is_held_up(state: State, tower: TowerId) -> Bool {
+pub spec fn is_in_a_move_with_more_time(state: State, tower: TowerId) -> Bool {
   any walker in state.guards {
     walker.has_more_time
       and is_move_of(state, walker, tower)
@@ -16,7 +28,8 @@ pub spec fn is_held_up(state: State, tower: TowerId) -> Bool {
   }
 }
 
-// The spare can get this tower taken over without waiting for a walker who is held up.
+// The spare can get this tower taken over without waiting for a walker who has been given more
+// time.
 pub spec fn has_clear_chain(state: State, spare: Guard, goal: TowerId) -> Bool {
   any chain: [TowerId] {
     is_clear_chain(state, spare, chain) and chain[chain.size - 1] == goal
@@ -24,7 +37,8 @@ pub spec fn has_clear_chain(state: State, spare: Guard, goal: TowerId) -> Bool {
 }
 
 pub spec fn is_clear_chain(state: State, spare: Guard, chain: [TowerId]) -> Bool {
-  is_chain(state, spare, chain, []) and every tower in chain { not is_held_up(state, tower) }
+  is_chain(state, spare, chain, [])
+    and every tower in chain { not is_in_a_move_with_more_time(state, tower) }
 }
 
 // The guard is due a break, has no relief on the way, and can be freed by using the spare.
@@ -53,18 +67,6 @@ pub spec fn is_direct(state: State, walker: Guard, stop: TowerId, chosen: GuardI
     and (stop == goal
       or not may_take(state, walker, goal, [])
       or (0 < goal - stop <= state.policy.max_bumps and is_link(state, stop, goal, [])))
-}
-
-// The walker is on time, and is heading for this tower or is on the way to free its guard.
-pub spec fn is_move_of(state: State, walker: Guard, tower: TowerId) -> Bool {
-  walker.duty is :walking(to, errand)
-    and state.now <= walker.due
-    and (to == tower
-      or (errand is :relieve(id) and id < state.guards.size and watches(state.guards[id], tower)))
-}
-
-pub spec fn is_in_a_move(state: State, tower: TowerId) -> Bool {
-  any walker in state.guards { is_move_of(state, walker, tower) }
 }
 
 // Every chain by which the spare could free this guard runs into another move.
