@@ -7,19 +7,52 @@ import ./moves
 import ./rules
 import ./state { Duty, Guard, GuardId, State, TowerId }
 
-// `before` is the state before this report, which shows who has just been relieved.
+// A guard who was on standby when breaks came to be given, and the tower where this report relieved
+// them, if it did.
+data Spare { id: GuardId, relieved_at: TowerId? }
+
+// How a spare would be used: for a break of their own, or for a walk toward another guard's.
+data Plan { spare: Spare, duty: Duty }
+
+// The order in which spares are asked for a break to give, lowest first.
+data AskingRank {
+  // A guard who has just been relieved comes first, or another spare would start their chain over.
+  was_idle: Bool,
+  watched: Duration,
+  // The best qualified are kept for emergencies.
+  qualifications: Size,
+  since: Moment,
+}
+
+AskingRank is Ordered
+
+// The order in which spares are sent to free one guard, lowest first. The walk is to that guard's
+// tower, wherever the chain starts.
+data ReliefRank { was_idle: Bool, walk: Duration }
+
+ReliefRank is Ordered
+
+// Each round makes two choices: which break is given next, and which spare gives it. `before` is
+// the state before this report, which shows who has just been relieved.
 pub fn issue(edit state: State, before: State) {
   proved require rules.can_do_all_errands(state)
   claim only_uses_spares(old state, state) and rules.can_do_all_errands(state)
   claim rules.gives_every_break(state)
 
-  // A move can free a spare who was waiting, so they're all asked again until none moves.
-  while use_spares(edit state, before) {
-    decreases idle_count(state)
+  spares = in_asking_order(state, before)
+  var last_asked: Size = 0
+  while next_plan(state, spares, last_asked) is some((asked, plan)) {
+    decreases state.guards.count(guard => guard.duty is :standby)
+    invariant only_uses_spares(old state, state) and rules.can_do_all_errands(state)
+    invariant last_asked <= spares.size
+
+    spec last = state
+    best = with_best_spare(state, spares, plan)
+    state.assign(best.spare.id, best.duty)
+    proof lemmas.chains_last(last, state)
+    last_asked = asked
   }
 }
-
-spec fn idle_count(state: State) -> Int { state.guards.count(guard => guard.duty is :standby) }
 
 pub spec fn only_uses_spares(before: State, after: State) -> Bool {
   rules.moves_only_free_guards(before, after)
@@ -27,146 +60,112 @@ pub spec fn only_uses_spares(before: State, after: State) -> Bool {
     and rules.only_gives_orders(before, after)
 }
 
-// Asks each spare once, and returns whether any of them moved.
-fn use_spares(edit state: State, before: State) -> Bool {
-  proved require rules.can_do_all_errands(state)
-  claim only_uses_spares(old state, state) and rules.can_do_all_errands(state)
-  claim if result {
-    idle_count(state) < idle_count(old state)
-  } else {
-    rules.gives_every_break(state)
+fn in_asking_order(state: State, before: State) -> List<Spare> {
+  claim every spare in result { spare.id < state.guards.size }
+  claim every id, guard in state.guards {
+    if guard.duty is :standby {
+      any spare in result { spare.id == id }
+    }
   }
 
-  idle = spares(state, before)
-  var has_moved = false
-  for at, spare in idle {
-    invariant if has_moved {
-      idle_count(state) < idle_count(old state)
-    } else {
-      identical(state, old state)
-        and every asked in idle[..at] { rules.may_stay_idle(state, asked) }
-    }
-
-    // If a nearer spare goes instead, this one is asked again before the next.
-    spec asked_in = state
-    spec had_moved = has_moved
-    while ask(edit state, before, idle, spare) {
-      decreases idle_count(state)
-      invariant if has_moved {
-        idle_count(state) < idle_count(old state)
-      } else {
-        identical(state, asked_in) and not had_moved
+  state.guard_ids()
+    .filter(id => state.guards[id].duty is :standby)
+    .map(id => Spare { id, relieved_at: tower_watched(before, id) })
+    .sorted_by(spare => {
+      guard = state.guards[spare.id]
+      AskingRank {
+        was_idle: spare.relieved_at is none,
+        watched: guard.watched,
+        qualifications: guard.qualifications.size,
+        since: guard.since,
       }
+    })
+}
 
-      has_moved = true
+fn tower_watched(state: State, id: GuardId) -> TowerId? {
+  if state.guards.get(id)?.duty is some(:watching(tower)) { tower } else { none }
+}
+
+// Asks the spares from `start` on, and returns the position and the plan of the first who has one.
+// It goes all the way round, since a move can unblock a spare who was asked earlier.
+fn next_plan(state: State, spares: [Spare], start: Size) -> (Size, Plan)? {
+  proved require rules.can_do_all_errands(state) and start <= spares.size
+  proved require every spare in spares { spare.id < state.guards.size }
+  claim if result is some((at, plan)) {
+    at < spares.size and plan.is_fair(state)
+  } else {
+    every spare in spares {
+      if state.guards[spare.id].duty is :standby { rules.may_stay_idle(state, spare.id) }
     }
   }
 
-  has_moved
-}
-
-// Gives the break that an idle spare makes possible, and returns whether there was one.
-fn ask(edit state: State, before: State, idle: [GuardId], spare: GuardId) -> Bool {
-  require spare < state.guards.size
-  proved require rules.can_do_all_errands(state) and every id in idle { id < state.guards.size }
-  claim only_uses_spares(old state, state) and rules.can_do_all_errands(state)
-  claim if result {
-    idle_count(state) < idle_count(old state)
-  } else {
-    identical(state, old state)
-      and if state.guards[spare].duty is :standby { rules.may_stay_idle(state, spare) }
+  for at in start..spares.size {
+    if plan_for(state, spares[at]) is some(plan) { return (at, plan) }
   }
 
-  if state.guards[spare].duty is not :standby { return false }
-  planned = use_for(state, spare, tower_left(before, spare)) else return false
-  (mover, duty) = nearer_relief(state, before, idle, spare, planned) else (spare, planned)
-  state.assign(mover, duty)
-  proof lemmas.chains_last(old state, state)
-  true
-}
-
-// Another of the `idle` guards who would be sent to free the same guard as `spare`, and goes
-// instead, with their order. One who has just been relieved comes first, and then the nearest to
-// that tower.
-fn nearer_relief(
-  state: State,
-  before: State,
-  idle: [GuardId],
-  spare: GuardId,
-  planned: Duty,
-) -> (GuardId, Duty)? {
-  require spare < state.guards.size
-  proved require rules.can_do_all_errands(state) and every id in idle { id < state.guards.size }
-  claim if result is some((id, duty)) {
-    is_fair_use(state, id, duty) and state.guards[id].duty is :standby
-  }
-
-  :walking(_, :relieve(chosen)) = planned else return none
-  goal = try (try state.guards.get(chosen)).post()
-  to_beat = nearness(state, before, spare, goal)
-  rivals = idle.filter(
-    id => state.guards[id].duty is :standby and nearness(state, before, id, goal) < to_beat
-  )
-  for id in rivals.sorted_by(id => nearness(state, before, id, goal)) {
-    duty = use_for(state, id, tower_left(before, id)) else continue
-    if duty is :walking(_, :relieve(other)) and other == chosen { return (id, duty) }
+  for at in 0..start {
+    if plan_for(state, spares[at]) is some(plan) { return (at, plan) }
   }
 
   none
 }
 
-fn nearness(state: State, before: State, spare: GuardId, goal: TowerId) -> (Bool, Duration) {
-  require spare < state.guards.size, goal < state.towers.size
+// Gives a relief to the spare who ranks first, of those who would be sent to free the same guard.
+// The plan's own spare wins a tie, so only those who outrank them need to be asked.
+fn with_best_spare(state: State, spares: [Spare], plan: Plan) -> Plan {
+  proved require rules.can_do_all_errands(state) and plan.is_fair(state)
+  proved require every spare in spares { spare.id < state.guards.size }
+  claim result.is_fair(state)
 
-  (tower_left(before, spare) is none, state.walk_time(spare, goal))
+  chosen = plan.relieves() else return plan
+  goal = state.guards[chosen].post() else return plan
+  to_beat = relief_rank(state, plan.spare, goal)
+  better = spares.filter(spare => relief_rank(state, spare, goal) < to_beat)
+  for spare in better.sorted_by(spare => relief_rank(state, spare, goal)) {
+    if plan_for(state, spare) is some(other) and other.relieves() == chosen { return other }
+  }
+
+  plan
 }
 
-spec fn is_fair_use(state: State, spare: GuardId, duty: Duty) -> Bool {
-  spare < state.guards.size and match duty {
-    :on_break => rules.is_next_for_break(state, spare, spare)
-    :walking(stop, :relieve(chosen)) => rules.is_next_for_break(state, spare, chosen)
-      and rules.may_take(state, state.guards[spare], stop, [])
+fn relief_rank(state: State, spare: Spare, goal: TowerId) -> ReliefRank {
+  require spare.id < state.guards.size, goal < state.towers.size
+
+  ReliefRank { was_idle: spare.relieved_at is none, walk: state.walk_time(spare.id, goal) }
+}
+
+fn Plan.relieves(self) -> GuardId? {
+  if @duty is :walking(_, :relieve(id)) { id } else { none }
+}
+
+spec fn Plan.is_fair(self, state: State) -> Bool {
+  id = @spare.id
+  id < state.guards.size and state.guards[id].duty is :standby and match @duty {
+    :on_break => rules.is_next_for_break(state, id, id)
+    :walking(stop, :relieve(chosen)) => rules.is_next_for_break(state, id, chosen)
+      and rules.may_take(state, state.guards[id], stop, [])
       and not rules.is_awaited(state, stop)
       and rules.can_be_done(state, stop, :relieve(chosen))
-      and rules.is_direct(state, state.guards[spare], stop, chosen)
+      and rules.is_direct(state, state.guards[id], stop, chosen)
     else => false
   }
 }
 
-fn use_for(state: State, spare: GuardId, from: TowerId?) -> Duty? {
-  require spare < state.guards.size
-  proved require rules.can_do_all_errands(state) and state.guards[spare].duty is :standby
-  claim if result is some(duty) {
-    is_fair_use(state, spare, duty)
+// Returns none if the spare has been used already, has no break to give, or has to wait.
+fn plan_for(state: State, spare: Spare) -> Plan? {
+  require spare.id < state.guards.size
+  proved require rules.can_do_all_errands(state)
+  claim if result is some(plan) {
+    plan.is_fair(state)
   } else {
-    rules.may_stay_idle(state, spare)
+    if state.guards[spare.id].duty is :standby { rules.may_stay_idle(state, spare.id) }
   }
 
-  chosen = try next_break(state, spare)
-  if chosen == spare { return :on_break }
-  :walking(try first_stop(state, state.guards[spare], from, chosen), :relieve(chosen))
-}
-
-// A guard who has just been relieved comes first, or another spare would start their chain over.
-// After that the freshest go first, and the best qualified are kept for emergencies.
-fn spares(state: State, before: State) -> List<GuardId> {
-  claim every id in result { id < state.guards.size and state.guards[id].duty is :standby }
-  claim every a, id in result {
-    every b in 0..a { result[b] != id }
-  }
-
-  claim every id, guard in state.guards {
-    if guard.duty is :standby { result.has(id) }
-  }
-
-  state.guard_ids().filter(id => state.guards[id].duty is :standby).sorted_by(id => {
-    guard = state.guards[id]
-    (tower_left(before, id) is none, guard.watched, guard.qualifications.size, guard.since)
-  })
-}
-
-fn tower_left(before: State, spare: GuardId) -> TowerId? {
-  if before.guards.get(spare)?.duty is some(:watching(tower)) { tower } else { none }
+  if state.guards[spare.id].duty is not :standby { return none }
+  chosen = try next_break(state, spare.id)
+  if chosen == spare.id { return Plan { spare, duty: :on_break } }
+  stop = try first_stop(state, state.guards[spare.id], spare.relieved_at, chosen)
+  Plan { spare, duty: :walking(stop, :relieve(chosen)) }
 }
 
 // Returns the guard whose break `spare` makes possible. That may be the spare, who wins a tie.
@@ -198,7 +197,7 @@ fn next_break(state: State, spare: GuardId) -> GuardId? {
 
 // Returns none if another move is in the way. The spare then waits for it, since going to someone
 // else would give away the chosen guard's break.
-fn first_stop(state: State, walker: Guard, from: TowerId?, chosen: GuardId) -> TowerId? {
+fn first_stop(state: State, walker: Guard, relieved_at: TowerId?, chosen: GuardId) -> TowerId? {
   require chosen < state.guards.size
   proved require rules.can_do_all_errands(state) and state.guards[chosen].post() is not none
   proved require not rules.is_overdue(state, state.guards[chosen])
@@ -218,7 +217,7 @@ fn first_stop(state: State, walker: Guard, from: TowerId?, chosen: GuardId) -> T
   if chain.size > 1 { return chain[0] }
 
   // Bumps only go forward, and only move a guard who could finish the job, so the chain ends.
-  start = if from is some(left) { left + 1 } else { 0 }
+  start = if relieved_at is some(left) { left + 1 } else { 0 }
   for stop in start..goal {
     if goal - stop > state.policy.max_bumps or in_moves.has(stop) { continue }
     proof lemmas.one_handover_leads(state, stop, goal)
