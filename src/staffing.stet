@@ -7,8 +7,53 @@ import ./rules
 import ./sharing { Candidates }
 import ./state { Duty, Guard, GuardId, State, TowerId }
 
-// `guard` can get `tower` filled in so many `walks`, by going to `first_stop`, which takes `time`.
-data Offer { guard: GuardId, tower: TowerId, first_stop: TowerId, walks: Size, time: Duration }
+// `guard` can get `tower` filled by going to `first_stop`, which takes the time `walk`.
+data Offer {
+  guard: GuardId,
+  tower: TowerId,
+  first_stop: TowerId,
+  priority: Priority,
+  walk: Duration,
+  value: Value,
+}
+
+// What counts for more than the length of a walk, lowest first.
+data Priority {
+  is_closed: Bool,
+  // This is 1 for a guard who can go straight there.
+  chain_size: Size,
+  // It's lowest for the tower that needs the most qualifications.
+  ease: Int,
+  reluctance: Int,
+}
+
+Priority is Ordered
+
+// What counts for less, lowest first. The least qualified guard goes, which keeps the others for
+// what only they can do, and then the freshest.
+data Value { qualifications: Size, watched: Duration }
+
+Value is Ordered
+
+fn Offer.new(state: State, id: GuardId, tower: TowerId, chain: [TowerId]) -> Offer {
+  require id < state.guards.size, tower < state.towers.size
+  require chain.size > 0 and chain[0] < state.towers.size
+
+  guard = state.guards[id]
+  Offer {
+    guard: id,
+    tower,
+    first_stop: chain[0],
+    priority: Priority {
+      is_closed: state.closed.has(tower),
+      chain_size: chain.size,
+      ease: -state.towers[tower].needs.size,
+      reluctance: guard.reluctance(),
+    },
+    walk: state.walk_time(id, chain[0]),
+    value: Value { qualifications: guard.qualifications.size, watched: guard.watched },
+  }
+}
 
 spec fn Offer.is_allowed(self, state: State) -> Bool {
   @guard < state.guards.size
@@ -50,7 +95,7 @@ pub fn fill_towers(edit state: State) {
   claim rules.fills_every_tower(state)
 
   spec open_water = exposed(state)
-  while best_offer(state) is some(offer) {
+  while next_offer(state) is some(offer) {
     decreases state.guards.sum(guard => orders_left(guard.duty, open_water))
     invariant exposed(state) == open_water
     invariant rules.only_gives_orders(old state, state)
@@ -69,70 +114,48 @@ pub fn fill_towers(edit state: State) {
   }
 }
 
-// The most urgent offer settles which tower is filled next, unless one that's just as urgent would
-// get the same kind of guard by a shorter walk.
-fn best_offer(state: State) -> Offer? {
+// The offer with the first priority says which tower to try. It's filled next, unless another would
+// get a guard with the same priority by a shorter walk.
+fn next_offer(state: State) -> Offer? {
   claim if result is some(offer) { offer.is_allowed(state) } else { rules.fills_every_tower(state) }
 
   all = offers(state)
-  first = try all.min_by(offer => rank(state, offer))
-  var best = try best_for(state, all, first), asked = Set.of([first.tower])
-  for rival in all
-      .filter(offer => beats(state, offer, best))
-      .sorted_by(offer => (offer.time, rank(state, offer))) {
-    if not beats(state, rival, best) or not asked.add(rival.tower) { continue }
-    if best_for(state, all, rival) is some(offer) and beats(state, offer, best) { best = offer }
+  first = try all.min_by(offer => (offer.priority, offer.value))
+  var best = try with_best_guard(state, all, first)
+  for rival in nearer_towers(all, best) {
+    // Finding a tower's best guard is slow, and none of the remaining towers could win.
+    if rival.walk >= best.walk { break }
+    if with_best_guard(state, all, rival) is some(offer) and offer.is_nearer(best) { best = offer }
   }
 
   best
 }
 
-// The offer that's taken if this one's tower is filled next. A guard whom the other empty towers
-// can't do without goes there last.
-fn best_for(state: State, all: [Offer], like: Offer) -> Offer? {
+// The offer that's taken if this one's tower is filled next, by a chain of the same size. A guard
+// whom the other empty towers can't do without goes there last.
+fn with_best_guard(state: State, all: [Offer], like: Offer) -> Offer? {
   proved require every offer in all { offer.is_allowed(state) }
 
   needed_elsewhere = sharing.indispensable(state, other_vacancies(state, all, like.tower))
   all
-    .filter(offer => offer.tower == like.tower and offer.walks == like.walks)
-    .min_by(
-      offer => (
-        needed_elsewhere.has(offer.guard),
-        priority(state, offer),
-        offer.time,
-        rank(state, offer),
-      )
+    .filter(
+      offer => offer.tower == like.tower and offer.priority.chain_size == like.priority.chain_size
     )
+    .min_by(offer => (needed_elsewhere.has(offer.guard), offer.priority, offer.walk, offer.value))
 }
 
-fn beats(state: State, offer: Offer, other: Offer) -> Bool {
-  require offer.guard < state.guards.size, offer.tower < state.towers.size
-  require other.guard < state.guards.size, other.tower < state.towers.size
-
-  offer.time < other.time and priority(state, offer) == priority(state, other)
+// For each other tower that has an offer nearer than `than`, its nearest one. The nearest is first.
+fn nearer_towers(all: [Offer], than: Offer) -> List<Offer> {
+  var seen = Set.of([than.tower])
+  all
+    .filter(offer => offer.is_nearer(than))
+    .sorted_by(offer => (offer.walk, offer.value))
+    .filter(offer => seen.add(offer.tower))
 }
 
-// Lowest first: open water, then the fewest walks, then the most demanding tower, and then the
-// guard who is easiest to spare.
-fn priority(state: State, offer: Offer) -> (Bool, Int, Int, Int) {
-  require offer.guard < state.guards.size, offer.tower < state.towers.size
-
-  demands = state.towers[offer.tower].needs.size
-  (
-    state.closed.has(offer.tower),
-    Int(offer.walks),
-    -demands,
-    state.guards[offer.guard].reluctance(),
-  )
-}
-
-// Where distance doesn't decide, the least qualified guard goes, which keeps the others for what
-// only they can do.
-fn rank(state: State, offer: Offer) -> ((Bool, Int, Int, Int), Int, Duration) {
-  require offer.guard < state.guards.size, offer.tower < state.towers.size
-
-  guard = state.guards[offer.guard]
-  (priority(state, offer), guard.qualifications.size, guard.watched)
+// Distance decides only between offers with the same priority.
+fn Offer.is_nearer(self, other: Offer) -> Bool {
+  @walk < other.walk and @priority == other.priority
 }
 
 // The other towers that someone could go straight to. Open water doesn't give way to closed.
@@ -140,7 +163,9 @@ fn other_vacancies(state: State, all: [Offer], tower: TowerId) -> List<Candidate
   var openings = Map<TowerId, Candidates>()
   for offer in all {
     is_rival = offer.tower != tower and state.closed.has(offer.tower) == state.closed.has(tower)
-    if is_rival and offer.walks == 1 { openings.get_or_insert(offer.tower, []).push(offer.guard) }
+    if is_rival and offer.priority.chain_size == 1 {
+      openings.get_or_insert(offer.tower, []).push(offer.guard)
+    }
   }
 
   openings.values()
@@ -180,8 +205,7 @@ fn offers(state: State) -> List<Offer> {
       // Only going straight there is sure to beat a chain that has already started.
       if chain.size > 1 and state.is_under_way(:fill(tower)) { continue }
       proof lemmas.first_leads_to_last(state, guard, chain, taken)
-      time = state.walk_time(id, chain[0])
-      found.push(Offer { guard: id, tower, first_stop: chain[0], walks: chain.size, time })
+      found.push(Offer(state, id, tower, chain))
     }
   }
 
