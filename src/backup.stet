@@ -7,6 +7,22 @@ import ./state { Guard, GuardId, State, Tower, TowerId }
 // The guards who are being shared among the rescues.
 type Pool = on_time | everyone
 
+// The order in which guards are sent to one rescue, lowest first.
+data BackupRank {
+  // The other rescues can't do without them.
+  is_needed_elsewhere: Bool,
+  is_beyond_reach: Bool,
+  // Within reach, duty counts for more than the walk. Beyond it, this is the same for everyone.
+  reluctance_within_reach: Int,
+  walk: Duration,
+  reluctance: Int,
+  // From the tower that they're on or walking to. It matters where the walking times are zero.
+  towers_away: Int,
+  watched: Duration,
+}
+
+BackupRank is Ordered
+
 pub fn send(edit state: State) {
   claim rules.moves_only_backup(old state, state)
   claim rules.only_gives_orders(old state, state)
@@ -33,11 +49,16 @@ fn next_backup(state: State, pool: Pool) -> (GuardId, TowerId)? {
   (id, stretch)
 }
 
-// A full party is the guard who went in, and the policy's backups.
 pub fn is_short(state: State, stretch: TowerId) -> Bool {
   claim result == not rules.has_full_party(state, stretch)
 
-  party_size(state, stretch) <= state.policy.backups
+  shortfall(state, stretch) > 0
+}
+
+// How many guards a rescue lacks. A full party is the guard who went in, and the policy's backups,
+// which may be the largest Int.
+fn shortfall(state: State, stretch: TowerId) -> i128 {
+  1 + i128(state.policy.backups) - party_size(state, stretch)
 }
 
 // Late backup may never come, so they don't count until they arrive.
@@ -63,9 +84,6 @@ fn neediest_rescue(state: State, pool: Pool) -> TowerId? {
   waiting.min_by(at => (party_size(state, at), late_count(state, at)))
 }
 
-// A guard whom the other rescues can't do without goes last. Otherwise the nearest goes, of those
-// within reach who are easiest to spare, or of everyone if there are none. Ties go by duty, then by
-// the fewest towers away, and then to the freshest.
 fn best_backup(state: State, stretch: TowerId, pool: Pool) -> GuardId? {
   require stretch < state.towers.size
   claim if result is some(id) {
@@ -79,14 +97,15 @@ fn best_backup(state: State, stretch: TowerId, pool: Pool) -> GuardId? {
     guard = state.guards[id]
     walk = state.walk_time(id, stretch)
     is_beyond_reach = state.policy.reach is some(reach) and walk > reach
-    turn = if is_beyond_reach { 0 } else { guard.reluctance() }
-    distance = if guard.post() is some(at) { (at - stretch).abs() } else { 0 }
-    (
-      (needed_elsewhere.has(id), is_beyond_reach, turn, walk),
-      guard.reluctance(),
-      distance,
-      guard.watched,
-    )
+    BackupRank {
+      is_needed_elsewhere: needed_elsewhere.has(id),
+      is_beyond_reach,
+      reluctance_within_reach: if is_beyond_reach { 0 } else { guard.reluctance() },
+      walk,
+      reluctance: guard.reluctance(),
+      towers_away: if guard.post() is some(at) { (at - stretch).abs() } else { 0 },
+      watched: guard.watched,
+    }
   })
 }
 
@@ -96,8 +115,7 @@ fn other_gaps(state: State, stretch: TowerId, pool: Pool) -> List<Candidates> {
   for other in state.rescues {
     if other == stretch or not is_short(state, other) { continue }
     able = able_guards(state, other, pool)
-    lacking = min(state.policy.backups - party_size(state, other), able.size - 1) + 1
-    for _ in 0..lacking { gaps.push(able) }
+    for _ in 0..Int(min(shortfall(state, other), able.size)) { gaps.push(able) }
   }
 
   gaps
