@@ -99,6 +99,12 @@ pub fn Guard.reluctance(self) -> Int {
   }
 }
 
+// Whether this is the guard's present task. A walk to the same tower is, whatever it's now for.
+fn Guard.is_doing(self, duty: Duty) -> Bool {
+  @duty == duty or (duty is :walking(to, _) and @is_walking_to(to))
+}
+
+// Every change of task goes through here.
 fn Guard.begin(edit self, duty: Duty, now: Moment) {
   @duty = duty
   @since = now
@@ -242,17 +248,15 @@ pub fn State.advance(edit self, now: Moment) {
   claim rules.only_ends_breaks(old self, self) and rules.keeps_places(old self, self)
 
   if now <= @now { return }
-  @guards = @guards.map(guard => guard.later(@now, now, @policy))
+  for edit guard in @guards { guard.pass_time(@now, now, @policy) }
   @now = now
 }
 
-fn Guard.later(self, from: Moment, to: Moment, policy: Policy) -> Guard {
-  is_rested = to - @since >= policy.break_length
-  match @duty {
-    :watching(_) => Guard { ..self, watched: @watched + (to - from) }
-    :on_break if is_rested => Guard { ..self, duty: :standby, since: to, watched: 0s }
-    :standby | :absent if is_rested => Guard { ..self, watched: 0s }
-    else => self
+fn Guard.pass_time(edit self, from: Moment, to: Moment, policy: Policy) {
+  if @duty is :watching(_) { @watched += to - from }
+  if @duty is :standby | :on_break | :absent and to - @since >= policy.break_length {
+    @watched = 0s
+    if @duty is :on_break { @begin(:standby, to) }
   }
 }
 
@@ -299,6 +303,8 @@ pub fn State.locate(edit self, id: GuardId, place: TowerId) {
 }
 
 // Gives a guard any duty but watching or absence, which only `take_over` and `sign_out` start.
+// If they're already doing it, they keep their start, their due time and any more time that they
+// were given, and only a walk's errand can change. Otherwise it begins now, with its `due_time`.
 pub fn State.assign(edit self, id: GuardId, duty: Duty) {
   require id < @guards.size
   proved require duty is not (:watching(_) | :absent) and may_do(@guards[id], duty, @towers)
@@ -323,24 +329,26 @@ pub fn State.assign(edit self, id: GuardId, duty: Duty) {
     rules.is_next_for_break(self, id, chosen) and rules.is_direct(self, @guards[id], to, chosen)
   }
 
-  if @guards[id].duty == duty { return }
-
-  // It's the same walk, with the same due time, whatever it's now for.
-  if duty is :walking(to, _) and @guards[id].is_walking_to(to) {
+  if @guards[id].is_doing(duty) {
     @guards[id].duty = duty
     return
   }
 
   if duty is :walking(to, _) | :backing_up(to) {
-    // Nobody knows where a late walker is, so a new order doesn't give them a new due time.
-    if not @is_late(@guards[id]) {
-      @guards[id].due = @now + @walk_time(id, to) + @policy.late_after
-    }
-
+    @guards[id].due = @due_time(id, to)
     @guards[id].span = @guards[id].span.including(to)
   }
 
   @guards[id].begin(duty, @now)
+}
+
+// When a guard who is sent to a tower now is due. Nobody knows where a late walker is, so a new
+// order doesn't give them a new due time.
+fn State.due_time(self, id: GuardId, to: TowerId) -> Moment {
+  require id < @guards.size, to < @towers.size
+
+  if @is_late(@guards[id]) { return @guards[id].due }
+  @now + @walk_time(id, to) + @policy.late_after
 }
 
 // The walker gets no new order, and is due at the same time as before.
@@ -405,9 +413,8 @@ pub fn State.end_rescue(edit self, stretch: TowerId) {
   claim if rules.has_sent_all_backup(old self) { rules.needs_no_watcher(self) }
 
   @rescues.retain(other => other != stretch)
-  @guards = @guards.map(guard => if guard.is_on_rescue(stretch) {
-    Guard { ..guard, duty: if guard.is_signed_in { :standby } else { :absent }, since: @now }
-  } else {
-    guard
-  })
+  for edit guard in @guards {
+    if not guard.is_on_rescue(stretch) { continue }
+    guard.begin(if guard.is_signed_in { :standby } else { :absent }, @now)
+  }
 }
