@@ -42,17 +42,25 @@ pub fn issue(edit state: State, before: State) {
   spares = in_asking_order(state, before)
   var last_asked: Size = 0
   while next_plan(state, spares, last_asked) is some((asked, plan)) {
-    decreases state.guards.count(guard => guard.duty is :standby)
+    decreases idle_count(state)
     invariant only_uses_spares(old state, state) and rules.can_do_all_errands(state)
     invariant last_asked <= spares.size
 
-    spec last = state
-    best = with_best_spare(state, spares, plan)
-    state.assign(best.spare.id, best.duty)
-    proof lemmas.chains_last(last, state)
+    carry_out(edit state, with_best_spare(state, spares, plan))
     last_asked = asked
   }
 }
+
+fn carry_out(edit state: State, plan: Plan) {
+  proved require rules.can_do_all_errands(state) and plan.is_fair(state)
+  claim only_uses_spares(old state, state) and rules.can_do_all_errands(state)
+  claim idle_count(state) < idle_count(old state)
+
+  state.assign(plan.spare.id, plan.duty)
+  proof lemmas.chains_last(old state, state)
+}
+
+spec fn idle_count(state: State) -> Int { state.guards.count(guard => guard.duty is :standby) }
 
 pub spec fn only_uses_spares(before: State, after: State) -> Bool {
   rules.moves_only_free_guards(before, after)

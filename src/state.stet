@@ -99,11 +99,6 @@ pub fn Guard.reluctance(self) -> Int {
   }
 }
 
-// Whether this is the guard's present task. A walk to the same tower is, whatever it's now for.
-fn Guard.is_doing(self, duty: Duty) -> Bool {
-  @duty == duty or (duty is :walking(to, _) and @is_walking_to(to))
-}
-
 // Every change of task goes through here.
 fn Guard.begin(edit self, duty: Duty, now: Moment) {
   @duty = duty
@@ -303,8 +298,10 @@ pub fn State.locate(edit self, id: GuardId, place: TowerId) {
 }
 
 // Gives a guard any duty but watching or absence, which only `take_over` and `sign_out` start.
-// If they're already doing it, they keep their start, their due time and any more time that they
-// were given, and only a walk's errand can change. Otherwise it begins now, with its `due_time`.
+// - The same duty again changes nothing.
+// - The same walk with a new errand keeps its start, its due time and any more time that it got.
+// - Anything else begins now. A walker or backup is then due as `due_time` says, which for a late
+//   walker is when they were due before.
 pub fn State.assign(edit self, id: GuardId, duty: Duty) {
   require id < @guards.size
   proved require duty is not (:watching(_) | :absent) and may_do(@guards[id], duty, @towers)
@@ -329,7 +326,8 @@ pub fn State.assign(edit self, id: GuardId, duty: Duty) {
     rules.is_next_for_break(self, id, chosen) and rules.is_direct(self, @guards[id], to, chosen)
   }
 
-  if @guards[id].is_doing(duty) {
+  if @guards[id].duty == duty { return }
+  if duty is :walking(to, _) and @guards[id].is_walking_to(to) {
     @guards[id].duty = duty
     return
   }
