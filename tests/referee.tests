@@ -1,7 +1,7 @@
 // Judges each board by the rules in NOTES.md. It calls none of the library's code. It knows what
 // went over the radio, and is told what each walk is for, which it doesn't take on trust.
 
-import ../lifeguard { Delay, Event, GuardAt, Refusal }
+import ../lifeguard { Delay, Event, GuardAt, Refusal, SignIn }
 import ../src/board { Assignment, Board, Task }
 import ../src/state { Errand, Policy, Tower }
 
@@ -12,15 +12,16 @@ data Person {
   tower: Text? = none,
   also_watches: Text? = none,
   errand: Errand? = none,
+  // When they began this task.
   since: Moment,
+  // When their walk or break should be over.
+  until: Moment? = none,
+  // Whether a hold-up has moved that.
+  has_more_time: Bool = false,
   watched: Duration = 0s,
   place: Text? = none,
   // Their place, and every tower that they've been sent to since.
   may_be_at: List<Text> = [],
-  // How long their walk was when they set off.
-  walk: Duration = 0s,
-  // How much longer they've been given for it, by being held up.
-  extra: Duration = 0s,
   // Whether someone else has taken over the tower since this walker was sent to it.
   is_overtaken: Bool = false,
 }
@@ -121,44 +122,15 @@ fn Referee.bad_delay(self, delay: Delay, time: Moment) -> Refusal? {
 // Judges the answer to a report that was accepted. The referee never hears of a refused one, so
 // anything that it changed shows on the next board.
 pub fn Referee.judge(edit self, date: Moment, event: Event, board: Board, errands: [Errand?]) {
-  time = if @is_too_far_ahead(date) { @now } else { date }
-  expected_backup = @on_time().filter(p => p.task == :back_up)
-  @log.push((time, event))
-  @pass_time(max(time, @now))
   before = copy @people
-  @hear_event(event)
-  @hear_place(event)
-  undecided = @people.map(person => @before_decisions(person, time, event))
-  if @handover(event) is some(tower) {
-    for edit person in @people {
-      if person.task == :walk and person.tower == tower { person.is_overtaken = true }
-    }
-  }
+  were_on_time = @on_time()
+  @hear_report(date, event)
+  undecided = copy @people
+  @hear_decisions(board.guards, errands)
 
-  for order in board.orders { @hear_order(order) }
-  for id, errand in errands { @people[id].errand = errand }
-
-  // No order resets a late guard's due time, and every new walk has its own.
-  for id, was in undecided {
-    person = @people[id]
-    if person.task is :walk | :back_up and (person.task, person.tower) != (was.task, was.tower) {
-      @people[id] = @set_off(person, was)
-    } else if person.extra != was.extra {
-      // Extra time goes out as an order, but it's still the same walk.
-      expect board.orders.any(order => order.guard == person.name)
-      @people[id] = Person { ..was, errand: person.errand }
-    }
-  }
-
-  // The orders alone keep everyone up to date.
-  expect board.guards.map(g => (g.guard, g.task, g.tower, g.also_watches, g.watched, g.place))
-    == @people.map(p => (p.name, p.task, p.tower, p.also_watches, p.watched, p.place))
-  expect board.now == @now and board.guards.map(g => g.until) == @people.map(p => @due_time(p))
-  expect board.orders.all(order => board.guards.has(order))
-  expect board.late == @people.filter(p => @is_late(p)).map(p => p.name)
-  expect board.late == undecided.filter(was => @is_late(was)).map(was => was.name)
-
-  is_emergency = event is :absent(_) | :entered_water(_) or expected_backup.any(p => @is_late(p))
+  @check_board(board, before, undecided)
+  is_emergency = event is :absent(_) | :entered_water(_)
+    or were_on_time.any(p => p.task == :back_up and @is_late(p))
   for at, tower in @towers {
     @check_handover(tower, before, undecided, event, is_emergency)
     @check_staffing(at)
@@ -179,52 +151,165 @@ pub fn Referee.judge(edit self, date: Moment, event: Event, board: Board, errand
   }
 }
 
-fn Referee.pass_time(edit self, time: Moment) {
-  for edit person in @people {
-    if person.task == :watch { person.watched += time - @now }
-    is_resting = person.task is :take_break | :stand_by | :absent
-    if is_resting and time - person.since >= @policy.break_length { person.watched = 0s }
-  }
+fn Referee.check_board(self, board: Board, before: [Person], undecided: [Person]) {
+  expect board.now == @now
+  expect board.guards.map(g => (g.guard, g.until, g.watched, g.place))
+    == @people.map(p => (p.name, p.until, p.watched, p.place))
 
-  @now = time
+  // The orders alone keep everyone up to date, and none is a repeat.
+  expect board.orders == board.guards.filter(g => not before.any(was => was.knows(g)))
+
+  // No order hides a late guard.
+  expect board.late == @people.filter(p => @is_late(p)).map(p => p.name)
+  expect board.late == undecided.filter(was => @is_late(was)).map(was => was.name)
 }
 
-fn Referee.hear_event(edit self, event: Event) {
+fn Person.knows(self, entry: Assignment) -> Bool {
+  (@name, @task, @tower, @also_watches, @until)
+    == (entry.guard, entry.task, entry.tower, entry.also_watches, entry.until)
+}
+
+// Puts everyone where the clock and the event leave them, before the library has decided anything.
+fn Referee.hear_report(edit self, date: Moment, event: Event) {
+  counted = if @is_too_far_ahead(date) { @now } else { date }
+  @log.push((counted, event))
+  @pass_time(max(counted, @now))
   match event {
-    :signed_in(entry) => match @people.find_where(p => p.name == entry.guard) {
-      some(at) => @people[at].qualifications = entry.qualifications
-      none => @people.push(Person {
-        name: entry.guard,
-        qualifications: entry.qualifications,
-        since: @now,
-      })
-    }
-    :entered_water(at) => _ = @rescues.push_unique(at.tower)
-    :rescue_over(tower) => @rescues.retain(other => other != tower)
+    :tick => {}
+    :signed_in(entry) => @hear_sign_in(entry)
+    :arrived(at) => @hear_arrival(@id_of(at.guard), at.tower)
+    :entered_water(at) => @hear_going_in(@id_of(at.guard), at.tower)
+    :rescue_over(tower) => @hear_rescue_over(tower)
+    :absent(guard) => @give_task(@id_of(guard), :absent)
     :closed(tower) => _ = @closed.add(tower)
     :reopened(tower) => _ = @closed.swap_remove(tower)
-    :tick | :arrived(_) | :absent(_) | :held_up(_) => {}
+    :held_up(delay) => @hear_hold_up(@id_of(delay.guard), counted, delay.expected)
   }
 }
 
-fn Referee.hear_place(edit self, event: Event) {
-  for edit person in @people {
-    place: Text = match event {
-      :signed_in(entry) if entry.guard == person.name => entry.tower else @towers[0].name
-      :arrived(at) | :entered_water(at) if at.guard == person.name => at.tower
-      else => continue
-    }
-
-    person.place = place
-    person.may_be_at = [place]
+// Takes the library's word for who was sent where and why, but not for when they're due.
+fn Referee.hear_decisions(edit self, guards: [Assignment], errands: [Errand?]) {
+  for id, entry in guards {
+    @give_task(id, entry.task, entry.tower)
+    @people[id].also_watches = entry.also_watches
+    @people[id].errand = errands[id]
   }
 }
 
-fn Referee.set_off(self, person: Person, was: Person) -> Person {
-  tower = person.tower else panic("a walk has a tower")
-  sent = Person { ..person, may_be_at: was.may_be_at + [tower], is_overtaken: false }
-  if @is_late(was) { return Person { ..sent, since: was.since } }
-  Person { ..sent, since: @now, walk: @walk(was, @position(person)), extra: 0s }
+fn Referee.pass_time(edit self, time: Moment) {
+  elapsed = time - @now
+  @now = time
+  for id, person in copy @people {
+    if person.task == :watch { @people[id].watched += elapsed }
+    is_resting = person.task is :take_break | :stand_by | :absent
+    if not is_resting or @now - person.since < @policy.break_length { continue }
+    @people[id].watched = 0s
+    if person.task == :take_break { @give_task(id, :stand_by) }
+  }
+}
+
+fn Referee.hear_sign_in(edit self, entry: SignIn) {
+  if not @people.any(p => p.name == entry.guard) {
+    @people.push(Person { name: entry.guard, qualifications: [], since: @now })
+  }
+
+  id = @id_of(entry.guard)
+  @people[id].qualifications = entry.qualifications
+  @give_task(id, :stand_by)
+  @locate(id, copy (entry.tower else @towers[0].name))
+}
+
+fn Referee.hear_arrival(edit self, id: Int, tower: Str) {
+  person = copy @people[id]
+  has_guard = @people.any(p => p.task == :watch and p.tower == tower)
+  match person.task {
+    :walk if @is_late(person) and person.is_overtaken and has_guard => @give_task(id, :stand_by)
+    :walk => @hand_over(id, tower)
+    :back_up => @give_task(id, :rescue, tower)
+    else => {}
+  }
+
+  @locate(id, tower)
+}
+
+// The tower's guard gives way to the walker, and so does any other walker who is on time.
+fn Referee.hand_over(edit self, walker: Int, tower: Str) {
+  for id, person in copy @people {
+    if id == walker or person.tower != tower or person.is_on_rescue() { continue }
+    if @is_late(person) { @people[id].is_overtaken = true } else { @give_task(id, :stand_by) }
+  }
+
+  @give_task(walker, :watch, tower)
+}
+
+fn Referee.hear_going_in(edit self, id: Int, tower: Str) {
+  _ = @rescues.push_unique(tower)
+  @give_task(id, :rescue, tower)
+  @locate(id, tower)
+}
+
+fn Referee.hear_rescue_over(edit self, tower: Str) {
+  @rescues.retain(other => other != tower)
+  for id, person in copy @people {
+    if not person.is_on_rescue() or person.tower != tower { continue }
+    @give_task(id, if @is_signed_in(person) { :stand_by } else { :absent })
+  }
+}
+
+// Whether the last that was heard of their coming and going is a sign-in.
+fn Referee.is_signed_in(self, person: Person) -> Bool {
+  last = @log.last_where(((_, heard)) => match heard {
+    :signed_in(entry) => entry.guard == person.name
+    :absent(guard) => guard == person.name
+    else => false
+  })
+
+  last is some((_, :signed_in(_)))
+}
+
+fn Referee.hear_hold_up(edit self, id: Int, date: Moment, expected: Moment) {
+  walker = copy @people[id]
+  due = walker.until else panic("a walk has a due time")
+  asked_for = expected + @policy.late_after
+  if asked_for <= due or @is_late(walker) or date < walker.since { return }
+  @people[id].until = asked_for
+  @people[id].has_more_time = true
+}
+
+// A person who already has the task just carries on.
+fn Referee.give_task(edit self, id: Int, task: Task, tower: Text? = none) {
+  was = copy @people[id]
+  if (was.task, was.tower) == (task, tower) { return }
+
+  var person = Person {
+    name: was.name,
+    qualifications: was.qualifications,
+    task,
+    tower,
+    since: @now,
+    watched: was.watched,
+    place: was.place,
+    may_be_at: was.may_be_at,
+  }
+
+  if task == :take_break { person.until = @now + @policy.break_length }
+  if task is :walk | :back_up {
+    // No order resets a late guard's due time.
+    fresh = @now + @walk(was, @position(person)) + @policy.late_after
+    person.until = if @is_late(was) { was.until } else { fresh }
+    person.may_be_at.push(tower else panic("a walk has a tower"))
+  }
+
+  @people[id] = person
+}
+
+fn Referee.locate(edit self, id: Int, place: Str) {
+  @people[id].place = place
+  @people[id].may_be_at = [place]
+}
+
+fn Referee.id_of(self, name: Str) -> Int {
+  @people.find_where(p => p.name == name) else panic("a report about a stranger was accepted")
 }
 
 // The longest of the walks to a tower from each one where the person may be.
@@ -241,79 +326,6 @@ fn Referee.walk(self, person: Person, to: Int) -> Duration {
   }
 
   longest
-}
-
-// The tower that this report has a walker take over.
-fn Referee.handover(self, event: Event) -> Text? {
-  :arrived(at) = event else return none
-  walker = try @people.first_where(p => p.name == at.guard and p.task == :walk)
-  has_guard = @people.any(p => p.task == :watch and p.tower == at.tower)
-  if @is_late(walker) and walker.is_overtaken and has_guard { none } else { at.tower }
-}
-
-// Where the clock and the event leave a person, before the library has decided anything.
-fn Referee.before_decisions(self, person: Person, date: Moment, event: Event) -> Person {
-  spare = Person { ..person, task: :stand_by, tower: none }
-  match event {
-    :signed_in(entry) if entry.guard == person.name => spare
-    :absent(guard) if guard == person.name => Person { ..spare, task: :absent }
-    :entered_water(at) if at.guard == person.name => Person {
-      ..person,
-      task: :rescue,
-      tower: at.tower,
-    }
-    :arrived(at) if at.guard == person.name => match person.task {
-      :back_up | :rescue => Person { ..person, task: :rescue }
-      :walk if @handover(event) is none => spare
-      else => Person { ..person, task: :watch }
-    }
-    :arrived(at) if person.tower == at.tower and @handover(event) is not none => {
-      gives_way = person.task == :watch or (person.task == :walk and not @is_late(person))
-      if gives_way { spare } else { person }
-    }
-    :rescue_over(tower) if person.is_on_rescue() and person.tower == tower => if @is_signed_in(
-      person
-    ) {
-      spare
-    } else {
-      Person { ..spare, task: :absent }
-    }
-    :held_up(delay) if delay.guard == person.name => @held_up(person, date, delay.expected)
-    _ if person.task == :take_break and @now - person.since >= @policy.break_length => spare
-    else => person
-  }
-}
-
-// Whether the last that was heard of their coming and going is a sign-in.
-fn Referee.is_signed_in(self, person: Person) -> Bool {
-  last = @log.last_where(((_, heard)) => match heard {
-    :signed_in(entry) => entry.guard == person.name
-    :absent(guard) => guard == person.name
-    else => false
-  })
-
-  last is some((_, :signed_in(_)))
-}
-
-fn Referee.held_up(self, walker: Person, date: Moment, expected: Moment) -> Person {
-  due = @due_time(walker) else panic("a walk has a due time")
-  asked_for = expected + @policy.late_after - due
-  if asked_for <= 0s or @is_late(walker) or date < walker.since { return walker }
-  Person { ..walker, extra: walker.extra + asked_for }
-}
-
-fn Referee.hear_order(edit self, order: Assignment) {
-  expect @people.all(
-    p => p.name != order.guard
-      or (p.task, p.tower, p.also_watches, @due_time(p))
-        != (order.task, order.tower, order.also_watches, order.until)
-  )
-
-  edit person = @people.first_where(p => p.name == order.guard) else panic("an order to a stranger")
-  person.task = order.task
-  person.tower = order.tower
-  person.also_watches = order.also_watches
-  person.since = @now
 }
 
 fn Person.suits(self, tower: Tower) -> Bool { Set.of(@qualifications).has_all(Set.of(tower.needs)) }
@@ -337,16 +349,8 @@ fn doing(people: [Person], task: Task, tower: Tower) -> List<Person> {
   people.filter(p => p.task == task and p.tower == tower.name)
 }
 
-fn Referee.due_time(self, person: Person) -> Moment? {
-  match person.task {
-    :walk | :back_up => person.since + person.walk + person.extra + @policy.late_after
-    :take_break => person.since + @policy.break_length
-    :stand_by | :watch | :rescue | :absent => none
-  }
-}
-
 fn Referee.is_late(self, person: Person) -> Bool {
-  person.task != :take_break and @due_time(person) is some(due) and @now > due
+  person.task != :take_break and person.until is some(due) and @now > due
 }
 
 // Nobody else can be counted on to finish a chain.
@@ -545,13 +549,14 @@ fn Referee.check_shortest_walks(self, undecided: [Person]) {
     if not is_new_walk(person, was) and person.errand == was.errand { continue }
     some(:fill(goal)) = person.errand else continue
     tower = @towers[goal]
+    walk = @walk(was, @position(person))
     if @position(person) != goal {
       // No other chain with one handover starts nearer.
       is_short = doing(@people, :watch, @towers[@position(person)]).any(p => p.suits(tower))
       taken = @taken_by_others(undecided + @people, person)
       for at, stop in @towers {
         is_start = person.suits(stop) and doing(@people, :watch, stop).any(p => p.suits(tower))
-        if is_start and not taken.has(at) { expect is_short and person.walk <= @walk(was, at) }
+        if is_start and not taken.has(at) { expect is_short and walk <= @walk(was, at) }
       }
 
       continue
@@ -564,7 +569,7 @@ fn Referee.check_shortest_walks(self, undecided: [Person]) {
 
       is_left = other.task == was.task and @people[other_id] == other
       if is_left and other.suits(tower) and @may_be_sent(other, tower) {
-        expect person.walk <= @walk(other, goal)
+        expect walk <= @walk(other, goal)
       }
     }
 
@@ -574,7 +579,7 @@ fn Referee.check_shortest_walks(self, undecided: [Person]) {
       is_as_urgent =
         rival.needs.size == tower.needs.size and @closed.has(rival.name) == @closed.has(tower.name)
       if is_waiting and not was_awaited and is_as_urgent and person.suits(rival) {
-        expect person.walk <= @walk(was, at)
+        expect walk <= @walk(was, at)
       }
     }
   }
@@ -683,7 +688,7 @@ fn Referee.check_errand(self, walker: Person, was: Person) {
 // The towers that a spare could use only by waiting for a walker who has been given more time.
 fn Referee.towers_in_moves_with_more_time(self) -> List<Int> {
   var towers = List<Int>()
-  for walker in @on_time().filter(p => p.task == :walk and p.extra > 0s) {
+  for walker in @on_time().filter(p => p.task == :walk and p.has_more_time) {
     towers.push(@position(walker))
     some(:relieve(id)) = walker.errand else continue
     if not @awaited_towers().has(@position(@people[id])) { towers.push(@position(@people[id])) }
