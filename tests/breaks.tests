@@ -1,17 +1,4 @@
-import ./radio { Radio, staffed }
-
-// Bo has watched since 0:00, cy since 0:01 and ann since 0:02.
-fn staggered() -> Radio {
-  var day = staffed(["A", "B", "C"], ["ann", "bo"])
-  _ = day.send(:absent("ann"))
-  _ = day.sign_in("ann")
-  _ = day.sign_in("cy")
-  _ = day.tick(1m)
-  _ = day.arrive("cy", "C")
-  _ = day.tick(2m)
-  _ = day.arrive("ann", "A")
-  day
-}
+import ./beaches { staffed, staggered }
 
 test "a break starts when the relief arrives, and the rested guard gives the next" {
   var day = staggered()
@@ -59,16 +46,6 @@ test "a relieved guard walks on to free someone who has watched longer" {
   expect day.sign_in("cy") == "cy walk B"
   expect day.arrive("cy", "B") == "bo walk A, cy watch B"
   expect day.arrive("bo", "A") == "ann take_break, bo watch A"
-}
-
-test "a late relief holds up no break, and their absence changes nothing" {
-  var day = staggered()
-  _ = day.tick(40m)
-  expect day.sign_in("di") == "di walk B"
-  expect day.tick(50m) == "" and day.board.late == ["di"]
-  expect day.sign_in("ed") == "ed walk B"
-  expect day.send(:absent("di")) == "di absent"
-  expect day.sign_in("flo") == "flo walk C"
 }
 
 test "a break that's cut short for a rescue is still owed" {

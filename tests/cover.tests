@@ -1,4 +1,5 @@
-import ./radio { Radio, staffed }
+import ./beaches { staffed }
+import ./radio { Radio }
 
 test "a stretch is uncovered until its guard has arrived" {
   var day = Radio(["A"])

@@ -1,5 +1,6 @@
 import ../lifeguard { Refusal }
-import ./radio { arrival, at, going_in, two_towers }
+import ./beaches { two_towers }
+import ./radio { arrival, at, going_in }
 
 test "a rescue isn't ended by a message from before a guard last went in" {
   var day = two_towers(["cy"])

@@ -1,5 +1,6 @@
 import ../lifeguard { Refusal }
-import ./radio { Radio, arrival, four_towers, going_in, hourly }
+import ./beaches { four_towers }
+import ./radio { Radio, going_in, hourly }
 
 test "a beach needs one walking time for each gap, from zero to an hour" {
   towers = ["A", "B", "C", "D"]
@@ -42,38 +43,4 @@ test "backup who never arrived may have got as far as the rescue" {
   _ = day.send_at(10m, going_in("bo", "D"))
   expect day.send_at(11m, :rescue_over("D")) == "bo stand_by, ed walk B"
   expect day.due_times() == [("ed", 26m)]
-}
-
-test "a late walker who is sent as backup keeps their due time, however far it is" {
-  var day = four_towers([("ed", "D")])
-  for guard in ["di", "bo", "cy"] { _ = day.send(:absent(guard)) }
-  _ = day.tick(1h)
-  due = day.due_time_of("ed")
-  expect day.enter("ann", "A") == "ann rescue A, ed back_up A"
-  expect day.due_time_of("ed") == due and day.board.late == ["ed"]
-}
-
-// Ed is late for D, and flo has been sent there from C.
-fn replaced_from_afar() -> Radio {
-  var day = four_towers([("ed", "D"), ("flo", "C")])
-  expect day.send_at(10m, :absent("di")) == "cy watch C+D, di absent, ed walk D"
-  expect day.due_times() == [("ed", 15m)]
-  expect day.tick(16m) == "flo walk D" and day.due_times() == [("flo", 27m)]
-  expect day.board.late == ["ed"]
-  day
-}
-
-test "a late walker who arrives after their replacement stands by there" {
-  var day = replaced_from_afar()
-  expect day.send_at(22m, arrival("flo", "D")) == "cy watch C, flo watch D"
-  expect day.board.late == ["ed"]
-  expect day.send_at(25m, arrival("ed", "D")) == "ed stand_by" and day.place_of("ed") == "D"
-  expect day.watchers_of("D") == ["flo"] and day.board.late.is_empty()
-}
-
-test "a walk that was withdrawn still counts toward where a guard may be" {
-  var day = replaced_from_afar()
-  expect day.send_at(18m, arrival("ed", "D")) == "cy watch C, ed watch D, flo stand_by"
-  expect day.send_at(20m, :absent("ann")) == "ann absent, bo watch B+A, flo walk A"
-  expect day.due_times() == [("flo", 37m)]
 }

@@ -1,5 +1,6 @@
 import ../lifeguard { Refusal }
-import ./radio { Radio, arrival, at, four_towers, going_in, held_up, hourly }
+import ./beaches { four_towers }
+import ./radio { Radio, arrival, at, going_in, held_up, hourly }
 
 // Di is absent, and ed is on the way from C to D.
 fn walking_to_d(more_spares: [(Str, Str)] = [("flo", "A")]) -> Radio {

@@ -1,5 +1,6 @@
 import ../src/state { Policy }
-import ./radio { Radio, arrival, four_towers, held_up, hourly }
+import ./beaches { four_towers }
+import ./radio { Radio, arrival, held_up, hourly }
 
 // Ed is on the way to A, to free bo, and the next turn is ann's. Flo and gus stand by.
 fn bumping_ann() -> Radio {

@@ -1,5 +1,6 @@
 import ../src/state { Policy }
-import ./radio { Radio, arrival, four_towers, going_in, hourly_with_bumps, staffed, two_towers }
+import ./beaches { four_towers, staffed, three_towers, two_towers }
+import ./radio { Radio, arrival, going_in, hourly, hourly_with_bumps }
 
 test "late backup is replaced on the tick that finds them late, and nobody is called back" {
   var day = two_towers(["cy", "di", "ed"])
@@ -63,6 +64,19 @@ test "the next guard goes to the rescue with the fewest who count, then the fewe
   expect day.sign_in("gus") == "gus back_up B"
 }
 
+test "a late walker isn't relied on as backup while anyone else can go" {
+  var day = three_towers(["cy C", "bo B", "ann A"])
+  _ = day.sign_in("di")
+  _ = day.tick(50m)
+  expect day.enter("cy", "C") == "ann watch A+B, bo back_up C, cy rescue C"
+}
+
+test "a late walker within reach goes after a guard who is beyond it" {
+  var day = four_towers([("ed", "D")], Policy { ..hourly, reach: 1m })
+  _ = day.send(:absent("di"))
+  expect day.send_at(6m, going_in("ann", "D")) == "ann rescue D, bo watch B+A, cy back_up D"
+}
+
 test "a late walker who is sent as backup is still late, and the rescue is still short" {
   var day = staffed(["A"], ["ann", "cy"], hourly_with_bumps)
   expect day.tick(60m) == "cy walk A"
@@ -71,6 +85,15 @@ test "a late walker who is sent as backup is still late, and the rescue is still
   expect day.board.late == ["cy"] and day.board.short_of_backup == ["A"]
   expect day.send_at(68m, arrival("cy", "A")) == "cy rescue A"
   expect day.board.late.is_empty() and day.board.short_of_backup.is_empty()
+}
+
+test "a late walker who is sent as backup keeps their due time, however far it is" {
+  var day = four_towers([("ed", "D")])
+  for guard in ["di", "bo", "cy"] { _ = day.send(:absent(guard)) }
+  _ = day.tick(1h)
+  due = day.due_time_of("ed")
+  expect day.enter("ann", "A") == "ann rescue A, ed back_up A"
+  expect day.due_time_of("ed") == due and day.board.late == ["ed"]
 }
 
 test "a rescue that's short gets every late walker" {

@@ -1,6 +1,7 @@
 import ../lifeguard { Refusal }
 import ../src/state { Policy }
-import ./radio { Radio, arrival, four_towers, going_in, hourly }
+import ./beaches { four_towers }
+import ./radio { Radio, arrival, going_in, hourly }
 
 test "the nearest spare is backup, and the other takes the tower" {
   var day = four_towers([("ed", "A"), ("flo", "D")])
@@ -28,12 +29,6 @@ test "a spare who is just within reach goes before a nearer guard on a tower" {
 test "beyond reach, a spare goes before a guard on a tower who is just as near" {
   var day = four_towers([("ed", "C")], Policy { ..hourly, reach: 1m })
   expect day.enter("di", "D") == "cy watch C+D, di rescue D, ed back_up D"
-}
-
-test "a late walker within reach goes after a guard who is beyond it" {
-  var day = four_towers([("ed", "D")], Policy { ..hourly, reach: 1m })
-  _ = day.send(:absent("di"))
-  expect day.send_at(6m, going_in("ann", "D")) == "ann rescue D, bo watch B+A, cy back_up D"
 }
 
 test "the nearest guard is kept for a rescue that nobody else can back up" {

@@ -1,5 +1,6 @@
 import ../lifeguard { Refusal }
-import ./radio { Radio, staffed }
+import ./beaches { staffed }
+import ./radio { Radio }
 
 test "a sign-in gives a guard's place, which is the first tower if it names none" {
   var day = staffed(["A", "B"], ["ann", "bo"])

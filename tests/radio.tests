@@ -32,38 +32,6 @@ pub fn Radio.new(towers: [Str], policy: Policy = usual, walking_times: [Duration
   Radio { beach, board }
 }
 
-// A beach where the guards have signed in one at a time, and gone where they were sent.
-pub fn staffed(towers: [Str], guards: [Str], policy: Policy = usual) -> Radio {
-  var radio = Radio(towers, policy)
-  for guard in guards {
-    _ = radio.sign_in(guard)
-    while radio.board.guards.first_where(entry => entry.task == :walk) is some(walker) {
-      _ = radio.arrive(copy walker.guard, copy (walker.tower else panic("a walk has a tower")))
-    }
-  }
-
-  radio
-}
-
-// Ann is on A and bo is on B, and the spares stand by.
-pub fn two_towers(spares: [Str]) -> Radio {
-  var radio = staffed(["A", "B"], ["ann", "bo"], hourly_with_bumps)
-  for spare in spares { _ = radio.sign_in(spare) }
-  radio
-}
-
-// Ann, bo, cy and di are on A to D. Each spare is a name and the tower where they stand by.
-pub fn four_towers(
-  spares: [(Str, Str)],
-  policy: Policy = hourly,
-  walking_times: [Duration] = [2m, 4m, 6m],
-) -> Radio {
-  var radio = Radio(["A", "B", "C", "D"], policy, walking_times)
-  radio.staff([("ann", "A"), ("bo", "B"), ("cy", "C"), ("di", "D")])
-  for (spare, tower) in spares { expect radio.sign_in_at(spare, tower) == "{spare} stand_by" }
-  radio
-}
-
 pub fn arrival(guard: Str, tower: Str) -> Event { :arrived(GuardAt { guard, tower }) }
 
 pub fn going_in(guard: Str, tower: Str) -> Event { :entered_water(GuardAt { guard, tower }) }

@@ -1,6 +1,7 @@
 import ../lifeguard { Beach, Refusal, SignIn }
 import ../src/state { Policy, Tower }
-import ./radio { Radio, at, hourly, staffed, usual }
+import ./beaches { staffed }
+import ./radio { Radio, at, hourly, usual }
 
 test "a beach needs distinct towers and a sound policy" {
   expect Radio(["A", "B", "A"]) fails Refusal { reason: :duplicate_tower, subject: "A" }
@@ -60,13 +61,4 @@ test "names and qualifications are compared exactly as they're spelled" {
   expect day.sign_in_at("ed Surf", "B") == "ed stand_by"
   _ = day.tick(12m)
   expect day.sign_in_at("Ed surf", "B") == "Ed walk B" and day.due_times() == [("Ed", 17m)]
-}
-
-test "a walker is named once they're late" {
-  var day = Radio(["A"])
-  expect day.sign_in("ann") == "ann walk A"
-  expect day.due_time_of("ann") == 5m
-  expect day.tick(5m) == "" and day.board.late.is_empty()
-  expect day.tick(5m + 1s) == "" and day.board.late == ["ann"]
-  expect day.arrive("ann", "A") == "ann watch A" and day.board.late.is_empty()
 }

@@ -1,6 +1,7 @@
 import ../lifeguard { Refusal }
 import ../src/state { Policy }
-import ./radio { Radio, arrival, four_towers, going_in, staffed, usual }
+import ./beaches { four_towers, staffed }
+import ./radio { Radio, arrival, going_in, usual }
 
 test "a rescue widens the neighbors, gets backup, and ends with the tower filled" {
   var day = staffed(["A", "B", "C"], ["ann", "bo", "cy", "di"])

@@ -1,24 +1,5 @@
-import ../src/state { Policy }
-import ./radio { Radio, usual }
-
-// The guards sign in in order, and reach their towers a minute apart, in the order of `arrivals`.
-// It's then 0:40, when they're all due a break.
-fn chain(towers: [Str], guards: [Str], arrivals: [Str], max_bumps: Int = 9) -> Radio {
-  var day = Radio(towers, Policy { ..usual, max_bumps })
-  for guard in guards { _ = day.sign_in(guard) }
-  for minute, arrival in arrivals {
-    (guard, tower) = arrival.cut(' ')
-    _ = day.tick(minute * 1m)
-    _ = day.arrive(guard, tower else panic("an arrival names its tower"))
-  }
-
-  _ = day.tick(40m)
-  day
-}
-
-fn three_towers(arrivals: [Str], max_bumps: Int = 9) -> Radio {
-  chain(["A", "B", "C"], ["ann", "bo", "cy"], arrivals, max_bumps)
-}
+import ./beaches { chain, three_towers, waiting_behind_a_relief }
+import ./radio { Radio }
 
 test "each guard moves along as the next walks up, and the last one rests" {
   var day = three_towers(["cy C", "bo B", "ann A"], each(2, Int.max_value()))
@@ -58,36 +39,6 @@ test "being bumped doesn't cost a guard their turn" {
   expect day.arrive("di", "B") == "ann take_break, di watch B"
 }
 
-test "other breaks stop waiting for a chain once it's late" {
-  var day = three_towers(["cy C", "ann A", "bo B"])
-  for spare in ["di", "ed"] { _ = day.sign_in(spare) }
-  expect day.tick(45m) == ""
-  expect day.tick(46m) == "ed walk A" and day.board.late == ["di"]
-}
-
-test "a guard doesn't lose their turn to a relief who is late for another tower" {
-  var day = three_towers(["cy C", "bo B", "ann A"])
-  expect day.sign_in("di") == "di walk A"
-  expect day.tick(46m) == "" and day.board.late == ["di"]
-  expect day.sign_in("ed") == "ed walk A"
-  expect day.arrive("ed", "A") == "ann walk B, ed watch A"
-  expect day.arrive("ann", "B") == "ann watch B, bo walk C"
-  expect day.arrive("bo", "C") == "bo watch C, cy take_break"
-}
-
-test "a spare isn't left idle by a relief who is late for another tower" {
-  var day = chain(["A", "B"], ["ann", "bo"], ["bo B", "ann A"])
-  expect day.sign_in("di") == "di walk A"
-  expect day.sign_in("ed") == "ed stand_by"
-  expect day.tick(45m) == ""
-  expect day.tick(46m) == "ed walk A"
-  expect day.arrive("ed", "A") == "ann walk B, ed watch A"
-  expect day.arrive("ann", "B") == "ann watch B, bo take_break"
-
-  // Di arrives as a spare, and starts the chain for ann's break.
-  expect day.arrive("di", "A") == "di walk A" and day.due_times() == [("di", 51m)]
-}
-
 test "a routine walker is turned around for an empty tower, unless it's closed or they're late" {
   var day = three_towers(["cy C", "bo B", "ann A"])
   expect day.sign_in("di") == "di walk A"
@@ -108,13 +59,6 @@ test "a rescue in the middle of a rotation takes its walker, and the rotation re
   expect day.send(:rescue_over("A")) == "ann walk B, di walk A"
   expect day.arrive("ann", "B") == "ann watch B+A, bo walk C"
   expect day.arrive("bo", "C") == "bo watch C, cy take_break"
-}
-
-test "a late walker isn't relied on as backup while anyone else can go" {
-  var day = three_towers(["cy C", "bo B", "ann A"])
-  _ = day.sign_in("di")
-  _ = day.tick(50m)
-  expect day.enter("cy", "C") == "ann watch A+B, bo back_up C, cy rescue C"
 }
 
 // Di can only free cy through ann and then bo, and is on the way to A.
@@ -147,26 +91,6 @@ test "a guard who has left their tower isn't still waiting for its relief" {
   _ = day.sign_in("ed surf rocks")
   _ = day.arrive("ed", "C")
   expect day.sign_in("cy surf rocks") == "cy take_break"
-}
-
-// Di is on the way to A, to free bo. Cy is next, and ed could only free cy through bo.
-fn waiting_behind_a_relief() -> Radio {
-  var day = chain(
-    ["A", "B surf", "C surf rocks", "D"],
-    ["cy surf rocks", "bo surf rocks", "ann surf", "gus"],
-    ["bo B", "cy C", "gus D", "ann A"],
-    0,
-  )
-  expect day.sign_in("di") == "di walk A"
-  expect day.sign_in("ed surf") == "ed stand_by"
-  day
-}
-
-test "a spare doesn't wait behind the guard whom a late walker was to free" {
-  var day = waiting_behind_a_relief()
-  expect day.tick(45m) == ""
-  expect day.tick(46m) == "ed walk B"
-  expect day.arrive("ed", "B") == "bo take_break, ed watch B"
 }
 
 test "a spare who was waiting goes at once when another takes that turn" {

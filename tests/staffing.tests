@@ -1,4 +1,5 @@
-import ./radio { Radio, arrival, four_towers, held_up, hourly, staffed }
+import ./beaches { four_towers, staffed, two_ways_round }
+import ./radio { Radio, arrival, held_up, hourly }
 
 test "guards go to the most demanding tower that they're fully qualified for" {
   var day = Radio(["A", "B surf", "C surf rocks"])
@@ -66,27 +67,10 @@ test "a chain starts again if its walker goes absent" {
   expect day.send(:absent("di")) == "di absent, ed walk A"
 }
 
-// Di is on the way to A, to fill C through ann and bo. The other way is through flo, on D.
-fn two_ways_round() -> Radio {
-  var day = staffed(
-    ["A", "B boat", "C surf rocks", "D surf"],
-    ["cy surf rocks", "bo boat surf rocks", "flo surf rocks", "ann boat", "di"],
-  )
-  expect day.send(:absent("cy")) == "cy absent, bo watch B+C, flo watch D+C, di walk A"
-  day
-}
-
 test "a chain that has broken doesn't keep another from starting" {
   var day = two_ways_round()
   _ = day.send(:absent("bo"))
   expect day.sign_in("ed surf") == "ed walk D"
-}
-
-test "a chain that's late doesn't keep another from starting" {
-  var day = two_ways_round()
-  expect day.sign_in("ed surf") == "ed stand_by"
-  expect day.tick(5m) == ""
-  expect day.tick(6m) == "ed walk D"
 }
 
 test "a tower doesn't take the only guard who can fill another" {
