@@ -89,3 +89,12 @@ pub fn two_ways_round() -> Radio {
   expect day.send(:absent("cy")) == "cy absent, bo watch B+C, flo watch D+C, di walk A"
   day
 }
+
+// Ed is on the way to relieve ann. He can't take B, but she and di can.
+pub fn relief_on_the_way() -> Radio {
+  var day = Radio(["A", "B surf", "C", "D"], hourly, [2m, 4m, 6m])
+  day.staff([("bo surf", "B"), ("ann surf", "A"), ("cy", "C"), ("di surf", "D")])
+  _ = day.sign_in_at("ed", "A")
+  expect day.tick(60m) == "ed walk A"
+  day
+}

@@ -1,4 +1,6 @@
-import ./beaches { staffed, staggered }
+import ../src/state { Policy }
+import ./beaches { four_towers, staffed, staggered }
+import ./radio { Radio, hourly }
 
 test "a break starts when the relief arrives, and the rested guard gives the next" {
   var day = staggered()
@@ -65,4 +67,47 @@ test "a break is cut short for an empty tower only while its water is open" {
   _ = day.send(:closed("A"))
   expect day.send(:absent("bo")) == "bo absent"
   expect day.send(:reopened("A")) == "ann walk A" and day.guard("ann").watched == 30m
+}
+
+test "each break goes in turn, and the nearest spare gives it" {
+  var day = four_towers([("ed", "D"), ("flo", "B")])
+  expect day.tick(60m) == "ed walk B, flo walk A"
+  expect day.due_times() == [("ed", 75m), ("flo", 67m)]
+}
+
+test "a spare passes nearer guards to free the one whose turn it is" {
+  var day = four_towers([("ed", "D")])
+  expect day.tick(60m) == "ed walk A"
+}
+
+// Di has watched since 0:00, and the others since 0:01. Ed stands by at A, and flo at D.
+fn far_end_first() -> Radio {
+  var day = Radio(["A", "B", "C", "D"], Policy { ..hourly, max_bumps: 3 }, [2m, 4m, 6m])
+  day.staff([("di", "D")])
+  day.staff([("ann", "A"), ("bo", "B"), ("cy", "C")], since: 1m)
+  _ = day.sign_in_at("ed", "A")
+  _ = day.sign_in_at("flo", "D")
+  day
+}
+
+test "the spare nearest the guard's tower goes, wherever the chain starts" {
+  var day = far_end_first()
+  expect day.tick(60m) == "flo walk A" and day.due_times() == [("flo", 77m)]
+}
+
+test "a guard who has just been relieved carries the chain on, though a spare is nearer" {
+  var day = far_end_first()
+  _ = day.tick(60m)
+  _ = day.send(:absent("ed"))
+  _ = day.sign_in_at("ed", "D")
+  expect day.arrive("flo", "A") == "ann walk B, flo watch A"
+}
+
+test "a nearer spare who would free someone else doesn't take this break's turn" {
+  var day = Radio(["A", "B surf"], hourly, [9m])
+  day.staff([("bo surf", "B")])
+  day.staff([("ann", "A")], since: 1m)
+  _ = day.sign_in_at("cy", "B")
+  _ = day.sign_in_at("di surf", "A")
+  expect day.tick(61m) == "cy walk A, di walk B"
 }

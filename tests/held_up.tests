@@ -1,6 +1,9 @@
 import ../lifeguard { Refusal }
-import ./beaches { four_towers }
+import ../src/state { Policy }
+import ./beaches { four_towers, relief_on_the_way }
 import ./radio { Radio, arrival, at, going_in, held_up, hourly }
+
+// --- Due times and refusals ---
 
 // Di is absent, and ed is on the way from C to D.
 fn walking_to_d(more_spares: [(Str, Str)] = [("flo", "A")]) -> Radio {
@@ -109,19 +112,6 @@ test "a relief who is held up and then turned around is timed as usual" {
   expect day.due_times() == [("ed", 75m)]
 }
 
-test "a relief who is held up keeps a chain to an empty tower waiting until they're late" {
-  var day = Radio(["A", "B surf"], hourly, [2m])
-  day.staff([("bo surf", "B"), ("ann surf", "A")])
-  _ = day.sign_in_at("ed", "A")
-  expect day.tick(60m) == "ed walk A"
-  expect day.send_at(61m, held_up("ed", "A", 90m)) == "ed walk A" and day.due_time_of("ed") == 95m
-  expect day.send_at(62m, :absent("bo")) == "bo absent, ann watch A+B"
-  expect day.sign_in_at("flo", "A") == "flo stand_by"
-  expect day.tick(95m) == ""
-  expect day.tick(95m + 1s) == "flo walk A" and day.due_times() == [("flo", 100m + 1s)]
-  expect day.board.late == ["ed"]
-}
-
 test "a walker can be held up until the moment that they're due" {
   var day = walking_to_d()
   expect day.send_at(21m, held_up("ed", "D", 25m)) == "ed walk D" and day.due_time_of("ed") == 30m
@@ -169,6 +159,8 @@ test "a walker who misses the time that they gave is replaced, however long thei
   expect day.board.late == ["ed"]
 }
 
+// --- Messages that are delayed or repeated ---
+
 // Ed was held up on the way to D, was called away to a rescue, and was sent to D afresh at 0:18.
 fn sent_afresh() -> Radio {
   var day = walking_to_d()
@@ -208,4 +200,126 @@ test "a delayed hold-up counts if the walk had been ordered, whatever has happen
 test "a hold-up that's dated before the order is still refused if it asks for too long" {
   var day = sent_afresh()
   expect day.send_at(14m, held_up("ed", "D", 48m + 1us)) fails Refusal { reason: :bad_time, .. }
+}
+
+// --- Empty towers ---
+
+test "a relief who is held up keeps a chain to an empty tower waiting until they're late" {
+  var day = Radio(["A", "B surf"], hourly, [2m])
+  day.staff([("bo surf", "B"), ("ann surf", "A")])
+  _ = day.sign_in_at("ed", "A")
+  expect day.tick(60m) == "ed walk A"
+  expect day.send_at(61m, held_up("ed", "A", 90m)) == "ed walk A" and day.due_time_of("ed") == 95m
+  expect day.send_at(62m, :absent("bo")) == "bo absent, ann watch A+B"
+  expect day.sign_in_at("flo", "A") == "flo stand_by"
+  expect day.tick(95m) == ""
+  expect day.tick(95m + 1s) == "flo walk A" and day.due_times() == [("flo", 100m + 1s)]
+  expect day.board.late == ["ed"]
+}
+
+test "a relief who carries on still has more time, and is now going for the empty tower" {
+  var day = relief_on_the_way()
+  _ = day.send_at(61m, held_up("ed", "A", 70m))
+  expect day.send_at(62m, :absent("bo")) == "bo absent, ann watch A+B"
+  expect day.due_time_of("ed") == 75m and day.errand_of("ed") == "fill B"
+
+  // It's still the walk that was ordered at 1:00.
+  expect day.send_at(60m, held_up("ed", "A", 72m)) == "ed walk A" and day.due_time_of("ed") == 77m
+}
+
+test "one report can give a relief more time, and make their walk the chain to an empty tower" {
+  var day = relief_on_the_way()
+  _ = day.send_at(60m, held_up("ed", "A", 70m))
+  _ = day.send(:closed("B"))
+  _ = day.send(:absent("bo"))
+  expect day.sign_in_at("flo surf", "B") == "flo walk B"
+  _ = day.send(:reopened("B"))
+
+  // This report is the first to find flo late.
+  expect day.send_at(66m, held_up("ed", "A", 72m)) == "ed walk A" and day.board.late == ["flo"]
+  expect day.due_times() == [("ed", 77m)] and day.errand_of("ed") == "fill B"
+}
+
+// --- Other breaks ---
+
+// Ed is on the way to A, to free bo, and the next turn is ann's. Flo and gus stand by.
+fn bumping_ann() -> Radio {
+  var day = Radio(["A", "B", "C", "D"], Policy { ..hourly, max_bumps: 1 }, [2m, 4m, 6m])
+  day.staff([("bo", "B")])
+  day.staff([("ann", "A")], since: 1m)
+  day.staff([("cy", "C"), ("di", "D")], since: 2m)
+  for (spare, tower) in [("ed", "A"), ("flo", "C"), ("gus", "D")] {
+    _ = day.sign_in_at(spare, tower)
+  }
+
+  expect day.tick(60m) == "ed walk A"
+  day
+}
+
+test "no spare waits for a walker who has been given more time" {
+  var day = bumping_ann()
+  expect day.send_at(61m, held_up("ed", "A", 90m)) == "ed walk A"
+  expect day.due_times() == [("ed", 95m)]
+  expect day.tick(62m) == "flo walk C, gus walk D"
+  expect day.due_times() == [("flo", 67m), ("gus", 67m)]
+  expect day.send_at(63m, arrival("flo", "C")) == "cy take_break, flo watch C"
+  expect day.send_at(63m, arrival("gus", "D")) == "di take_break, gus watch D"
+  expect day.tick(89m) == "cy stand_by, di stand_by"
+  expect day.send_at(90m, arrival("ed", "A")) == "ann walk B, ed watch A"
+  expect day.due_times() == [("ann", 97m)] and day.guard("ann").watched == 89m
+}
+
+test "the spares still wait for a walker who hasn't been given more time" {
+  var day = bumping_ann()
+  if each(false, true) { expect day.send_at(61m, held_up("ed", "A", 60m)) == "" }
+  expect day.tick(62m) == ""
+}
+
+test "a guard is passed over only while the held-up walker is on time" {
+  var day = bumping_ann()
+  _ = day.send_at(61m, held_up("ed", "A", 65m))
+  expect day.tick(70m) == "flo walk C, gus walk D" and day.sign_in("hal") == "hal stand_by"
+  expect day.tick(70m + 1us) == "hal walk A" and day.board.late == ["ed"]
+}
+
+test "a held-up walker who is due a break is passed over too" {
+  var day = four_towers([("ed", "A")])
+  _ = day.tick(60m)
+  _ = day.arrive("ed", "A")
+  expect day.send(:absent("ed")) == "ann walk A, bo watch B+A, ed absent"
+
+  // Ann's break was cut short, and it's still her turn.
+  expect day.sign_in_at("flo", "B") == "flo stand_by"
+  expect day.send(held_up("ann", "A", 70m)) == "ann walk A, flo walk B"
+}
+
+test "a guard whose only chain runs through a held-up move is passed over" {
+  var day = Radio(["A", "B surf", "C surf", "D"], hourly, [2m, 4m, 6m])
+  day.staff([("bo surf", "B")])
+  day.staff([("cy surf", "C")], since: 1m)
+  day.staff([("ann surf", "A")], since: 2m)
+  day.staff([("di", "D")], since: 3m)
+  _ = day.tick(70m)
+  expect day.sign_in("ed") == "ed walk A" and day.sign_in("flo") == "flo stand_by"
+  expect day.send(held_up("ed", "A", 90m)) == "ed walk A, flo walk D"
+
+  // Gus needs no chain, so cy still has the next turn.
+  expect day.sign_in("gus surf") == "gus walk C"
+}
+
+test "a spare still waits for another walker to the tower that a held-up relief is for" {
+  var day = Radio(["A", "B rocks", "C surf", "D rocks", "E"], hourly, [1m, 1m, 1m, 1m])
+  day.staff([("di rocks", "D")])
+  day.staff([("bo rocks surf", "B")], since: 1m)
+  day.staff([("ann rocks", "A"), ("cy surf", "C"), ("eve", "E")], since: 2m)
+  _ = day.tick(70m)
+  _ = day.sign_in("flo rocks")
+  expect day.arrive("flo", "D") == "di take_break, flo watch D"
+
+  // Ed is going to free bo through ann. Then di's break is cut short, to free bo for C.
+  expect day.sign_in("ed") == "ed walk A"
+  expect day.send(:absent("cy")) == "di walk B, bo watch B+C, cy absent"
+  expect day.send(held_up("ed", "A", 90m)) == "ed walk A"
+  expect day.sign_in("gus rocks") == "gus stand_by"
+  expect day.arrive("di", "B") == "di watch B, bo walk C, gus walk B"
 }

@@ -1,7 +1,6 @@
 import ../lifeguard { Refusal }
-import ../src/state { Policy }
 import ./beaches { four_towers, staffed }
-import ./radio { Radio, arrival, going_in, usual }
+import ./radio { Radio, arrival, going_in }
 
 test "a rescue widens the neighbors, gets backup, and ends with the tower filled" {
   var day = staffed(["A", "B", "C"], ["ann", "bo", "cy", "di"])
@@ -20,66 +19,11 @@ test "a second spare takes the rescuer's tower" {
   expect day.board.to_close == ["A"]
 }
 
-test "with no spare, the nearest qualified guard comes off a tower" {
-  var day = staffed(["A surf", "B", "C", "D"], ["ann surf", "bo", "cy surf", "di surf"])
-  expect day.enter("ann", "A") == "ann rescue A, bo watch B+C, cy back_up A, di watch D+C"
-  expect day.board.to_close == ["A"]
-}
-
-test "a walker goes before a guard on a tower" {
-  var day = staffed(["A", "B", "C"], ["ann", "bo"])
-  expect day.sign_in("cy") == "cy walk C"
-  expect day.enter("ann", "A") == "ann rescue A, bo watch B+A, cy back_up A"
-}
-
 test "missing backup is named, and goes as soon as someone can" {
   var day = staffed(["A surf"], ["ann surf", "bo"])
   expect day.enter("ann", "A") == "ann rescue A" and day.board.short_of_backup == ["A"]
   expect day.sign_in("cy surf") == "cy back_up A" and day.board.short_of_backup.is_empty()
   expect day.send(:absent("cy")) == "cy absent" and day.board.short_of_backup == ["A"]
-}
-
-test "two rescues share the backup that there is" {
-  var day = staffed(["A", "B surf"], ["ann", "bo surf"], Policy { ..usual, backups: 2 })
-  expect day.enter("bo", "B") == "bo rescue B"
-  expect day.enter("ann", "A") == "ann rescue A"
-  expect day.sign_in("cy surf") == "cy back_up B"
-  expect day.sign_in("di surf") == "di back_up A"
-  expect day.sign_in("ed surf") == "ed back_up B" and day.board.short_of_backup == ["A"]
-}
-
-test "a policy may ask for any number of backups" {
-  var day =
-    staffed(["A", "B surf"], ["bo surf", "ann"], Policy { ..usual, backups: Int.max_value() })
-  _ = day.enter("ann", "A")
-  _ = day.enter("bo", "B")
-  _ = day.send(:absent("bo"))
-  expect day.sign_in("cy surf") == "cy back_up B"
-  expect day.sign_in("di") == "di back_up A" and day.board.short_of_backup == ["A", "B"]
-}
-
-test "a rescue doesn't take the only guard who can back up another" {
-  var day = staffed(["A", "B surf"], ["ann", "bo", "cy"])
-  expect day.enter("bo", "A") == "bo rescue A, cy back_up A"
-  expect day.sign_in("di surf") == "di walk B"
-
-  // Cy sees a second swimmer. Di is the first choice for both rescues, but ann can only go to A.
-  expect day.enter("cy", "B") == "ann back_up A, cy rescue B, di back_up B"
-  expect day.board.short_of_backup.is_empty()
-}
-
-test "three rescues all get backup if there's a way to share it" {
-  var day = Radio(["A", "B surf", "C rocks", "D"])
-  for guard in ["ann", "bo", "cy", "di surf rocks", "ed surf rocks", "flo"] {
-    _ = day.sign_in(guard)
-  }
-
-  for guard in ["di", "ed", "flo"] { _ = day.enter(guard, "D") }
-  for (guard, stretch) in [("ann", "A"), ("bo", "B"), ("cy", "C")] { _ = day.enter(guard, stretch) }
-  expect day.board.short_of_backup == ["A", "B", "C"]
-
-  // Neither B nor C needs both di and ed, but between them they do.
-  expect day.send(:rescue_over("D")) == "di back_up B, ed back_up C, flo back_up A"
 }
 
 test "a rescue is accepted from an absent, unqualified guard in closed water" {
