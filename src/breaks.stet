@@ -69,7 +69,14 @@ pub spec fn only_uses_spares(before: State, after: State) -> Bool {
 }
 
 fn in_asking_order(state: State, before: State) -> List<Spare> {
-  claim every spare in result { spare.id < state.guards.size }
+  claim every spare in result {
+    spare.id < state.guards.size and state.guards[spare.id].duty is :standby
+  }
+
+  claim every a, spare in result {
+    every b in 0..a { result[b].id != spare.id }
+  }
+
   claim every id, guard in state.guards {
     if guard.duty is :standby {
       any spare in result { spare.id == id }
