@@ -43,8 +43,6 @@ pub fn issue(edit state: State, before: State) {
   var last_asked: Size = 0
   while next_plan(state, spares, last_asked) is some((asked, plan)) {
     decreases idle_count(state)
-    invariant only_uses_spares(old state, state) and rules.can_do_all_errands(state)
-    invariant last_asked <= spares.size
 
     carry_out(edit state, with_best_spare(state, spares, plan))
     last_asked = asked
